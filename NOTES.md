@@ -1,0 +1,19 @@
+# Notes
+
+## Open questions
+SPEC.md leaves these open. Each has the answer that the hub gives today.
+
+- **Does a higher-priority channel interrupt a call, or the linger after one?** Yes to both, as on a priority scanner. A linger only holds off channels that are lower in the listener's list.
+- **Does someone who is talking hear anything?** Only other people's emergency calls. A real radio would be deaf, but the spec makes no exception to the emergency rule.
+- **Which of two emergencies does a listener hear?** The one that's higher in their own list. On one channel, the first keeps it.
+- **What if an instructor joins two busy channels?** An emergency keeps the floor, or else the earlier call does, and the other speaker is cut off. With an emergency on both, the join is refused.
+- **Should a debrief outlast the hub, or cover frames lost on the way to a listener?** It does neither. It's kept in memory, and listeners don't acknowledge frames.
+
+## Rules that must always hold
+1. Only one person at a time can talk on my channel, or on any channel joined to it.
+2. I never hear two transmissions mixed together.
+3. I never hear myself.
+4. An emergency call on a channel that I scan takes over from ordinary traffic at its next frame.
+5. I never get the same frame twice, however the channels are joined.
+6. Every frame on a channel that I scan is either sent to me, or in my debrief with the reason.
+7. Only an instructor can join or split channels, clear the debrief or read someone else's.
