@@ -1,0 +1,49 @@
+// radio-hub --listen HOST:PORT
+//
+// A UDP hub for radio practice. README.md has the protocol.
+
+// One task owns all the state, so a guard that failed would take everyone off the air.
+must only panic explicitly
+
+import cli
+import io
+import net
+import serving
+import tasks
+import ./protocol
+import ./server { Server }
+
+data Options is cli.Cli {
+  listen: net.Address,  // where the radios send their datagrams
+}
+
+// Handles datagrams one at a time. Returns true if it was canceled, and false if the socket failed.
+fn serve(socket: net.Socket, server: Server) -> Bool {
+  var bytes = List<u8>()
+  while not tasks.is_canceled() {
+    bytes.clear()
+    outgoing = match Udp.receive(socket, edit bytes, protocol.max_datagram_size) {
+      :ok(_, sender) => server.receive(sender, bytes)
+      :refused | :timed_out | :canceled => continue
+      :closed | :malformed => return false
+    }
+
+    // A datagram that can't be sent is no different from one that the network loses.
+    for datagram in outgoing { _ = Udp.reply(socket, datagram.to, datagram.bytes) }
+  }
+
+  true
+}
+
+fn main() -> u8 {
+  Options { listen } = cli.read<Options>("radio-hub") catch e { return cli.report(e) }
+  _serving = serving.begin()
+  socket = net.listen_udp(listen.host, listen.port) catch e {
+    return io.report(1, "radio-hub: {e}")
+  }
+
+  Console.line("listening on {listen}")
+  was_told_to_stop =
+    tasks.cancel_when(() => serve(socket, Server.new()), () => { _ = Signal.wait_for_term() })
+  if was_told_to_stop { 0 } else { io.report(1, "radio-hub: the socket failed") }
+}
