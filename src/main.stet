@@ -11,28 +11,43 @@ import net
 import serving
 import tasks
 import ./protocol
-import ./server { Server }
+import ./server { Outgoing, Server }
+
+// How often the hub looks for radios that have gone quiet.
+const sweep_interval = 100ms
 
 data Options is cli.Cli {
   listen: net.Address,  // where the radios send their datagrams
 }
 
 // Handles datagrams one at a time. Returns true if it was canceled, and false if the socket failed.
-fn serve(socket: net.Socket, server: Server) -> Bool {
-  var bytes = List<u8>()
+fn serve(socket: net.Socket) -> Bool {
+  var server = Server.new(), bytes = List<u8>(), next_sweep = Clock.monotonic()
   while not tasks.is_canceled() {
     bytes.clear()
-    outgoing = match Udp.receive(socket, edit bytes, protocol.max_datagram_size) {
-      :ok(_, sender) => server.receive(sender, bytes)
-      :refused | :timed_out | :canceled => continue
-      :closed | :malformed => return false
+    received = tasks.limit_waits(
+      sweep_interval,
+      () => Udp.receive(socket, edit bytes, protocol.max_datagram_size),
+    )
+    now = Clock.monotonic()
+    if now >= next_sweep {
+      server.sweep(now)
+      next_sweep = now + sweep_interval
     }
 
-    // A datagram that can't be sent is no different from one that the network loses.
-    for datagram in outgoing { _ = Udp.reply(socket, datagram.to, datagram.bytes) }
+    match received {
+      :ok(_, sender) => send(socket, server.receive(sender, bytes, now))
+      :refused | :timed_out | :canceled => {}
+      :closed | :malformed => return false
+    }
   }
 
   true
+}
+
+// A datagram that can't be sent is no different from one that the network loses.
+fn send(socket: net.Socket, outgoing: [Outgoing]) {
+  for datagram in outgoing { _ = Udp.reply(socket, datagram.to, datagram.bytes) }
 }
 
 fn main() -> u8 {
@@ -43,7 +58,6 @@ fn main() -> u8 {
   }
 
   Console.line("listening on {listen}")
-  was_told_to_stop =
-    tasks.cancel_when(() => serve(socket, Server.new()), () => { _ = Signal.wait_for_term() })
+  was_told_to_stop = tasks.cancel_when(() => serve(socket), () => { _ = Signal.wait_for_term() })
   if was_told_to_stop { 0 } else { io.report(1, "radio-hub: the socket failed") }
 }

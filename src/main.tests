@@ -1,5 +1,6 @@
 // These tests run the real main on a simulated network and clock.
-import server/scenarios { checkpoint, send_sigterm, udp_connect_to, write_bytes }
+import tasks
+import server/scenarios { checkpoint, send_sigterm, udp_connect_to, wait, write_bytes }
 
 with scenarios
 
@@ -8,10 +9,10 @@ fn with_hub(scene: fn()) {
 }
 
 // Sends a datagram from the named socket, unless it's empty, and returns the next one that arrives
-// there, or "" if none comes at once.
-fn exchange(socket: Str, text: Str) -> Text { write_bytes(socket, text, 10ms).bytes().utf8_lossy() }
+// there, or "" if none comes within a second.
+fn exchange(socket: Str, text: Str) -> Text { write_bytes(socket, text, 1s).bytes().utf8_lossy() }
 
-type Radio { socket: Text, ticket: Text }
+type Radio { socket: Text, ticket: Text, number: Int = 0 }
 
 fn greet(socket: Str) -> Radio {
   udp_connect_to(socket, 8090)
@@ -19,12 +20,27 @@ fn greet(socket: Str) -> Radio {
   Radio { socket, ticket: reply.trim_end().strip_prefix("TICKET ") else panic("no ticket") }
 }
 
+// Sends a command with the next number, and returns its reply without that number.
+fn Radio.ask(edit self, command: Str) -> Text {
+  @number += 1
+  reply = @send("{@number} {command}")
+  reply.trim_end().strip_prefix("{@number} ") else panic("not an answer to {command}: {reply}")
+}
+
+fn Radio.send(self, text: Str) -> Text { exchange(@socket, "{@ticket} {text}") }
+
+fn log_in(name: Str) -> Radio {
+  var radio = greet(name)
+  expect radio.ask("LOGIN {name}") == "OK"
+  radio
+}
+
 test "a ticket only works from the address that it was given to" {
   with_hub(() => {
     ann = greet("ann")
     forger = greet("forger")
     expect exchange(forger.socket, "{ann.ticket} 1 LOGIN ANN") == "BAD-TICKET\n"
-    expect exchange(ann.socket, "{ann.ticket} 1 LOGIN ANN") != "BAD-TICKET\n"
+    expect exchange(ann.socket, "{ann.ticket} 1 LOGIN ANN") == "1 OK\n"
   })
 }
 
@@ -47,5 +63,50 @@ test "the hub stops at once when it's told to" {
     since = checkpoint()
     send_sigterm()
     expect since.exit_codes() == [0] and checkpoint().at - since.at < 1000
+  })
+}
+
+test "a call sign has one owner, until they say goodbye" {
+  with_hub(() => {
+    var ann = log_in("ANN"), other = greet("other")
+    expect other.ask("PING") == "ERROR not-logged-in"
+    expect other.ask("LOGIN ann") == "ERROR call-sign-taken"
+    expect ann.ask("LOGIN BOB") == "ERROR already-logged-in"
+    expect ann.ask("DANCE") == "ERROR bad-command"
+    expect ann.ask("BYE") == "OK"
+    expect other.ask("LOGIN ann") == "OK"
+  })
+}
+
+test "of radios that want a call sign at once, one gets it" {
+  with_hub(() => {
+    radios = List.filled_by(3, i => greet("radio-{i}"))
+    replies = simulate(only: [], () => tasks.map(radios, radio => radio.send("1 LOGIN ANN")))
+    expect replies.sorted() == ["1 ERROR call-sign-taken\n", "1 ERROR call-sign-taken\n", "1 OK\n"]
+  })
+}
+
+test "a repeated command gets the same reply, and a late one does nothing" {
+  with_hub(() => {
+    ann = greet("ann")
+    expect ann.send("1 LOGIN ANN") == "1 OK\n"
+    expect ann.send("1 LOGIN ANN") == "1 OK\n"
+    expect ann.send("1 BYE") == "1 ERROR stale 1\n"
+    expect ann.send("5 BYE") == "5 OK\n"
+    expect ann.send("5 BYE") == "5 OK\n"
+    expect ann.send("1 LOGIN ANN") == "1 ERROR stale 5\n"
+    expect ann.send("6 PING") == "6 ERROR not-logged-in\n"
+  })
+}
+
+test "a radio is logged out after 30 quiet seconds" {
+  with_hub(() => {
+    var ann = log_in("ANN"), bob = log_in("BOB")
+    wait(29s)
+    expect bob.ask("PING") == "OK"
+    wait(2s)
+    expect bob.ask("PING") == "OK"
+    expect ann.ask("PING") == "ERROR not-logged-in"
+    expect ann.ask("LOGIN ANN") == "OK"
   })
 }

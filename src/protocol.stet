@@ -1,5 +1,7 @@
-// Reads the datagrams that radios send.
+// Reads the datagrams that radios send, and writes the hub's.
 import codec
+import ./call_signs { CallSign }
+import ./refusals { Refusal }
 import ./tickets { Ticket }
 
 // This fits in one packet on any IPv6 path, and on the usual IPv4 ones.
@@ -22,6 +24,31 @@ fn parse_ticket(digits: [u8]) -> Ticket? {
   if digits.size != ticket_digits { return none }
   (try codec.from_hex(digits)).be64(0)
 }
+
+// A command is left as text, so that a repeat can be recognized, and a bad one refused by number.
+pub type Message = command(number: Int, text: [u8])
+
+pub fn parse_message(body: [u8]) -> Message? {
+  (first, rest) = body.cut(' ')
+  :command(try first.parse_digits(10), try rest)
+}
+
+pub type Command = log_in(CallSign) | ping | bye
+
+pub fn parse_command(text: [u8]) -> Command? {
+  match (try text.utf8()).words().list() {
+    ["LOGIN", name] => :log_in(try call_signs.parse(name))
+    ["PING"] => :ping
+    ["BYE"] => :bye
+    else => none
+  }
+}
+
+pub fn ok_line(number: Int) -> Text { "{number} OK\n" }
+
+pub fn error_line(number: Int, refusal: Refusal) -> Text { "{number} ERROR {refusal.word}\n" }
+
+pub fn stale_line(number: Int, latest: Int) -> Text { "{number} ERROR stale {latest}\n" }
 
 pub fn ticket_line(ticket: Ticket) -> Text { "TICKET {ticket.hex(ticket_digits)}\n" }
 

@@ -1,23 +1,61 @@
 // Decides what to send in answer to each datagram.
 import net
+import ./commands
+import ./hub { Hub }
 import ./protocol
+import ./refusals { Refusal }
+import ./sessions { Session, Sessions }
 import ./tickets
 
 pub data Outgoing { to: net.Peer, bytes: List<u8> }
 
-pub type Server { issuer: tickets.Issuer }
+pub type Server { issuer: tickets.Issuer, sessions: Sessions, hub: Hub }
 
-pub fn Server.new() -> Server { Server { issuer: tickets.Issuer.new() } }
+pub fn Server.new() -> Server {
+  Server { issuer: tickets.Issuer.new(), sessions: Sessions.new(), hub: Hub.new() }
+}
 
 // Whatever isn't in the protocol gets no answer, so two hubs can't be set answering each other.
-pub fn Server.receive(self, sender: net.Peer, bytes: [u8]) -> List<Outgoing> {
+pub fn Server.receive(
+  edit self,
+  sender: net.Peer,
+  bytes: [u8],
+  now: MonotonicTime,
+) -> List<Outgoing> {
   datagram = protocol.parse_datagram(bytes) else return []
   ticket = @issuer.ticket_for(sender) else return []
-  match datagram {
-    :hello => [line_to(sender, protocol.ticket_line(ticket))]
-    :ticketed(shown, _) if shown == ticket => []
-    :ticketed(_, _) => [line_to(sender, protocol.bad_ticket_line)]
+  :ticketed(shown, body) = datagram else return [line_to(sender, protocol.ticket_line(ticket))]
+  if shown != ticket { return [line_to(sender, protocol.bad_ticket_line)] }
+
+  message = protocol.parse_message(body) else return []
+  edit session = @sessions.heard_from(sender, now)
+  match message {
+    :command(number, text) => [line_to(sender, answer(edit @hub, edit session, number, text))]
   }
+}
+
+// Drops the radios that have gone quiet.
+pub fn Server.sweep(edit self, now: MonotonicTime) {
+  for name in @sessions.expire(now) { @hub.leave(name) }
+}
+
+fn answer(edit hub: Hub, edit session: Session, number: Int, text: [u8]) -> Text {
+  match session.classify(number, text) {
+    :repeated(reply) => return reply
+    :stale(latest) => return protocol.stale_line(number, latest)
+    :new => {}
+  }
+
+  reply = {
+    command = protocol.parse_command(text) else fail Refusal.bad_command
+    commands.run(edit hub, edit session, command)
+    protocol.ok_line(number)
+  } catch refusal {
+    protocol.error_line(number, refusal)
+  }
+
+  session.remember(number, text, reply)
+  reply
 }
 
 fn line_to(peer: net.Peer, line: Str) -> Outgoing { Outgoing { to: peer, bytes: copy line.bytes } }

@@ -1,0 +1,23 @@
+// Carries out a radio's commands.
+import ./hub { Hub }
+import ./protocol { Command }
+import ./refusals { Refusal }
+import ./sessions { Session }
+
+pub fn run(edit hub: Hub, edit session: Session, command: Command) fails Refusal {
+  name = session.call_sign else {
+    :log_in(wanted) = command else fail :not_logged_in
+    hub.enter(wanted)
+    session.call_sign = wanted
+    return
+  }
+
+  match command {
+    :log_in(_) => fail :already_logged_in
+    :ping => {}
+    :bye => {
+      hub.leave(name)
+      session.call_sign = none
+    }
+  }
+}

@@ -1,0 +1,7 @@
+// Why a command wasn't carried out, and the word that the radio is sent.
+pub table Refusal   | word: Str {
+  bad_command       | "bad-command"
+  not_logged_in     | "not-logged-in"
+  already_logged_in | "already-logged-in"
+  call_sign_taken   | "call-sign-taken"
+}
