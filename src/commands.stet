@@ -1,15 +1,16 @@
 // Carries out a radio's commands.
 import ./hub { Hub }
-import ./protocol { Command }
+import ./protocol { Answer, Command }
 import ./refusals { Refusal }
 import ./sessions { Session }
 
-pub fn run(edit hub: Hub, edit session: Session, command: Command) fails Refusal {
+pub fn run(edit hub: Hub, edit session: Session, command: Command, now: MonotonicTime) -> Answer
+    fails Refusal {
   name = session.call_sign else {
     :log_in(wanted) = command else fail :not_logged_in
     hub.enter(wanted)
     session.call_sign = wanted
-    return
+    return :done
   }
 
   match command {
@@ -19,5 +20,9 @@ pub fn run(edit hub: Hub, edit session: Session, command: Command) fails Refusal
       hub.leave(name)
       session.call_sign = none
     }
+    :press(channel) => return :granted(hub.press(name, channel, now))
+    :release(call_id) => hub.release(name, call_id)
   }
+
+  :done
 }

@@ -31,7 +31,7 @@ fn serve(socket: net.Socket) -> Bool {
     )
     now = Clock.monotonic()
     if now >= next_sweep {
-      server.sweep(now)
+      send(socket, server.sweep(now))
       next_sweep = now + sweep_interval
     }
 

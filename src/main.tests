@@ -29,6 +29,8 @@ fn Radio.ask(edit self, command: Str) -> Text {
 
 fn Radio.send(self, text: Str) -> Text { exchange(@socket, "{@ticket} {text}") }
 
+fn Radio.receive(self) -> Text { exchange(@socket, "") }
+
 fn log_in(name: Str) -> Radio {
   var radio = greet(name)
   expect radio.ask("LOGIN {name}") == "OK"
@@ -108,5 +110,42 @@ test "a radio is logged out after 30 quiet seconds" {
     expect bob.ask("PING") == "OK"
     expect ann.ask("PING") == "ERROR not-logged-in"
     expect ann.ask("LOGIN ANN") == "OK"
+  })
+}
+
+test "a channel has one speaker, and a speaker has one channel" {
+  with_hub(() => {
+    var ann = log_in("ANN"), bob = log_in("BOB")
+    expect ann.ask("PRESS 1") == "OK 1"
+    expect ann.ask("PRESS 2") == "ERROR already-talking"
+    expect bob.ask("PRESS 1") == "ERROR channel-busy"
+    expect bob.ask("RELEASE 1") == "ERROR not-talking"
+    expect ann.ask("RELEASE 7") == "ERROR not-talking"
+    expect ann.ask("RELEASE 1") == "OK"
+    expect bob.ask("PRESS 1") == "OK 2"
+    expect bob.ask("BYE") == "OK"
+    expect ann.ask("PRESS 1") == "OK 3"
+    for channel in ["0", "256", "-1", "one"] {
+      expect ann.ask("PRESS {channel}") == "ERROR bad-command"
+    }
+  })
+}
+
+test "of speakers who press at once, one gets the channel" {
+  with_hub(() => {
+    radios = ["ANN", "BOB", "CAT"].map(name => log_in(name))
+    replies = simulate(only: [], () => tasks.map(radios, radio => radio.send("2 PRESS 1")))
+    expect replies.sorted() == ["2 ERROR channel-busy\n", "2 ERROR channel-busy\n", "2 OK 1\n"]
+  })
+}
+
+test "a speaker who sends nothing for three seconds is cut off" {
+  with_hub(() => {
+    var ann = log_in("ANN"), bob = log_in("BOB")
+    expect ann.ask("PRESS 1") == "OK 1"
+    wait(2.5s)
+    expect bob.ask("PRESS 1") == "ERROR channel-busy"
+    expect ann.receive() == "CUT 1 silence\n"
+    expect bob.ask("PRESS 1") == "OK 2"
   })
 }

@@ -1,6 +1,8 @@
 // Reads the datagrams that radios send, and writes the hub's.
 import codec
 import ./call_signs { CallSign }
+import ./channels { Channel }
+import ./hub { CutReason }
 import ./refusals { Refusal }
 import ./tickets { Ticket }
 
@@ -33,18 +35,31 @@ pub fn parse_message(body: [u8]) -> Message? {
   :command(try first.parse_digits(10), try rest)
 }
 
-pub type Command = log_in(CallSign) | ping | bye
+pub type Command = log_in(CallSign) | ping | bye | press(Channel) | release(call_id: Int)
 
 pub fn parse_command(text: [u8]) -> Command? {
   match (try text.utf8()).words().list() {
     ["LOGIN", name] => :log_in(try call_signs.parse(name))
     ["PING"] => :ping
     ["BYE"] => :bye
+    ["PRESS", channel] => :press(try parse_channel(channel))
+    ["RELEASE", call_id] => :release(try call_id.parse_digits(10))
     else => none
   }
 }
 
-pub fn ok_line(number: Int) -> Text { "{number} OK\n" }
+fn parse_channel(word: Str) -> Channel? { Channel.of(try word.parse_digits(10)) }
+
+pub type Answer = done | granted(call_id: Int)
+
+pub fn answer_line(number: Int, answer: Answer) -> Text {
+  match answer {
+    :done => "{number} OK\n"
+    :granted(call_id) => "{number} OK {call_id}\n"
+  }
+}
+
+pub fn cut_line(call_id: Int, reason: CutReason) -> Text { "CUT {call_id} {reason.name}\n" }
 
 pub fn error_line(number: Int, refusal: Refusal) -> Text { "{number} ERROR {refusal.word}\n" }
 

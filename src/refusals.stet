@@ -4,4 +4,7 @@ pub table Refusal   | word: Str {
   not_logged_in     | "not-logged-in"
   already_logged_in | "already-logged-in"
   call_sign_taken   | "call-sign-taken"
+  channel_busy      | "channel-busy"
+  already_talking   | "already-talking"
+  not_talking       | "not-talking"
 }

@@ -1,7 +1,7 @@
 // Decides what to send in answer to each datagram.
 import net
 import ./commands
-import ./hub { Hub }
+import ./hub { Cut, Hub }
 import ./protocol
 import ./refusals { Refusal }
 import ./sessions { Session, Sessions }
@@ -30,16 +30,28 @@ pub fn Server.receive(
   message = protocol.parse_message(body) else return []
   edit session = @sessions.heard_from(sender, now)
   match message {
-    :command(number, text) => [line_to(sender, answer(edit @hub, edit session, number, text))]
+    :command(number, text) => [line_to(sender, answer(edit @hub, edit session, number, text, now))]
   }
 }
 
-// Drops the radios that have gone quiet.
-pub fn Server.sweep(edit self, now: MonotonicTime) {
+// Drops the radios and the calls that have gone quiet.
+pub fn Server.sweep(edit self, now: MonotonicTime) -> List<Outgoing> {
   for name in @sessions.expire(now) { @hub.leave(name) }
+  @hub.cut_silent_calls(now).map(cut => @notice_of(cut))
 }
 
-fn answer(edit hub: Hub, edit session: Session, number: Int, text: [u8]) -> Text {
+fn Server.notice_of(self, cut: Cut) -> Outgoing {
+  peer = @sessions.peer_of(cut.speaker) else panic("a call ends when its speaker logs out")
+  line_to(peer, protocol.cut_line(cut.call_id, cut.reason))
+}
+
+fn answer(
+  edit hub: Hub,
+  edit session: Session,
+  number: Int,
+  text: [u8],
+  now: MonotonicTime,
+) -> Text {
   match session.classify(number, text) {
     :repeated(reply) => return reply
     :stale(latest) => return protocol.stale_line(number, latest)
@@ -48,8 +60,7 @@ fn answer(edit hub: Hub, edit session: Session, number: Int, text: [u8]) -> Text
 
   reply = {
     command = protocol.parse_command(text) else fail Refusal.bad_command
-    commands.run(edit hub, edit session, command)
-    protocol.ok_line(number)
+    protocol.answer_line(number, commands.run(edit hub, edit session, command, now))
   } catch refusal {
     protocol.error_line(number, refusal)
   }

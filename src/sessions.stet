@@ -41,6 +41,14 @@ pub fn Sessions.heard_from(edit self, peer: net.Peer, now: MonotonicTime) -> edi
   session
 }
 
+pub fn Sessions.peer_of(self, name: CallSign) -> net.Peer? {
+  for peer, session in @by_peer {
+    if session.call_sign == name { return peer }
+  }
+
+  none
+}
+
 // Forgets the idle sessions, and returns the call signs that they had.
 pub fn Sessions.expire(edit self, now: MonotonicTime) -> List<CallSign> {
   gone =

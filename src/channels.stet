@@ -1,0 +1,1 @@
+pub type Channel = Int where 1 <= it <= 255

@@ -1,0 +1,50 @@
+// Who has the floor on each channel.
+import ./call_signs { CallSign }
+import ./channels { Channel }
+import ./refusals { Refusal }
+
+// A speaker whose laptop dies, or whose RELEASE is lost, mustn't keep the channel.
+const silence_limit = 3s
+
+// One transmission, from the press of the talk key to its release.
+pub data Call { id: Int, speaker: CallSign, channel: Channel, last_active: MonotonicTime }
+
+pub type Floors { pub readonly calls: Map<Channel, Call> = Map(), last_id: Int = 0 }
+  // A channel has one speaker, since its call can only be kept under its own key.
+  claim every key, call in @calls { key == call.channel }
+
+pub fn Floors.new() -> Floors { Floors {} }
+
+pub fn Floors.call_on(self, channel: Channel) -> read Call? { @calls.get(channel) }
+
+pub fn Floors.call_by(self, speaker: CallSign) -> read Call? {
+  claim if result is some(call) { call.speaker == speaker and @call_on(call.channel) == call }
+  claim if result is none {
+    every _, call in @calls { call.speaker != speaker }
+  }
+
+  for _, call in @calls {
+    if call.speaker == speaker { return call }
+  }
+
+  none
+}
+
+// Returns the new call's id.
+pub fn Floors.grant(edit self, speaker: CallSign, channel: Channel, now: MonotonicTime) -> Int
+    fails Refusal {
+  claim succeeds == ((old self).call_by(speaker) is none and (old self).call_on(channel) is none)
+  claim if fails { identical(self, old self) }
+
+  if @call_by(speaker) is not none { fail :already_talking }
+  if @call_on(channel) is not none { fail :channel_busy }
+  @last_id += 1
+  @calls[channel] = Call { id: @last_id, speaker, channel, last_active: now }
+  @last_id
+}
+
+pub fn Floors.free(edit self, channel: Channel) { @calls.swap_remove(channel) }
+
+pub fn Floors.silent_calls(self, now: MonotonicTime) -> List<Call> {
+  @calls.filter_map((_, call) => if now - call.last_active >= silence_limit { call } else { none })
+}
