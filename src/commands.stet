@@ -20,6 +20,7 @@ pub fn run(edit hub: Hub, edit session: Session, command: Command, now: Monotoni
       hub.leave(name)
       session.call_sign = none
     }
+    :scan(channels) => hub.scan(name, channels)
     :press(channel) => return :granted(hub.press(name, channel, now))
     :release(call_id) => hub.release(name, call_id)
   }

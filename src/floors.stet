@@ -7,7 +7,13 @@ import ./refusals { Refusal }
 const silence_limit = 3s
 
 // One transmission, from the press of the talk key to its release.
-pub data Call { id: Int, speaker: CallSign, channel: Channel, last_active: MonotonicTime }
+pub data Call {
+  id: Int,
+  speaker: CallSign,
+  channel: Channel,
+  last_active: MonotonicTime,
+  last_frame: u32 = 0,  // Frames are numbered from 1.
+}
 
 pub type Floors { pub readonly calls: Map<Channel, Call> = Map(), last_id: Int = 0 }
   // A channel has one speaker, since its call can only be kept under its own key.
@@ -16,6 +22,12 @@ pub type Floors { pub readonly calls: Map<Channel, Call> = Map(), last_id: Int =
 pub fn Floors.new() -> Floors { Floors {} }
 
 pub fn Floors.call_on(self, channel: Channel) -> read Call? { @calls.get(channel) }
+
+// A call only takes listeners from other channels once it has something for them to hear.
+pub fn Floors.on_air(self, channel: Channel) -> read Call? {
+  call = try @call_on(channel)
+  if call.last_frame > 0 { call } else { none }
+}
 
 pub fn Floors.call_by(self, speaker: CallSign) -> read Call? {
   claim if result is some(call) { call.speaker == speaker and @call_on(call.channel) == call }
@@ -41,6 +53,14 @@ pub fn Floors.grant(edit self, speaker: CallSign, channel: Channel, now: Monoton
   @last_id += 1
   @calls[channel] = Call { id: @last_id, speaker, channel, last_active: now }
   @last_id
+}
+
+pub fn Floors.record_frame(edit self, channel: Channel, number: u32, now: MonotonicTime) {
+  require @call_on(channel) is not none
+
+  edit call = @calls[channel]
+  call.last_frame = number
+  call.last_active = now
 }
 
 pub fn Floors.free(edit self, channel: Channel) { @calls.swap_remove(channel) }

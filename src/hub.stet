@@ -1,12 +1,14 @@
-// The radio network: who is on it, and who is talking. It knows nothing of sockets or the clock.
+// The radio network: who is on it, who is talking and who hears them. It knows nothing of sockets
+// or the clock.
 import ./call_signs { CallSign }
 import ./channels { Channel }
-import ./floors { Floors }
+import ./floors { Call, Floors }
 import ./refusals { Refusal }
+import ./scanners { Outcome, ScanList, Scanner }
 
-pub type Hub { stations: Set<CallSign> = Set(), floors: Floors = Floors.new() }
+pub type Hub { scanners: Map<CallSign, Scanner> = Map(), floors: Floors = Floors.new() }
 
-pub type CutReason = silence
+pub type CutReason = silence | ended
 
 // A call that the hub has ended, although its speaker may still be holding the key.
 pub data Cut { speaker: CallSign, call_id: Int, reason: CutReason }
@@ -14,18 +16,54 @@ pub data Cut { speaker: CallSign, call_id: Int, reason: CutReason }
 pub fn Hub.new() -> Hub { Hub {} }
 
 pub fn Hub.enter(edit self, name: CallSign) fails Refusal {
-  if not @stations.add(name) { fail :call_sign_taken }
+  if @scanners.has(name) { fail :call_sign_taken }
+  @scanners[name] = Scanner.new()
 }
 
 pub fn Hub.leave(edit self, name: CallSign) {
   if @floors.call_by(name) is some(call) { @floors.free(call.channel) }
-  @stations.swap_remove(name)
+  @scanners.swap_remove(name)
+}
+
+pub fn Hub.scan(edit self, name: CallSign, take channels: ScanList) fails Refusal {
+  edit scanner = @scanners.get(name) else fail :not_logged_in
+  scanner.scan(channels)
 }
 
 // Returns the new call's id.
 pub fn Hub.press(edit self, speaker: CallSign, channel: Channel, now: MonotonicTime) -> Int
     fails Refusal {
   @floors.grant(speaker, channel, now)
+}
+
+// What became of a frame. Each listener has one outcome at most, so nobody is sent it twice.
+pub data Relay { call: Call, outcomes: Map<CallSign, Outcome> }
+
+pub type FrameRefusal = no_such_call | not_new
+
+// A frame that the network has repeated or delayed is refused, since it's too late to play it.
+pub fn Hub.relay(
+  edit self,
+  speaker: CallSign,
+  call_id: Int,
+  number: u32,
+  now: MonotonicTime,
+) -> Relay fails FrameRefusal {
+  call = copy (@floors.call_by(speaker) else fail :no_such_call)
+  if call.id != call_id { fail :no_such_call }
+  if number <= call.last_frame { fail :not_new }
+  @floors.record_frame(call.channel, number, now)
+
+  var outcomes = Map<CallSign, Outcome>()
+  for name, edit scanner in @scanners {
+    if not scanner.wants(name, call) { continue }
+    outcomes[name] = match scanner.obstacle(name, @floors, call) {
+      some(reason) => :missed(reason)
+      none => :heard(scanner.hear(call.id))
+    }
+  }
+
+  Relay { call, outcomes }
 }
 
 pub fn Hub.release(edit self, speaker: CallSign, call_id: Int) fails Refusal {

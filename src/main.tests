@@ -9,8 +9,10 @@ fn with_hub(scene: fn()) {
 }
 
 // Sends a datagram from the named socket, unless it's empty, and returns the next one that arrives
-// there, or "" if none comes within a second.
-fn exchange(socket: Str, text: Str) -> Text { write_bytes(socket, text, 1s).bytes().utf8_lossy() }
+// there, or "" if none comes within the limit.
+fn exchange(socket: Str, text: Str, limit: Duration = 1s) -> Text {
+  write_bytes(socket, text, limit).bytes().utf8_lossy()
+}
 
 type Radio { socket: Text, ticket: Text, number: Int = 0 }
 
@@ -30,6 +32,27 @@ fn Radio.ask(edit self, command: Str) -> Text {
 fn Radio.send(self, text: Str) -> Text { exchange(@socket, "{@ticket} {text}") }
 
 fn Radio.receive(self) -> Text { exchange(@socket, "") }
+
+// Returns all that has arrived. It's quick, so that calls don't run into their silence limit.
+fn Radio.heard(self) -> List<Text> {
+  var datagrams = List<Text>()
+  loop {
+    datagram = exchange(@socket, "", limit: 20ms)
+    if datagram.is_empty() { return datagrams }
+    datagrams.push(datagram)
+  }
+}
+
+// Sends a frame, and returns the hub's reply, which is usually nothing.
+fn Radio.say(self, call_id: Int, number: Int, audio: Str) -> Text {
+  exchange(@socket, "{@ticket} FRAME {call_id} {number} {audio}", limit: 20ms)
+}
+
+fn scanning(name: Str, channels: Str) -> Radio {
+  var radio = log_in(name)
+  expect radio.ask("SCAN {channels}") == "OK"
+  radio
+}
 
 fn log_in(name: Str) -> Radio {
   var radio = greet(name)
@@ -147,5 +170,73 @@ test "a speaker who sends nothing for three seconds is cut off" {
     expect bob.ask("PRESS 1") == "ERROR channel-busy"
     expect ann.receive() == "CUT 1 silence\n"
     expect bob.ask("PRESS 1") == "OK 2"
+  })
+}
+
+test "each listener hears the channel that's highest in their own list" {
+  with_hub(() => {
+    var ann = scanning("ANN", "1 2"), bob = scanning("BOB", "1 2")
+    cat = scanning("CAT", "1 2")
+    dan = scanning("DAN", "2 1")
+    eve = scanning("EVE", "3")
+    expect ann.ask("PRESS 1") == "OK 1" and bob.ask("PRESS 2") == "OK 2"
+    expect bob.say(2, 1, "b1") == "" and ann.say(1, 1, "a1") == ""
+    expect bob.say(2, 2, "b2") == "" and ann.say(1, 2, "a2") == ""
+    expect cat.heard() == ["AUDIO 1 BOB 2 2 1 b1", "AUDIO 2 ANN 1 1 1 a1", "AUDIO 2 ANN 1 1 2 a2"]
+    expect dan.heard() == ["AUDIO 1 BOB 2 2 1 b1", "AUDIO 1 BOB 2 2 2 b2"]
+    expect [ann, bob, eve].all(radio => radio.heard().is_empty())
+  })
+}
+
+test "a repeated or late frame is dropped, and one without the floor is refused" {
+  with_hub(() => {
+    var ann = log_in("ANN")
+    bob = scanning("BOB", "1")
+    expect ann.ask("PRESS 1") == "OK 1"
+    for number in [0, 1, 1, 3, 2, 3] { expect ann.say(1, number, "a") == "" }
+    expect bob.heard() == ["AUDIO 1 ANN 1 1 1 a", "AUDIO 1 ANN 1 1 3 a"]
+
+    expect bob.say(1, 4, "b") == "CUT 1 ended\n"
+    expect greet("stranger").say(1, 4, "s") == "CUT 1 ended\n"
+    expect ann.ask("RELEASE 1") == "OK" and ann.ask("PRESS 1") == "OK 2"
+    expect ann.say(1, 4, "a") == "CUT 1 ended\n"
+    expect bob.heard().is_empty()
+  })
+}
+
+test "frames keep a call going" {
+  with_hub(() => {
+    var ann = log_in("ANN")
+    expect ann.ask("PRESS 1") == "OK 1"
+    for number in 1..=20 {
+      wait(2s)
+      expect ann.say(1, number, "a") == ""
+    }
+
+    expect ann.ask("RELEASE 1") == "OK"
+  })
+}
+
+test "audio is any 1,024 bytes, and passes through unchanged" {
+  with_hub(() => {
+    var ann = log_in("ANN")
+    bob = scanning("BOB", "1")
+    audio = List.filled_by(1024, i => u8.wrap(i + 11))
+    expect ann.ask("PRESS 1") == "OK 1"
+    _ = write_bytes(ann.socket, concat(["{ann.ticket} FRAME 1 1 ", audio]), 20ms)
+    expect write_bytes(bob.socket, [], 20ms).bytes() == concat(["AUDIO 1 ANN 1 1 1 ", audio])
+    expect ann.say(1, 2, "a".repeat(1025)) == "" and bob.heard().is_empty()
+  })
+}
+
+test "a scan list has up to 32 channels, and a bad one changes nothing" {
+  with_hub(() => {
+    var ann = log_in("ANN"), bob = scanning("BOB", "2 ".repeat(31) + "1")
+    expect bob.ask("SCAN {"2 ".repeat(33)}") == "ERROR bad-command"
+    expect bob.ask("SCAN 2 256") == "ERROR bad-command"
+    expect ann.ask("PRESS 1") == "OK 1" and ann.say(1, 1, "a") == ""
+    expect bob.heard().size == 1
+    expect bob.ask("SCAN") == "OK" and ann.say(1, 2, "a") == ""
+    expect bob.heard().is_empty()
   })
 }

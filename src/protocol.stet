@@ -2,12 +2,17 @@
 import codec
 import ./call_signs { CallSign }
 import ./channels { Channel }
+import ./floors { Call }
 import ./hub { CutReason }
 import ./refusals { Refusal }
+import ./scanners { ScanList }
 import ./tickets { Ticket }
 
 // This fits in one packet on any IPv6 path, and on the usual IPv4 ones.
 pub const max_datagram_size = 1200
+
+// This leaves room for the longest header.
+const max_audio_size = 1024
 
 // It's longer than its reply, so that a forged greeting can't amplify a flood.
 const greeting = "HELLO priority-scan-radio/1"
@@ -28,20 +33,45 @@ fn parse_ticket(digits: [u8]) -> Ticket? {
 }
 
 // A command is left as text, so that a repeat can be recognized, and a bad one refused by number.
-pub type Message = command(number: Int, text: [u8])
+pub type Message = command(number: Int, text: [u8]) | frame(Frame)
+
+// The hub never looks inside the audio, so radios may use any codec.
+pub data Frame { call_id: Int, number: u32, audio: [u8] }
 
 pub fn parse_message(body: [u8]) -> Message? {
   (first, rest) = body.cut(' ')
+  if first == "FRAME".bytes { return :frame(try parse_frame(try rest)) }
   :command(try first.parse_digits(10), try rest)
 }
 
-pub type Command = log_in(CallSign) | ping | bye | press(Channel) | release(call_id: Int)
+fn parse_frame(bytes: [u8]) -> Frame? {
+  (call_id, rest) = bytes.cut(' ')
+  (number, audio) = (try rest).cut(' ')
+  if (try audio).size > max_audio_size { return none }
+  Frame {
+    call_id: try call_id.parse_digits(10),
+    number: try parse_frame_number(number),
+    audio: try audio,
+  }
+}
+
+fn parse_frame_number(digits: [u8]) -> u32? { u32.of(try digits.parse_digits(10)) }
+
+pub type Command =
+  | log_in(CallSign)
+  | ping
+  | bye
+  | scan(ScanList)
+  | press(Channel)
+  | release(call_id: Int)
 
 pub fn parse_command(text: [u8]) -> Command? {
-  match (try text.utf8()).words().list() {
+  words = (try text.utf8()).words().list()
+  match words {
     ["LOGIN", name] => :log_in(try call_signs.parse(name))
     ["PING"] => :ping
     ["BYE"] => :bye
+    ["SCAN", ..] => :scan(try parse_scan_list(words[1..]))
     ["PRESS", channel] => :press(try parse_channel(channel))
     ["RELEASE", call_id] => :release(try call_id.parse_digits(10))
     else => none
@@ -50,6 +80,12 @@ pub fn parse_command(text: [u8]) -> Command? {
 
 fn parse_channel(word: Str) -> Channel? { Channel.of(try word.parse_digits(10)) }
 
+fn parse_scan_list(words: [Str]) -> ScanList? {
+  var channels = List<Channel>()
+  for word in words { channels.push(try parse_channel(word)) }
+  ScanList.of(channels)
+}
+
 pub type Answer = done | granted(call_id: Int)
 
 pub fn answer_line(number: Int, answer: Answer) -> Text {
@@ -57,6 +93,10 @@ pub fn answer_line(number: Int, answer: Answer) -> Text {
     :done => "{number} OK\n"
     :granted(call_id) => "{number} OK {call_id}\n"
   }
+}
+
+pub fn audio_datagram(turn: Int, call: Call, frame: Frame) -> List<u8> {
+  concat(["AUDIO {turn} {call.speaker} {call.channel} {call.id} {frame.number} ", frame.audio])
 }
 
 pub fn cut_line(call_id: Int, reason: CutReason) -> Text { "CUT {call_id} {reason.name}\n" }

@@ -1,8 +1,9 @@
 // Decides what to send in answer to each datagram.
 import net
+import ./call_signs { CallSign }
 import ./commands
 import ./hub { Cut, Hub }
-import ./protocol
+import ./protocol { Frame }
 import ./refusals { Refusal }
 import ./sessions { Session, Sessions }
 import ./tickets
@@ -31,7 +32,36 @@ pub fn Server.receive(
   edit session = @sessions.heard_from(sender, now)
   match message {
     :command(number, text) => [line_to(sender, answer(edit @hub, edit session, number, text, now))]
+    :frame(frame) => {
+      speaker = session.call_sign else return [call_is_over(sender, frame)]
+      @relay(sender, speaker, frame, now)
+    }
   }
+}
+
+fn Server.relay(
+  edit self,
+  sender: net.Peer,
+  speaker: CallSign,
+  frame: Frame,
+  now: MonotonicTime,
+) -> List<Outgoing> {
+  relay = @hub.relay(speaker, frame.call_id, frame.number, now) catch refusal {
+    return match refusal {
+      :no_such_call => [call_is_over(sender, frame)]
+      :not_new => []
+    }
+  }
+
+  @sessions.by_peer.filter_map((peer, session) => {
+    :heard(turn) = try relay.outcomes.get(try session.call_sign) else return none
+    Outgoing { to: peer, bytes: protocol.audio_datagram(turn, relay.call, frame) }
+  })
+}
+
+// The notice that a call was cut off may be lost, so each further frame gets another.
+fn call_is_over(sender: net.Peer, frame: Frame) -> Outgoing {
+  line_to(sender, protocol.cut_line(frame.call_id, :ended))
 }
 
 // Drops the radios and the calls that have gone quiet.

@@ -1,0 +1,56 @@
+// Picks the one transmission that a listener hears.
+import ./call_signs { CallSign }
+import ./channels { Channel }
+import ./floors { Call, Floors }
+
+const max_scanned = 32
+
+// The highest priority comes first.
+pub type ScanList = List<Channel> where it.size <= max_scanned
+
+pub type Focus = searching | hearing(call_id: Int)
+
+pub type Scanner {
+  pub readonly channels: ScanList = [],
+  pub readonly focus: Focus = :searching,
+  // This goes up whenever the listener is given a different call. Frames carry it, so that a radio
+  // can drop the old call's frames if the network delivers them after the new one's.
+  pub readonly turn: Int = 0,
+}
+
+pub type Reason = talking | outranked(by: CallSign, on: Channel)
+pub type Outcome = heard(turn: Int) | missed(Reason)
+
+pub fn Scanner.new() -> Scanner { Scanner {} }
+
+pub fn Scanner.scan(edit self, take channels: ScanList) { @channels = channels }
+
+// Returns the one channel that the listener is tuned to, if any. It doesn't depend on whose frame
+// has just arrived, which is what keeps two calls from being mixed.
+fn Scanner.tuned_channel(self, name: CallSign, floors: Floors) -> Channel? {
+  if floors.call_by(name) is not none { return none }
+  @channels.first_where(channel => floors.on_air(channel) is not none)
+}
+
+// Whether this listener is owed the call's frames, or else a reason for missing them.
+pub fn Scanner.wants(self, name: CallSign, call: Call) -> Bool {
+  name != call.speaker and @channels.has(call.channel)
+}
+
+// Returns what keeps the listener from hearing a call that they want, if anything does.
+pub fn Scanner.obstacle(self, name: CallSign, floors: Floors, call: Call) -> Reason? {
+  tuned = @tuned_channel(name, floors) else return :talking
+  if tuned == call.channel { return none }
+  other = floors.on_air(tuned) else panic("a scanner only stops for a call")
+  :outranked(other.speaker, other.channel)
+}
+
+// Returns the turn that the call's frames belong to.
+pub fn Scanner.hear(edit self, call_id: Int) -> Int {
+  if @focus != :hearing(call_id) {
+    @focus = :hearing(call_id)
+    @turn += 1
+  }
+
+  @turn
+}
