@@ -17,12 +17,12 @@ pub fn run(edit hub: Hub, edit session: Session, command: Command, now: Monotoni
     :log_in(_) => fail :already_logged_in
     :ping => {}
     :bye => {
-      hub.leave(name)
+      hub.leave(name, now)
       session.call_sign = none
     }
     :scan(channels) => hub.scan(name, channels)
     :press(channel) => return :granted(hub.press(name, channel, now))
-    :release(call_id) => hub.release(name, call_id)
+    :release(call_id) => hub.release(name, call_id, now)
   }
 
   :done

@@ -20,8 +20,8 @@ pub fn Hub.enter(edit self, name: CallSign) fails Refusal {
   @scanners[name] = Scanner.new()
 }
 
-pub fn Hub.leave(edit self, name: CallSign) {
-  if @floors.call_by(name) is some(call) { @floors.free(call.channel) }
+pub fn Hub.leave(edit self, name: CallSign, now: MonotonicTime) {
+  if @floors.call_by(name) is some(call) { @end(call, now) }
   @scanners.swap_remove(name)
 }
 
@@ -57,7 +57,7 @@ pub fn Hub.relay(
   var outcomes = Map<CallSign, Outcome>()
   for name, edit scanner in @scanners {
     if not scanner.wants(name, call) { continue }
-    outcomes[name] = match scanner.obstacle(name, @floors, call) {
+    outcomes[name] = match scanner.obstacle(name, @floors, call, now) {
       some(reason) => :missed(reason)
       none => :heard(scanner.hear(call.id))
     }
@@ -66,14 +66,19 @@ pub fn Hub.relay(
   Relay { call, outcomes }
 }
 
-pub fn Hub.release(edit self, speaker: CallSign, call_id: Int) fails Refusal {
+pub fn Hub.release(edit self, speaker: CallSign, call_id: Int, now: MonotonicTime) fails Refusal {
   call = @floors.call_by(speaker) else fail :not_talking
   if call.id != call_id { fail :not_talking }
-  @floors.free(call.channel)
+  @end(call, now)
 }
 
 pub fn Hub.cut_silent_calls(edit self, now: MonotonicTime) -> List<Cut> {
   silent = @floors.silent_calls(now)
-  for call in silent { @floors.free(call.channel) }
+  for call in silent { @end(call, now) }
   silent.map(call => Cut { speaker: call.speaker, call_id: call.id, reason: :silence })
+}
+
+fn Hub.end(edit self, call: Call, now: MonotonicTime) {
+  @floors.free(call.channel)
+  for name, edit scanner in @scanners { scanner.call_ended(name, call, now) }
 }

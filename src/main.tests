@@ -240,3 +240,17 @@ test "a scan list has up to 32 channels, and a bad one changes nothing" {
     expect bob.heard().is_empty()
   })
 }
+
+test "a listener lingers on the hub's own clock" {
+  with_hub(() => {
+    var ann = log_in("ANN"), bob = log_in("BOB")
+    cat = scanning("CAT", "1 2")
+    expect ann.ask("PRESS 1") == "OK 1" and bob.ask("PRESS 2") == "OK 2"
+    expect ann.say(1, 1, "over") == "" and ann.ask("RELEASE 1") == "OK"
+    wait(1.5s)
+    expect bob.say(2, 1, "too soon") == ""
+    wait(600ms)
+    expect bob.say(2, 2, "now") == ""
+    expect cat.heard() == ["AUDIO 1 ANN 1 1 1 over", "AUDIO 2 BOB 2 2 2 now"]
+  })
+}

@@ -4,11 +4,12 @@ import ./channels { Channel }
 import ./floors { Call, Floors }
 
 const max_scanned = 32
+const linger_time = 2s
 
 // The highest priority comes first.
 pub type ScanList = List<Channel> where it.size <= max_scanned
 
-pub type Focus = searching | hearing(call_id: Int)
+pub type Focus = searching | hearing(call_id: Int) | lingering(Channel, until: MonotonicTime)
 
 pub type Scanner {
   pub readonly channels: ScanList = [],
@@ -18,7 +19,7 @@ pub type Scanner {
   pub readonly turn: Int = 0,
 }
 
-pub type Reason = talking | outranked(by: CallSign, on: Channel)
+pub type Reason = talking | outranked(by: CallSign, on: Channel) | lingering(on: Channel)
 pub type Outcome = heard(turn: Int) | missed(Reason)
 
 pub fn Scanner.new() -> Scanner { Scanner {} }
@@ -27,9 +28,13 @@ pub fn Scanner.scan(edit self, take channels: ScanList) { @channels = channels }
 
 // Returns the one channel that the listener is tuned to, if any. It doesn't depend on whose frame
 // has just arrived, which is what keeps two calls from being mixed.
-fn Scanner.tuned_channel(self, name: CallSign, floors: Floors) -> Channel? {
+fn Scanner.tuned_channel(self, name: CallSign, floors: Floors, now: MonotonicTime) -> Channel? {
   if floors.call_by(name) is not none { return none }
-  @channels.first_where(channel => floors.on_air(channel) is not none)
+  @channels.first_where(channel => floors.on_air(channel) is not none or @lingers_on(channel, now))
+}
+
+fn Scanner.lingers_on(self, channel: Channel, now: MonotonicTime) -> Bool {
+  @focus is :lingering(held, until) and held == channel and now < until
 }
 
 // Whether this listener is owed the call's frames, or else a reason for missing them.
@@ -38,10 +43,16 @@ pub fn Scanner.wants(self, name: CallSign, call: Call) -> Bool {
 }
 
 // Returns what keeps the listener from hearing a call that they want, if anything does.
-pub fn Scanner.obstacle(self, name: CallSign, floors: Floors, call: Call) -> Reason? {
-  tuned = @tuned_channel(name, floors) else return :talking
+pub fn Scanner.obstacle(
+  self,
+  name: CallSign,
+  floors: Floors,
+  call: Call,
+  now: MonotonicTime,
+) -> Reason? {
+  tuned = @tuned_channel(name, floors, now) else return :talking
   if tuned == call.channel { return none }
-  other = floors.on_air(tuned) else panic("a scanner only stops for a call")
+  other = floors.on_air(tuned) else return :lingering(tuned)
   :outranked(other.speaker, other.channel)
 }
 
@@ -53,4 +64,11 @@ pub fn Scanner.hear(edit self, call_id: Int) -> Int {
   }
 
   @turn
+}
+
+// Whoever was hearing the call waits for the reply, and so does its speaker.
+pub fn Scanner.call_ended(edit self, name: CallSign, call: Call, now: MonotonicTime) {
+  if name == call.speaker or @focus == :hearing(call.id) {
+    @focus = :lingering(call.channel, now + linger_time)
+  }
 }

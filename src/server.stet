@@ -66,7 +66,7 @@ fn call_is_over(sender: net.Peer, frame: Frame) -> Outgoing {
 
 // Drops the radios and the calls that have gone quiet.
 pub fn Server.sweep(edit self, now: MonotonicTime) -> List<Outgoing> {
-  for name in @sessions.expire(now) { @hub.leave(name) }
+  for name in @sessions.expire(now) { @hub.leave(name, now) }
   @hub.cut_silent_calls(now).map(cut => @notice_of(cut))
 }
 

@@ -1,0 +1,78 @@
+// A hub with a clock that the test moves, where calls go by their speakers' names.
+type Drill { hub: Hub, now: MonotonicTime }
+
+fn drill_with(listeners: [(CallSign, ScanList)]) -> Drill {
+  var drill = Drill { hub: Hub.new(), now: Clock.monotonic() }
+  for (name, scanned) in listeners {
+    drill.hub.enter(name)
+    drill.hub.scan(name, scanned)
+  }
+
+  drill
+}
+
+fn Drill.call_by(self, name: CallSign) -> Call {
+  @hub.floors.call_by(name) else panic("{name} isn't talking")
+}
+
+fn Drill.press(edit self, name: CallSign, channel: Channel) { _ = @hub.press(name, channel, @now) }
+
+fn Drill.release(edit self, name: CallSign) { @hub.release(name, @call_by(name).id, @now) }
+
+// Sends the speaker's next frame.
+fn Drill.say(edit self, name: CallSign) -> Map<CallSign, Outcome> {
+  call = @call_by(name)
+  @hub.relay(name, call.id, call.last_frame + 1, @now).outcomes
+}
+
+// Presses the key and sends a first frame.
+fn Drill.start(edit self, name: CallSign, channel: Channel) -> Map<CallSign, Outcome> {
+  @press(name, channel)
+  @say(name)
+}
+
+// CAT has just heard ANN's call on channel 2, which is in the middle of her list.
+fn after_a_call() -> Drill {
+  var drill = drill_with([("ANN", [1, 2, 3]), ("BOB", []), ("CAT", [1, 2, 3]), ("DAN", [])])
+  expect drill.start("ANN", 2)["CAT"] == :heard(1)
+  drill.release("ANN")
+  drill
+}
+
+test "a listener and the last speaker both linger for two seconds" {
+  var drill = after_a_call()
+  name: CallSign = each("ANN", "CAT")
+  expect drill.start("BOB", 3)[name] == :missed(:lingering(2))
+  drill.now += 1999ms
+  expect drill.say("BOB")[name] == :missed(:lingering(2))
+  drill.now += 1ms
+  expect drill.say("BOB")[name] is :heard(_)
+}
+
+test "a reply is heard from its first frame, over lower traffic that began sooner" {
+  var drill = after_a_call()
+  _ = drill.start("BOB", 3)
+  drill.now += 1s
+  expect drill.start("DAN", 2)["CAT"] == :heard(2)
+  expect drill.say("BOB")["CAT"] == :missed(:outranked("DAN", 2))
+}
+
+test "a higher channel doesn't wait for a linger" {
+  var drill = after_a_call()
+  expect drill.start("BOB", 1)["CAT"] == :heard(2)
+}
+
+test "a linger ends when its channel leaves the scan list" {
+  var drill = after_a_call()
+  drill.hub.scan("CAT", [3])
+  expect drill.start("BOB", 3)["CAT"] == :heard(2)
+}
+
+test "nobody lingers after a call that they weren't hearing" {
+  var drill = drill_with([("ANN", []), ("BOB", []), ("CAT", [1, 2])])
+  expect drill.start("BOB", 2)["CAT"] == :heard(1)
+  drill.press("ANN", 1)
+  expect drill.say("BOB")["CAT"] == :heard(1)
+  drill.release("ANN")
+  expect drill.say("BOB")["CAT"] == :heard(1)
+}
