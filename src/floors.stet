@@ -6,11 +6,14 @@ import ./refusals { Refusal }
 // A speaker whose laptop dies, or whose RELEASE is lost, mustn't keep the channel.
 const silence_limit = 3s
 
+pub type Kind = ordinary | emergency
+
 // One transmission, from the press of the talk key to its release.
 pub data Call {
   id: Int,
   speaker: CallSign,
   channel: Channel,
+  kind: Kind,
   last_active: MonotonicTime,
   last_frame: u32 = 0,  // Frames are numbered from 1.
 }
@@ -18,6 +21,10 @@ pub data Call {
 pub type Floors { pub readonly calls: Map<Channel, Call> = Map(), last_id: Int = 0 }
   // A channel has one speaker, since its call can only be kept under its own key.
   claim every key, call in @calls { key == call.channel }
+  // Nobody talks on two channels at once.
+  claim every key, call in @calls {
+    every other_key, other in @calls { key == other_key or call.speaker != other.speaker }
+  }
 
 pub fn Floors.new() -> Floors { Floors {} }
 
@@ -43,15 +50,20 @@ pub fn Floors.call_by(self, speaker: CallSign) -> read Call? {
 }
 
 // Returns the new call's id.
-pub fn Floors.grant(edit self, speaker: CallSign, channel: Channel, now: MonotonicTime) -> Int
-    fails Refusal {
+pub fn Floors.grant(
+  edit self,
+  speaker: CallSign,
+  channel: Channel,
+  kind: Kind,
+  now: MonotonicTime,
+) -> Int fails Refusal {
   claim succeeds == ((old self).call_by(speaker) is none and (old self).call_on(channel) is none)
   claim if fails { identical(self, old self) }
 
   if @call_by(speaker) is not none { fail :already_talking }
   if @call_on(channel) is not none { fail :channel_busy }
   @last_id += 1
-  @calls[channel] = Call { id: @last_id, speaker, channel, last_active: now }
+  @calls[channel] = Call { id: @last_id, speaker, channel, kind, last_active: now }
   @last_id
 }
 

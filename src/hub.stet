@@ -2,13 +2,13 @@
 // or the clock.
 import ./call_signs { CallSign }
 import ./channels { Channel }
-import ./floors { Call, Floors }
+import ./floors { Call, Floors, Kind }
 import ./refusals { Refusal }
 import ./scanners { Outcome, ScanList, Scanner }
 
 pub type Hub { scanners: Map<CallSign, Scanner> = Map(), floors: Floors = Floors.new() }
 
-pub type CutReason = silence | ended
+pub type CutReason = silence | emergency | ended
 
 // A call that the hub has ended, although its speaker may still be holding the key.
 pub data Cut { speaker: CallSign, call_id: Int, reason: CutReason }
@@ -30,10 +30,25 @@ pub fn Hub.scan(edit self, name: CallSign, take channels: ScanList) fails Refusa
   scanner.scan(channels)
 }
 
-// Returns the new call's id.
-pub fn Hub.press(edit self, speaker: CallSign, channel: Channel, now: MonotonicTime) -> Int
-    fails Refusal {
-  @floors.grant(speaker, channel, now)
+pub data Grant { call_id: Int, cuts: List<Cut> }
+
+// An emergency cuts off the ordinary calls in its way, which may include the speaker's own.
+pub fn Hub.press(
+  edit self,
+  speaker: CallSign,
+  channel: Channel,
+  kind: Kind,
+  now: MonotonicTime,
+) -> Grant fails Refusal {
+  var cuts = List<Cut>()
+  if kind is :emergency {
+    if @floors.call_by(speaker)?.kind == :emergency { fail :already_talking }
+    if @floors.call_on(channel)?.kind == :emergency { fail :channel_busy }
+    if @floors.call_by(speaker) is some(own) { cuts.push(@cut(own, :emergency, now)) }
+    if @floors.call_on(channel) is some(other) { cuts.push(@cut(other, :emergency, now)) }
+  }
+
+  Grant { call_id: @floors.grant(speaker, channel, kind, now), cuts }
 }
 
 // What became of a frame. Each listener has one outcome at most, so nobody is sent it twice.
@@ -73,9 +88,14 @@ pub fn Hub.release(edit self, speaker: CallSign, call_id: Int, now: MonotonicTim
 }
 
 pub fn Hub.cut_silent_calls(edit self, now: MonotonicTime) -> List<Cut> {
-  silent = @floors.silent_calls(now)
-  for call in silent { @end(call, now) }
-  silent.map(call => Cut { speaker: call.speaker, call_id: call.id, reason: :silence })
+  var cuts = List<Cut>()
+  for call in @floors.silent_calls(now) { cuts.push(@cut(call, :silence, now)) }
+  cuts
+}
+
+fn Hub.cut(edit self, call: Call, reason: CutReason, now: MonotonicTime) -> Cut {
+  @end(call, now)
+  Cut { speaker: call.speaker, call_id: call.id, reason }
 }
 
 fn Hub.end(edit self, call: Call, now: MonotonicTime) {

@@ -15,7 +15,9 @@ fn Drill.call_by(self, name: CallSign) -> Call {
   @hub.floors.call_by(name) else panic("{name} isn't talking")
 }
 
-fn Drill.press(edit self, name: CallSign, channel: Channel) { _ = @hub.press(name, channel, @now) }
+fn Drill.press(edit self, name: CallSign, channel: Channel, kind: Kind = :ordinary) {
+  _ = @hub.press(name, channel, kind, @now)
+}
 
 fn Drill.release(edit self, name: CallSign) { @hub.release(name, @call_by(name).id, @now) }
 
@@ -26,8 +28,13 @@ fn Drill.say(edit self, name: CallSign) -> Map<CallSign, Outcome> {
 }
 
 // Presses the key and sends a first frame.
-fn Drill.start(edit self, name: CallSign, channel: Channel) -> Map<CallSign, Outcome> {
-  @press(name, channel)
+fn Drill.start(
+  edit self,
+  name: CallSign,
+  channel: Channel,
+  kind: Kind = :ordinary,
+) -> Map<CallSign, Outcome> {
+  @press(name, channel, kind)
   @say(name)
 }
 
@@ -54,7 +61,7 @@ test "a reply is heard from its first frame, over lower traffic that began soone
   _ = drill.start("BOB", 3)
   drill.now += 1s
   expect drill.start("DAN", 2)["CAT"] == :heard(2)
-  expect drill.say("BOB")["CAT"] == :missed(:outranked("DAN", 2))
+  expect drill.say("BOB")["CAT"] == :missed(:outranked("DAN", 2, :ordinary))
 }
 
 test "a higher channel doesn't wait for a linger" {
@@ -75,4 +82,53 @@ test "nobody lingers after a call that they weren't hearing" {
   expect drill.say("BOB")["CAT"] == :heard(1)
   drill.release("ANN")
   expect drill.say("BOB")["CAT"] == :heard(1)
+}
+
+test "an emergency on the lowest channel takes over at its first frame" {
+  var drill = drill_with([("ANN", []), ("BOB", []), ("CAT", [1, 2, 3])])
+  expect drill.start("ANN", 1)["CAT"] == :heard(1)
+  drill.press("BOB", 3, :emergency)
+  expect drill.say("ANN")["CAT"] == :heard(1)
+  expect drill.say("BOB")["CAT"] == :heard(2)
+  expect drill.say("ANN")["CAT"] == :missed(:outranked("BOB", 3, :emergency))
+  drill.release("BOB")
+  expect drill.say("ANN")["CAT"] == :heard(3)
+}
+
+test "an emergency doesn't wait for a linger" {
+  var drill = after_a_call()
+  expect drill.start("BOB", 3, :emergency)["CAT"] == :heard(2)
+}
+
+test "someone who is talking hears emergencies, but never their own" {
+  var drill = drill_with([("ANN", [1, 2, 3]), ("BOB", []), ("CAT", [])])
+  expect drill.start("ANN", 1, each(Kind.all)).is_empty()
+  expect drill.start("BOB", 2)["ANN"] == :missed(:talking)
+  expect drill.start("CAT", 3, :emergency)["ANN"] == :heard(1)
+  expect drill.say("ANN").is_empty()
+}
+
+test "a listener's own order decides between two emergencies" {
+  var drill = drill_with([("ANN", []), ("BOB", []), ("CAT", [1, 2]), ("DAN", [2, 1])])
+  _ = drill.start("ANN", 1, :emergency)
+  outcomes = drill.start("BOB", 2, :emergency)
+  expect outcomes["CAT"] == :missed(:outranked("ANN", 1, :emergency))
+  expect outcomes["DAN"] == :heard(2)
+}
+
+test "a speaker can go straight from an ordinary call to an emergency" {
+  var drill = drill_with([("ANN", []), ("BOB", [])])
+  drill.press("ANN", 1)
+  drill.press("BOB", 2)
+  grant = drill.hub.press("ANN", 2, :emergency, drill.now)
+  expect grant.cuts.map(cut => cut.speaker) == ["ANN", "BOB"]
+  expect drill.press("ANN", 3, :emergency) fails :already_talking
+}
+
+test "a refused emergency cuts nobody off" {
+  var drill = drill_with([("ANN", []), ("BOB", [])])
+  drill.press("ANN", 1)
+  drill.press("BOB", 2, :emergency)
+  expect drill.press("ANN", 2, :emergency) fails :channel_busy
+  expect drill.hub.floors.calls.size == 2
 }

@@ -182,8 +182,12 @@ test "each listener hears the channel that's highest in their own list" {
     expect ann.ask("PRESS 1") == "OK 1" and bob.ask("PRESS 2") == "OK 2"
     expect bob.say(2, 1, "b1") == "" and ann.say(1, 1, "a1") == ""
     expect bob.say(2, 2, "b2") == "" and ann.say(1, 2, "a2") == ""
-    expect cat.heard() == ["AUDIO 1 BOB 2 2 1 b1", "AUDIO 2 ANN 1 1 1 a1", "AUDIO 2 ANN 1 1 2 a2"]
-    expect dan.heard() == ["AUDIO 1 BOB 2 2 1 b1", "AUDIO 1 BOB 2 2 2 b2"]
+    expect cat.heard() == [
+      "AUDIO 1 ordinary BOB 2 2 1 b1",
+      "AUDIO 2 ordinary ANN 1 1 1 a1",
+      "AUDIO 2 ordinary ANN 1 1 2 a2",
+    ]
+    expect dan.heard() == ["AUDIO 1 ordinary BOB 2 2 1 b1", "AUDIO 1 ordinary BOB 2 2 2 b2"]
     expect [ann, bob, eve].all(radio => radio.heard().is_empty())
   })
 }
@@ -194,7 +198,7 @@ test "a repeated or late frame is dropped, and one without the floor is refused"
     bob = scanning("BOB", "1")
     expect ann.ask("PRESS 1") == "OK 1"
     for number in [0, 1, 1, 3, 2, 3] { expect ann.say(1, number, "a") == "" }
-    expect bob.heard() == ["AUDIO 1 ANN 1 1 1 a", "AUDIO 1 ANN 1 1 3 a"]
+    expect bob.heard() == ["AUDIO 1 ordinary ANN 1 1 1 a", "AUDIO 1 ordinary ANN 1 1 3 a"]
 
     expect bob.say(1, 4, "b") == "CUT 1 ended\n"
     expect greet("stranger").say(1, 4, "s") == "CUT 1 ended\n"
@@ -224,7 +228,8 @@ test "audio is any 1,024 bytes, and passes through unchanged" {
     audio = List.filled_by(1024, i => u8.wrap(i + 11))
     expect ann.ask("PRESS 1") == "OK 1"
     _ = write_bytes(ann.socket, concat(["{ann.ticket} FRAME 1 1 ", audio]), 20ms)
-    expect write_bytes(bob.socket, [], 20ms).bytes() == concat(["AUDIO 1 ANN 1 1 1 ", audio])
+    expect write_bytes(bob.socket, [], 20ms).bytes()
+      == concat(["AUDIO 1 ordinary ANN 1 1 1 ", audio])
     expect ann.say(1, 2, "a".repeat(1025)) == "" and bob.heard().is_empty()
   })
 }
@@ -251,6 +256,19 @@ test "a listener lingers on the hub's own clock" {
     expect bob.say(2, 1, "too soon") == ""
     wait(600ms)
     expect bob.say(2, 2, "now") == ""
-    expect cat.heard() == ["AUDIO 1 ANN 1 1 1 over", "AUDIO 2 BOB 2 2 2 now"]
+    expect cat.heard() == ["AUDIO 1 ordinary ANN 1 1 1 over", "AUDIO 2 ordinary BOB 2 2 2 now"]
+  })
+}
+
+test "an emergency cuts off an ordinary speaker, who then hears it" {
+  with_hub(() => {
+    var ann = scanning("ANN", "1"), bob = log_in("BOB")
+    expect ann.ask("PRESS 1") == "OK 1" and bob.ask("EMERGENCY 1") == "OK 2"
+    expect ann.receive() == "CUT 1 emergency\n"
+    expect ann.say(1, 1, "chat") == "CUT 1 ended\n"
+    expect bob.say(2, 1, "help") == ""
+    expect ann.heard() == ["AUDIO 1 emergency BOB 1 2 1 help"]
+    expect ann.ask("PRESS 1") == "ERROR channel-busy"
+    expect ann.ask("EMERGENCY 1") == "ERROR channel-busy"
   })
 }

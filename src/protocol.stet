@@ -2,7 +2,7 @@
 import codec
 import ./call_signs { CallSign }
 import ./channels { Channel }
-import ./floors { Call }
+import ./floors { Call, Kind }
 import ./hub { CutReason }
 import ./refusals { Refusal }
 import ./scanners { ScanList }
@@ -62,7 +62,7 @@ pub type Command =
   | ping
   | bye
   | scan(ScanList)
-  | press(Channel)
+  | press(Channel, Kind)
   | release(call_id: Int)
 
 pub fn parse_command(text: [u8]) -> Command? {
@@ -72,7 +72,8 @@ pub fn parse_command(text: [u8]) -> Command? {
     ["PING"] => :ping
     ["BYE"] => :bye
     ["SCAN", ..] => :scan(try parse_scan_list(words[1..]))
-    ["PRESS", channel] => :press(try parse_channel(channel))
+    ["PRESS", channel] => :press(try parse_channel(channel), :ordinary)
+    ["EMERGENCY", channel] => :press(try parse_channel(channel), :emergency)
     ["RELEASE", call_id] => :release(try call_id.parse_digits(10))
     else => none
   }
@@ -96,7 +97,8 @@ pub fn answer_line(number: Int, answer: Answer) -> Text {
 }
 
 pub fn audio_datagram(turn: Int, call: Call, frame: Frame) -> List<u8> {
-  concat(["AUDIO {turn} {call.speaker} {call.channel} {call.id} {frame.number} ", frame.audio])
+  header = "AUDIO {turn} {call.kind.name} {call.speaker} {call.channel} {call.id} {frame.number} "
+  concat([header, frame.audio])
 }
 
 pub fn cut_line(call_id: Int, reason: CutReason) -> Text { "CUT {call_id} {reason.name}\n" }

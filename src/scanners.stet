@@ -1,7 +1,7 @@
 // Picks the one transmission that a listener hears.
 import ./call_signs { CallSign }
 import ./channels { Channel }
-import ./floors { Call, Floors }
+import ./floors { Call, Floors, Kind }
 
 const max_scanned = 32
 const linger_time = 2s
@@ -19,7 +19,7 @@ pub type Scanner {
   pub readonly turn: Int = 0,
 }
 
-pub type Reason = talking | outranked(by: CallSign, on: Channel) | lingering(on: Channel)
+pub type Reason = talking | outranked(by: CallSign, on: Channel, Kind) | lingering(on: Channel)
 pub type Outcome = heard(turn: Int) | missed(Reason)
 
 pub fn Scanner.new() -> Scanner { Scanner {} }
@@ -29,8 +29,16 @@ pub fn Scanner.scan(edit self, take channels: ScanList) { @channels = channels }
 // Returns the one channel that the listener is tuned to, if any. It doesn't depend on whose frame
 // has just arrived, which is what keeps two calls from being mixed.
 fn Scanner.tuned_channel(self, name: CallSign, floors: Floors, now: MonotonicTime) -> Channel? {
+  if @channels.first_where(channel => has_emergency(floors, channel, name)) is some(channel) {
+    return channel
+  }
+
   if floors.call_by(name) is not none { return none }
   @channels.first_where(channel => floors.on_air(channel) is not none or @lingers_on(channel, now))
+}
+
+fn has_emergency(floors: Floors, channel: Channel, listener: CallSign) -> Bool {
+  floors.on_air(channel) is some(call) and call.kind is :emergency and call.speaker != listener
 }
 
 fn Scanner.lingers_on(self, channel: Channel, now: MonotonicTime) -> Bool {
@@ -53,7 +61,7 @@ pub fn Scanner.obstacle(
   tuned = @tuned_channel(name, floors, now) else return :talking
   if tuned == call.channel { return none }
   other = floors.on_air(tuned) else return :lingering(tuned)
-  :outranked(other.speaker, other.channel)
+  :outranked(other.speaker, other.channel, other.kind)
 }
 
 // Returns the turn that the call's frames belong to.

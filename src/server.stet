@@ -31,7 +31,11 @@ pub fn Server.receive(
   message = protocol.parse_message(body) else return []
   edit session = @sessions.heard_from(sender, now)
   match message {
-    :command(number, text) => [line_to(sender, answer(edit @hub, edit session, number, text, now))]
+    :command(number, text) => {
+      var cuts = List<Cut>()
+      reply = answer(edit @hub, edit session, edit cuts, number, text, now)
+      [line_to(sender, reply)] + cuts.map(cut => @notice_of(cut))
+    }
     :frame(frame) => {
       speaker = session.call_sign else return [call_is_over(sender, frame)]
       @relay(sender, speaker, frame, now)
@@ -78,6 +82,7 @@ fn Server.notice_of(self, cut: Cut) -> Outgoing {
 fn answer(
   edit hub: Hub,
   edit session: Session,
+  edit cuts: List<Cut>,
   number: Int,
   text: [u8],
   now: MonotonicTime,
@@ -90,7 +95,7 @@ fn answer(
 
   reply = {
     command = protocol.parse_command(text) else fail Refusal.bad_command
-    protocol.answer_line(number, commands.run(edit hub, edit session, command, now))
+    protocol.answer_line(number, commands.run(edit hub, edit session, edit cuts, command, now))
   } catch refusal {
     protocol.error_line(number, refusal)
   }
