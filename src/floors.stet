@@ -1,6 +1,6 @@
-// Who has the floor on each channel.
+// Who has the floor on each channel. Joined channels share one floor.
 import ./call_signs { CallSign }
-import ./channels { Channel }
+import ./channels { Channel, Joins, Net }
 import ./refusals { Refusal }
 
 // A speaker whose laptop dies, or whose RELEASE is lost, mustn't keep the channel.
@@ -18,17 +18,22 @@ pub data Call {
   last_frame: u32 = 0,  // Frames are numbered from 1.
 }
 
-pub type Floors { pub readonly calls: Map<Channel, Call> = Map(), last_id: Int = 0 }
-  // A channel has one speaker, since its call can only be kept under its own key.
-  claim every key, call in @calls { key == call.channel }
+pub type Floors {
+  pub readonly joins: Joins = Joins.new(),
+  pub readonly calls: Map<Net, Call> = Map(),
+  last_id: Int = 0,
+}
+  // Joined channels have one speaker between them, since a call can only be kept under its net.
+  claim every net, call in @calls { net == @joins.net_of(call.channel) }
   // Nobody talks on two channels at once.
-  claim every key, call in @calls {
-    every other_key, other in @calls { key == other_key or call.speaker != other.speaker }
+  claim every net, call in @calls {
+    every other_net, other in @calls { net == other_net or call.speaker != other.speaker }
   }
 
 pub fn Floors.new() -> Floors { Floors {} }
 
-pub fn Floors.call_on(self, channel: Channel) -> read Call? { @calls.get(channel) }
+// Finds the call on this channel, or on one that's joined to it.
+pub fn Floors.call_on(self, channel: Channel) -> read Call? { @calls.get(@joins.net_of(channel)) }
 
 // A call only takes listeners from other channels once it has something for them to hear.
 pub fn Floors.on_air(self, channel: Channel) -> read Call? {
@@ -63,19 +68,34 @@ pub fn Floors.grant(
   if @call_by(speaker) is not none { fail :already_talking }
   if @call_on(channel) is not none { fail :channel_busy }
   @last_id += 1
-  @calls[channel] = Call { id: @last_id, speaker, channel, kind, last_active: now }
+  @calls[@joins.net_of(channel)] = Call { id: @last_id, speaker, channel, kind, last_active: now }
   @last_id
 }
 
 pub fn Floors.record_frame(edit self, channel: Channel, number: u32, now: MonotonicTime) {
   require @call_on(channel) is not none
 
-  edit call = @calls[channel]
+  edit call = @calls[@joins.net_of(channel)]
   call.last_frame = number
   call.last_active = now
 }
 
-pub fn Floors.free(edit self, channel: Channel) { @calls.swap_remove(channel) }
+pub fn Floors.free(edit self, channel: Channel) { @calls.swap_remove(@joins.net_of(channel)) }
+
+pub fn Floors.join(edit self, a: Channel, b: Channel) {
+  proved require @call_on(a) is none or @call_on(b) is none or @joins.are_joined(a, b)
+
+  moved = @calls.swap_remove(@joins.net_of(b))
+  @joins.join(a, b)
+  if moved is some(call) { @calls[@joins.net_of(call.channel)] = call }
+}
+
+// A call in progress stays with the channel that its speaker pressed.
+pub fn Floors.split(edit self, channel: Channel) {
+  moved = @calls.swap_remove(@joins.net_of(channel))
+  @joins.split(channel)
+  if moved is some(call) { @calls[@joins.net_of(call.channel)] = call }
+}
 
 pub fn Floors.silent_calls(self, now: MonotonicTime) -> List<Call> {
   @calls.filter_map((_, call) => if now - call.last_active >= silence_limit { call } else { none })

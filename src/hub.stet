@@ -8,7 +8,7 @@ import ./scanners { Outcome, ScanList, Scanner }
 
 pub type Hub { scanners: Map<CallSign, Scanner> = Map(), floors: Floors = Floors.new() }
 
-pub type CutReason = silence | emergency | ended
+pub type CutReason = silence | emergency | joined | ended
 
 // A call that the hub has ended, although its speaker may still be holding the key.
 pub data Cut { speaker: CallSign, call_id: Int, reason: CutReason }
@@ -71,7 +71,7 @@ pub fn Hub.relay(
 
   var outcomes = Map<CallSign, Outcome>()
   for name, edit scanner in @scanners {
-    if not scanner.wants(name, call) { continue }
+    if not scanner.wants(name, @floors, call) { continue }
     outcomes[name] = match scanner.obstacle(name, @floors, call, now) {
       some(reason) => :missed(reason)
       none => :heard(scanner.hear(call.id))
@@ -86,6 +86,30 @@ pub fn Hub.release(edit self, speaker: CallSign, call_id: Int, now: MonotonicTim
   if call.id != call_id { fail :not_talking }
   @end(call, now)
 }
+
+// If both sides have a speaker, one of them is cut off.
+pub fn Hub.join(edit self, a: Channel, b: Channel, now: MonotonicTime) -> List<Cut> fails Refusal {
+  var cuts = List<Cut>()
+  if @floors.joins.are_joined(a, b) { return cuts }
+  if @floors.call_on(a) is some(first) and @floors.call_on(b) is some(second) {
+    cuts.push(@cut(call_that_yields(first, second), :joined, now))
+  }
+
+  @floors.join(a, b)
+  cuts
+}
+
+// An emergency keeps the floor, or else the earlier call does.
+fn call_that_yields(a: Call, b: Call) -> Call fails Refusal {
+  match (a.kind, b.kind) {
+    (:emergency, :emergency) => fail :two_emergencies
+    (:emergency, :ordinary) => b
+    (:ordinary, :emergency) => a
+    (:ordinary, :ordinary) => if a.id > b.id { a } else { b }
+  }
+}
+
+pub fn Hub.split(edit self, channel: Channel) { @floors.split(channel) }
 
 pub fn Hub.cut_silent_calls(edit self, now: MonotonicTime) -> List<Cut> {
   var cuts = List<Cut>()

@@ -21,6 +21,11 @@ fn Drill.press(edit self, name: CallSign, channel: Channel, kind: Kind = :ordina
 
 fn Drill.release(edit self, name: CallSign) { @hub.release(name, @call_by(name).id, @now) }
 
+// Returns the speakers who were cut off.
+fn Drill.join(edit self, a: Channel, b: Channel) -> List<CallSign> {
+  @hub.join(a, b, @now).map(cut => cut.speaker)
+}
+
 // Sends the speaker's next frame.
 fn Drill.say(edit self, name: CallSign) -> Map<CallSign, Outcome> {
   call = @call_by(name)
@@ -131,4 +136,47 @@ test "a refused emergency cuts nobody off" {
   drill.press("BOB", 2, :emergency)
   expect drill.press("ANN", 2, :emergency) fails :channel_busy
   expect drill.hub.floors.calls.size == 2
+}
+
+test "channels joined in a ring share one floor, and a frame comes once and not to its speaker" {
+  var drill = drill_with([("ANN", [3, 2, 1]), ("BOB", [3]), ("CAT", [1, 2, 3]), ("DAN", [4])])
+  expect drill.join(1, 2) + drill.join(2, 3) + drill.join(3, 1) == []
+  expect drill.start("ANN", 1) == Map.of_pairs([("BOB", :heard(1)), ("CAT", :heard(1))])
+  expect drill.press("BOB", 3) fails :channel_busy
+}
+
+test "a joined call ranks as the listener's best channel that carries it" {
+  var drill = drill_with([("ANN", []), ("BOB", []), ("CAT", [1, 2, 3])])
+  _ = drill.start("BOB", 2)
+  expect drill.start("ANN", 3)["CAT"] is :missed(_)
+  _ = drill.join(1, 3)
+  expect drill.say("ANN")["CAT"] == :heard(2)
+  expect drill.say("BOB")["CAT"] == :missed(:outranked("ANN", 3, :ordinary))
+}
+
+test "joining two busy channels cuts off the later call, unless it's an emergency" {
+  var drill = drill_with([("ANN", []), ("BOB", [])])
+  (later, loser): (Kind, CallSign) = each((:ordinary, "BOB"), (:emergency, "ANN"))
+  (a, b): (Channel, Channel) = each((1, 2), (2, 1))
+  drill.press("ANN", 1)
+  drill.press("BOB", 2, later)
+  expect drill.join(a, b) == [loser]
+  expect drill.hub.floors.calls.size == 1 and drill.hub.floors.call_by(loser) is none
+}
+
+test "two emergencies can't be joined" {
+  var drill = drill_with([("ANN", []), ("BOB", [])])
+  drill.press("ANN", 1, :emergency)
+  drill.press("BOB", 2, :emergency)
+  expect drill.join(1, 2) fails :two_emergencies
+  expect drill.hub.floors.calls.size == 2 and not drill.hub.floors.joins.are_joined(1, 2)
+}
+
+test "after a split, a call carries on where its speaker pressed" {
+  var drill = drill_with([("ANN", []), ("BOB", [1]), ("CAT", [2])])
+  _ = drill.join(1, 2)
+  expect drill.start("ANN", 1).size == 2
+  drill.hub.split(each(1, 2))
+  expect drill.say("ANN").keys() == ["BOB"]
+  drill.press("CAT", 2)
 }

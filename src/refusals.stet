@@ -7,4 +7,5 @@ pub table Refusal   | word: Str {
   channel_busy      | "channel-busy"
   already_talking   | "already-talking"
   not_talking       | "not-talking"
+  two_emergencies   | "two-emergencies"
 }

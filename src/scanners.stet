@@ -34,20 +34,22 @@ fn Scanner.tuned_channel(self, name: CallSign, floors: Floors, now: MonotonicTim
   }
 
   if floors.call_by(name) is not none { return none }
-  @channels.first_where(channel => floors.on_air(channel) is not none or @lingers_on(channel, now))
+  @channels.first_where(
+    channel => floors.on_air(channel) is not none or @lingers_on(floors, channel, now)
+  )
 }
 
 fn has_emergency(floors: Floors, channel: Channel, listener: CallSign) -> Bool {
   floors.on_air(channel) is some(call) and call.kind is :emergency and call.speaker != listener
 }
 
-fn Scanner.lingers_on(self, channel: Channel, now: MonotonicTime) -> Bool {
-  @focus is :lingering(held, until) and held == channel and now < until
+fn Scanner.lingers_on(self, floors: Floors, channel: Channel, now: MonotonicTime) -> Bool {
+  @focus is :lingering(held, until) and floors.joins.are_joined(held, channel) and now < until
 }
 
 // Whether this listener is owed the call's frames, or else a reason for missing them.
-pub fn Scanner.wants(self, name: CallSign, call: Call) -> Bool {
-  name != call.speaker and @channels.has(call.channel)
+pub fn Scanner.wants(self, name: CallSign, floors: Floors, call: Call) -> Bool {
+  name != call.speaker and @channels.any(channel => floors.joins.are_joined(channel, call.channel))
 }
 
 // Returns what keeps the listener from hearing a call that they want, if anything does.
@@ -59,7 +61,7 @@ pub fn Scanner.obstacle(
   now: MonotonicTime,
 ) -> Reason? {
   tuned = @tuned_channel(name, floors, now) else return :talking
-  if tuned == call.channel { return none }
+  if floors.joins.are_joined(tuned, call.channel) { return none }
   other = floors.on_air(tuned) else return :lingering(tuned)
   :outranked(other.speaker, other.channel, other.kind)
 }
