@@ -1,8 +1,9 @@
 // Carries out a radio's commands.
 import ./hub { Cut, Hub }
+import ./instructors
 import ./protocol { Answer, Command }
 import ./refusals { Refusal }
-import ./sessions { Session }
+import ./sessions { Login, Session }
 
 // Adds any calls that the command cuts off to `cuts`.
 pub fn run(
@@ -12,19 +13,22 @@ pub fn run(
   command: Command,
   now: MonotonicTime,
 ) -> Answer fails Refusal {
-  name = session.call_sign else {
-    :log_in(wanted) = command else fail :not_logged_in
-    hub.enter(wanted)
-    session.call_sign = wanted
+  login = session.login else {
+    :log_in(call_sign, key) = command else fail :not_logged_in
+    role = instructors.role_for(session.peer, key)
+    hub.enter(call_sign)
+    session.login = Login { call_sign, role }
     return :done
   }
 
+  if login.role is :volunteer and needs_instructor(command) { fail :not_instructor }
+  name = login.call_sign
   match command {
-    :log_in(_) => fail :already_logged_in
+    :log_in(_, _) => fail :already_logged_in
     :ping => {}
     :bye => {
       hub.leave(name, now)
-      session.call_sign = none
+      session.login = none
     }
     :scan(channels) => hub.scan(name, channels)
     :press(channel, kind) => {
@@ -33,7 +37,17 @@ pub fn run(
       return :granted(grant.call_id)
     }
     :release(call_id) => hub.release(name, call_id, now)
+    :join(a, b) => cuts.extend(hub.join(a, b, now))
+    :split(channel) => hub.split(channel)
+    :list_joined(channel) => return :joined(hub.joined_with(channel))
   }
 
   :done
+}
+
+fn needs_instructor(command: Command) -> Bool {
+  match command {
+    :join(_, _) | :split(_) => true
+    :log_in(_, _) | :ping | :bye | :scan(_) | :press(_, _) | :release(_) | :list_joined(_) => false
+  }
 }

@@ -111,6 +111,10 @@ fn call_that_yields(a: Call, b: Call) -> Call fails Refusal {
 
 pub fn Hub.split(edit self, channel: Channel) { @floors.split(channel) }
 
+pub fn Hub.joined_with(self, channel: Channel) -> List<Channel> {
+  @floors.joins.joined_with(channel)
+}
+
 pub fn Hub.cut_silent_calls(edit self, now: MonotonicTime) -> List<Cut> {
   var cuts = List<Cut>()
   for call in @floors.silent_calls(now) { cuts.push(@cut(call, :silence, now)) }

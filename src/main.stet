@@ -1,4 +1,4 @@
-// radio-hub --listen HOST:PORT
+// INSTRUCTOR_KEY=KEY radio-hub --listen HOST:PORT
 //
 // A UDP hub for radio practice. README.md has the protocol.
 
@@ -10,6 +10,7 @@ import io
 import net
 import serving
 import tasks
+import ./instructors
 import ./protocol
 import ./server { Outgoing, Server }
 
@@ -55,6 +56,10 @@ fn main() -> u8 {
   _serving = serving.begin()
   socket = net.listen_udp(listen.host, listen.port) catch e {
     return io.report(1, "radio-hub: {e}")
+  }
+
+  if not instructors.has_key() {
+    Log.line("INSTRUCTOR_KEY isn't set, so there are no instructors")
   }
 
   Console.line("listening on {listen}")

@@ -4,8 +4,10 @@ import server/scenarios { checkpoint, send_sigterm, udp_connect_to, wait, write_
 
 with scenarios
 
+const key = "correct-horse-battery"
+
 fn with_hub(scene: fn()) {
-  scenarios.run(main, settings: ["--listen", "127.0.0.1:8090"], scene)
+  scenarios.run(main, settings: ["--listen", "127.0.0.1:8090", "INSTRUCTOR_KEY={key}"], scene)
 }
 
 // Sends a datagram from the named socket, unless it's empty, and returns the next one that arrives
@@ -57,6 +59,12 @@ fn scanning(name: Str, channels: Str) -> Radio {
 fn log_in(name: Str) -> Radio {
   var radio = greet(name)
   expect radio.ask("LOGIN {name}") == "OK"
+  radio
+}
+
+fn instructor() -> Radio {
+  var radio = greet("chief")
+  expect radio.ask("LOGIN CHIEF {key}") == "OK"
   radio
 }
 
@@ -270,5 +278,50 @@ test "an emergency cuts off an ordinary speaker, who then hears it" {
     expect ann.heard() == ["AUDIO 1 emergency BOB 1 2 1 help"]
     expect ann.ask("PRESS 1") == "ERROR channel-busy"
     expect ann.ask("EMERGENCY 1") == "ERROR channel-busy"
+  })
+}
+
+test "an instructor joins two busy channels, and splits them again" {
+  with_hub(() => {
+    var chief = instructor(), ann = log_in("ANN"), bob = log_in("BOB"), cat = scanning("CAT", "2 1")
+    expect ann.ask("PRESS 1") == "OK 1" and bob.ask("PRESS 2") == "OK 2"
+    expect chief.ask("JOIN 1 2") == "OK"
+    expect bob.heard() == ["CUT 2 joined\n"]
+    expect ann.say(1, 1, "a") == "" and cat.heard() == ["AUDIO 1 ordinary ANN 1 1 1 a"]
+    expect cat.ask("JOINED 2") == "OK 1 2"
+    expect chief.ask("SPLIT 1") == "OK" and cat.ask("JOINED 2") == "OK 2"
+    expect bob.ask("PRESS 2") == "OK 3"
+  })
+}
+
+test "a volunteer can't join or split, even in an instructor's old session" {
+  with_hub(() => {
+    var chief = instructor()
+    expect chief.ask("JOIN 1 2") == "OK"
+    expect chief.ask("BYE") == "OK" and chief.ask("LOGIN CHIEF") == "OK"
+    expect chief.ask("JOIN 1 3") == "ERROR not-instructor"
+    expect chief.ask("SPLIT 1") == "ERROR not-instructor"
+    expect chief.ask("JOINED 1") == "OK 1 2"
+  })
+}
+
+test "guessing at the instructors' key is slowed down, and the key is never logged" {
+  with_hub(() => {
+    since = checkpoint()
+    var guesser = greet("guesser")
+    replies = List.filled_by(40, i => guesser.ask("LOGIN CHIEF guess-{i}"))
+    expect replies[0] == "ERROR wrong-key" and replies.has("ERROR try-later")
+    expect guesser.ask("PING") == "ERROR not-logged-in"
+    wait(5s)
+    _ = instructor()
+    expect not since.was_logged(key)
+  })
+}
+
+test "without a key, nobody is an instructor" {
+  scenarios.run(main, settings: ["--listen", "127.0.0.1:8090"], () => {
+    var radio = greet("chief")
+    expect radio.ask("LOGIN CHIEF {key}") == "ERROR wrong-key"
+    expect radio.ask("LOGIN CHIEF") == "OK" and radio.ask("JOIN 1 2") == "ERROR not-instructor"
   })
 }

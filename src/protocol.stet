@@ -58,23 +58,30 @@ fn parse_frame(bytes: [u8]) -> Frame? {
 fn parse_frame_number(digits: [u8]) -> u32? { u32.of(try digits.parse_digits(10)) }
 
 pub type Command =
-  | log_in(CallSign)
+  | log_in(CallSign, key: Text?)
   | ping
   | bye
   | scan(ScanList)
   | press(Channel, Kind)
   | release(call_id: Int)
+  | join(Channel, Channel)
+  | split(Channel)
+  | list_joined(Channel)
 
 pub fn parse_command(text: [u8]) -> Command? {
   words = (try text.utf8()).words().list()
   match words {
-    ["LOGIN", name] => :log_in(try call_signs.parse(name))
+    ["LOGIN", name] => :log_in(try call_signs.parse(name), none)
+    ["LOGIN", name, key] => :log_in(try call_signs.parse(name), key)
     ["PING"] => :ping
     ["BYE"] => :bye
     ["SCAN", ..] => :scan(try parse_scan_list(words[1..]))
     ["PRESS", channel] => :press(try parse_channel(channel), :ordinary)
     ["EMERGENCY", channel] => :press(try parse_channel(channel), :emergency)
     ["RELEASE", call_id] => :release(try call_id.parse_digits(10))
+    ["JOIN", a, b] => :join(try parse_channel(a), try parse_channel(b))
+    ["SPLIT", channel] => :split(try parse_channel(channel))
+    ["JOINED", channel] => :list_joined(try parse_channel(channel))
     else => none
   }
 }
@@ -87,12 +94,13 @@ fn parse_scan_list(words: [Str]) -> ScanList? {
   ScanList.of(channels)
 }
 
-pub type Answer = done | granted(call_id: Int)
+pub type Answer = done | granted(call_id: Int) | joined(List<Channel>)
 
 pub fn answer_line(number: Int, answer: Answer) -> Text {
   match answer {
     :done => "{number} OK\n"
     :granted(call_id) => "{number} OK {call_id}\n"
+    :joined(joined) => "{number} OK {joined.map(channel => "{channel}").join(" ")}\n"
   }
 }
 

@@ -4,6 +4,9 @@ pub table Refusal   | word: Str {
   not_logged_in     | "not-logged-in"
   already_logged_in | "already-logged-in"
   call_sign_taken   | "call-sign-taken"
+  wrong_key         | "wrong-key"
+  try_later         | "try-later"
+  not_instructor    | "not-instructor"
   channel_busy      | "channel-busy"
   already_talking   | "already-talking"
   not_talking       | "not-talking"

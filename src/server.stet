@@ -37,7 +37,7 @@ pub fn Server.receive(
       [line_to(sender, reply)] + cuts.map(cut => @notice_of(cut))
     }
     :frame(frame) => {
-      speaker = session.call_sign else return [call_is_over(sender, frame)]
+      speaker = session.login?.call_sign else return [call_is_over(sender, frame)]
       @relay(sender, speaker, frame, now)
     }
   }
@@ -58,7 +58,7 @@ fn Server.relay(
   }
 
   @sessions.by_peer.filter_map((peer, session) => {
-    :heard(turn) = try relay.outcomes.get(try session.call_sign) else return none
+    :heard(turn) = try relay.outcomes.get(try session.login?.call_sign) else return none
     Outgoing { to: peer, bytes: protocol.audio_datagram(turn, relay.call, frame) }
   })
 }

@@ -1,15 +1,19 @@
 // What the hub remembers about each address: who is there, and their latest command.
 import net
 import ./call_signs { CallSign }
+import ./instructors { Role }
 
 // A laptop that has gone flat or out of range doesn't say goodbye.
 const idle_limit = 30s
 
 data Answered { number: Int, command: List<u8>, reply: Text }
 
+pub data Login { call_sign: CallSign, role: Role }
+
 // A session outlasts its BYE, so that a late copy of its LOGIN can't bring it back.
 pub type Session {
-  pub call_sign: CallSign? = none,
+  pub readonly peer: net.Peer,
+  pub login: Login? = none,
   last_heard: MonotonicTime,
   latest: Answered? = none,
 }
@@ -36,14 +40,14 @@ pub fn Sessions.new() -> Sessions { Sessions {} }
 
 // Notes that the peer is still there, and opens a session for it if it has none.
 pub fn Sessions.heard_from(edit self, peer: net.Peer, now: MonotonicTime) -> edit Session {
-  edit session = @by_peer.get_or_insert(peer, Session { last_heard: now })
+  edit session = @by_peer.get_or_insert(peer, Session { peer, last_heard: now })
   session.last_heard = now
   session
 }
 
 pub fn Sessions.peer_of(self, name: CallSign) -> net.Peer? {
   for peer, session in @by_peer {
-    if session.call_sign == name { return peer }
+    if session.login?.call_sign == name { return peer }
   }
 
   none
@@ -51,8 +55,12 @@ pub fn Sessions.peer_of(self, name: CallSign) -> net.Peer? {
 
 // Forgets the idle sessions, and returns the call signs that they had.
 pub fn Sessions.expire(edit self, now: MonotonicTime) -> List<CallSign> {
-  gone =
-    @by_peer.filter_map((_, session) => if session.is_idle(now) { session.call_sign } else { none })
+  gone = @by_peer.filter_map((_, session) => if session.is_idle(now) {
+    session.login?.call_sign
+  } else {
+    none
+  })
+
   @by_peer.retain((_, session) => not session.is_idle(now))
   gone
 }
