@@ -1,4 +1,5 @@
 // Carries out a radio's commands.
+import ./debriefs { Debrief }
 import ./hub { Cut, Hub }
 import ./instructors
 import ./protocol { Answer, Command }
@@ -8,6 +9,7 @@ import ./sessions { Login, Session }
 // Adds any calls that the command cuts off to `cuts`.
 pub fn run(
   edit hub: Hub,
+  edit debrief: Debrief,
   edit session: Session,
   edit cuts: List<Cut>,
   command: Command,
@@ -36,7 +38,11 @@ pub fn run(
       cuts.extend(grant.cuts)
       return :granted(grant.call_id)
     }
-    :release(call_id) => hub.release(name, call_id, now)
+    :release(call_id, last_frame) => {
+      if hub.release(name, call_id, last_frame, now) is some(loss) {
+        debrief.record_loss(loss, Clock.now())
+      }
+    }
     :join(a, b) => cuts.extend(hub.join(a, b, now))
     :split(channel) => hub.split(channel)
     :list_joined(channel) => return :joined(hub.joined_with(channel))
@@ -48,6 +54,7 @@ pub fn run(
 fn needs_instructor(command: Command) -> Bool {
   match command {
     :join(_, _) | :split(_) => true
-    :log_in(_, _) | :ping | :bye | :scan(_) | :press(_, _) | :release(_) | :list_joined(_) => false
+    :log_in(_, _) | :ping | :bye | :scan(_) | :press(_, _) | :release(_, _) | :list_joined(_) =>
+      false
   }
 }

@@ -51,8 +51,24 @@ pub fn Hub.press(
   Grant { call_id: @floors.grant(speaker, channel, kind, now), cuts }
 }
 
+pub data Frames { first: u32, last: u32 } where first <= last
+
+pub fn Frames.count(self) -> Int { Int(@last) - Int(@first) + 1 }
+
+// Frames that a speaker sent but the hub didn't get in time, and the listeners who wanted them.
+pub data Loss { call: Call, frames: Frames, listeners: List<CallSign> }
+
+// Returns what's missing from a call, given that its speaker has sent up to `last_sent`.
+fn Hub.loss(self, call: Call, last_sent: u32) -> Loss? {
+  if last_sent <= call.last_frame { return none }
+  listeners: List<CallSign> = @scanners.filter_map(
+    (name, scanner) => if scanner.wants(name, @floors, call) { name } else { none }
+  )
+  Loss { call, frames: Frames { first: call.last_frame + 1, last: last_sent }, listeners }
+}
+
 // What became of a frame. Each listener has one outcome at most, so nobody is sent it twice.
-pub data Relay { call: Call, outcomes: Map<CallSign, Outcome> }
+pub data Relay { call: Call, number: u32, outcomes: Map<CallSign, Outcome>, loss: Loss? }
 
 pub type FrameRefusal = no_such_call | not_new
 
@@ -78,13 +94,22 @@ pub fn Hub.relay(
     }
   }
 
-  Relay { call, outcomes }
+  Relay { call, number, outcomes, loss: @loss(call, number - 1) }
 }
 
-pub fn Hub.release(edit self, speaker: CallSign, call_id: Int, now: MonotonicTime) fails Refusal {
+// No later frame would show a gap at the end of a call, so the speaker says which was the last.
+pub fn Hub.release(
+  edit self,
+  speaker: CallSign,
+  call_id: Int,
+  last_sent: u32,
+  now: MonotonicTime,
+) -> Loss? fails Refusal {
   call = @floors.call_by(speaker) else fail :not_talking
   if call.id != call_id { fail :not_talking }
+  loss = @loss(call, last_sent)
   @end(call, now)
+  loss
 }
 
 // If both sides have a speaker, one of them is cut off.

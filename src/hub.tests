@@ -19,7 +19,10 @@ fn Drill.press(edit self, name: CallSign, channel: Channel, kind: Kind = :ordina
   _ = @hub.press(name, channel, kind, @now)
 }
 
-fn Drill.release(edit self, name: CallSign) { @hub.release(name, @call_by(name).id, @now) }
+fn Drill.release(edit self, name: CallSign) {
+  call = @call_by(name)
+  expect @hub.release(name, call.id, call.last_frame, @now) is none
+}
 
 // Returns the speakers who were cut off.
 fn Drill.join(edit self, a: Channel, b: Channel) -> List<CallSign> {
@@ -179,4 +182,13 @@ test "after a split, a call carries on where its speaker pressed" {
   drill.hub.split(each(1, 2))
   expect drill.say("ANN").keys() == ["BOB"]
   drill.press("CAT", 2)
+}
+
+test "a gap in a call's numbers is a loss for those who scan it, even at the end" {
+  var drill = drill_with([("ANN", [1]), ("BOB", [1]), ("CAT", [2])])
+  drill.press("ANN", 1)
+  gap = drill.hub.relay("ANN", 1, 3, drill.now).loss
+  expect gap?.frames == Frames { first: 1, last: 2 } and gap?.listeners == ["BOB"]
+  expect drill.hub.relay("ANN", 1, 4, drill.now).loss is none
+  expect drill.hub.release("ANN", 1, 5, drill.now)?.frames == Frames { first: 5, last: 5 }
 }

@@ -150,9 +150,9 @@ test "a channel has one speaker, and a speaker has one channel" {
     expect ann.ask("PRESS 1") == "OK 1"
     expect ann.ask("PRESS 2") == "ERROR already-talking"
     expect bob.ask("PRESS 1") == "ERROR channel-busy"
-    expect bob.ask("RELEASE 1") == "ERROR not-talking"
-    expect ann.ask("RELEASE 7") == "ERROR not-talking"
-    expect ann.ask("RELEASE 1") == "OK"
+    expect bob.ask("RELEASE 1 0") == "ERROR not-talking"
+    expect ann.ask("RELEASE 7 0") == "ERROR not-talking"
+    expect ann.ask("RELEASE 1 0") == "OK"
     expect bob.ask("PRESS 1") == "OK 2"
     expect bob.ask("BYE") == "OK"
     expect ann.ask("PRESS 1") == "OK 3"
@@ -210,7 +210,7 @@ test "a repeated or late frame is dropped, and one without the floor is refused"
 
     expect bob.say(1, 4, "b") == "CUT 1 ended\n"
     expect greet("stranger").say(1, 4, "s") == "CUT 1 ended\n"
-    expect ann.ask("RELEASE 1") == "OK" and ann.ask("PRESS 1") == "OK 2"
+    expect ann.ask("RELEASE 1 3") == "OK" and ann.ask("PRESS 1") == "OK 2"
     expect ann.say(1, 4, "a") == "CUT 1 ended\n"
     expect bob.heard().is_empty()
   })
@@ -225,7 +225,7 @@ test "frames keep a call going" {
       expect ann.say(1, number, "a") == ""
     }
 
-    expect ann.ask("RELEASE 1") == "OK"
+    expect ann.ask("RELEASE 1 20") == "OK"
   })
 }
 
@@ -259,7 +259,7 @@ test "a listener lingers on the hub's own clock" {
     var ann = log_in("ANN"), bob = log_in("BOB")
     cat = scanning("CAT", "1 2")
     expect ann.ask("PRESS 1") == "OK 1" and bob.ask("PRESS 2") == "OK 2"
-    expect ann.say(1, 1, "over") == "" and ann.ask("RELEASE 1") == "OK"
+    expect ann.say(1, 1, "over") == "" and ann.ask("RELEASE 1 1") == "OK"
     wait(1.5s)
     expect bob.say(2, 1, "too soon") == ""
     wait(600ms)

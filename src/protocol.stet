@@ -63,7 +63,7 @@ pub type Command =
   | bye
   | scan(ScanList)
   | press(Channel, Kind)
-  | release(call_id: Int)
+  | release(call_id: Int, last_frame: u32)
   | join(Channel, Channel)
   | split(Channel)
   | list_joined(Channel)
@@ -78,7 +78,8 @@ pub fn parse_command(text: [u8]) -> Command? {
     ["SCAN", ..] => :scan(try parse_scan_list(words[1..]))
     ["PRESS", channel] => :press(try parse_channel(channel), :ordinary)
     ["EMERGENCY", channel] => :press(try parse_channel(channel), :emergency)
-    ["RELEASE", call_id] => :release(try call_id.parse_digits(10))
+    ["RELEASE", call_id, last] =>
+      :release(try call_id.parse_digits(10), try parse_frame_number(last))
     ["JOIN", a, b] => :join(try parse_channel(a), try parse_channel(b))
     ["SPLIT", channel] => :split(try parse_channel(channel))
     ["JOINED", channel] => :list_joined(try parse_channel(channel))

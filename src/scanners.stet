@@ -19,7 +19,13 @@ pub type Scanner {
   pub readonly turn: Int = 0,
 }
 
-pub type Reason = talking | outranked(by: CallSign, on: Channel, Kind) | lingering(on: Channel)
+// Why a listener missed a frame. One that's `lost` never reached the hub, or came too late.
+pub type Reason =
+  | lost
+  | talking
+  | outranked(by: CallSign, on: Channel, Kind)
+  | lingering(on: Channel)
+
 pub type Outcome = heard(turn: Int) | missed(Reason)
 
 pub fn Scanner.new() -> Scanner { Scanner {} }

@@ -2,6 +2,7 @@
 import net
 import ./call_signs { CallSign }
 import ./commands
+import ./debriefs { Debrief }
 import ./hub { Cut, Hub }
 import ./protocol { Frame }
 import ./refusals { Refusal }
@@ -10,10 +11,15 @@ import ./tickets
 
 pub data Outgoing { to: net.Peer, bytes: List<u8> }
 
-pub type Server { issuer: tickets.Issuer, sessions: Sessions, hub: Hub }
+pub type Server { issuer: tickets.Issuer, sessions: Sessions, hub: Hub, debrief: Debrief }
 
 pub fn Server.new() -> Server {
-  Server { issuer: tickets.Issuer.new(), sessions: Sessions.new(), hub: Hub.new() }
+  Server {
+    issuer: tickets.Issuer.new(),
+    sessions: Sessions.new(),
+    hub: Hub.new(),
+    debrief: Debrief.new(),
+  }
 }
 
 // Whatever isn't in the protocol gets no answer, so two hubs can't be set answering each other.
@@ -33,7 +39,7 @@ pub fn Server.receive(
   match message {
     :command(number, text) => {
       var cuts = List<Cut>()
-      reply = answer(edit @hub, edit session, edit cuts, number, text, now)
+      reply = answer(edit @hub, edit @debrief, edit session, edit cuts, number, text, now)
       [line_to(sender, reply)] + cuts.map(cut => @notice_of(cut))
     }
     :frame(frame) => {
@@ -57,6 +63,7 @@ fn Server.relay(
     }
   }
 
+  @debrief.record_relay(relay, Clock.now())
   @sessions.by_peer.filter_map((peer, session) => {
     :heard(turn) = try relay.outcomes.get(try session.login?.call_sign) else return none
     Outgoing { to: peer, bytes: protocol.audio_datagram(turn, relay.call, frame) }
@@ -81,6 +88,7 @@ fn Server.notice_of(self, cut: Cut) -> Outgoing {
 
 fn answer(
   edit hub: Hub,
+  edit debrief: Debrief,
   edit session: Session,
   edit cuts: List<Cut>,
   number: Int,
@@ -95,7 +103,10 @@ fn answer(
 
   reply = {
     command = protocol.parse_command(text) else fail Refusal.bad_command
-    protocol.answer_line(number, commands.run(edit hub, edit session, edit cuts, command, now))
+    protocol.answer_line(
+      number,
+      commands.run(edit hub, edit debrief, edit session, edit cuts, command, now),
+    )
   } catch refusal {
     protocol.error_line(number, refusal)
   }

@@ -1,0 +1,100 @@
+// The record of what each listener missed, and why. It outlasts their sessions.
+import ./call_signs { CallSign }
+import ./channels { Channel }
+import ./floors { Call, Kind }
+import ./hub { Frames, Loss, Relay }
+import ./scanners { Reason }
+
+const default_max_lines = 250_000
+
+// Five of the longest lines fit in a datagram.
+const lines_per_page = 5
+
+// A search for one listener's lines stops this far on, so that it can't hold up the audio.
+const max_searched = 10_000
+
+// There's one line for each of these, so a patchy link doesn't bury the rest of the debrief.
+pub data Subject { listener: CallSign, call_id: Int, reason: Reason }
+
+// `count` of the frames from `first` to `last` were missed.
+pub data Tally {
+  at: Moment,
+  speaker: CallSign,
+  channel: Channel,
+  kind: Kind,
+  first: u32,
+  last: u32,
+  count: Int = 0,
+}
+
+pub type Debrief {
+  max_lines: Size,
+  lines: Map<Subject, Tally> = Map(),  // in the order that the misses began
+  pub readonly is_complete: Bool = true,
+}
+  claim @lines.size <= @max_lines
+
+pub fn Debrief.new(max_lines: Size = default_max_lines) -> Debrief { Debrief { max_lines } }
+
+pub fn Debrief.clear(edit self) { self = Debrief.new(@max_lines) }
+
+pub fn Debrief.record_relay(edit self, relay: Relay, at: Moment) {
+  if relay.loss is some(loss) { @record_loss(loss, at) }
+  for listener, outcome in relay.outcomes {
+    if outcome is :missed(reason) {
+      @record(listener, relay.call, reason, Frames { first: relay.number, last: relay.number }, at)
+    }
+  }
+}
+
+pub fn Debrief.record_loss(edit self, loss: Loss, at: Moment) {
+  for listener in loss.listeners { @record(listener, loss.call, :lost, loss.frames, at) }
+}
+
+// A full debrief keeps its old lines, so that nobody can erase them by making more.
+fn Debrief.record(
+  edit self,
+  listener: CallSign,
+  call: Call,
+  reason: Reason,
+  frames: Frames,
+  at: Moment,
+) {
+  subject = Subject { listener, call_id: call.id, reason }
+  if not @lines.has(subject) {
+    if @lines.size == @max_lines {
+      @is_complete = false
+      return
+    }
+
+    Call { speaker, channel, kind, .. } = call
+    @lines[subject] = Tally { at, speaker, channel, kind, first: frames.first, last: frames.last }
+  }
+
+  edit tally = @lines[subject]
+  tally.last = frames.last
+  tally.count = tally.count.checked_add(frames.count()) else panic("a frame is only counted once")
+}
+
+pub type Whose = everyone | only(CallSign)
+
+// `next` is where the next page starts, or none after the last.
+pub data Page { lines: List<(Subject, Tally)>, next: Int?, is_complete: Bool }
+
+pub fn Debrief.page(self, whose: Whose, from: Size) -> Page {
+  var lines = List<(Subject, Tally)>(), position = from
+  while position < @lines.size and lines.size < lines_per_page and position - from < max_searched {
+    subject = @lines.key_at(position)
+    if whose is :everyone or whose == :only(subject.listener) {
+      lines.push((subject, @lines.value_at(position)))
+    }
+
+    position += 1
+  }
+
+  Page {
+    lines,
+    next: if position < @lines.size { position } else { none },
+    is_complete: @is_complete,
+  }
+}
