@@ -1,4 +1,5 @@
 // Carries out a radio's commands.
+import ./call_signs { CallSign }
 import ./debriefs { Debrief }
 import ./hub { Cut, Hub }
 import ./instructors
@@ -23,7 +24,10 @@ pub fn run(
     return :done
   }
 
-  if login.role is :volunteer and needs_instructor(command) { fail :not_instructor }
+  if login.role is :volunteer and needs_instructor(command, login.call_sign) {
+    fail :not_instructor
+  }
+
   name = login.call_sign
   match command {
     :log_in(_, _) => fail :already_logged_in
@@ -46,14 +50,17 @@ pub fn run(
     :join(a, b) => cuts.extend(hub.join(a, b, now))
     :split(channel) => hub.split(channel)
     :list_joined(channel) => return :joined(hub.joined_with(channel))
+    :debrief(whose, from) => return :page(debrief.page(whose, from))
+    :clear => debrief.clear()
   }
 
   :done
 }
 
-fn needs_instructor(command: Command) -> Bool {
+fn needs_instructor(command: Command, asker: CallSign) -> Bool {
   match command {
-    :join(_, _) | :split(_) => true
+    :join(_, _) | :split(_) | :clear => true
+    :debrief(whose, _) => whose != :only(asker)
     :log_in(_, _) | :ping | :bye | :scan(_) | :press(_, _) | :release(_, _) | :list_joined(_) =>
       false
   }

@@ -1,4 +1,5 @@
 // These tests run the real main on a simulated network and clock.
+import sim
 import tasks
 import server/scenarios { checkpoint, send_sigterm, udp_connect_to, wait, write_bytes }
 
@@ -323,5 +324,99 @@ test "without a key, nobody is an instructor" {
     var radio = greet("chief")
     expect radio.ask("LOGIN CHIEF {key}") == "ERROR wrong-key"
     expect radio.ask("LOGIN CHIEF") == "OK" and radio.ask("JOIN 1 2") == "ERROR not-instructor"
+  })
+}
+
+// Reads every page, and returns the lines without their times.
+fn Radio.debrief(edit self, whose: Str) -> List<Text> {
+  var lines = List<Text>(), from: Text = "0"
+  while from != "end" {
+    page = @ask("DEBRIEF {whose} {from}")
+    ["OK", next, "complete"] = page.lines()[0].words().list() else panic("not a page: {page}")
+    for line in page.lines()[1..] {
+      (time, rest) = line.cut(' ')
+      expect time.starts_with("at=2027-03-01T09:")
+        and time.size == "at=2027-03-01T09:00:00.000Z".size
+      lines.push(rest else panic("a line has more than its time"))
+    }
+
+    from = next
+  }
+
+  lines
+}
+
+test "the debrief gives every reason, even for a listener who has left" {
+  with_hub(() => {
+    var chief = instructor()
+    var ann = log_in("ANN")
+    var bob = log_in("BOB")
+    var cat = scanning("CAT", "1 2 3")
+    expect ann.ask("PRESS 1") == "OK 1" and bob.ask("PRESS 2") == "OK 2"
+    expect ann.say(1, 1, "a") + bob.say(2, 1, "b") + bob.say(2, 2, "b") == ""
+    expect ann.ask("RELEASE 1 1") == "OK" and bob.say(2, 3, "b") == ""
+    expect ann.ask("EMERGENCY 3") == "OK 3" and ann.say(3, 2, "a") + bob.say(2, 4, "b") == ""
+    expect ann.ask("RELEASE 3 2") == "OK" and cat.heard().size == 2
+    expect cat.ask("PRESS 9") == "OK 4" and bob.say(2, 6, "b") == ""
+    expect bob.ask("RELEASE 2 8") == "OK" and cat.ask("BYE") == "OK"
+
+    of_bob = "listener=CAT speaker=BOB channel=2 call=2 kind=ordinary"
+    expected: List<Text> = [
+      "{of_bob} frames=1-2 missed=2 why=priority by=ANN on=1",
+      "{of_bob} frames=3-3 missed=1 why=lingering on=1",
+      "listener=CAT speaker=ANN channel=3 call=3 kind=emergency frames=1-1 missed=1 why=lost",
+      "{of_bob} frames=4-4 missed=1 why=emergency by=ANN on=3",
+      "{of_bob} frames=5-8 missed=3 why=lost",
+      "{of_bob} frames=6-6 missed=1 why=talking",
+    ]
+    expect chief.debrief("*") == expected and chief.debrief("cat") == expected
+    expect chief.debrief("ANN").is_empty()
+    expect chief.ask("CLEAR") == "OK" and chief.debrief("*").is_empty()
+  })
+}
+
+test "a volunteer can read their own debrief, and do no more" {
+  with_hub(() => {
+    var ann = log_in("ANN"), bob = scanning("BOB", "1"), cat = scanning("CAT", "1")
+    expect ann.ask("PRESS 1") == "OK 1" and ann.ask("RELEASE 1 4") == "OK"
+    for command in ["DEBRIEF BOB 0", "DEBRIEF * 0", "CLEAR"] {
+      expect cat.ask(command) == "ERROR not-instructor"
+    }
+
+    expect bob.debrief("BOB")
+      == ["listener=BOB speaker=ANN channel=1 call=1 kind=ordinary frames=1-4 missed=4 why=lost"]
+  })
+}
+
+test "one address gets 64 places, and an idle one comes free" {
+  with_hub(() => {
+    var radios = List.filled_by(64, i => log_in("R{i}")), late = greet("late")
+    expect late.ask("LOGIN LATE") == "ERROR hub-full"
+    expect radios[0].ask("PING") == "OK"
+    wait(31s)
+    expect late.ask("LOGIN LATE") == "OK"
+  })
+}
+
+test "a radio that floods the hub is held to its pace, and others aren't" {
+  sim.set_max_delay(0ms)  // Otherwise the fake network is too slow to carry a flood.
+  with_hub(() => {
+    var flooder = log_in("FLOOD"), ann = log_in("ANN")
+    began = Clock.monotonic()
+    var answered = 0, dropped = 0
+    for _ in 0..2000 {
+      allowed = 400 + (Clock.monotonic() - began).ms() * 200 / 1000
+      if exchange(flooder.socket, "{flooder.ticket} 2 PING", limit: 1ms) == "2 OK\n" {
+        answered += 1
+      } else {
+        dropped += 1
+        expect allowed - 2 <= answered <= allowed
+      }
+    }
+
+    expect dropped > 0
+    expect ann.ask("PING") == "OK"
+    wait(1s)
+    expect flooder.ask("PING") == "OK"
   })
 }

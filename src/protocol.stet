@@ -1,11 +1,13 @@
 // Reads the datagrams that radios send, and writes the hub's.
 import codec
+import time
 import ./call_signs { CallSign }
 import ./channels { Channel }
+import ./debriefs { Page, Subject, Tally, Whose }
 import ./floors { Call, Kind }
 import ./hub { CutReason }
 import ./refusals { Refusal }
-import ./scanners { ScanList }
+import ./scanners { Reason, ScanList }
 import ./tickets { Ticket }
 
 // This fits in one packet on any IPv6 path, and on the usual IPv4 ones.
@@ -67,6 +69,8 @@ pub type Command =
   | join(Channel, Channel)
   | split(Channel)
   | list_joined(Channel)
+  | debrief(Whose, from: Size)
+  | clear
 
 pub fn parse_command(text: [u8]) -> Command? {
   words = (try text.utf8()).words().list()
@@ -83,11 +87,18 @@ pub fn parse_command(text: [u8]) -> Command? {
     ["JOIN", a, b] => :join(try parse_channel(a), try parse_channel(b))
     ["SPLIT", channel] => :split(try parse_channel(channel))
     ["JOINED", channel] => :list_joined(try parse_channel(channel))
+    ["DEBRIEF", whose, from] =>
+      :debrief(try parse_whose(whose), try Size.of(try from.parse_digits(10)))
+    ["CLEAR"] => :clear
     else => none
   }
 }
 
 fn parse_channel(word: Str) -> Channel? { Channel.of(try word.parse_digits(10)) }
+
+fn parse_whose(word: Str) -> Whose? {
+  if word == "*" { :everyone } else { :only(try call_signs.parse(word)) }
+}
 
 fn parse_scan_list(words: [Str]) -> ScanList? {
   var channels = List<Channel>()
@@ -95,13 +106,37 @@ fn parse_scan_list(words: [Str]) -> ScanList? {
   ScanList.of(channels)
 }
 
-pub type Answer = done | granted(call_id: Int) | joined(List<Channel>)
+pub type Answer = done | granted(call_id: Int) | joined(List<Channel>) | page(Page)
 
-pub fn answer_line(number: Int, answer: Answer) -> Text {
+pub fn answer_text(number: Int, answer: Answer) -> Text {
   match answer {
     :done => "{number} OK\n"
     :granted(call_id) => "{number} OK {call_id}\n"
     :joined(joined) => "{number} OK {joined.map(channel => "{channel}").join(" ")}\n"
+    :page(page) => "{number} OK {page_text(page)}"
+  }
+}
+
+fn page_text(page: Page) -> Text {
+  next: Text = if page.next is some(position) { "{position}" } else { "end" }
+  var text = "{next} {if page.is_complete { "complete" } else { "incomplete" }}\n"
+  for (subject, tally) in page.lines { text.add(miss_line(subject, tally)) }
+  text
+}
+
+fn miss_line(subject: Subject, tally: Tally) -> Text {
+  "at={time.format_ms(tally.at)} listener={subject.listener} speaker={tally.speaker}"
+    + " channel={tally.channel} call={subject.call_id} kind={tally.kind.name}"
+    + " frames={tally.first}-{tally.last} missed={tally.count} why={reason_text(subject.reason)}\n"
+}
+
+fn reason_text(reason: Reason) -> Text {
+  match reason {
+    :lost => "lost"
+    :talking => "talking"
+    :outranked(speaker, channel, :ordinary) => "priority by={speaker} on={channel}"
+    :outranked(speaker, channel, :emergency) => "emergency by={speaker} on={channel}"
+    :lingering(channel) => "lingering on={channel}"
   }
 }
 

@@ -1,6 +1,7 @@
 // Why a command wasn't carried out, and the word that the radio is sent.
 pub table Refusal   | word: Str {
   bad_command       | "bad-command"
+  hub_full          | "hub-full"
   not_logged_in     | "not-logged-in"
   already_logged_in | "already-logged-in"
   call_sign_taken   | "call-sign-taken"

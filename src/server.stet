@@ -35,7 +35,14 @@ pub fn Server.receive(
   if shown != ticket { return [line_to(sender, protocol.bad_ticket_line)] }
 
   message = protocol.parse_message(body) else return []
-  edit session = @sessions.heard_from(sender, now)
+  edit session = @sessions.admit(sender, now) catch overload {
+    return match (overload, message) {
+      (:hub_full, :command(number, _)) => [line_to(sender, protocol.error_line(number, :hub_full))]
+      (:hub_full, :frame(frame)) => [call_is_over(sender, frame)]
+      (:too_fast, _) => []
+    }
+  }
+
   match message {
     :command(number, text) => {
       var cuts = List<Cut>()
@@ -103,7 +110,7 @@ fn answer(
 
   reply = {
     command = protocol.parse_command(text) else fail Refusal.bad_command
-    protocol.answer_line(
+    protocol.answer_text(
       number,
       commands.run(edit hub, edit debrief, edit session, edit cuts, command, now),
     )

@@ -1,10 +1,20 @@
 // What the hub remembers about each address: who is there, and their latest command.
 import net
+import rate_limit { Bucket, BucketLimit }
 import ./call_signs { CallSign }
 import ./instructors { Role }
 
 // A laptop that has gone flat or out of range doesn't say goodbye.
 const idle_limit = 30s
+
+const max_sessions = 256
+
+// This lets a brigade share a router, and keeps one laptop from taking every place.
+const max_sessions_per_address = 64
+
+// Each frame goes out to every listener, so one radio's flood would be multiplied. Frames of 20 ms
+// use a quarter of this.
+const pace = BucketLimit { n: 200, per: 1s, burst: 400 }
 
 data Answered { number: Int, command: List<u8>, reply: Text }
 
@@ -16,6 +26,7 @@ pub type Session {
   pub login: Login? = none,
   last_heard: MonotonicTime,
   latest: Answered? = none,
+  allowance: Bucket,
 }
 
 pub type Arrival = new | repeated(reply: Text) | stale(latest_number: Int)
@@ -38,11 +49,28 @@ pub type Sessions { pub readonly by_peer: Map<net.Peer, Session> = Map() }
 
 pub fn Sessions.new() -> Sessions { Sessions {} }
 
+pub type Overload = hub_full | too_fast
+
 // Notes that the peer is still there, and opens a session for it if it has none.
-pub fn Sessions.heard_from(edit self, peer: net.Peer, now: MonotonicTime) -> edit Session {
-  edit session = @by_peer.get_or_insert(peer, Session { peer, last_heard: now })
+pub fn Sessions.admit(edit self, peer: net.Peer, now: MonotonicTime) -> edit Session
+    fails Overload {
+  if not @by_peer.has(peer) and not @has_room_for(peer) { fail :hub_full }
+  edit session = @by_peer.get_or_insert(peer, Session {
+    peer,
+    last_heard: now,
+    allowance: Bucket.full(pace, now),
+  })
+
   session.last_heard = now
+  if session.allowance.try_take(pace, now) is not :allowed { fail :too_fast }
   session
+}
+
+fn Sessions.has_room_for(self, peer: net.Peer) -> Bool {
+  address = peer.endpoint()?.address
+  @by_peer.size < max_sessions
+    and @by_peer.count((other, _) => other.endpoint()?.address == address)
+      < max_sessions_per_address
 }
 
 pub fn Sessions.peer_of(self, name: CallSign) -> net.Peer? {

@@ -1,0 +1,48 @@
+test "the longest replies fit in a datagram" {
+  name: CallSign = "W".repeat(20)
+  most = Int.max_value()
+  number = u32.max_value()
+  subject = Subject { listener: name, call_id: most, reason: :outranked(name, 255, :emergency) }
+  tally = Tally {
+    at: Clock.now(),
+    speaker: name,
+    channel: 255,
+    kind: :emergency,
+    first: number,
+    last: number,
+    count: number,
+  }
+
+  page = Page { lines: List.filled(5, (subject, tally)), next: 250_000, is_complete: false }
+  expect answer_text(most, :page(page)).size <= max_datagram_size
+  expect answer_text(most, :joined(List.filled(255, 255))).size <= max_datagram_size
+
+  call = Call {
+    id: most,
+    speaker: name,
+    channel: 255,
+    kind: :emergency,
+    last_active: Clock.monotonic(),
+  }
+
+  audio = [u8(0); max_audio_size]
+  expect audio_datagram(most, call, Frame { call_id: most, number, audio }).size
+    <= max_datagram_size
+}
+
+test "a frame reads back, whatever its audio" (call_id: Size, number: u32, audio: List<u8>) {
+  body = concat(["FRAME {call_id} {number} ", audio])
+  expected: Message? = if audio.size <= 1024 {
+    :frame(Frame { call_id, number, audio })
+  } else {
+    none
+  }
+
+  expect parse_message(body) == expected
+}
+
+expect parse_message(each("FRAME 1 4294967296 a", "FRAME 1 -1 a", "FRAME 1 1", "PING", "-1 PING"))
+  is none
+
+expect parse_command(each("", "ping", "PING 1", "RELEASE 1", "JOIN 1", "DEBRIEF * -1")) is none
+expect parse_command("SCAN  3 1\r\n") == :scan([3, 1])
