@@ -1,0 +1,157 @@
+// Runs the built hub on real sockets at its largest sizes: every place taken, the longest scan
+// lists, the largest frames and a full debrief.
+import exec
+import net
+import random
+import settings
+import tasks
+
+const key = "correct-horse-battery"
+const radio_count = 256
+const channel_count = 32
+const rounds = 250
+const debrief_lines = 250_000
+
+// One address only gets 64 places.
+const hosts: List<Host> = ["127.0.0.2", "127.0.0.3", "127.0.0.4", "127.0.0.5", "127.0.0.6"]
+
+type Radio { socket: net.Socket, hub: net.Port, ticket: Text = "", number: Int = 0 }
+
+fn check(actual: Str, expected: Str) {
+  if actual != expected { panic("expected {expected}, but got {actual}") }
+}
+
+fn Radio.send(self, bytes: [u8]) {
+  if Udp.send(@socket, "127.0.0.1", @hub, bytes) is not :sent { panic("couldn't send") }
+}
+
+fn Radio.receive(self) -> Text {
+  var bytes = List<u8>()
+  if tasks.limit_waits(10s, () => Udp.receive(@socket, edit bytes, 1200)) is not :ok(_, _) {
+    panic("nothing arrived")
+  }
+
+  bytes.utf8_lossy()
+}
+
+// Returns the reply without its number.
+fn Radio.ask(edit self, command: Str) -> Text {
+  @number += 1
+  @send("{@ticket} {@number} {command}")
+  reply = @receive()
+  reply.trim_end().strip_prefix("{@number} ") else panic("{command} got {reply}")
+}
+
+fn greet(index: Int, hub: net.Port) -> Radio {
+  var radio = Radio { socket: net.listen_udp(hosts[index / 64], 0), hub }
+  radio.send("HELLO priority-scan-radio/1")
+  radio.ticket = radio.receive().trim_end().strip_prefix("TICKET ") else panic("no ticket")
+  radio
+}
+
+// Each radio scans every channel, starting from a different one.
+fn fill_hub(hub: net.Port) -> List<Radio> {
+  var radios = List<Radio>()
+  for index in 0..radio_count {
+    var radio = greet(index, hub)
+    channels = List.filled_by(channel_count, rank => "{(index + rank) % channel_count + 1}")
+    check(radio.ask("LOGIN R{index} {key}"), "OK")
+    check(radio.ask("SCAN {channels.join(" ")}"), "OK")
+    radios.push(radio)
+  }
+
+  var late = greet(radio_count, hub)
+  check(late.ask("LOGIN LATE"), "ERROR hub-full")
+  radios
+}
+
+// The first radios talk on all the channels at once, and each of the rest hears their first choice.
+fn talk_on_every_channel(edit radios: List<Radio>) {
+  audio = "x".repeat(1024)
+  for index in 0..channel_count {
+    check(radios[index].ask("PRESS {index + 1}"), "OK {index + 1}")
+  }
+
+  for number in 1..=rounds {
+    for index, radio in radios[..channel_count] {
+      radio.send("{radio.ticket} FRAME {index + 1} {number} {audio}")
+    }
+
+    for index in channel_count..radio_count {
+      speaker = index % channel_count
+      expected = "ordinary R{speaker} {speaker + 1} {speaker + 1} {number} {audio}"
+
+      // The calls begin in order, so all but channel 1's listeners hear its first frame first.
+      if number == 1 and speaker != 0 {
+        check(radios[index].receive(), "AUDIO 1 ordinary R0 1 1 1 {audio}")
+      }
+
+      check(radios[index].receive(), "AUDIO {if speaker == 0 { 1 } else { 2 }} {expected}")
+    }
+  }
+
+  for index in 0..channel_count {
+    // A stray frame would arrive in place of this reply.
+    check(radios[index].ask("RELEASE {index + 1} {rounds}"), "OK")
+  }
+}
+
+// Each call loses its only frame, which adds a line for every other radio.
+fn overfill_debrief(edit radios: List<Radio>) {
+  check(radios[0].ask("CLEAR"), "OK")
+  for index in 0..debrief_lines.ceil_div(radio_count - 1) {
+    edit radio = radios[index % radio_count]
+    granted = radio.ask("PRESS 1")
+    check(radio.ask("RELEASE {granted.trim_prefix("OK ")} 1"), "OK")
+  }
+}
+
+// The radios take turns, so that none of them goes over its pace.
+fn read_debrief(edit radios: List<Radio>) {
+  var from: Text = "0", pages = 0, lines = 0
+  while from != "end" {
+    page = radios[pages % radio_count].ask("DEBRIEF * {from}")
+    ["OK", next, "incomplete"] = page.lines()[0].words().list() else panic("not a page: {page}")
+    from = next
+    pages += 1
+    lines += page.lines().size - 1
+  }
+
+  check("{lines}", "{debrief_lines}")
+}
+
+fn send_noise(edit radio: Radio) {
+  var rng = random.new(1)
+  for _ in 0..100 {
+    radio.send(List.filled_by(rng.below(3000), _ => u8(rng.below(256))))
+    radio.send(concat(["{radio.ticket} FRAME ", List.filled_by(9, _ => u8(rng.below(256)))]))
+    check(radio.ask("PING"), "OK")
+  }
+}
+
+fn timed(what: Str, work: fn()) {
+  began = Clock.monotonic()
+  work()
+  Console.print("{what}: {(Clock.monotonic() - began).ms()} ms")
+}
+
+fn main() {
+  program = Env.get("PROGRAM") else panic("PROGRAM isn't set")
+  port = settings.port("PORT") else panic("PORT isn't set")
+  options = exec.Start {
+    output: :pipe,
+    error: :inherit,
+    settings: [exec.EnvVar { name: "INSTRUCTOR_KEY", value: key }],
+  }
+
+  :started(hub) = exec.start(exec.any_program(program, ["--listen", "127.0.0.1:{port}"]), options)
+    else panic("the hub didn't start")
+  if Exec.stream(hub, :output)?.next() is none { panic("the hub didn't start") }
+
+  var radios = fill_hub(port)
+  timed("{rounds} frames on each channel", () => talk_on_every_channel(edit radios))
+  timed("filling the debrief", () => overfill_debrief(edit radios))
+  timed("reading the debrief", () => read_debrief(edit radios))
+  send_noise(edit radios[0])
+  if exec.stop(hub, :term, 10s) is not :exited(0) { panic("the hub didn't stop cleanly") }
+}
