@@ -40,9 +40,10 @@ pub fn Debrief.clear(edit self) { self = Debrief.new(@max_lines) }
 
 pub fn Debrief.record_relay(edit self, relay: Relay, at: Moment) {
   if relay.loss is some(loss) { @record_loss(loss, at) }
+  number = relay.call.last_frame
   for listener, outcome in relay.outcomes {
     if outcome is :missed(reason) {
-      @record(listener, relay.call, reason, Frames { first: relay.number, last: relay.number }, at)
+      @record(listener, relay.call, reason, Frames { first: number, last: number }, at)
     }
   }
 }

@@ -72,12 +72,14 @@ pub fn Floors.grant(
   @last_id
 }
 
-pub fn Floors.record_frame(edit self, channel: Channel, number: u32, now: MonotonicTime) {
-  require @call_on(channel) is not none
+// Returns the call as it now is.
+pub fn Floors.record_frame(edit self, channel: Channel, number: u32, now: MonotonicTime) -> Call {
+  proved require @call_on(channel) is some(call) and number > call.last_frame
 
   edit call = @calls[@joins.net_of(channel)]
   call.last_frame = number
   call.last_active = now
+  call
 }
 
 pub fn Floors.free(edit self, channel: Channel) { @calls.swap_remove(@joins.net_of(channel)) }

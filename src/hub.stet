@@ -2,6 +2,7 @@
 // or the clock.
 import ./call_signs { CallSign }
 import ./channels { Channel }
+import ./fairness { is_fair, scans }
 import ./floors { Call, Floors, Kind }
 import ./refusals { Refusal }
 import ./scanners { Outcome, ScanList, Scanner }
@@ -67,8 +68,9 @@ fn Hub.loss(self, call: Call, last_sent: u32) -> Loss? {
   Loss { call, frames: Frames { first: call.last_frame + 1, last: last_sent }, listeners }
 }
 
-// What became of a frame. Each listener has one outcome at most, so nobody is sent it twice.
-pub data Relay { call: Call, number: u32, outcomes: Map<CallSign, Outcome>, loss: Loss? }
+// What became of a call's latest frame. Each listener has one outcome at most, so nobody
+// is sent it twice.
+pub data Relay { call: Call, outcomes: Map<CallSign, Outcome>, loss: Loss? }
 
 pub type FrameRefusal = no_such_call | not_new
 
@@ -80,21 +82,55 @@ pub fn Hub.relay(
   number: u32,
   now: MonotonicTime,
 ) -> Relay fails FrameRefusal {
-  call = copy (@floors.call_by(speaker) else fail :no_such_call)
-  if call.id != call_id { fail :no_such_call }
-  if number <= call.last_frame { fail :not_new }
-  @floors.record_frame(call.channel, number, now)
+  // A frame goes out if it's from the floor's holder and is later than their last, which it then
+  // becomes. So none goes out twice.
+  claim succeeds
+    == ((old self).floors.call_by(speaker) is some(held)
+      and held.id == call_id
+      and number > held.last_frame)
+  claim if succeeds {
+    @floors.call_by(speaker) == result.call
+      and result.call.id == call_id
+      and result.call.last_frame == number
+  }
 
-  var outcomes = Map<CallSign, Outcome>()
-  for name, edit scanner in @scanners {
-    if not scanner.wants(name, @floors, call) { continue }
-    outcomes[name] = match scanner.obstacle(name, @floors, call, now) {
-      some(reason) => :missed(reason)
-      none => :heard(scanner.hear(call.id))
+  // Speakers never hear themselves.
+  claim if succeeds { not result.outcomes.has(speaker) }
+
+  // Everyone else who scans the call either hears the frame or has a reason, and nobody else does.
+  claim if succeeds {
+    every name: CallSign {
+      result.outcomes.has(name)
+        == (name != speaker
+          and (old @scanners).get(name) is some(scanner)
+          and scans(scanner.channels, @floors.joins, result.call))
     }
   }
 
-  Relay { call, number, outcomes, loss: @loss(call, number - 1) }
+  claim if succeeds {
+    every name, outcome in result.outcomes {
+      is_fair(outcome, (old @scanners)[name].channels, name, @floors, result.call)
+    }
+  }
+
+  before = @floors.call_by(speaker) else fail :no_such_call
+  if before.id != call_id { fail :no_such_call }
+  if number <= before.last_frame { fail :not_new }
+  loss = @loss(before, number - 1)
+  call = @floors.record_frame(before.channel, number, now)
+
+  var outcomes = Map<CallSign, Outcome>()
+  for name, scanner in @scanners {
+    if scanner.wants(name, @floors, call) {
+      outcomes[name] = scanner.outcome(name, @floors, call, now)
+    }
+  }
+
+  for name, edit scanner in @scanners {
+    if outcomes.get(name) is some(:heard(_)) { scanner.hear(call.id) }
+  }
+
+  Relay { call, outcomes, loss }
 }
 
 // No later frame would show a gap at the end of a call, so the speaker says which was the last.

@@ -1,6 +1,7 @@
 // Picks the one transmission that a listener hears.
 import ./call_signs { CallSign }
 import ./channels { Channel }
+import ./fairness { is_fair, scans }
 import ./floors { Call, Floors, Kind }
 
 const max_scanned = 32
@@ -16,7 +17,7 @@ pub type Scanner {
   pub readonly focus: Focus = :searching,
   // This goes up whenever the listener is given a different call. Frames carry it, so that a radio
   // can drop the old call's frames if the network delivers them after the new one's.
-  pub readonly turn: Int = 0,
+  pub readonly turn: Size = 0,
 }
 
 // Why a listener missed a frame. One that's `lost` never reached the hub, or came too late.
@@ -55,31 +56,36 @@ fn Scanner.lingers_on(self, floors: Floors, channel: Channel, now: MonotonicTime
 
 // Whether this listener is owed the call's frames, or else a reason for missing them.
 pub fn Scanner.wants(self, name: CallSign, floors: Floors, call: Call) -> Bool {
+  claim result == (name != call.speaker and scans(@channels, floors.joins, call))
+
   name != call.speaker and @channels.any(channel => floors.joins.are_joined(channel, call.channel))
 }
 
-// Returns what keeps the listener from hearing a call that they want, if anything does.
-pub fn Scanner.obstacle(
+// Decides whether the listener hears the latest frame of a call that they want.
+pub fn Scanner.outcome(
   self,
   name: CallSign,
   floors: Floors,
   call: Call,
   now: MonotonicTime,
-) -> Reason? {
-  tuned = @tuned_channel(name, floors, now) else return :talking
-  if floors.joins.are_joined(tuned, call.channel) { return none }
-  other = floors.on_air(tuned) else return :lingering(tuned)
-  :outranked(other.speaker, other.channel, other.kind)
+) -> Outcome {
+  proved require floors.on_air(call.channel) == call, name != call.speaker
+  proved require scans(@channels, floors.joins, call)
+  claim is_fair(result, @channels, name, floors, call)
+
+  tuned = @tuned_channel(name, floors, now) else return :missed(:talking)
+  if floors.joins.are_joined(tuned, call.channel) { return :heard(@turn_for(call.id)) }
+  other = floors.on_air(tuned) else return :missed(:lingering(tuned))
+  :missed(:outranked(other.speaker, other.channel, other.kind))
 }
 
-// Returns the turn that the call's frames belong to.
-pub fn Scanner.hear(edit self, call_id: Int) -> Int {
-  if @focus != :hearing(call_id) {
-    @focus = :hearing(call_id)
-    @turn += 1
-  }
+fn Scanner.turn_for(self, call_id: Int) -> Int {
+  if @focus == :hearing(call_id) { @turn } else { @turn + 1 }
+}
 
-  @turn
+pub fn Scanner.hear(edit self, call_id: Int) {
+  if @focus != :hearing(call_id) { @turn += 1 }
+  @focus = :hearing(call_id)
 }
 
 // Whoever was hearing the call waits for the reply, and so does its speaker.
