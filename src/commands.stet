@@ -16,6 +16,16 @@ pub fn run(
   command: Command,
   now: MonotonicTime,
 ) -> Answer fails Refusal {
+  claim if (old session).login?.role != :instructor {
+    Hub.join never called and Hub.split never called and Debrief.clear never called
+  }
+
+  claim if succeeds and result is :page(page) {
+    (old session).login is some(asker) and every (subject, _) in page.lines {
+      asker.role is :instructor or subject.listener == asker.call_sign
+    }
+  }
+
   login = session.login else {
     :log_in(call_sign, key) = command else fail :not_logged_in
     role = instructors.role_for(session.peer, key)

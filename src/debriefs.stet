@@ -39,6 +39,13 @@ pub fn Debrief.new(max_lines: Size = default_max_lines) -> Debrief { Debrief { m
 pub fn Debrief.clear(edit self) { self = Debrief.new(@max_lines) }
 
 pub fn Debrief.record_relay(edit self, relay: Relay, at: Moment) {
+  // Every miss has its line, or else the debrief admits that it's incomplete.
+  claim every listener, outcome in relay.outcomes {
+    if outcome is :missed(reason) and @is_complete {
+      @lines.has(Subject { listener, call_id: relay.call.id, reason })
+    }
+  }
+
   if relay.loss is some(loss) { @record_loss(loss, at) }
   number = relay.call.last_frame
   for listener, outcome in relay.outcomes {
@@ -83,6 +90,10 @@ pub type Whose = everyone | only(CallSign)
 pub data Page { lines: List<(Subject, Tally)>, next: Int?, is_complete: Bool }
 
 pub fn Debrief.page(self, whose: Whose, from: Size) -> Page {
+  claim every (subject, _) in result.lines {
+    whose is :everyone or whose == :only(subject.listener)
+  }
+
   var lines = List<(Subject, Tally)>(), position = from
   while position < @lines.size and lines.size < lines_per_page and position - from < max_searched {
     subject = @lines.key_at(position)

@@ -29,6 +29,16 @@ pub type Floors {
   claim every net, call in @calls {
     every other_net, other in @calls { net == other_net or call.speaker != other.speaker }
   }
+  // An id is never used again, and a call's frame number never goes back, not even at a join.
+  claim every method {
+    @last_id >= old @last_id and every _, call in @calls {
+      call.id > old @last_id
+        or (old self).call_on(call.channel) is some(was)
+          and was.id == call.id
+          and was.last_frame <= call.last_frame
+    }
+  }
+  claim every _, call in @calls { call.id <= @last_id }
 
 pub fn Floors.new() -> Floors { Floors {} }
 

@@ -41,6 +41,23 @@ pub fn Hub.press(
   kind: Kind,
   now: MonotonicTime,
 ) -> Grant fails Refusal {
+  // Only another emergency can keep an emergency off the air, and nothing cuts one off.
+  claim if kind is :emergency {
+    succeeds == every _, call in old @floors.calls {
+      call.kind is :ordinary
+        or (call.speaker != speaker and not (old @floors.joins).are_joined(call.channel, channel))
+    }
+  }
+
+  claim if succeeds {
+    @floors.call_on(channel) is some(call)
+      and call.id == result.call_id
+      and call.speaker == speaker
+      and call.kind == kind
+  }
+
+  claim keeps_emergencies(old @floors, @floors)
+
   var cuts = List<Cut>()
   if kind is :emergency {
     if @floors.call_by(speaker)?.kind == :emergency { fail :already_talking }
@@ -150,6 +167,9 @@ pub fn Hub.release(
 
 // If both sides have a speaker, one of them is cut off.
 pub fn Hub.join(edit self, a: Channel, b: Channel, now: MonotonicTime) -> List<Cut> fails Refusal {
+  claim keeps_emergencies(old @floors, @floors)
+  claim if succeeds { @floors.joins.are_joined(a, b) }
+
   var cuts = List<Cut>()
   if @floors.joins.are_joined(a, b) { return cuts }
   if @floors.call_on(a) is some(first) and @floors.call_on(b) is some(second) {
@@ -170,7 +190,11 @@ fn call_that_yields(a: Call, b: Call) -> Call fails Refusal {
   }
 }
 
-pub fn Hub.split(edit self, channel: Channel) { @floors.split(channel) }
+pub fn Hub.split(edit self, channel: Channel) {
+  claim keeps_emergencies(old @floors, @floors)
+
+  @floors.split(channel)
+}
 
 pub fn Hub.joined_with(self, channel: Channel) -> List<Channel> {
   @floors.joins.joined_with(channel)
@@ -190,4 +214,10 @@ fn Hub.cut(edit self, call: Call, reason: CutReason, now: MonotonicTime) -> Cut 
 fn Hub.end(edit self, call: Call, now: MonotonicTime) {
   @floors.free(call.channel)
   for name, edit scanner in @scanners { scanner.call_ended(name, call, now) }
+}
+
+spec fn keeps_emergencies(before: Floors, after: Floors) -> Bool {
+  every _, call in before.calls {
+    call.kind is :ordinary or after.call_on(call.channel) == call
+  }
 }

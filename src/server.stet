@@ -3,7 +3,7 @@ import net
 import ./call_signs { CallSign }
 import ./commands
 import ./debriefs { Debrief }
-import ./hub { Cut, Hub }
+import ./hub { Cut, Hub, Relay }
 import ./protocol { Frame }
 import ./refusals { Refusal }
 import ./sessions { Session, Sessions }
@@ -71,10 +71,28 @@ fn Server.relay(
   }
 
   @debrief.record_relay(relay, Clock.now())
-  @sessions.by_peer.filter_map((peer, session) => {
-    :heard(turn) = try relay.outcomes.get(try session.login?.call_sign) else return none
-    Outgoing { to: peer, bytes: protocol.audio_datagram(turn, relay.call, frame) }
-  })
+  audio_for(@sessions, relay, frame)
+}
+
+fn audio_for(sessions: Sessions, relay: Relay, frame: Frame) -> List<Outgoing> {
+  // Audio only goes to the listeners who were picked to hear it, and to each address once.
+  claim every datagram in result {
+    sessions.by_peer.get(datagram.to)?.login is some(login)
+      and relay.outcomes.get(login.call_sign) is some(:heard(_))
+  }
+
+  claim every i in 0..result.size {
+    every j in 0..i { result[i].to != result[j].to }
+  }
+
+  var outgoing = List<Outgoing>()
+  for peer, session in sessions.by_peer {
+    if session.login is some(login) and relay.outcomes.get(login.call_sign) is some(:heard(turn)) {
+      outgoing.push(Outgoing { to: peer, bytes: protocol.audio_datagram(turn, relay.call, frame) })
+    }
+  }
+
+  outgoing
 }
 
 // The notice that a call was cut off may be lost, so each further frame gets another.
