@@ -10,9 +10,18 @@ import io
 import net
 import serving
 import tasks
+import ./commands
+import ./debriefs { Debrief }
+import ./hub { Hub }
 import ./instructors
 import ./protocol
 import ./server { Outgoing, Server }
+
+// There's no way round the check that these are for instructors.
+claim never uses Hub.join except [commands.run]
+claim never uses Hub.split except [commands.run]
+claim never uses Debrief.clear except [commands.run]
+claim never uses Debrief.page except [commands.run]
 
 // How often the hub looks for radios that have gone quiet.
 const sweep_interval = 100ms
