@@ -17,3 +17,15 @@ SPEC.md leaves these open. Each has the answer that the hub gives today.
 5. I never get the same frame twice, however the channels are joined.
 6. Every frame on a channel that I scan is either sent to me, or in my debrief with the reason.
 7. Only an instructor can join or split channels, clear the debrief or read someone else's.
+
+## Other rules
+- Call signs ignore case, and are shown in capitals. They have no password, so whoever logs in with one can read its debrief.
+- A radio that comes back from a new port waits for its old session to time out before it gets its call sign back.
+- A place at the hub is taken by an address's first command or frame, and comes free 30 seconds after its last, even if that was BYE.
+- A speaker needn't scan the channel that they talk on, but only lingers on it if they do.
+- A call can last as long as its frames keep coming. There's no time-out timer.
+- After a split, a call carries on at the channel that its speaker pressed. AUDIO and the debrief name that channel, even to someone who hears it through a join.
+- The debrief leaves out whatever was said while a listener was logged out or not scanning the channel, and whatever a speaker sent after being cut off.
+- Lost frames count against those who scan the call when the gap is noticed. Frames dropped for being too long or too fast count as lost.
+- An address gets 30 wrong keys, and then one try every 2 seconds.
+- A datagram that isn't in the protocol gets no reply.

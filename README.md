@@ -1,3 +1,121 @@
 # Priority scanning radio hub
 
-A UDP hub for radio practice. SPEC.md says what it's for.
+A UDP hub for rehearsing radio discipline. Each channel has one speaker at a time, and each listener
+scans several channels in their own order and hears one call at a time. Instructors can join
+channels, and a debrief lists what each listener missed and why. Everything is kept in memory.
+
+## Running it
+
+    stet build
+    INSTRUCTOR_KEY=choose-a-long-random-key tmp/main --listen 127.0.0.1:7355
+
+Listen on `0.0.0.0:7355` to let other laptops in. Nothing is encrypted, including the key, so use a
+network that you trust. With the hub running, paste this into bash:
+
+```bash
+exec 3<>/dev/udp/127.0.0.1/7355 4<>/dev/udp/127.0.0.1/7355
+get() { timeout 1 dd bs=1200 count=1 status=none <&$1; }
+ask() { echo "$2" >&$1; get $1; }
+ann=$(ask 3 'HELLO priority-scan-radio/1' | cut -c8-)
+bob=$(ask 4 'HELLO priority-scan-radio/1' | cut -c8-)
+ask 4 "$bob 1 LOGIN BOB"                # 1 OK
+ask 4 "$bob 2 SCAN 1 2"                 # 2 OK
+ask 3 "$ann 1 LOGIN ANN"                # 1 OK
+ask 3 "$ann 2 PRESS 2"                  # 2 OK 1
+echo "$ann FRAME 1 1 Radio check" >&3
+get 4                                   # AUDIO 1 ordinary ANN 2 1 1 Radio check
+ask 3 "$ann 3 RELEASE 1 3"              # 3 OK
+ask 4 "$bob 3 DEBRIEF BOB 0"            # 3 OK end complete, and a line for lost frames 2-3
+```
+
+## What a listener hears
+1. An emergency on a channel that they scan comes first. Of two, the one higher in their list wins.
+2. Someone who is talking hears nothing else.
+3. Otherwise they hear the busy channel that's highest in their list, even if that interrupts a
+   lower one. A channel is busy from a call's first frame.
+4. When a call ends, its speaker and whoever was hearing it linger on its channel for 2 seconds. That
+   holds off lower channels, but not higher ones or emergencies.
+
+Joined channels act as one, which ranks as the highest of them in a listener's list.
+
+## The protocol
+Each message is one datagram of up to 1,200 bytes, with its words separated by spaces.
+
+**Tickets.** A radio sends `HELLO priority-scan-radio/1`, and gets `TICKET` and 16 hex digits. It
+starts every later datagram with those digits, from the same address and port. If it gets
+`BAD-TICKET`, as it will after the hub restarts, it says hello and logs in again.
+
+**Commands** are `TICKET N COMMAND`, and the reply is `N OK …` or `N ERROR reason`. N has to go up
+with each command. Send one at a time, and repeat it until it's answered, since a repeat only gets
+the same reply again. An old N gets `ERROR stale` and the latest one.
+
+| Command | What it does | Its own errors |
+|-|-|-|
+| `LOGIN NAME [KEY]` | Takes a call sign of up to 20 letters, digits and hyphens. The key makes you an instructor | `call-sign-taken`, `already-logged-in`, `wrong-key`, `try-later` |
+| `PING` | Keeps you logged in. A radio that sends nothing for 30 seconds is logged out | |
+| `BYE` | Logs out | |
+| `SCAN [CHANNEL…]` | Sets your list of up to 32 channels, highest priority first. Channels are 1 to 255 | |
+| `PRESS CHANNEL` | Starts a call, and replies `OK CALL` with its number | `channel-busy`, `already-talking` |
+| `EMERGENCY CHANNEL` | The same, but it cuts off an ordinary call on that channel, and one of your own | the same |
+| `RELEASE CALL LAST` | Ends your call. LAST is the last frame that you sent, or 0 | `not-talking` |
+| `JOINED CHANNEL` | Lists the channel and those joined to it | |
+| `DEBRIEF NAME FROM` | Reads a page of the debrief. Only an instructor can name someone else, or `*` for everyone | `not-instructor` |
+| `JOIN A B` | Joins two channels, and all that are joined to either | `not-instructor`, `two-emergencies` |
+| `SPLIT CHANNEL` | Takes one channel out of its join | `not-instructor` |
+| `CLEAR` | Empties the debrief | `not-instructor` |
+
+Any command may get `bad-command`, `not-logged-in` or `hub-full`.
+
+**Frames** are `TICKET FRAME CALL NUMBER AUDIO`, and aren't acknowledged. They're numbered from 1 in
+each call, and the audio is any 1,024 bytes or fewer. A repeated or late frame is dropped.
+
+Listeners get `AUDIO TURN KIND SPEAKER CHANNEL CALL NUMBER AUDIO`, where KIND is `ordinary` or
+`emergency`. TURN starts again at each login, and goes up whenever the listener is switched to
+another call. The network can still reorder or repeat datagrams, so a radio should only play a frame
+whose TURN and then NUMBER are later than the last one's.
+
+A speaker who loses the floor gets `CUT CALL REASON`. The reason is `emergency`, `joined`, `silence`
+(after 3 seconds with no frame), or `ended` in answer to a frame of a call that's over.
+
+**The debrief.** Start FROM 0. The reply is `OK NEXT complete`, and then up to five lines. Ask again
+from NEXT until it's `end`, even if a page is empty. There's a line for each listener, call and
+reason, with the time of its first miss in UTC:
+
+    at=2027-03-01T09:00:04.120Z listener=CAT speaker=BOB channel=2 call=7 kind=ordinary frames=3-9 missed=7 why=priority by=ANN on=1
+
+| `why` | The listener missed them because |
+|-|-|
+| `priority` | they were hearing a channel that's higher in their list |
+| `emergency` | they were hearing an emergency |
+| `lingering` | they were waiting for a reply on a higher channel |
+| `talking` | they were holding their own talk key |
+| `lost` | the frames never reached the hub, or came too late |
+
+**Quotas.** The hub takes 256 radios, and 64 from one address. Each may send 200 datagrams a second,
+with a burst of 400, and the rest are dropped. The debrief holds 250,000 lines. After that it adds no
+new ones, and says `incomplete` until it's cleared.
+
+## What's proved, and what's tested
+These are proved of the hub's rules, for any state and input:
+- Joined channels have at most one speaker between them, and nobody has two calls.
+- A listener is only given a frame if its call outranks every other call that they could hear. So
+  two calls are never mixed, and no ordinary frame gets through while an emergency that they scan
+  is on the air.
+- Only another emergency can keep an emergency off the air or from a listener, and no press, join or
+  split cuts one off.
+- Audio only goes to those who were picked to hear it, and its speaker never is.
+- A frame is relayed only if it's later than its call's last, and then to each address at most once.
+- Everyone else who scans a relayed frame's channel is either picked to hear it or given a reason.
+  `priority`, `emergency` and `talking` are only given when they're true. Recording those outcomes
+  leaves a line for each miss, unless the debrief says that it's incomplete.
+- Someone who isn't logged in as an instructor can't join, split, clear or read another's lines.
+
+These are only tested: when a linger or a time limit begins and ends, turn numbers, lost frames, the
+debrief's counts and pages, tickets, the key, the quotas, the datagrams' formats, and the server's
+passing of frames between the socket, the rules and the debrief. The tests compare the rules with a
+slow model, run the server on a simulated network, and run the built hub with 256 radios and 32
+speakers at once.
+
+No index or arithmetic in this code can fail, apart from a counter overflowing. Three assumptions
+are checked at run time, and would stop the hub: a speaker is logged in, a sender has an IP address,
+and a debrief line's count fits in 64 bits.
