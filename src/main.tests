@@ -1,6 +1,7 @@
 // These tests run the real main on a simulated network and clock.
 import sim
 import tasks
+import time
 import server/scenarios { checkpoint, send_sigterm, udp_connect_to, wait, write_bytes }
 
 with scenarios
@@ -385,6 +386,97 @@ test "a volunteer can read their own debrief, and do no more" {
 
     expect bob.debrief("BOB")
       == ["listener=BOB speaker=ANN channel=1 call=1 kind=ordinary frames=1-4 missed=4 why=lost"]
+  })
+}
+
+// Sends frames that the hub accepts.
+fn Radio.say_all(self, call_id: Int, numbers: [Int]) {
+  for number in numbers { expect @say(call_id, number, "a") == "" }
+}
+
+test "a call that drops out leaves one line, and what its speaker sends afterward adds none" {
+  with_hub(() => {
+    var chief = instructor(), ann = scanning("ANN", "1")
+    _ = scanning("BOB", "1")
+    _ = scanning("CAT", "2")
+    expect ann.ask("PRESS 1") == "OK 1"
+    ann.say_all(1, List.filled_by(10, i => i + 1))
+    wait(4s)
+    expect ann.heard() == ["CUT 1 silence\n"]
+    expect ann.say(1, 210, "a") == "CUT 1 ended\n"
+    expect ann.ask("RELEASE 1 210") == "ERROR not-talking"
+    expect chief.debrief("*")
+      == ["listener=BOB speaker=ANN channel=1 call=1 kind=ordinary after=10 why=cut cause=silence"]
+  })
+}
+
+test "an emergency with no frames is in the debrief, at the time that it was cut off" {
+  with_hub(() => {
+    var ann = log_in("ANN"), bob = scanning("BOB", "1")
+    asked = Clock.now()
+    expect ann.ask("EMERGENCY 1") == "OK 1"
+    answered = Clock.now()
+    wait(4s)
+    expect bob.debrief("BOB")
+      == ["listener=BOB speaker=ANN channel=1 call=1 kind=emergency after=0 why=cut cause=silence"]
+
+    (field, _) = bob.ask("DEBRIEF BOB 0").lines()[1].cut(' ')
+    at = time.parse(field.trim_prefix("at=")) else panic("not a time: {field}")
+    expect asked + 3s <= at <= answered + 3s + sweep_interval
+  })
+}
+
+test "a call that an emergency cuts off has that line after its others" {
+  with_hub(() => {
+    var ann = log_in("ANN"), bob = scanning("BOB", "1"), eve = log_in("EVE")
+    expect ann.ask("PRESS 1") == "OK 1"
+    ann.say_all(1, [1, 2, 5])
+    expect eve.ask("EMERGENCY 1") == "OK 2" and bob.heard().size == 3
+    expect bob.debrief("BOB") == [
+      "listener=BOB speaker=ANN channel=1 call=1 kind=ordinary frames=3-4 missed=2 why=lost",
+      "listener=BOB speaker=ANN channel=1 call=1 kind=ordinary after=5 why=cut cause=emergency",
+    ]
+  })
+}
+
+test "a call that a join cuts off is in the debrief of those who scanned it before the join" {
+  with_hub(() => {
+    var chief = instructor(), ann = log_in("ANN"), dan = log_in("DAN")
+    _ = scanning("BOB", "1")
+    _ = scanning("CAT", "2")
+    expect ann.ask("PRESS 1") == "OK 1" and dan.ask("PRESS 2") == "OK 2"
+    expect ann.say(1, 1, "a") + dan.say(2, 1, "d") == ""
+    expect chief.ask("JOIN 1 2") == "OK"
+    expect chief.debrief("*")
+      == ["listener=CAT speaker=DAN channel=2 call=2 kind=ordinary after=1 why=cut cause=joined"]
+  })
+}
+
+test "a speaker who logs out leaves a line for each listener on the joined channels" {
+  with_hub(() => {
+    var chief = instructor(), ann = log_in("ANN")
+    var bob = scanning("BOB", "1 2"), cat = scanning("CAT", "1")
+    expect chief.ask("JOIN 1 2") == "OK" and ann.ask("PRESS 2") == "OK 1"
+    ann.say_all(1, [1, 2, 3])
+    expect ann.ask("BYE") == "OK" and ann.heard().is_empty()
+    expect bob.heard().size == 3 and cat.heard().size == 3
+
+    rest = "speaker=ANN channel=2 call=1 kind=ordinary after=3 why=cut cause=left"
+    expect bob.debrief("BOB") == ["listener=BOB {rest}"]
+    expect cat.debrief("CAT") == ["listener=CAT {rest}"]
+    expect chief.ask("CLEAR") == "OK" and chief.debrief("*").is_empty()
+  })
+}
+
+test "a call that's released leaves no line, even if its speaker then logs out" {
+  with_hub(() => {
+    var chief = instructor(), ann = log_in("ANN")
+    _ = scanning("BOB", "1")
+    expect ann.ask("PRESS 1") == "OK 1"
+    ann.say_all(1, [1, 2, 3])
+    expect ann.ask("RELEASE 1 3") == "OK" and ann.ask("BYE") == "OK"
+    wait(4s)
+    expect chief.debrief("*").is_empty()
   })
 }
 
