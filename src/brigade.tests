@@ -1,0 +1,64 @@
+// Radios that hand their datagrams straight to a Server, so that a test decides when it sweeps.
+import keys { FakeKeys }
+import net
+import ./server { Server }
+
+const key = "correct-horse-battery"
+
+pub fn instructor_keys() -> FakeKeys { FakeKeys.with_keys([("INSTRUCTOR_KEY", key.bytes)]) }
+
+type Radio { peer: net.Peer, ticket: Text }
+
+pub type Brigade {
+  server: Server,
+  now: MonotonicTime,
+  radios: Map<Text, Radio> = Map(),
+  number: Int = 0,
+}
+
+pub fn Brigade.new() -> Brigade { Brigade { server: Server.new(), now: Clock.monotonic() } }
+
+// Everyone is an instructor.
+pub fn Brigade.log_in(edit self, name: Str) {
+  if not @radios.has(name) {
+    peer = net.fake_sender([127, 0, 0, 1], u16(1000 + @radios.size))
+    reply = @server.receive(peer, "HELLO priority-scan-radio/1", @now)[0].bytes.utf8_lossy()
+    @radios[name] = Radio { peer, ticket: reply.trim_end().trim_prefix("TICKET ") }
+  }
+
+  expect @ask(name, "LOGIN {name} {key}") == "OK"
+}
+
+// Returns all that the server sends as a result, to anyone.
+pub fn Brigade.send(edit self, name: Str, text: Str) -> List<Text> {
+  radio = @radios[name]
+  @server.receive(radio.peer, "{radio.ticket} {text}", @now).map(sent => sent.bytes.utf8_lossy())
+}
+
+// Returns the reply without its number.
+pub fn Brigade.ask(edit self, name: Str, command: Str) -> Text {
+  @number += 1
+  @send(name, "{@number} {command}")[0].trim_end().trim_prefix("{@number} ")
+}
+
+// The server does nothing for this long, and then sweeps.
+pub fn Brigade.wait(edit self, delay: Duration) {
+  @now += delay
+  _ = @server.sweep(@now)
+}
+
+// Reads every page of someone's own debrief, and returns the lines without their times.
+pub fn Brigade.debrief(edit self, name: Str) -> List<Text> {
+  var lines = List<Text>(), from: Text = "0"
+  while from != "end" {
+    page = @ask(name, "DEBRIEF {name} {from}")
+    ["OK", next, "complete"] = page.lines()[0].words().list() else panic("not a page: {page}")
+    for line in page.lines()[1..] {
+      lines.push(line.cut(' ').1 else panic("a line has more than its time"))
+    }
+
+    from = next
+  }
+
+  lines
+}
