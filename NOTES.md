@@ -15,8 +15,10 @@ SPEC.md leaves these open. Each has the answer that the hub gives today.
 3. I never hear myself.
 4. An emergency call on a channel that I scan takes over from ordinary traffic at its next frame.
 5. I never get the same frame twice, however the channels are joined.
-6. Every frame on a channel that I scan is either sent to me, or in my debrief with the reason.
+6. Every frame on a channel that I scan is either sent to me, or in my debrief with the reason. Those after the last that the hub accepted, in a call that wasn't released, come under rule 8.
 7. Only an instructor can join or split channels, clear the debrief or read someone else's.
+8. If a call that I scan ends without its speaker's release, my debrief says so once, with the true cause, unless it says that it's incomplete.
+9. A call that's released never gets such a line.
 
 ## Other rules
 - Call signs ignore case, and are shown in capitals. They have no password, so whoever logs in with one can read its debrief.
@@ -25,7 +27,9 @@ SPEC.md leaves these open. Each has the answer that the hub gives today.
 - A speaker needn't scan the channel that they talk on, but only lingers on it if they do.
 - A call can last as long as its frames keep coming. There's no time-out timer.
 - After a split, a call carries on at the channel that its speaker pressed. AUDIO and the debrief name that channel, even to someone who hears it through a join.
-- The debrief leaves out whatever was said while a listener was logged out or not scanning the channel, and whatever a speaker sent after being cut off.
+- The debrief leaves out whatever was said while a listener was logged out or not scanning the channel.
+- A speaker who goes from their own ordinary call to an emergency cuts that call off, with `cause=emergency`.
+- A speaker whose radio times out was silent first, so their call's cause is `silence`. Only BYE gives `left`.
 - Lost frames count against those who scan the call when the gap is noticed. Frames dropped for being too long or too fast count as lost.
 - An address gets 30 wrong keys, and then one try every 2 seconds.
 - A datagram that isn't in the protocol gets no reply.

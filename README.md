@@ -91,6 +91,17 @@ reason, with the time of its first miss in UTC:
 | `talking` | they were holding their own talk key |
 | `lost` | the frames never reached the hub, or came too late |
 
+When a call ends in any way but its speaker's accepted `RELEASE`, everyone who scans it at that
+moment, except its speaker, gets one more line, after the call's others:
+
+    at=2027-03-01T09:00:07.300Z listener=BOB speaker=ANN channel=1 call=8 kind=ordinary after=10 why=cut cause=silence
+
+`at` is when the call ended, and `after` is the last frame that the hub accepted, or 0. **The hub
+can't know how many frames the speaker sent after that,** so the line has no `frames` or `missed`,
+and a later frame or `RELEASE` adds nothing. `cause` is `silence`, `emergency` or `joined`, as in the
+speaker's `CUT`, or `left` if they logged out. Scanning a joined channel counts, whether or not the
+listener was hearing the call. A `JOIN` that cuts a call goes by the channels as they were before it.
+
 **Quotas.** The hub takes 256 radios, and 64 from one address. Each may send 200 datagrams a second,
 with a burst of 400, and the rest are dropped. The debrief holds 250,000 lines. After that it adds no
 new ones, and says `incomplete` until it's cleared.

@@ -43,7 +43,7 @@ pub fn run(
     :log_in(_, _) => fail :already_logged_in
     :ping => {}
     :bye => {
-      hub.leave(name, now)
+      cuts.extend(hub.leave(name, now))
       session.login = none
     }
     :scan(channels) => hub.scan(name, channels)

@@ -2,7 +2,7 @@
 import ./call_signs { CallSign }
 import ./channels { Channel }
 import ./floors { Call, Kind }
-import ./hub { Frames, Loss, Relay }
+import ./hub { Cut, Frames, Loss, Relay }
 import ./scanners { Reason }
 
 const default_max_lines = 250_000
@@ -16,16 +16,13 @@ const max_searched = 10_000
 // There's one line for each of these, so a patchy link doesn't bury the rest of the debrief.
 pub data Subject { listener: CallSign, call_id: Int, reason: Reason }
 
-// `count` of the frames from `first` to `last` were missed.
-pub data Tally {
-  at: Moment,
-  speaker: CallSign,
-  channel: Channel,
-  kind: Kind,
-  first: u32,
-  last: u32,
-  count: Int = 0,
-}
+pub type Extent =
+  // `count` of the frames from `first` to `last` were missed.
+  | frames(first: u32, last: u32, count: Int)
+  // The call was cut off after this frame, and the hub can't know how many more were sent.
+  | after(frame: u32)
+
+pub data Tally { at: Moment, speaker: CallSign, channel: Channel, kind: Kind, extent: Extent }
 
 pub type Debrief {
   max_lines: Size,
@@ -59,7 +56,13 @@ pub fn Debrief.record_loss(edit self, loss: Loss, at: Moment) {
   for listener in loss.listeners { @record(listener, loss.call, :lost, loss.frames, at) }
 }
 
-// A full debrief keeps its old lines, so that nobody can erase them by making more.
+pub fn Debrief.record_cut(edit self, cut: Cut, at: Moment) {
+  for listener in cut.listeners {
+    subject = Subject { listener, call_id: cut.call.id, reason: :cut(cut.cause) }
+    @add_line(subject, cut.call, :after(cut.call.last_frame), at)
+  }
+}
+
 fn Debrief.record(
   edit self,
   listener: CallSign,
@@ -69,19 +72,23 @@ fn Debrief.record(
   at: Moment,
 ) {
   subject = Subject { listener, call_id: call.id, reason }
-  if not @lines.has(subject) {
-    if @lines.size == @max_lines {
-      @is_complete = false
-      return
-    }
+  if edit @lines.get(subject) is some(tally) and tally.extent is :frames(first, _, count) {
+    total = count.checked_add(frames.count()) else panic("a frame is only counted once")
+    tally.extent = :frames(first, frames.last, total)
+  } else {
+    @add_line(subject, call, :frames(frames.first, frames.last, frames.count()), at)
+  }
+}
 
-    Call { speaker, channel, kind, .. } = call
-    @lines[subject] = Tally { at, speaker, channel, kind, first: frames.first, last: frames.last }
+// A full debrief keeps its old lines, so that nobody can erase them by making more.
+fn Debrief.add_line(edit self, subject: Subject, call: Call, extent: Extent, at: Moment) {
+  if @lines.size == @max_lines {
+    @is_complete = false
+    return
   }
 
-  edit tally = @lines[subject]
-  tally.last = frames.last
-  tally.count = tally.count.checked_add(frames.count()) else panic("a frame is only counted once")
+  Call { speaker, channel, kind, .. } = call
+  @lines[subject] = Tally { at, speaker, channel, kind, extent }
 }
 
 pub type Whose = everyone | only(CallSign)

@@ -28,8 +28,8 @@ test "a listener's misses of one call, for one reason, share a line" {
   debrief.miss("BOB", 1, :talking, 5, 5)
   debrief.miss("BOB", 1, :lost, 9, 9)
   lines = debrief.all_pages(:everyone)
-  expect lines.map(((subject, tally)) => (subject.reason, tally.first, tally.last, tally.count))
-    == [(:lost, 2, 9, 4), (:talking, 5, 5, 1)]
+  expect lines.map(((subject, tally)) => (subject.reason, tally.extent))
+    == [(:lost, :frames(2, 9, 4)), (:talking, :frames(5, 5, 1))]
 }
 
 test "the pages have each line once, however far apart a listener's lines are" {
@@ -54,8 +54,18 @@ test "a full debrief keeps its lines, and says that it's incomplete until it's c
 
   debrief.miss("BOB", 3, :lost, 1, 1)
   expect not debrief.page(:everyone, 0).is_complete
-  expect debrief.all_pages(:everyone).map(((_, tally)) => tally.count) == [1, 2]
+  expect debrief.all_pages(:everyone).map(((_, tally)) => tally.extent)
+    == [:frames(1, 1, 1), :frames(1, 3, 2)]
 
   debrief.clear()
   expect debrief.page(:everyone, 0) == Page { lines: [], next: none, is_complete: true }
+}
+
+test "a cut's lines count toward the limit" {
+  var debrief = Debrief.new(max_lines: 2)
+  debrief.miss("BOB", 1, :lost, 1, 1)
+  debrief.record_cut(Cut { call: call(1), cause: :left, listeners: ["BOB", "CAT"] }, Moment.epoch())
+  expect not debrief.page(:everyone, 0).is_complete
+  expect debrief.all_pages(:everyone).map(((subject, tally)) => (subject.listener, tally.extent))
+    == [("BOB", :frames(1, 1, 1)), ("BOB", :after(0))]
 }

@@ -49,7 +49,7 @@ pub spec fn is_fair(
     :missed(:talking) => call.kind is :ordinary and floors.call_by(name) is not none
     :missed(:lingering(on)) =>
       call.kind is :ordinary and channels[..rank(channels, floors.joins, call)].has(on)
-    :missed(:lost) => false
+    :missed(:lost | :cut(_)) => false
   }
 }
 

@@ -18,6 +18,9 @@ pub data Call {
   last_frame: u32 = 0,  // Frames are numbered from 1.
 }
 
+// Why a call ended, if its speaker didn't release it.
+pub type Cause = silence | emergency | joined | left
+
 pub type Floors {
   pub readonly joins: Joins = Joins.new(),
   pub readonly calls: Map<Net, Call> = Map(),

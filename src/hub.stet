@@ -3,16 +3,14 @@
 import ./call_signs { CallSign }
 import ./channels { Channel }
 import ./fairness { is_fair, scans }
-import ./floors { Call, Floors, Kind }
+import ./floors { Call, Cause, Floors, Kind }
 import ./refusals { Refusal }
 import ./scanners { Outcome, ScanList, Scanner }
 
 pub type Hub { scanners: Map<CallSign, Scanner> = Map(), floors: Floors = Floors.new() }
 
-pub type CutReason = silence | emergency | joined | ended
-
-// A call that the hub has ended, although its speaker may still be holding the key.
-pub data Cut { speaker: CallSign, call_id: Int, reason: CutReason }
+// A call that ended without its speaker's release, and the listeners who were scanning it.
+pub data Cut { call: Call, cause: Cause, listeners: List<CallSign> }
 
 pub fn Hub.new() -> Hub { Hub {} }
 
@@ -21,9 +19,11 @@ pub fn Hub.enter(edit self, name: CallSign) fails Refusal {
   @scanners[name] = Scanner.new()
 }
 
-pub fn Hub.leave(edit self, name: CallSign, now: MonotonicTime) {
-  if @floors.call_by(name) is some(call) { @end(call, now) }
+pub fn Hub.leave(edit self, name: CallSign, now: MonotonicTime) -> List<Cut> {
+  var cuts = List<Cut>()
+  if @floors.call_by(name) is some(call) { cuts.push(@cut(call, :left, now)) }
   @scanners.swap_remove(name)
+  cuts
 }
 
 pub fn Hub.scan(edit self, name: CallSign, take channels: ScanList) fails Refusal {
@@ -79,10 +79,16 @@ pub data Loss { call: Call, frames: Frames, listeners: List<CallSign> }
 // Returns what's missing from a call, given that its speaker has sent up to `last_sent`.
 fn Hub.loss(self, call: Call, last_sent: u32) -> Loss? {
   if last_sent <= call.last_frame { return none }
-  listeners: List<CallSign> = @scanners.filter_map(
-    (name, scanner) => if scanner.wants(name, @floors, call) { name } else { none }
-  )
-  Loss { call, frames: Frames { first: call.last_frame + 1, last: last_sent }, listeners }
+  frames = Frames { first: call.last_frame + 1, last: last_sent }
+  Loss { call, frames, listeners: @listeners_of(call) }
+}
+
+fn Hub.listeners_of(self, call: Call) -> List<CallSign> {
+  @scanners.filter_map((name, scanner) => if scanner.wants(name, @floors, call) {
+    name
+  } else {
+    none
+  })
 }
 
 // What became of a call's latest frame. Each listener has one outcome at most, so nobody
@@ -165,7 +171,8 @@ pub fn Hub.release(
   loss
 }
 
-// If both sides have a speaker, one of them is cut off.
+// If both sides have a speaker, one of them is cut off. That comes first, so that the cut's
+// listeners are just those on its own side.
 pub fn Hub.join(edit self, a: Channel, b: Channel, now: MonotonicTime) -> List<Cut> fails Refusal {
   claim keeps_emergencies(old @floors, @floors)
   claim if succeeds { @floors.joins.are_joined(a, b) }
@@ -206,9 +213,10 @@ pub fn Hub.cut_silent_calls(edit self, now: MonotonicTime) -> List<Cut> {
   cuts
 }
 
-fn Hub.cut(edit self, call: Call, reason: CutReason, now: MonotonicTime) -> Cut {
+fn Hub.cut(edit self, call: Call, cause: Cause, now: MonotonicTime) -> Cut {
+  listeners = @listeners_of(call)
   @end(call, now)
-  Cut { speaker: call.speaker, call_id: call.id, reason }
+  Cut { call, cause, listeners }
 }
 
 fn Hub.end(edit self, call: Call, now: MonotonicTime) {

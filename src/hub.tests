@@ -26,7 +26,7 @@ fn Drill.release(edit self, name: CallSign) {
 
 // Returns the speakers who were cut off.
 fn Drill.join(edit self, a: Channel, b: Channel) -> List<CallSign> {
-  @hub.join(a, b, @now).map(cut => cut.speaker)
+  @hub.join(a, b, @now).map(cut => cut.call.speaker)
 }
 
 // Sends the speaker's next frame.
@@ -129,7 +129,7 @@ test "a speaker can go straight from an ordinary call to an emergency" {
   drill.press("ANN", 1)
   drill.press("BOB", 2)
   grant = drill.hub.press("ANN", 2, :emergency, drill.now)
-  expect grant.cuts.map(cut => cut.speaker) == ["ANN", "BOB"]
+  expect grant.cuts.map(cut => cut.call.speaker) == ["ANN", "BOB"]
   expect drill.press("ANN", 3, :emergency) fails :already_talking
 }
 

@@ -143,7 +143,7 @@ fn Pair.now(self) -> MonotonicTime { @start + Duration.from_ms(@model.ms) }
 
 fn any_channel() -> Channel { 1 + Sim.below(4) }
 
-fn ids(cuts: [Cut]) -> List<Int> { cuts.map(cut => cut.call_id) }
+fn ids(cuts: [Cut]) -> List<Int> { cuts.map(cut => cut.call.id) }
 
 fn Pair.press(edit self, who: CallSign, channel: Channel, kind: Kind) {
   _ = @brigade.ask(who, "{if kind is :emergency { "EMERGENCY" } else { "PRESS" }} {channel}")
@@ -177,10 +177,10 @@ fn Pair.frame(edit self, talk: Talk) {
 
 // For someone who has been logged out.
 fn Pair.come_back(edit self, who: CallSign) {
-  @hub.leave(who, @now())
+  own = @model.talks.filter(talk => talk.who == who)
+  expect ids(@hub.leave(who, @now())) == @model.cut(own, "left")
   @hub.enter(who)
   @brigade.log_in(who)
-  if @model.talk_by(who) is some(own) { _ = @model.cut([own], "left") }
   @model.people[who] = Person {}
 }
 
@@ -241,7 +241,12 @@ fn missed_frames(debrief: Debrief, who: CallSign) -> Int {
   var total = 0, from = 0
   loop {
     page = debrief.page(:only(who), from)
-    total += page.lines.sum(((_, tally)) => tally.count)
+    total += page.lines.sum(((_, tally)) => if tally.extent is :frames(_, _, count) {
+      count
+    } else {
+      0
+    })
+
     from = page.next else return total
   }
 }

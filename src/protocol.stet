@@ -3,9 +3,8 @@ import codec
 import time
 import ./call_signs { CallSign }
 import ./channels { Channel }
-import ./debriefs { Page, Subject, Tally, Whose }
-import ./floors { Call, Kind }
-import ./hub { CutReason }
+import ./debriefs { Extent, Page, Subject, Tally, Whose }
+import ./floors { Call, Cause, Kind }
 import ./refusals { Refusal }
 import ./scanners { Reason, ScanList }
 import ./tickets { Ticket }
@@ -127,7 +126,14 @@ fn page_text(page: Page) -> Text {
 fn miss_line(subject: Subject, tally: Tally) -> Text {
   "at={time.format_ms(tally.at)} listener={subject.listener} speaker={tally.speaker}"
     + " channel={tally.channel} call={subject.call_id} kind={tally.kind.name}"
-    + " frames={tally.first}-{tally.last} missed={tally.count} why={reason_text(subject.reason)}\n"
+    + " {extent_text(tally.extent)} why={reason_text(subject.reason)}\n"
+}
+
+fn extent_text(extent: Extent) -> Text {
+  match extent {
+    :frames(first, last, count) => "frames={first}-{last} missed={count}"
+    :after(frame) => "after={frame}"
+  }
 }
 
 fn reason_text(reason: Reason) -> Text {
@@ -137,6 +143,7 @@ fn reason_text(reason: Reason) -> Text {
     :outranked(speaker, channel, :ordinary) => "priority by={speaker} on={channel}"
     :outranked(speaker, channel, :emergency) => "emergency by={speaker} on={channel}"
     :lingering(channel) => "lingering on={channel}"
+    :cut(cause) => "cut cause={cause.name}"
   }
 }
 
@@ -145,7 +152,9 @@ pub fn audio_datagram(turn: Int, call: Call, frame: Frame) -> List<u8> {
   concat([header, frame.audio])
 }
 
-pub fn cut_line(call_id: Int, reason: CutReason) -> Text { "CUT {call_id} {reason.name}\n" }
+pub fn cut_line(call_id: Int, cause: Cause) -> Text { "CUT {call_id} {cause.name}\n" }
+
+pub fn ended_line(call_id: Int) -> Text { "CUT {call_id} ended\n" }
 
 pub fn error_line(number: Int, refusal: Refusal) -> Text { "{number} ERROR {refusal.word}\n" }
 

@@ -2,16 +2,12 @@ test "the longest replies fit in a datagram" {
   name: CallSign = "W".repeat(20)
   most = Int.max_value()
   number = u32.max_value()
-  subject = Subject { listener: name, call_id: most, reason: :outranked(name, 255, :emergency) }
-  tally = Tally {
-    at: Clock.now(),
-    speaker: name,
-    channel: 255,
-    kind: :emergency,
-    first: number,
-    last: number,
-    count: number,
-  }
+  (reason, extent): (Reason, Extent) = each(
+    (:outranked(name, 255, :emergency), :frames(number, number, number)),
+    (:cut(:emergency), :after(number)),
+  )
+  subject = Subject { listener: name, call_id: most, reason }
+  tally = Tally { at: Clock.now(), speaker: name, channel: 255, kind: :emergency, extent }
 
   page = Page { lines: List.filled(5, (subject, tally)), next: 250_000, is_complete: false }
   expect answer_text(most, :page(page)).size <= max_datagram_size

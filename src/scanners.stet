@@ -2,7 +2,7 @@
 import ./call_signs { CallSign }
 import ./channels { Channel }
 import ./fairness { is_fair, scans }
-import ./floors { Call, Floors, Kind }
+import ./floors { Call, Cause, Floors, Kind }
 
 const max_scanned = 32
 const linger_time = 2s
@@ -20,12 +20,14 @@ pub type Scanner {
   pub readonly turn: Size = 0,
 }
 
-// Why a listener missed a frame. One that's `lost` never reached the hub, or came too late.
+// Why a listener missed a frame, or the rest of a call that was `cut`. A frame that's `lost` never
+// reached the hub, or came too late.
 pub type Reason =
   | lost
   | talking
   | outranked(by: CallSign, on: Channel, Kind)
   | lingering(on: Channel)
+  | cut(Cause)
 
 pub type Outcome = heard(turn: Int) | missed(Reason)
 

@@ -47,7 +47,7 @@ pub fn Server.receive(
     :command(number, text) => {
       var cuts = List<Cut>()
       reply = answer(edit @hub, edit @debrief, edit session, edit cuts, number, text, now)
-      [line_to(sender, reply)] + cuts.map(cut => @notice_of(cut))
+      [line_to(sender, reply)] + @report(cuts)
     }
     :frame(frame) => {
       speaker = session.login?.call_sign else return [call_is_over(sender, frame)]
@@ -97,18 +97,31 @@ fn audio_for(sessions: Sessions, relay: Relay, frame: Frame) -> List<Outgoing> {
 
 // The notice that a call was cut off may be lost, so each further frame gets another.
 fn call_is_over(sender: net.Peer, frame: Frame) -> Outgoing {
-  line_to(sender, protocol.cut_line(frame.call_id, :ended))
+  line_to(sender, protocol.ended_line(frame.call_id))
 }
 
-// Drops the radios and the calls that have gone quiet.
+// Drops the calls and the radios that have gone quiet. If the hub was held up for so long that both
+// are due, the calls went silent first, while their listeners were still logged in.
 pub fn Server.sweep(edit self, now: MonotonicTime) -> List<Outgoing> {
-  for name in @sessions.expire(now) { @hub.leave(name, now) }
-  @hub.cut_silent_calls(now).map(cut => @notice_of(cut))
+  var notices = @report(@hub.cut_silent_calls(now))
+  for name in @sessions.expire(now) { notices.extend(@report(@hub.leave(name, now))) }
+  notices
+}
+
+// Puts the cuts in the debrief, and returns a notice for each speaker who is still logged in.
+fn Server.report(edit self, cuts: [Cut]) -> List<Outgoing> {
+  var notices = List<Outgoing>()
+  for cut in cuts {
+    @debrief.record_cut(cut, Clock.now())
+    if cut.cause is not :left { notices.push(@notice_of(cut)) }
+  }
+
+  notices
 }
 
 fn Server.notice_of(self, cut: Cut) -> Outgoing {
-  peer = @sessions.peer_of(cut.speaker) else panic("a call ends when its speaker logs out")
-  line_to(peer, protocol.cut_line(cut.call_id, cut.reason))
+  peer = @sessions.peer_of(cut.call.speaker) else panic("a call ends when its speaker logs out")
+  line_to(peer, protocol.cut_line(cut.call.id, cut.cause))
 }
 
 fn answer(
