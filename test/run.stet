@@ -96,6 +96,18 @@ fn talk_on_every_channel(edit radios: List<Radio>) {
   }
 }
 
+// Every channel's call goes silent at once, and each leaves a line for every other radio.
+fn drop_every_call(edit radios: List<Radio>) {
+  check(radios[0].ask("CLEAR"), "OK")
+  var calls = List<Text>()
+  for index in 0..channel_count {
+    calls.push(radios[index].ask("PRESS {index + 1}").trim_prefix("OK "))
+  }
+
+  for index, call in calls { check(radios[index].receive(), "CUT {call} silence\n") }
+  read_debrief(edit radios, channel_count * (radio_count - 1), "complete", "why=cut cause=silence")
+}
+
 // Each call loses its only frame, which adds a line for every other radio.
 fn overfill_debrief(edit radios: List<Radio>) {
   check(radios[0].ask("CLEAR"), "OK")
@@ -107,17 +119,19 @@ fn overfill_debrief(edit radios: List<Radio>) {
 }
 
 // The radios take turns, so that none of them goes over its pace.
-fn read_debrief(edit radios: List<Radio>) {
+fn read_debrief(edit radios: List<Radio>, line_count: Int, completeness: Str, ending: Str) {
   var from: Text = "0", pages = 0, lines = 0
   while from != "end" {
     page = radios[pages % radio_count].ask("DEBRIEF * {from}")
-    ["OK", next, "incomplete"] = page.lines()[0].words().list() else panic("not a page: {page}")
+    ["OK", next, state] = page.lines()[0].words().list() else panic("not a page: {page}")
+    check(state, completeness)
+    for line in page.lines()[1..] { check(line.last_bytes(ending.size), ending) }
     from = next
     pages += 1
     lines += page.lines().size - 1
   }
 
-  check("{lines}", "{debrief_lines}")
+  check("{lines}", "{line_count}")
 }
 
 fn send_noise(edit radio: Radio) {
@@ -150,8 +164,12 @@ fn main() {
 
   var radios = fill_hub(port)
   timed("{rounds} frames on each channel", () => talk_on_every_channel(edit radios))
+  timed("dropping every call", () => drop_every_call(edit radios))
   timed("filling the debrief", () => overfill_debrief(edit radios))
-  timed("reading the debrief", () => read_debrief(edit radios))
+  timed(
+    "reading the debrief",
+    () => read_debrief(edit radios, debrief_lines, "incomplete", "why=lost"),
+  )
   send_noise(edit radios[0])
   if exec.stop(hub, :term, 10s) is not :exited(0) { panic("the hub didn't stop cleanly") }
 }
