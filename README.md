@@ -119,13 +119,17 @@ These are proved of the hub's rules, for any state and input:
 - Everyone else who scans a relayed frame's channel is either picked to hear it or given a reason.
   `priority`, `emergency` and `talking` are only given when they're true. Recording those outcomes
   leaves a line for each miss, unless the debrief says that it's incomplete.
+- An emergency, a join, a logout or a silence reports each call that it ends once, and no other call.
+  The report has that cause, the call's last frame and just those who were scanning it, less its
+  speaker. Recording it leaves a line for each of them, unless the debrief says that it's incomplete.
 - Someone who isn't logged in as an instructor can't join, split, clear or read another's lines.
 
 These are only tested: when a linger or a time limit begins and ends, turn numbers, lost frames, the
-debrief's counts and pages, tickets, the key, the quotas, the datagrams' formats, and the server's
-passing of frames between the socket, the rules and the debrief. The tests compare the rules with a
-slow model, run the server on a simulated network, and run the built hub with 256 radios and 32
-speakers at once.
+debrief's counts, order and pages, that the only other way for a call to end is its release, which
+leaves no `cut` line, tickets, the key, the quotas, the datagrams' formats, and the server's passing
+of frames and cut calls between the socket, the rules and the debrief. The tests compare the rules
+with a slow model, run the server on a simulated network, and run the built hub with 256 radios and
+32 speakers at once.
 
 No index or arithmetic in this code can fail, apart from a counter overflowing. Three assumptions
 are checked at run time, and would stop the hub: a speaker is logged in, a sender has an IP address,

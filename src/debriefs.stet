@@ -57,6 +57,14 @@ pub fn Debrief.record_loss(edit self, loss: Loss, at: Moment) {
 }
 
 pub fn Debrief.record_cut(edit self, cut: Cut, at: Moment) {
+  // Every listener has their line, or else the debrief admits that it's incomplete.
+  claim every listener in cut.listeners {
+    if @is_complete {
+      @lines.get(Subject { listener, call_id: cut.call.id, reason: :cut(cut.cause) })?.extent
+        == :after(cut.call.last_frame)
+    }
+  }
+
   for listener in cut.listeners {
     subject = Subject { listener, call_id: cut.call.id, reason: :cut(cut.cause) }
     @add_line(subject, cut.call, :after(cut.call.last_frame), at)

@@ -113,5 +113,10 @@ pub fn Floors.split(edit self, channel: Channel) {
 }
 
 pub fn Floors.silent_calls(self, now: MonotonicTime) -> List<Call> {
+  claim every call in result { @call_on(call.channel) == call }
+  claim every i in 0..result.size {
+    every j in 0..i { not @joins.are_joined(result[i].channel, result[j].channel) }
+  }
+
   @calls.filter_map((_, call) => if now - call.last_active >= silence_limit { call } else { none })
 }

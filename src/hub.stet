@@ -20,6 +20,8 @@ pub fn Hub.enter(edit self, name: CallSign) fails Refusal {
 }
 
 pub fn Hub.leave(edit self, name: CallSign, now: MonotonicTime) -> List<Cut> {
+  claim reports_cuts(old self, @floors, result, :left)
+
   var cuts = List<Cut>()
   if @floors.call_by(name) is some(call) { cuts.push(@cut(call, :left, now)) }
   @scanners.swap_remove(name)
@@ -57,6 +59,8 @@ pub fn Hub.press(
   }
 
   claim keeps_emergencies(old @floors, @floors)
+  claim if succeeds { reports_cuts(old self, @floors, result.cuts, :emergency) }
+  claim if fails { identical(@floors, old @floors) }
 
   var cuts = List<Cut>()
   if kind is :emergency {
@@ -84,6 +88,8 @@ fn Hub.loss(self, call: Call, last_sent: u32) -> Loss? {
 }
 
 fn Hub.listeners_of(self, call: Call) -> List<CallSign> {
+  claim every name: CallSign { result.has(name) == is_listener(self, name, call) }
+
   @scanners.filter_map((name, scanner) => if scanner.wants(name, @floors, call) {
     name
   } else {
@@ -176,6 +182,8 @@ pub fn Hub.release(
 pub fn Hub.join(edit self, a: Channel, b: Channel, now: MonotonicTime) -> List<Cut> fails Refusal {
   claim keeps_emergencies(old @floors, @floors)
   claim if succeeds { @floors.joins.are_joined(a, b) }
+  claim if succeeds { reports_cuts(old self, @floors, result, :joined) }
+  claim if fails { identical(@floors, old @floors) }
 
   var cuts = List<Cut>()
   if @floors.joins.are_joined(a, b) { return cuts }
@@ -208,18 +216,49 @@ pub fn Hub.joined_with(self, channel: Channel) -> List<Channel> {
 }
 
 pub fn Hub.cut_silent_calls(edit self, now: MonotonicTime) -> List<Cut> {
+  claim reports_cuts(old self, @floors, result, :silence)
+
   var cuts = List<Cut>()
-  for call in @floors.silent_calls(now) { cuts.push(@cut(call, :silence, now)) }
+  silent = @floors.silent_calls(now)
+  for at, call in silent {
+    invariant identical(@floors.joins, old @floors.joins)
+    invariant every name: CallSign {
+      @scanners.get(name)?.channels == (old @scanners).get(name)?.channels
+    }
+
+    invariant every i in at..silent.size { @floors.call_on(silent[i].channel) == silent[i] }
+    invariant reports_cuts(old self, @floors, cuts, :silence)
+
+    prove every i in at + 1..silent.size {
+      not @floors.joins.are_joined(silent[i].channel, call.channel)
+    }
+
+    prove (old @floors).call_on(call.channel) == call
+    cuts.push(@cut(call, :silence, now))
+  }
+
   cuts
 }
 
 fn Hub.cut(edit self, call: Call, cause: Cause, now: MonotonicTime) -> Cut {
+  claim every channel: Channel {
+    if @floors.joins.are_joined(channel, call.channel) {
+      @floors.call_on(channel) is none
+    } else {
+      @floors.call_on(channel) == (old @floors).call_on(channel)
+    }
+  }
+
   listeners = @listeners_of(call)
   @end(call, now)
   Cut { call, cause, listeners }
 }
 
 fn Hub.end(edit self, call: Call, now: MonotonicTime) {
+  claim every name: CallSign {
+    @scanners.get(name)?.channels == (old @scanners).get(name)?.channels
+  }
+
   @floors.free(call.channel)
   for name, edit scanner in @scanners { scanner.call_ended(name, call, now) }
 }
@@ -228,4 +267,25 @@ spec fn keeps_emergencies(before: Floors, after: Floors) -> Bool {
   every _, call in before.calls {
     call.kind is :ordinary or after.call_on(call.channel) == call
   }
+}
+
+// Each call that's gone is among the cuts once, as it last was and with those who were scanning it.
+// No other call is.
+spec fn reports_cuts(before: Hub, after: Floors, cuts: [Cut], cause: Cause) -> Bool {
+  (every _, call in before.floors.calls {
+    cuts.count(cut => cut.call == call) == if after.call_on(call.channel) == call { 0 } else { 1 }
+  })
+    and every cut in cuts {
+      cut.cause == cause
+        and before.floors.call_on(cut.call.channel) == cut.call
+        and every name: CallSign {
+          cut.listeners.has(name) == is_listener(before, name, cut.call)
+        }
+    }
+}
+
+spec fn is_listener(hub: Hub, name: CallSign, call: Call) -> Bool {
+  name != call.speaker
+    and hub.scanners.get(name) is some(scanner)
+    and scans(scanner.channels, hub.floors.joins, call)
 }
