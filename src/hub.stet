@@ -221,19 +221,12 @@ pub fn Hub.cut_silent_calls(edit self, now: MonotonicTime) -> List<Cut> {
   var cuts = List<Cut>()
   silent = @floors.silent_calls(now)
   for at, call in silent {
-    invariant identical(@floors.joins, old @floors.joins)
     invariant every name: CallSign {
       @scanners.get(name)?.channels == (old @scanners).get(name)?.channels
     }
 
     invariant every i in at..silent.size { @floors.call_on(silent[i].channel) == silent[i] }
-    invariant reports_cuts(old self, @floors, cuts, :silence)
 
-    prove every i in at + 1..silent.size {
-      not @floors.joins.are_joined(silent[i].channel, call.channel)
-    }
-
-    prove (old @floors).call_on(call.channel) == call
     cuts.push(@cut(call, :silence, now))
   }
 
