@@ -1,13 +1,7 @@
 # Notes
 
 ## Open questions
-SPEC.md leaves these open. Each has the answer that the hub gives today.
-
-- **Does a higher-priority channel interrupt a call, or the linger after one?** Yes to both, as on a priority scanner. A linger only holds off channels that are lower in the listener's list.
-- **Does someone who is talking hear anything?** Only other people's emergency calls. A real radio would be deaf, but the spec makes no exception to the emergency rule.
-- **Which of two emergencies does a listener hear?** The one that's higher in their own list. On one channel, the first keeps it.
-- **What if an instructor joins two busy channels?** An emergency keeps the floor, or else the earlier call does, and the other speaker is cut off. With an emergency on both, the join is refused.
-- **Should a debrief outlast the hub, or cover frames lost on the way to a listener?** It does neither. It's kept in memory, and listeners don't acknowledge frames.
+None.
 
 ## Rules that must always hold
 1. Only one person at a time can talk on my channel, or on any channel joined to it.
@@ -21,6 +15,11 @@ SPEC.md leaves these open. Each has the answer that the hub gives today.
 9. A call that's released never gets such a line.
 
 ## Other rules
+- A higher-priority channel interrupts a call, and the linger after one. A linger only holds off channels that are lower in the listener's list.
+- Someone who is talking hears only other people's emergency calls.
+- Of two emergencies, a listener hears the one that's higher in their own list. On one channel, the first keeps it.
+- When an instructor joins two busy channels, an emergency keeps the floor, or else the earlier call does, and the other speaker is cut off. With an emergency on both, the join is refused.
+- The debrief is kept in memory, and doesn't outlast the hub. It doesn't cover frames lost on the way to a listener, since listeners don't acknowledge frames.
 - Call signs ignore case, and are shown in capitals. They have no password, so whoever logs in with one can read its debrief.
 - A radio that comes back from a new port waits for its old session to time out before it gets its call sign back.
 - A place at the hub is taken by an address's first command or frame, and comes free 30 seconds after its last, even if that was BYE.
