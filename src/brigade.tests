@@ -1,13 +1,13 @@
 // Radios that hand their datagrams straight to a Server, so that a test decides when it sweeps.
 import keys { FakeKeys }
 import net
-import ./server { Server }
+import ./server { Outgoing, Server }
 
 const key = "correct-horse-battery"
 
 pub fn instructor_keys() -> FakeKeys { FakeKeys.with_keys([("INSTRUCTOR_KEY", key.bytes)]) }
 
-type Radio { peer: net.Peer, ticket: Text }
+type Radio { peer: net.Peer, ticket: Text, inbox: List<Text> = [] }
 
 pub type Brigade {
   server: Server,
@@ -29,22 +29,38 @@ pub fn Brigade.log_in(edit self, name: Str) {
   expect @ask(name, "LOGIN {name} {key}") == "OK"
 }
 
-// Returns all that the server sends as a result, to anyone.
-pub fn Brigade.send(edit self, name: Str, text: Str) -> List<Text> {
+fn Brigade.deliver(edit self, outgoing: [Outgoing]) {
+  for datagram in outgoing {
+    for _, edit radio in @radios {
+      if radio.peer == datagram.to { radio.inbox.push(datagram.bytes.utf8_lossy()) }
+    }
+  }
+}
+
+// Returns all that this radio has been sent since it last looked, apart from `ask`'s replies.
+pub fn Brigade.received(edit self, name: Str) -> List<Text> {
+  replace(edit @radios[name].inbox, [])
+}
+
+pub fn Brigade.send(edit self, name: Str, text: Str) {
   radio = @radios[name]
-  @server.receive(radio.peer, "{radio.ticket} {text}", @now).map(sent => sent.bytes.utf8_lossy())
+  outgoing = @server.receive(radio.peer, "{radio.ticket} {text}", @now)
+  @deliver(outgoing)
 }
 
 // Returns the reply without its number.
 pub fn Brigade.ask(edit self, name: Str, command: Str) -> Text {
   @number += 1
-  @send(name, "{@number} {command}")[0].trim_end().trim_prefix("{@number} ")
+  reply_at = @radios[name].inbox.size
+  @send(name, "{@number} {command}")
+  @radios[name].inbox.remove(reply_at).trim_end().trim_prefix("{@number} ")
 }
 
 // The server does nothing for this long, and then sweeps.
 pub fn Brigade.wait(edit self, delay: Duration) {
   @now += delay
-  _ = @server.sweep(@now)
+  notices = @server.sweep(@now)
+  @deliver(notices)
 }
 
 // Reads every page of someone's own debrief, and returns the lines without their times.

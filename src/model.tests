@@ -4,11 +4,10 @@ import sim
 import ./brigade { Brigade, instructor_keys }
 import ./call_signs { CallSign }
 import ./channels { Channel }
-import ./debriefs { Debrief }
 import ./floors { Kind }
 import ./hub { Cut, Hub }
 import ./refusals { Refusal }
-import ./scanners { Outcome }
+import ./scanners { Outcome, Reason }
 
 // With so few people and channels, steps often collide.
 const people: List<CallSign> = ["ANN", "BOB", "CAT", "DAN"]
@@ -22,14 +21,29 @@ type Person {
   turn: Int = 0,
 }
 
+// A line of someone's debrief. One that has no frames is for a call that was cut off.
+type Line { talk: Talk, why: Text, gaps: List<(u32, u32)> }
+
+fn Line.text(self, who: CallSign) -> Text {
+  extent: Text = if @gaps.first() is some((first, _)) and @gaps.last() is some((_, last)) {
+    "frames={first}-{last} missed={@gaps.sum(((from, to)) => Int(to - from) + 1)}"
+  } else {
+    "after={@talk.frame}"
+  }
+
+  "listener={who} speaker={@talk.who} channel={@talk.channel} call={@talk.id}"
+    + " kind={@talk.kind.name} {extent} why={@why}"
+}
+
 type Model {
+  channels: List<Channel>,  // the few that this run uses
   ms: Int = 0,
   links: Set<(Channel, Channel)> = Set(),  // every ordered pair of joined channels
   talks: List<Talk> = [],
   last_id: Int = 0,
   people: Map<CallSign, Person> = Map.of(people, who => (who, Person {})),
-  missed: Map<CallSign, Int> = Map.of(people, who => (who, 0)),
-  cut_lines: Map<CallSign, List<Text>> = Map.of(people, who => (who, [])),
+  lines: Map<CallSign, List<Line>> = Map.of(people, who => (who, [])),
+  inboxes: Map<CallSign, List<Text>> = Map.of(people, who => (who, [])),
 }
 
 fn Model.linked(self, a: Channel, b: Channel) -> Bool { a == b or @links.has((a, b)) }
@@ -38,6 +52,25 @@ fn Model.talk_by(self, who: CallSign) -> Talk? { @talks.first_where(talk => talk
 
 fn Model.rank(self, who: CallSign, channel: Channel) -> Int? {
   @people[who].scans.find_where(scanned => @linked(scanned, channel))
+}
+
+fn Model.listeners(self, talk: Talk) -> List<CallSign> {
+  people.filter(who => who != talk.who and @rank(who, talk.channel) is not none)
+}
+
+fn Model.miss(edit self, who: CallSign, talk: Talk, why: Str, first: u32, last: u32) {
+  if edit @lines[who].first_where(line => line.talk.id == talk.id and line.why == why)
+      is some(line) {
+    line.gaps.push((first, last))
+  } else {
+    @lines[who].push(Line { talk, why, gaps: [(first, last)] })
+  }
+}
+
+// The speaker has sent every frame up to `last`, whether or not it arrived.
+fn Model.lose(edit self, talk: Talk, last: u32) {
+  if last <= talk.frame { return }
+  for who in @listeners(talk) { @miss(who, talk, "lost", talk.frame + 1, last) }
 }
 
 fn Model.release(edit self, talk: Talk) {
@@ -53,14 +86,11 @@ fn Model.release(edit self, talk: Talk) {
 // Ends calls that weren't released, and returns their ids.
 fn Model.cut(edit self, talks: [Talk], cause: Str) -> List<Int> {
   for talk in talks {
-    for who in people {
-      if who == talk.who or @rank(who, talk.channel) is none { continue }
-      @cut_lines[who].push(
-        "listener={who} speaker={talk.who} channel={talk.channel} call={talk.id}"
-          + " kind={talk.kind.name} after={talk.frame} why=cut cause={cause}"
-      )
+    for who in @listeners(talk) {
+      @lines[who].push(Line { talk, why: "cut cause={cause}", gaps: [] })
     }
 
+    if cause != "left" { @inboxes[talk.who].push("CUT {talk.id} {cause}\n") }
     @release(talk)
   }
 
@@ -79,8 +109,7 @@ fn Model.press(edit self, who: CallSign, channel: Channel, kind: Kind) -> List<I
 }
 
 fn Model.join(edit self, a: Channel, b: Channel) -> List<Int> fails Refusal {
-  all: List<Channel> = [1, 2, 3, 4]
-  group = all.filter(channel => @linked(channel, a) or @linked(channel, b))
+  group = @channels.filter(channel => @linked(channel, a) or @linked(channel, b))
   rivals = @talks.filter(talk => group.has(talk.channel))
   if rivals.count(talk => talk.kind is :emergency) > 1 { fail :two_emergencies }
   ranked = rivals.sorted_by(talk => (talk.kind is :ordinary, talk.id))
@@ -120,28 +149,44 @@ fn Model.outcome(edit self, who: CallSign, talk: Talk) -> Outcome {
   :heard(person.turn)
 }
 
-fn Model.frame(edit self, talk: Talk, number: u32) -> Map<CallSign, Outcome> {
+fn why_of(reason: Reason) -> Text {
+  match reason {
+    :talking => "talking"
+    :lingering(on) => "lingering on={on}"
+    :outranked(by, on, :ordinary) => "priority by={by} on={on}"
+    :outranked(by, on, :emergency) => "emergency by={by} on={on}"
+    :lost | :cut(_) => panic("the model gives neither for a frame that arrived")
+  }
+}
+
+fn Model.frame(edit self, talk: Talk, number: u32, audio: Str) -> Map<CallSign, Outcome> {
+  @lose(talk, number - 1)
   for edit each in @talks {
     if each.id == talk.id { each = Talk { ..talk, frame: number, active_ms: @ms } }
   }
 
   var outcomes = Map<CallSign, Outcome>()
-  for who in people {
-    if who == talk.who or @rank(who, talk.channel) is none { continue }
+  for who in @listeners(talk) {
     outcome = @outcome(who, talk)
-    @missed[who] += Int(number - talk.frame) - if outcome is :heard(_) { 1 } else { 0 }
+    match outcome {
+      :heard(turn) => @inboxes[who].push(
+        "AUDIO {turn} {talk.kind.name} {talk.who} {talk.channel} {talk.id} {number} {audio}"
+      )
+      :missed(reason) => @miss(who, talk, why_of(reason), number, number)
+    }
+
     outcomes[who] = outcome
   }
 
   outcomes
 }
 
-// Each step is also sent to a whole server, to check what its radios can read afterward.
-type Pair { hub: Hub, debrief: Debrief, brigade: Brigade, model: Model, start: MonotonicTime }
+// Each step is also sent to a whole server, to check what its radios are sent and can read.
+type Pair { hub: Hub, brigade: Brigade, model: Model, start: MonotonicTime }
 
 fn Pair.now(self) -> MonotonicTime { @start + Duration.from_ms(@model.ms) }
 
-fn any_channel() -> Channel { 1 + Sim.below(4) }
+fn Pair.any_channel(self) -> Channel { sim.one_of(@model.channels) }
 
 fn ids(cuts: [Cut]) -> List<Int> { cuts.map(cut => cut.call.id) }
 
@@ -166,13 +211,34 @@ fn Pair.join(edit self, who: CallSign, a: Channel, b: Channel) {
   expect ids(@hub.join(a, b, @now())) == expected
 }
 
+// Mostly no frames go missing, but sometimes a few do, or a great many.
+fn any_gap() -> u32 {
+  if Sim.below(6) == 0 { sim.one_of([1, 2, 4999, 70_000]) } else { 0 }
+}
+
+// The network delivers each frame twice.
 fn Pair.frame(edit self, talk: Talk) {
-  number = talk.frame + if Sim.below(8) == 0 { 3 } else { 1 }
-  _ = @brigade.send(talk.who, "FRAME {talk.id} {number} audio")
+  number = talk.frame + any_gap() + 1
+  audio: Text = "words {Sim.below(1000)}"
+  for _ in 0..2 { @brigade.send(talk.who, "FRAME {talk.id} {number} {audio}") }
   relay = @hub.relay(talk.who, talk.id, number, @now())
-  expect relay.outcomes == @model.frame(talk, number)
-  @debrief.record_relay(relay, Moment.epoch())
+  expect relay.outcomes == @model.frame(talk, number, audio)
   expect @hub.relay(talk.who, talk.id, number, @now()) fails :not_new
+}
+
+// A speaker may give a last frame that never arrived, or one before the last that did.
+fn Pair.release(edit self, talk: Talk) {
+  last: u32 = sim.one_of([talk.frame, talk.frame + 1, talk.frame + any_gap(), talk.frame / 2])
+  expect (@hub.release(talk.who, talk.id, last, @now()) is none) == (last <= talk.frame)
+  expect @brigade.ask(talk.who, "RELEASE {talk.id} {last}") == "OK"
+  @model.lose(talk, last)
+  @model.release(talk)
+}
+
+fn Pair.clear(edit self, who: CallSign) {
+  @check_debriefs()
+  expect @brigade.ask(who, "CLEAR") == "OK"
+  for _, edit lines in @model.lines { lines.clear() }
 }
 
 // For someone who has been logged out.
@@ -199,25 +265,26 @@ fn Pair.wait(edit self, ms: Int) {
 fn Pair.send_late(edit self, who: CallSign) {
   id = Sim.below(@model.last_id + 1)
   if @model.talk_by(who)?.id == id { return }
-  expect @brigade.send(who, "FRAME {id} 999 audio") == ["CUT {id} ended\n"]
+  @brigade.send(who, "FRAME {id} 999 audio")
+  @model.inboxes[who].push("CUT {id} ended\n")
   expect @brigade.ask(who, "RELEASE {id} 999") == "ERROR not-talking"
 }
 
 fn Pair.step(edit self) {
   who = people[Sim.below(4)]
   talk = @model.talk_by(who)
-  match Sim.below(33) {
+  match Sim.below(34) {
     0..=2 => {
-      scans = List.filled_by(Sim.below(5), _ => any_channel())
+      scans = List.filled_by(Sim.below(5), _ => @any_channel())
       @hub.scan(who, scans)
       expect @brigade.ask(who, "SCAN {scans.map(channel => "{channel}").join(" ")}") == "OK"
       @model.people[who].scans = scans
     }
-    3..=7 => @press(who, any_channel(), :ordinary)
-    8 => @press(who, any_channel(), :emergency)
-    9 => @join(who, any_channel(), any_channel())
+    3..=7 => @press(who, @any_channel(), :ordinary)
+    8 => @press(who, @any_channel(), :emergency)
+    9 => @join(who, @any_channel(), @any_channel())
     10..=11 => {
-      channel = any_channel()
+      channel = @any_channel()
       @hub.split(channel)
       expect @brigade.ask(who, "SPLIT {channel}") == "OK"
       @model.links.retain(((a, b)) => a != channel and b != channel)
@@ -226,43 +293,33 @@ fn Pair.step(edit self) {
       expect @brigade.ask(who, "BYE") == "OK"
       @come_back(who)
     }
-    13..=14 => @wait(if Sim.below(16) == 0 { 30_000 } else { 1000 })
-    15..=17 => if talk is some(own) {
-      expect @hub.release(who, own.id, own.frame, @now()) is none
-      expect @brigade.ask(who, "RELEASE {own.id} {own.frame}") == "OK"
-      @model.release(own)
-    }
+    13..=14 => @wait(if Sim.below(16) == 0 { 30_000 } else { sim.one_of([1, 999, 1000, 1000]) })
+    15..=17 => if talk is some(own) { @release(own) }
     18 => @send_late(who)
+    19 => if Sim.below(4) == 0 { @clear(who) }
     else => if talk is some(own) { @frame(own) }
   }
-}
 
-fn missed_frames(debrief: Debrief, who: CallSign) -> Int {
-  var total = 0, from = 0
-  loop {
-    page = debrief.page(:only(who), from)
-    total += page.lines.sum(((_, tally)) => if tally.extent is :frames(_, _, count) {
-      count
-    } else {
-      0
-    })
-
-    from = page.next else return total
+  for name in people {
+    expect @brigade.received(name) == replace(edit @model.inboxes[name], [])
   }
 }
-
-fn is_cut(line: Str) -> Bool { line.contains(" why=cut ") }
 
 fn call_of(line: Str) -> Text { line.words().get(3) else panic("not a line: {line}") }
 
-test "the hub agrees with the model, and the debrief has every missed frame and cut call" (
-  steps: u8,
-) with Keys, NamedKeys, KeyChecks = instructor_keys() {
+// Calls that go silent together may be cut in any order, but each call's lines have just one.
+fn Pair.check_debriefs(edit self) {
+  for who in people {
+    expected = @model.lines[who].map(line => line.text(who))
+    expect @brigade.debrief(who).sorted_by(call_of) == expected.sorted_by(call_of)
+  }
+}
+
+fn run_steps(channels: [Channel], steps: Int) {
   var pair = Pair {
     hub: Hub.new(),
-    debrief: Debrief.new(),
     brigade: Brigade.new(),
-    model: Model {},
+    model: Model { channels },
     start: Clock.monotonic(),
   }
 
@@ -271,15 +328,12 @@ test "the hub agrees with the model, and the debrief has every missed frame and 
     pair.brigade.log_in(who)
   }
 
-  for _ in 0..100 + Int(steps) { pair.step() }
-  for who in people {
-    expect missed_frames(pair.debrief, who) == pair.model.missed[who]
-    lines = pair.brigade.debrief(who)
-    expect lines.filter(is_cut).sorted() == pair.model.cut_lines[who].sorted()
-    for at, line in lines {
-      if is_cut(line) {
-        expect lines[at + 1..].all(later => call_of(later) != call_of(line))
-      }
-    }
-  }
+  for _ in 0..steps { pair.step() }
+  pair.check_debriefs()
+}
+
+with Keys, NamedKeys, KeyChecks = instructor_keys()
+
+test "the hub agrees with the model on all audio, cut notices and debrief lines" (steps: u8) {
+  run_steps(List.filled_by(4, quarter => max(1, 64 * quarter + Sim.below(64))), 100 + Int(steps))
 }
