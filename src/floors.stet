@@ -1,6 +1,7 @@
 // Who has the floor on each channel. Joined channels share one floor.
 import ./call_signs { CallSign }
 import ./channels { Channel, Joins, Net }
+import ./endings { is_silent }
 import ./refusals { Refusal }
 
 // A speaker whose laptop dies, or whose RELEASE is lost, mustn't keep the channel.
@@ -32,6 +33,10 @@ pub type Floors {
   claim every net, call in @calls {
     every other_net, other in @calls { net == other_net or call.speaker != other.speaker }
   }
+  // No two calls have the same id.
+  claim every net, call in @calls {
+    every other_net, other in @calls { net == other_net or call.id != other.id }
+  }
   // An id is never used again, and a call's frame number never goes back, not even at a join.
   claim every method {
     @last_id >= old @last_id and every _, call in @calls {
@@ -47,6 +52,9 @@ pub fn Floors.new() -> Floors { Floors {} }
 
 // Finds the call on this channel, or on one that's joined to it.
 pub fn Floors.call_on(self, channel: Channel) -> read Call? { @calls.get(@joins.net_of(channel)) }
+
+// Whether this call holds its floor, just as it's given.
+pub spec fn Floors.has(self, call: Call) -> Bool { @call_on(call.channel) == call }
 
 // A call only takes listeners from other channels once it has something for them to hear.
 pub fn Floors.on_air(self, channel: Channel) -> read Call? {
@@ -113,7 +121,8 @@ pub fn Floors.split(edit self, channel: Channel) {
 }
 
 pub fn Floors.silent_calls(self, now: MonotonicTime) -> List<Call> {
-  claim every call in result { @call_on(call.channel) == call }
+  claim every call in result { @has(call) and is_silent(call, now) }
+  claim every _, call in @calls { result.has(call) or not is_silent(call, now) }
   claim every i in 0..result.size {
     every j in 0..i { not @joins.are_joined(result[i].channel, result[j].channel) }
   }

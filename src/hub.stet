@@ -2,12 +2,24 @@
 // or the clock.
 import ./call_signs { CallSign }
 import ./channels { Channel }
+import ./endings {
+  is_in_the_way, is_join_of, is_silent, keeps_emergencies, starts_no_call, yields_to_join,
+}
 import ./fairness { is_fair, scans }
 import ./floors { Call, Cause, Floors, Kind }
 import ./refusals { Refusal }
 import ./scanners { Outcome, ScanList, Scanner }
 
-pub type Hub { scanners: Map<CallSign, Scanner> = Map(), floors: Floors = Floors.new() }
+pub type Hub {
+  pub readonly scanners: Map<CallSign, Scanner> = Map(),
+  pub readonly floors: Floors = Floors.new(),
+}
+  // Only these can start, change or end a call, and each says below just which.
+  claim every pub method except [press, relay, release, leave, join, cut_silent_calls] {
+    starts_no_call(old @floors, @floors)
+      and every _, call in old @floors.calls { @floors.has(call) }
+  }
+  claim every pub method except [join, split] { identical(@floors.joins, old @floors.joins) }
 
 // A call that ended without its speaker's release, and the listeners who were scanning it.
 pub data Cut { call: Call, cause: Cause, listeners: List<CallSign> }
@@ -20,6 +32,8 @@ pub fn Hub.enter(edit self, name: CallSign) fails Refusal {
 }
 
 pub fn Hub.leave(edit self, name: CallSign, now: MonotonicTime) -> List<Cut> {
+  claim starts_no_call(old @floors, @floors)
+  claim every _, call in old @floors.calls { @floors.has(call) == (call.speaker != name) }
   claim reports_cuts(old self, @floors, result, :left)
 
   var cuts = List<Cut>()
@@ -51,11 +65,24 @@ pub fn Hub.press(
     }
   }
 
+  claim if kind is :ordinary {
+    succeeds
+      == every _, call in old @floors.calls { not is_in_the_way(@floors, call, speaker, channel) }
+  }
+
   claim if succeeds {
-    @floors.call_on(channel) is some(call)
-      and call.id == result.call_id
-      and call.speaker == speaker
-      and call.kind == kind
+    @floors.has(Call { id: result.call_id, speaker, channel, kind, last_active: now })
+  }
+
+  // No other call starts, and just those that are in an emergency's way end.
+  claim if succeeds {
+    every _, call in @floors.calls { call.id == result.call_id or (old @floors).has(call) }
+  }
+
+  claim if succeeds {
+    every _, call in old @floors.calls {
+      @floors.has(call) == (kind is :ordinary or not is_in_the_way(@floors, call, speaker, channel))
+    }
   }
 
   claim keeps_emergencies(old @floors, @floors)
@@ -123,6 +150,16 @@ pub fn Hub.relay(
       and result.call.last_frame == number
   }
 
+  // The frame keeps its call from going silent, and changes no other.
+  claim if succeeds {
+    (old @floors).call_by(speaker) is some(held)
+      and result.call == Call { ..held, last_frame: number, last_active: now }
+  }
+
+  claim every _, call in old @floors.calls { call.speaker == speaker or @floors.has(call) }
+  claim every _, call in @floors.calls { call.speaker == speaker or (old @floors).has(call) }
+  claim if fails { identical(self, old self) }
+
   // Speakers never hear themselves.
   claim if succeeds { not result.outcomes.has(speaker) }
 
@@ -170,6 +207,15 @@ pub fn Hub.release(
   last_sent: u32,
   now: MonotonicTime,
 ) -> Loss? fails Refusal {
+  // A speaker can always end their own call, and never anyone else's.
+  claim succeeds == ((old @floors).call_by(speaker)?.id == call_id)
+  claim starts_no_call(old @floors, @floors)
+  claim if succeeds {
+    every _, call in old @floors.calls { @floors.has(call) == (call.speaker != speaker) }
+  }
+
+  claim if fails { identical(self, old self) }
+
   call = @floors.call_by(speaker) else fail :not_talking
   if call.id != call_id { fail :not_talking }
   loss = @loss(call, last_sent)
@@ -181,7 +227,18 @@ pub fn Hub.release(
 // listeners are just those on its own side.
 pub fn Hub.join(edit self, a: Channel, b: Channel, now: MonotonicTime) -> List<Cut> fails Refusal {
   claim keeps_emergencies(old @floors, @floors)
-  claim if succeeds { @floors.joins.are_joined(a, b) }
+  claim starts_no_call(old @floors, @floors)
+  claim fails
+    == (not (old @floors.joins).are_joined(a, b)
+      and (old @floors).call_on(a)?.kind == :emergency
+      and (old @floors).call_on(b)?.kind == :emergency)
+  claim if succeeds { is_join_of(old @floors.joins, @floors.joins, a, b) }
+  claim if succeeds {
+    every _, call in old @floors.calls {
+      @floors.has(call) == not yields_to_join(old @floors, call, a, b)
+    }
+  }
+
   claim if succeeds { reports_cuts(old self, @floors, result, :joined) }
   claim if fails { identical(@floors, old @floors) }
 
@@ -207,6 +264,10 @@ fn call_that_yields(a: Call, b: Call) -> Call fails Refusal {
 
 pub fn Hub.split(edit self, channel: Channel) {
   claim keeps_emergencies(old @floors, @floors)
+  claim every a: Channel, b: Channel {
+    @floors.joins.are_joined(a, b)
+      == (a == b or (a != channel and b != channel and (old @floors.joins).are_joined(a, b)))
+  }
 
   @floors.split(channel)
 }
@@ -216,6 +277,8 @@ pub fn Hub.joined_with(self, channel: Channel) -> List<Channel> {
 }
 
 pub fn Hub.cut_silent_calls(edit self, now: MonotonicTime) -> List<Cut> {
+  claim starts_no_call(old @floors, @floors)
+  claim every _, call in old @floors.calls { @floors.has(call) == not is_silent(call, now) }
   claim reports_cuts(old self, @floors, result, :silence)
 
   var cuts = List<Cut>()
@@ -225,7 +288,7 @@ pub fn Hub.cut_silent_calls(edit self, now: MonotonicTime) -> List<Cut> {
       @scanners.get(name)?.channels == (old @scanners).get(name)?.channels
     }
 
-    invariant every i in at..silent.size { @floors.call_on(silent[i].channel) == silent[i] }
+    invariant every i in at..silent.size { @floors.has(silent[i]) }
 
     cuts.push(@cut(call, :silence, now))
   }
@@ -256,24 +319,16 @@ fn Hub.end(edit self, call: Call, now: MonotonicTime) {
   for name, edit scanner in @scanners { scanner.call_ended(name, call, now) }
 }
 
-spec fn keeps_emergencies(before: Floors, after: Floors) -> Bool {
-  every _, call in before.calls {
-    call.kind is :ordinary or after.call_on(call.channel) == call
-  }
-}
-
 // Each call that's gone is among the cuts once, as it last was and with those who were scanning it.
 // No other call is.
 spec fn reports_cuts(before: Hub, after: Floors, cuts: [Cut], cause: Cause) -> Bool {
   (every _, call in before.floors.calls {
-    cuts.count(cut => cut.call == call) == if after.call_on(call.channel) == call { 0 } else { 1 }
+    cuts.count(cut => cut.call == call) == if after.has(call) { 0 } else { 1 }
   })
     and every cut in cuts {
-      cut.cause == cause
-        and before.floors.call_on(cut.call.channel) == cut.call
-        and every name: CallSign {
-          cut.listeners.has(name) == is_listener(before, name, cut.call)
-        }
+      cut.cause == cause and before.floors.has(cut.call) and every name: CallSign {
+        cut.listeners.has(name) == is_listener(before, name, cut.call)
+      }
     }
 }
 
