@@ -1,8 +1,8 @@
 // The record of what each listener missed, and why. It outlasts their sessions.
 import ./call_signs { CallSign }
 import ./channels { Channel }
-import ./floors { Call, Kind }
-import ./hub { Cut, Frames, Loss, Relay }
+import ./floors { Call, Cause, Kind }
+import ./hub { Cut, Frames, Loss, Relay, has_no_repeats }
 import ./scanners { Reason }
 
 const default_max_lines = 250_000
@@ -26,21 +26,105 @@ pub data Tally { at: Moment, speaker: CallSign, channel: Channel, kind: Kind, ex
 
 pub type Debrief {
   max_lines: Size,
-  lines: Map<Subject, Tally> = Map(),  // in the order that the misses began
+  pub readonly lines: Map<Subject, Tally> = Map(),  // in the order that the misses began
   pub readonly is_complete: Bool = true,
 }
   claim @lines.size <= @max_lines
+  // It only says that it's incomplete when it's full.
+  claim @is_complete or @lines.size == @max_lines
+  claim every subject, tally in @lines {
+    (subject.reason is :cut(_)) == (tally.extent is :after(_))
+  }
+  claim every method except [clear] { old @is_complete or not @is_complete }
 
 pub fn Debrief.new(max_lines: Size = default_max_lines) -> Debrief { Debrief { max_lines } }
 
 pub fn Debrief.clear(edit self) { self = Debrief.new(@max_lines) }
 
+// Whether this line says who spoke, on which channel and how urgently.
+spec fn describes(tally: Tally, call: Call) -> Bool {
+  tally.speaker == call.speaker and tally.channel == call.channel and tally.kind == call.kind
+}
+
+// The frames from `first` to `last` were added to the listener's line for this call and reason. If
+// there was none, they start one, or else the debrief admits that it's incomplete.
+pub spec fn counts_miss(
+  before: Debrief,
+  after: Debrief,
+  listener: CallSign,
+  call: Call,
+  reason: Reason,
+  first: Int,
+  last: Int,
+) -> Bool {
+  subject = Subject { listener, call_id: call.id, reason }
+  tally =
+    after.lines.get(subject) else return not after.is_complete and not before.lines.has(subject)
+  :frames(from, to, count) = tally.extent else return false
+  to == last and match before.lines.get(subject) {
+    none => describes(tally, call) and from == first and count == last - first + 1
+    some(was) => tally == Tally { ..was, extent: tally.extent }
+      and was.extent is :frames(was_from, _, was_count)
+      and from == was_from
+      and count == was_count + last - first + 1
+  }
+}
+
+pub spec fn counts_loss(before: Debrief, after: Debrief, loss: Loss) -> Bool {
+  every listener in loss.listeners {
+    counts_miss(before, after, listener, loss.call, :lost, loss.frames.first, loss.frames.last)
+  }
+}
+
+// The listener has this call's `cut` line, or else the debrief admits that it's incomplete.
+pub spec fn shows_cut(debrief: Debrief, listener: CallSign, call: Call, cause: Cause) -> Bool {
+  not debrief.is_complete
+    or debrief.lines.get(Subject { listener, call_id: call.id, reason: :cut(cause) }) is some(tally)
+      and describes(tally, call)
+      and tally.extent == :after(call.last_frame)
+}
+
+pub spec fn keeps_line(before: Debrief, after: Debrief, subject: Subject) -> Bool {
+  after.lines.get(subject) == before.lines.get(subject)
+}
+
+spec fn is_about_loss(subject: Subject, loss: Loss) -> Bool {
+  subject.call_id == loss.call.id
+    and subject.reason is :lost
+    and loss.listeners.has(subject.listener)
+}
+
+pub spec fn is_about_cut(subject: Subject, cut: Cut) -> Bool {
+  subject.call_id == cut.call.id
+    and subject.reason == :cut(cut.cause)
+    and cut.listeners.has(subject.listener)
+}
+
 pub fn Debrief.record_relay(edit self, relay: Relay, at: Moment) {
-  // Every miss has its line, or else the debrief admits that it's incomplete.
+  proved require if relay.loss is some(loss) { has_no_repeats(loss.listeners) }
+  proved require every _, outcome in relay.outcomes { outcome is not :missed(:lost | :cut(_)) }
+
+  // Every miss is counted once, and nothing else is.
+  claim if relay.loss is some(loss) { counts_loss(old self, self, loss) }
   claim every listener, outcome in relay.outcomes {
-    if outcome is :missed(reason) and @is_complete {
-      @lines.has(Subject { listener, call_id: relay.call.id, reason })
+    if outcome is :missed(reason) {
+      counts_miss(
+        old self,
+        self,
+        listener,
+        relay.call,
+        reason,
+        relay.call.last_frame,
+        relay.call.last_frame,
+      )
     }
+  }
+
+  claim every subject: Subject {
+    keeps_line(old self, self, subject)
+      or (relay.loss is some(loss) and is_about_loss(subject, loss))
+      or (subject.call_id == relay.call.id
+        and relay.outcomes.get(subject.listener) == :missed(subject.reason))
   }
 
   if relay.loss is some(loss) { @record_loss(loss, at) }
@@ -53,16 +137,33 @@ pub fn Debrief.record_relay(edit self, relay: Relay, at: Moment) {
 }
 
 pub fn Debrief.record_loss(edit self, loss: Loss, at: Moment) {
-  for listener in loss.listeners { @record(listener, loss.call, :lost, loss.frames, at) }
+  proved require has_no_repeats(loss.listeners)
+  claim counts_loss(old self, self, loss)
+  claim every subject: Subject {
+    is_about_loss(subject, loss) or keeps_line(old self, self, subject)
+  }
+
+  for done, listener in loss.listeners {
+    invariant every counted in loss.listeners[..done] {
+      counts_miss(old self, self, counted, loss.call, :lost, loss.frames.first, loss.frames.last)
+    }
+
+    invariant every waiting in loss.listeners[done..] {
+      keeps_line(old self, self, Subject {
+        listener: waiting,
+        call_id: loss.call.id,
+        reason: :lost,
+      })
+    }
+
+    @record(listener, loss.call, :lost, loss.frames, at)
+  }
 }
 
 pub fn Debrief.record_cut(edit self, cut: Cut, at: Moment) {
-  // Every listener has their line, or else the debrief admits that it's incomplete.
-  claim every listener in cut.listeners {
-    if @is_complete {
-      @lines.get(Subject { listener, call_id: cut.call.id, reason: :cut(cut.cause) })?.extent
-        == :after(cut.call.last_frame)
-    }
+  claim every listener in cut.listeners { shows_cut(self, listener, cut.call, cut.cause) }
+  claim every subject: Subject {
+    is_about_cut(subject, cut) or keeps_line(old self, self, subject)
   }
 
   for listener in cut.listeners {
@@ -79,6 +180,12 @@ fn Debrief.record(
   frames: Frames,
   at: Moment,
 ) {
+  proved require reason is not :cut(_)
+  claim counts_miss(old self, self, listener, call, reason, frames.first, frames.last)
+  claim every other: Subject {
+    other == Subject { listener, call_id: call.id, reason } or keeps_line(old self, self, other)
+  }
+
   subject = Subject { listener, call_id: call.id, reason }
   if edit @lines.get(subject) is some(tally) and tally.extent is :frames(first, _, count) {
     total = count.checked_add(frames.count()) else panic("a frame is only counted once")
@@ -90,6 +197,8 @@ fn Debrief.record(
 
 // A full debrief keeps its old lines, so that nobody can erase them by making more.
 fn Debrief.add_line(edit self, subject: Subject, call: Call, extent: Extent, at: Moment) {
+  proved require (subject.reason is :cut(_)) == (extent is :after(_))
+
   if @lines.size == @max_lines {
     @is_complete = false
     return

@@ -116,6 +116,7 @@ fn Hub.loss(self, call: Call, last_sent: u32) -> Loss? {
 
 fn Hub.listeners_of(self, call: Call) -> List<CallSign> {
   claim every name: CallSign { result.has(name) == is_listener(self, name, call) }
+  claim has_no_repeats(result)
 
   @scanners.filter_map((name, scanner) => if scanner.wants(name, @floors, call) {
     name
@@ -159,6 +160,11 @@ pub fn Hub.relay(
   claim every _, call in old @floors.calls { call.speaker == speaker or @floors.has(call) }
   claim every _, call in @floors.calls { call.speaker == speaker or (old @floors).has(call) }
   claim if fails { identical(self, old self) }
+
+  claim if succeeds {
+    (old @floors).call_by(speaker) is some(held)
+      and reports_loss(old self, held, number - 1, result.loss)
+  }
 
   // Speakers never hear themselves.
   claim if succeeds { not result.outcomes.has(speaker) }
@@ -212,6 +218,10 @@ pub fn Hub.release(
   claim starts_no_call(old @floors, @floors)
   claim if succeeds {
     every _, call in old @floors.calls { @floors.has(call) == (call.speaker != speaker) }
+  }
+
+  claim if succeeds {
+    (old @floors).call_by(speaker) is some(held) and reports_loss(old self, held, last_sent, result)
   }
 
   claim if fails { identical(self, old self) }
@@ -332,7 +342,23 @@ spec fn reports_cuts(before: Hub, after: Floors, cuts: [Cut], cause: Cause) -> B
     }
 }
 
-spec fn is_listener(hub: Hub, name: CallSign, call: Call) -> Bool {
+// Every frame after the call's last, up to `last_sent`, is lost to each of its listeners.
+spec fn reports_loss(before: Hub, call: Call, last_sent: Int, report: Loss?) -> Bool {
+  loss = report else return last_sent <= call.last_frame
+  loss.call == call
+    and loss.frames.first == call.last_frame + 1
+    and loss.frames.last == last_sent
+    and has_no_repeats(loss.listeners)
+    and every name: CallSign { loss.listeners.has(name) == is_listener(before, name, call) }
+}
+
+pub spec fn has_no_repeats(names: [CallSign]) -> Bool {
+  every i in 0..names.size {
+    every j in 0..i { names[i] != names[j] }
+  }
+}
+
+pub spec fn is_listener(hub: Hub, name: CallSign, call: Call) -> Bool {
   name != call.speaker
     and hub.scanners.get(name) is some(scanner)
     and scans(scanner.channels, hub.floors.joins, call)
