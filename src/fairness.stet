@@ -2,7 +2,7 @@
 import ./call_signs { CallSign }
 import ./channels { Channel, Joins }
 import ./floors { Call, Floors }
-import ./scanners { Outcome }
+import ./scanners { Outcome, Scanner }
 
 // Where a call first comes in a scan list, or the list's size if it isn't there.
 pub spec fn rank(channels: [Channel], joins: Joins, call: Call) -> Int {
@@ -27,47 +27,97 @@ pub spec fn competes(channels: [Channel], name: CallSign, joins: Joins, call: Ca
   call.speaker != name and call.last_frame > 0 and scans(channels, joins, call)
 }
 
-// A call is only heard if it outranks all the others, and only missed for a reason that's true.
-pub spec fn is_fair(
-  outcome: Outcome,
-  channels: [Channel],
+// Whether the listener is still waiting for a reply on this channel, or on one that's joined to it.
+spec fn waits_on(scanner: Scanner, joins: Joins, channel: Channel, now: MonotonicTime) -> Bool {
+  scanner.focus is :lingering(held, until) and now < until and joins.are_joined(held, channel)
+}
+
+// The channels that come before the call's in the listener's list.
+spec fn above(scanner: Scanner, joins: Joins, call: Call) -> [Channel] {
+  scanner.channels[..rank(scanner.channels, joins, call)]
+}
+
+// Whether nothing keeps the listener from this call. It outranks all the others, and if it's
+// ordinary, they aren't talking or lingering on a higher channel.
+pub spec fn is_due(
+  scanner: Scanner,
   name: CallSign,
   floors: Floors,
   call: Call,
+  now: MonotonicTime,
+) -> Bool {
+  (every _, other in floors.calls {
+    if other.speaker != call.speaker and competes(scanner.channels, name, floors.joins, other) {
+      outranks(scanner.channels, floors.joins, call, other)
+    }
+  })
+    and if call.kind is :ordinary {
+      floors.call_by(name) is none and every channel in above(scanner, floors.joins, call) {
+        not waits_on(scanner, floors.joins, channel, now)
+      }
+    } else {
+      true
+    }
+}
+
+// A call is only heard if it's due, and only missed for a reason that's true.
+pub spec fn is_fair(
+  outcome: Outcome,
+  scanner: Scanner,
+  name: CallSign,
+  floors: Floors,
+  call: Call,
+  now: MonotonicTime,
 ) -> Bool {
   match outcome {
-    :heard(_) => every _, other in floors.calls {
-      if other.speaker != call.speaker and competes(channels, name, floors.joins, other) {
-        outranks(channels, floors.joins, call, other)
-      }
-    }
+    :heard(_) => is_due(scanner, name, floors, call, now)
     :missed(:outranked(by, on, kind)) => floors.call_on(on) is some(other)
       and other.speaker == by
+      and other.channel == on
       and other.kind == kind
-      and competes(channels, name, floors.joins, other)
-      and outranks(channels, floors.joins, other, call)
+      and competes(scanner.channels, name, floors.joins, other)
+      and outranks(scanner.channels, floors.joins, other, call)
     :missed(:talking) => call.kind is :ordinary and floors.call_by(name) is not none
-    :missed(:lingering(on)) =>
-      call.kind is :ordinary and channels[..rank(channels, floors.joins, call)].has(on)
+    :missed(:lingering(on)) => call.kind is :ordinary
+      and above(scanner, floors.joins, call).has(on)
+      and waits_on(scanner, floors.joins, on, now)
     :missed(:lost | :cut(_)) => false
   }
+}
+
+// No reason is true of a call that's due, so it's heard.
+pub proof fn due_calls_are_heard(
+  scanner: Scanner,
+  name: CallSign,
+  floors: Floors,
+  call: Call,
+  now: MonotonicTime,
+  outcome: Outcome,
+) {
+  require floors.has(call), is_fair(outcome, scanner, name, floors, call, now)
+
+  claim (outcome is :heard(_)) == is_due(scanner, name, floors, call, now)
 }
 
 // With the same calls on the air, a listener who is given one speaker can't be given another. So
 // frames of two calls never alternate, in whatever order they arrive.
 pub proof fn calls_are_never_mixed(
-  channels: [Channel],
+  scanner: Scanner,
+  later: Scanner,
   name: CallSign,
   floors: Floors,
   a: Call,
   b: Call,
+  now: MonotonicTime,
+  then: MonotonicTime,
   turn: Int,
   other: Outcome,
 ) {
-  require floors.call_on(a.channel) == a, competes(channels, name, floors.joins, a)
-  require floors.call_on(b.channel) == b, competes(channels, name, floors.joins, b)
-  require is_fair(:heard(turn), channels, name, floors, a),
-    is_fair(other, channels, name, floors, b)
+  require later.channels == scanner.channels
+  require floors.has(a), competes(scanner.channels, name, floors.joins, a)
+  require floors.has(b), competes(scanner.channels, name, floors.joins, b)
+  require is_fair(:heard(turn), scanner, name, floors, a, now),
+    is_fair(other, later, name, floors, b, then)
 
   claim a == b or other is :missed(_)
 }
@@ -75,20 +125,45 @@ pub proof fn calls_are_never_mixed(
 // Nothing but another emergency keeps a listener from an emergency, and no ordinary frame gets
 // through while there's one to hear.
 pub proof fn emergencies_take_over(
-  channels: [Channel],
+  scanner: Scanner,
   name: CallSign,
   floors: Floors,
   mayday: Call,
   call: Call,
+  now: MonotonicTime,
   outcome: Outcome,
 ) {
   require mayday.kind is :emergency
-  require floors.call_on(mayday.channel) == mayday, competes(channels, name, floors.joins, mayday)
-  require floors.call_on(call.channel) == call, is_fair(outcome, channels, name, floors, call)
+  require floors.has(mayday), competes(scanner.channels, name, floors.joins, mayday)
+  require floors.has(call), is_fair(outcome, scanner, name, floors, call, now)
 
   claim if call.kind is :emergency {
     outcome is :heard(_) | :missed(:outranked(_, _, :emergency))
   } else {
     outcome is :missed(_)
   }
+}
+
+// When calls end, their speakers and whoever was hearing them linger for two seconds from now, and
+// nobody else's focus changes.
+pub spec fn lingers_fairly(
+  was: Scanner,
+  scanner: Scanner,
+  name: CallSign,
+  before: Floors,
+  after: Floors,
+  now: MonotonicTime,
+) -> Bool {
+  (scanner.focus is :lingering(on, until)
+      and until == now + 2s
+      and before.call_on(on) is some(ended)
+      and ended.channel == on
+      and not after.has(ended)
+      and was_in(was, name, ended))
+    or (scanner.focus == was.focus
+      and every _, call in before.calls { after.has(call) or not was_in(was, name, call) })
+}
+
+pub spec fn was_in(scanner: Scanner, name: CallSign, call: Call) -> Bool {
+  name == call.speaker or scanner.focus == :hearing(call.id)
 }

@@ -5,7 +5,7 @@ import ./channels { Channel }
 import ./endings {
   is_in_the_way, is_join_of, is_silent, keeps_emergencies, starts_no_call, yields_to_join,
 }
-import ./fairness { is_fair, scans }
+import ./fairness { is_fair, lingers_fairly, scans, was_in }
 import ./floors { Call, Cause, Floors, Kind }
 import ./refusals { Refusal }
 import ./scanners { Outcome, ScanList, Scanner }
@@ -20,6 +20,12 @@ pub type Hub {
       and every _, call in old @floors.calls { @floors.has(call) }
   }
   claim every pub method except [join, split] { identical(@floors.joins, old @floors.joins) }
+  // Nothing else logs anyone in or out, or changes what they scan.
+  claim every method except [enter, leave, scan] {
+    every name: CallSign {
+      @scanners.get(name)?.channels == (old @scanners).get(name)?.channels
+    }
+  }
 
 // A call that ended without its speaker's release, and the listeners who were scanning it.
 pub data Cut { call: Call, cause: Cause, listeners: List<CallSign> }
@@ -27,6 +33,16 @@ pub data Cut { call: Call, cause: Cause, listeners: List<CallSign> }
 pub fn Hub.new() -> Hub { Hub {} }
 
 pub fn Hub.enter(edit self, name: CallSign) fails Refusal {
+  claim succeeds == not (old @scanners).has(name)
+  claim if succeeds {
+    @scanners[name].channels.is_empty() and @scanners[name].focus is :searching
+  }
+
+  claim if fails { identical(self, old self) }
+  claim every other: CallSign {
+    other == name or @scanners.get(other) == (old @scanners).get(other)
+  }
+
   if @scanners.has(name) { fail :call_sign_taken }
   @scanners[name] = Scanner.new()
 }
@@ -35,6 +51,11 @@ pub fn Hub.leave(edit self, name: CallSign, now: MonotonicTime) -> List<Cut> {
   claim starts_no_call(old @floors, @floors)
   claim every _, call in old @floors.calls { @floors.has(call) == (call.speaker != name) }
   claim reports_cuts(old self, @floors, result, :left)
+  claim starts_lingers(old self, self, now)
+  claim not @scanners.has(name)
+  claim every other: CallSign {
+    other == name or @scanners.get(other)?.channels == (old @scanners).get(other)?.channels
+  }
 
   var cuts = List<Cut>()
   if @floors.call_by(name) is some(call) { cuts.push(@cut(call, :left, now)) }
@@ -43,6 +64,13 @@ pub fn Hub.leave(edit self, name: CallSign, now: MonotonicTime) -> List<Cut> {
 }
 
 pub fn Hub.scan(edit self, name: CallSign, take channels: ScanList) fails Refusal {
+  claim succeeds == (old @scanners).has(name)
+  claim if succeeds { @scanners[name].channels == old channels }
+  claim @scanners.get(name)?.focus == (old @scanners).get(name)?.focus
+  claim every other: CallSign {
+    other == name or @scanners.get(other) == (old @scanners).get(other)
+  }
+
   edit scanner = @scanners.get(name) else fail :not_logged_in
   scanner.scan(channels)
 }
@@ -87,6 +115,7 @@ pub fn Hub.press(
 
   claim keeps_emergencies(old @floors, @floors)
   claim if succeeds { reports_cuts(old self, @floors, result.cuts, :emergency) }
+  claim starts_lingers(old self, self, now)
   claim if fails { identical(@floors, old @floors) }
 
   var cuts = List<Cut>()
@@ -181,7 +210,19 @@ pub fn Hub.relay(
 
   claim if succeeds {
     every name, outcome in result.outcomes {
-      is_fair(outcome, (old @scanners)[name].channels, name, @floors, result.call)
+      is_fair(outcome, (old @scanners)[name], name, @floors, result.call, now)
+    }
+  }
+
+  // Hearing a frame ends a linger, and missing one changes nothing.
+  claim if succeeds {
+    every name, scanner in @scanners {
+      scanner.focus
+        == if result.outcomes.get(name) is some(:heard(_)) {
+          :hearing(call_id)
+        } else {
+          (old @scanners)[name].focus
+        }
     }
   }
 
@@ -199,6 +240,15 @@ pub fn Hub.relay(
   }
 
   for name, edit scanner in @scanners {
+    invariant every other, visited in @scanners {
+      (old @scanners).get(other) is some(was)
+        and if not _rest.has(other) and outcomes.get(other) is some(:heard(_)) {
+          visited.focus == :hearing(call_id)
+        } else {
+          visited == was
+        }
+    }
+
     if outcomes.get(name) is some(:heard(_)) { scanner.hear(call.id) }
   }
 
@@ -224,6 +274,7 @@ pub fn Hub.release(
     (old @floors).call_by(speaker) is some(held) and reports_loss(old self, held, last_sent, result)
   }
 
+  claim starts_lingers(old self, self, now)
   claim if fails { identical(self, old self) }
 
   call = @floors.call_by(speaker) else fail :not_talking
@@ -250,6 +301,7 @@ pub fn Hub.join(edit self, a: Channel, b: Channel, now: MonotonicTime) -> List<C
   }
 
   claim if succeeds { reports_cuts(old self, @floors, result, :joined) }
+  claim starts_lingers(old self, self, now)
   claim if fails { identical(@floors, old @floors) }
 
   var cuts = List<Cut>()
@@ -274,6 +326,7 @@ fn call_that_yields(a: Call, b: Call) -> Call fails Refusal {
 
 pub fn Hub.split(edit self, channel: Channel) {
   claim keeps_emergencies(old @floors, @floors)
+  claim identical(@scanners, old @scanners)
   claim every a: Channel, b: Channel {
     @floors.joins.are_joined(a, b)
       == (a == b or (a != channel and b != channel and (old @floors.joins).are_joined(a, b)))
@@ -290,6 +343,7 @@ pub fn Hub.cut_silent_calls(edit self, now: MonotonicTime) -> List<Cut> {
   claim starts_no_call(old @floors, @floors)
   claim every _, call in old @floors.calls { @floors.has(call) == not is_silent(call, now) }
   claim reports_cuts(old self, @floors, result, :silence)
+  claim starts_lingers(old self, self, now)
 
   var cuts = List<Cut>()
   silent = @floors.silent_calls(now)
@@ -321,12 +375,32 @@ fn Hub.cut(edit self, call: Call, cause: Cause, now: MonotonicTime) -> Cut {
 }
 
 fn Hub.end(edit self, call: Call, now: MonotonicTime) {
-  claim every name: CallSign {
-    @scanners.get(name)?.channels == (old @scanners).get(name)?.channels
+  claim every name, scanner in @scanners {
+    (old @scanners).get(name) is some(was)
+      and scanner.focus
+        == if was_in(was, name, call) { :lingering(call.channel, now + 2s) } else { was.focus }
   }
 
   @floors.free(call.channel)
-  for name, edit scanner in @scanners { scanner.call_ended(name, call, now) }
+  for name, edit scanner in @scanners {
+    invariant every other, visited in @scanners {
+      (old @scanners).get(other) is some(was)
+        and if not _rest.has(other) and was_in(was, other, call) {
+          visited.focus == :lingering(call.channel, now + 2s)
+        } else {
+          visited == was
+        }
+    }
+
+    scanner.call_ended(name, call, now)
+  }
+}
+
+spec fn starts_lingers(before: Hub, after: Hub, now: MonotonicTime) -> Bool {
+  every name, scanner in after.scanners {
+    before.scanners.get(name) is some(was)
+      and lingers_fairly(was, scanner, name, before.floors, after.floors, now)
+  }
 }
 
 // Each call that's gone is among the cuts once, as it last was and with those who were scanning it.

@@ -73,7 +73,7 @@ pub fn Scanner.outcome(
 ) -> Outcome {
   proved require floors.on_air(call.channel) == call, name != call.speaker
   proved require scans(@channels, floors.joins, call)
-  claim is_fair(result, @channels, name, floors, call)
+  claim is_fair(result, self, name, floors, call, now)
 
   tuned = @tuned_channel(name, floors, now) else return :missed(:talking)
   if floors.joins.are_joined(tuned, call.channel) { return :heard(@turn_for(call.id)) }
