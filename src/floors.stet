@@ -25,7 +25,7 @@ pub type Cause = silence | emergency | joined | left
 pub type Floors {
   pub readonly joins: Joins = Joins.new(),
   pub readonly calls: Map<Net, Call> = Map(),
-  last_id: Int = 0,
+  pub readonly last_id: Int = 0,
 }
   // Joined channels have one speaker between them, since a call can only be kept under its net.
   claim every net, call in @calls { net == @joins.net_of(call.channel) }

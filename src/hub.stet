@@ -8,12 +8,22 @@ import ./endings {
 import ./fairness { is_fair, lingers_fairly, scans, was_in }
 import ./floors { Call, Cause, Floors, Kind }
 import ./refusals { Refusal }
-import ./scanners { Outcome, ScanList, Scanner }
+import ./scanners { Given, Outcome, ScanList, Scanner, has_heard }
 
 pub type Hub {
   pub readonly scanners: Map<CallSign, Scanner> = Map(),
   pub readonly floors: Floors = Floors.new(),
 }
+  // Nobody has been given a frame that's still to come.
+  claim every _, scanner in @scanners {
+    every frame in scanner.given { is_past(@floors, frame) }
+  }
+  // Only a relay gives anyone a frame.
+  claim every method except [relay] {
+    every name, scanner in @scanners {
+      if (old @scanners).get(name) is some(was) { scanner.given == was.given }
+    }
+  }
   // Only these can start, change or end a call, and each says below just which.
   claim every pub method except [press, relay, release, leave, join, cut_silent_calls] {
     starts_no_call(old @floors, @floors)
@@ -226,33 +236,82 @@ pub fn Hub.relay(
     }
   }
 
+  // Each listener's record of what they've been given has just what they're told here.
+  claim if succeeds {
+    every name, scanner in @scanners {
+      if result.outcomes.get(name) is some(:heard(turn)) {
+        scanner.given == (old @scanners)[name].given + [Given { turn, call_id, number }]
+      } else {
+        scanner.given == (old @scanners)[name].given
+      }
+    }
+  }
+
   before = @floors.call_by(speaker) else fail :no_such_call
   if before.id != call_id { fail :no_such_call }
   if number <= before.last_frame { fail :not_new }
   loss = @loss(before, number - 1)
   call = @floors.record_frame(before.channel, number, now)
+  outcomes = outcomes_for(@scanners, @floors, call, now)
+  tune_in(edit @scanners, outcomes, call)
+  Relay { call, outcomes, loss }
+}
+
+fn outcomes_for(
+  scanners: Map<CallSign, Scanner>,
+  floors: Floors,
+  call: Call,
+  now: MonotonicTime,
+) -> Map<CallSign, Outcome> {
+  proved require floors.on_air(call.channel) == call
+  claim every name: CallSign {
+    result.has(name)
+      == (name != call.speaker
+        and scanners.get(name) is some(scanner)
+        and scans(scanner.channels, floors.joins, call))
+  }
+
+  claim every name, outcome in result {
+    scanners.get(name) is some(scanner)
+      and is_fair(outcome, scanner, name, floors, call, now)
+      and if outcome is :heard(turn) { turn == scanner.turn_for(call.id) }
+  }
 
   var outcomes = Map<CallSign, Outcome>()
-  for name, scanner in @scanners {
-    if scanner.wants(name, @floors, call) {
-      outcomes[name] = scanner.outcome(name, @floors, call, now)
+  for name, scanner in scanners {
+    if scanner.wants(name, floors, call) {
+      outcomes[name] = scanner.outcome(name, floors, call, now)
     }
   }
 
-  for name, edit scanner in @scanners {
-    invariant every other, visited in @scanners {
-      (old @scanners).get(other) is some(was)
+  outcomes
+}
+
+// Tunes to the call those listeners who were picked to hear it.
+fn tune_in(edit scanners: Map<CallSign, Scanner>, outcomes: Map<CallSign, Outcome>, call: Call) {
+  proved require every _, scanner in scanners { scanner.has_yet_to_hear(call) }
+  claim every name: CallSign { scanners.has(name) == (old scanners).has(name) }
+  claim every name, scanner in scanners {
+    (old scanners).get(name) is some(was)
+      and if outcomes.get(name) is some(:heard(_)) {
+        has_heard(was, scanner, call)
+      } else {
+        scanner == was
+      }
+  }
+
+  for name, edit scanner in scanners {
+    invariant every other, visited in scanners {
+      (old scanners).get(other) is some(was)
         and if not _rest.has(other) and outcomes.get(other) is some(:heard(_)) {
-          visited.focus == :hearing(call_id)
+          has_heard(was, visited, call)
         } else {
           visited == was
         }
     }
 
-    if outcomes.get(name) is some(:heard(_)) { scanner.hear(call.id) }
+    if outcomes.get(name) is some(:heard(_)) { scanner.hear(call) }
   }
-
-  Relay { call, outcomes, loss }
 }
 
 // No later frame would show a gap at the end of a call, so the speaker says which was the last.
@@ -393,6 +452,12 @@ fn Hub.end(edit self, call: Call, now: MonotonicTime) {
     }
 
     scanner.call_ended(name, call, now)
+  }
+}
+
+spec fn is_past(floors: Floors, frame: Given) -> Bool {
+  frame.call_id <= floors.last_id and every _, call in floors.calls {
+    call.id != frame.call_id or frame.number <= call.last_frame
   }
 }
 

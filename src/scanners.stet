@@ -12,12 +12,35 @@ pub type ScanList = List<Channel> where it.size <= max_scanned
 
 pub type Focus = searching | hearing(call_id: Int) | lingering(Channel, until: MonotonicTime)
 
+// A frame that a listener was given, as their radio sees it.
+pub data Given { turn: Int, call_id: Int, number: u32 }
+
 pub type Scanner {
   pub readonly channels: ScanList = [],
   pub readonly focus: Focus = :searching,
   // This goes up whenever the listener is given a different call. Frames carry it, so that a radio
   // can drop the old call's frames if the network delivers them after the new one's.
   pub readonly turn: Size = 0,
+  // Every frame since the listener logged in. Only proofs have it.
+  pub readonly given: ProofOnly<List<Given>> = proof_only([]),
+}
+  // Turns never go back, and each has the frames of just one call. So a radio that plays only
+  // what's later than its last frame never goes back to a call that the hub has switched it from.
+  claim every later in 0..@given.size {
+    every earlier in 0..later { follows(@given[earlier], @given[later]) }
+  }
+  claim every frame in @given {
+    frame.turn <= @turn
+      and if frame.turn == @turn and @focus is :hearing(id) { frame.call_id == id }
+  }
+
+// A call's frames come in order, so none comes twice, and another call's come in a later turn.
+spec fn follows(earlier: Given, later: Given) -> Bool {
+  if earlier.call_id == later.call_id {
+    earlier.number < later.number and earlier.turn <= later.turn
+  } else {
+    earlier.turn < later.turn
+  }
 }
 
 // Why a listener missed a frame, or the rest of a call that was `cut`. A frame that's `lost` never
@@ -81,13 +104,30 @@ pub fn Scanner.outcome(
   :missed(:outranked(other.speaker, other.channel, other.kind))
 }
 
-fn Scanner.turn_for(self, call_id: Int) -> Int {
+pub fn Scanner.turn_for(self, call_id: Int) -> Int {
   if @focus == :hearing(call_id) { @turn } else { @turn + 1 }
 }
 
-pub fn Scanner.hear(edit self, call_id: Int) {
-  if @focus != :hearing(call_id) { @turn += 1 }
-  @focus = :hearing(call_id)
+pub spec fn Scanner.has_yet_to_hear(self, call: Call) -> Bool {
+  every frame in @given { frame.call_id != call.id or frame.number < call.last_frame }
+}
+
+pub spec fn has_heard(was: Scanner, scanner: Scanner, call: Call) -> Bool {
+  scanner.channels == was.channels
+    and scanner.focus == :hearing(call.id)
+    and scanner.turn == if was.focus == :hearing(call.id) { was.turn } else { was.turn + 1 }
+    and scanner.given
+      == was.given + [Given { turn: scanner.turn, call_id: call.id, number: call.last_frame }]
+}
+
+// Notes that the listener was given the call's latest frame.
+pub fn Scanner.hear(edit self, call: Call) {
+  proved require @has_yet_to_hear(call)
+  claim has_heard(old self, self, call)
+
+  if @focus != :hearing(call.id) { @turn += 1 }
+  @focus = :hearing(call.id)
+  @given = proof_only(@given + [Given { turn: @turn, call_id: call.id, number: call.last_frame }])
 }
 
 // Whoever was hearing the call waits for the reply, and so does its speaker.
