@@ -16,6 +16,19 @@ pub fn run(
   command: Command,
   now: MonotonicTime,
 ) -> Answer fails Refusal {
+  proved require if session.login is some(login) { hub.scanners.has(login.call_sign) }
+
+  // A radio only takes a call sign that's free, and only gives up its own.
+  claim if session.login is some(login) {
+    (old session).login == login
+      or ((old session).login is none and not (old hub).scanners.has(login.call_sign))
+  }
+
+  claim every name: CallSign {
+    hub.scanners.has(name)
+      == (session.is_of(name) or ((old hub).scanners.has(name) and not (old session).is_of(name)))
+  }
+
   claim if (old session).login?.role != :instructor {
     Hub.join never called and Hub.split never called and Debrief.clear never called
   }

@@ -14,6 +14,7 @@ pub type Hub {
   pub readonly scanners: Map<CallSign, Scanner> = Map(),
   pub readonly floors: Floors = Floors.new(),
 }
+  claim every _, call in @floors.calls { @scanners.has(call.speaker) }
   // Nobody has been given a frame that's still to come.
   claim every _, scanner in @scanners {
     every frame in scanner.given { is_past(@floors, frame) }
@@ -95,6 +96,8 @@ pub fn Hub.press(
   kind: Kind,
   now: MonotonicTime,
 ) -> Grant fails Refusal {
+  proved require @scanners.has(speaker)
+
   // Only another emergency can keep an emergency off the air, and nothing cuts one off.
   claim if kind is :emergency {
     succeeds == every _, call in old @floors.calls {

@@ -12,6 +12,17 @@ import ./tickets
 pub data Outgoing { to: net.Peer, bytes: List<u8> }
 
 pub type Server { issuer: tickets.Issuer, sessions: Sessions, hub: Hub, debrief: Debrief }
+  // A call sign is one radio's alone, so what's kept from a name is kept from that radio.
+  claim every peer, session in @sessions.by_peer {
+    every other_peer, other in @sessions.by_peer {
+      if session.login is some(login) and other.is_of(login.call_sign) { peer == other_peer }
+    }
+  }
+  // The hub's listeners are just the radios that are logged in.
+  claim every _, session in @sessions.by_peer {
+    if session.login is some(login) { @hub.scanners.has(login.call_sign) }
+  }
+  claim every name, _ in @hub.scanners { @sessions.peer_of(name) is not none }
 
 pub fn Server.new() -> Server {
   Server {
@@ -47,7 +58,7 @@ pub fn Server.receive(
     :command(number, text) => {
       var cuts = List<Cut>()
       reply = answer(edit @hub, edit @debrief, edit session, edit cuts, number, text, now)
-      [line_to(sender, reply)] + @report(cuts)
+      [line_to(sender, reply)] + report(edit @debrief, @sessions, cuts)
     }
     :frame(frame) => {
       speaker = session.login?.call_sign else return [call_is_over(sender, frame)]
@@ -103,24 +114,32 @@ fn call_is_over(sender: net.Peer, frame: Frame) -> Outgoing {
 // Drops the calls and the radios that have gone quiet. If the hub was held up for so long that both
 // are due, the calls went silent first, while their listeners were still logged in.
 pub fn Server.sweep(edit self, now: MonotonicTime) -> List<Outgoing> {
-  var notices = @report(@hub.cut_silent_calls(now))
-  for name in @sessions.expire(now) { notices.extend(@report(@hub.leave(name, now))) }
-  notices
-}
+  var notices = report(edit @debrief, @sessions, @hub.cut_silent_calls(now))
+  gone = @sessions.expire(now)
+  for at, name in gone {
+    invariant every listener, _ in @hub.scanners {
+      @sessions.peer_of(listener) is not none or gone[at..].has(listener)
+    }
 
-// Puts the cuts in the debrief, and returns a notice for each speaker who is still logged in.
-fn Server.report(edit self, cuts: [Cut]) -> List<Outgoing> {
-  var notices = List<Outgoing>()
-  for cut in cuts {
-    @debrief.record_cut(cut, Clock.now())
-    if cut.cause is not :left { notices.push(@notice_of(cut)) }
+    notices.extend(report(edit @debrief, @sessions, @hub.leave(name, now)))
   }
 
   notices
 }
 
-fn Server.notice_of(self, cut: Cut) -> Outgoing {
-  peer = @sessions.peer_of(cut.call.speaker) else panic("a call ends when its speaker logs out")
+// Puts the cuts in the debrief, and returns a notice for each speaker who is still logged in.
+fn report(edit debrief: Debrief, sessions: Sessions, cuts: [Cut]) -> List<Outgoing> {
+  var notices = List<Outgoing>()
+  for cut in cuts {
+    debrief.record_cut(cut, Clock.now())
+    if cut.cause is not :left { notices.push(notice_of(sessions, cut)) }
+  }
+
+  notices
+}
+
+fn notice_of(sessions: Sessions, cut: Cut) -> Outgoing {
+  peer = sessions.peer_of(cut.call.speaker) else panic("a call ends when its speaker logs out")
   line_to(peer, protocol.cut_line(cut.call.id, cut.cause))
 }
 
@@ -133,6 +152,8 @@ fn answer(
   text: [u8],
   now: MonotonicTime,
 ) -> Text {
+  proved require if session.login is some(login) { hub.scanners.has(login.call_sign) }
+
   match session.classify(number, text) {
     :repeated(reply) => return reply
     :stale(latest) => return protocol.stale_line(number, latest)

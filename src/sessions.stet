@@ -29,6 +29,8 @@ pub type Session {
   allowance: Bucket,
 }
 
+pub fn Session.is_of(self, name: CallSign) -> Bool { @login?.call_sign == name }
+
 pub type Arrival = new | repeated(reply: Text) | stale(latest_number: Int)
 
 // The network may repeat and reorder commands, so only one with a higher number is carried out.
@@ -74,8 +76,13 @@ fn Sessions.has_room_for(self, peer: net.Peer) -> Bool {
 }
 
 pub fn Sessions.peer_of(self, name: CallSign) -> net.Peer? {
+  claim if result is some(peer) { @by_peer.get(peer) is some(session) and session.is_of(name) }
+  claim if result is none {
+    every _, session in @by_peer { not session.is_of(name) }
+  }
+
   for peer, session in @by_peer {
-    if session.login?.call_sign == name { return peer }
+    if session.is_of(name) { return peer }
   }
 
   none
@@ -83,6 +90,22 @@ pub fn Sessions.peer_of(self, name: CallSign) -> net.Peer? {
 
 // Forgets the idle sessions, and returns the call signs that they had.
 pub fn Sessions.expire(edit self, now: MonotonicTime) -> List<CallSign> {
+  claim every peer, session in @by_peer {
+    (old @by_peer).get(peer) == session and not session.is_idle(now)
+  }
+
+  claim every peer, session in old @by_peer {
+    if session.is_idle(now) {
+      if session.login is some(login) { result.has(login.call_sign) }
+    } else {
+      @by_peer.get(peer) == session
+    }
+  }
+
+  claim every name in result {
+    any _, session in old @by_peer { session.is_of(name) and session.is_idle(now) }
+  }
+
   gone = @by_peer.filter_map((_, session) => if session.is_idle(now) {
     session.login?.call_sign
   } else {
@@ -93,4 +116,4 @@ pub fn Sessions.expire(edit self, now: MonotonicTime) -> List<CallSign> {
   gone
 }
 
-fn Session.is_idle(self, now: MonotonicTime) -> Bool { now - @last_heard >= idle_limit }
+pub fn Session.is_idle(self, now: MonotonicTime) -> Bool { now - @last_heard >= idle_limit }
