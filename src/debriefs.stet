@@ -2,7 +2,7 @@
 import ./call_signs { CallSign }
 import ./channels { Channel }
 import ./floors { Call, Cause, Kind }
-import ./hub { Cut, Frames, Loss, Relay, has_no_repeats }
+import ./hub { Cut, Frames, Hub, Loss, Relay, has_no_repeats, is_listener }
 import ./scanners { Reason }
 
 const default_max_lines = 250_000
@@ -73,6 +73,21 @@ pub spec fn counts_miss(
 pub spec fn counts_loss(before: Debrief, after: Debrief, loss: Loss) -> Bool {
   every listener in loss.listeners {
     counts_miss(before, after, listener, loss.call, :lost, loss.frames.first, loss.frames.last)
+  }
+}
+
+// Each of the call's listeners lost every frame after its last, up to `last_sent`.
+pub spec fn counts_lost_frames(
+  hub: Hub,
+  before: Debrief,
+  after: Debrief,
+  call: Call,
+  last_sent: Int,
+) -> Bool {
+  every name: CallSign {
+    if is_listener(hub, name, call) and last_sent > call.last_frame {
+      counts_miss(before, after, name, call, :lost, call.last_frame + 1, last_sent)
+    }
   }
 }
 

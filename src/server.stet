@@ -1,11 +1,16 @@
 // Decides what to send in answer to each datagram.
+part promises
+
 import net
 import ./call_signs { CallSign }
 import ./commands
-import ./debriefs { Debrief }
-import ./hub { Cut, Hub, Relay }
-import ./protocol { Frame }
+import ./debriefs { Debrief, Subject, keeps_line, counts_lost_frames, counts_miss }
+import ./fairness { is_due, is_fair }
+import ./floors { Call }
+import ./hub { Cut, Hub, Relay, is_listener }
+import ./protocol { Frame, Message }
 import ./refusals { Refusal }
+import ./scanners { Reason, has_heard }
 import ./sessions { Session, Sessions }
 import ./tickets
 
@@ -40,6 +45,22 @@ pub fn Server.receive(
   bytes: [u8],
   now: MonotonicTime,
 ) -> List<Outgoing> {
+  // A frame is relayed in full, or else changes nothing, so that it's later counted as lost.
+  claim if message_in(bytes) is some(:frame(frame)) {
+    (identical(@hub, old @hub) and identical(@debrief, old @debrief))
+      or (name_at(old @sessions, sender) is some(speaker)
+        and relays(old @hub, old @debrief, self, result, speaker, frame, now))
+  }
+
+  // The floor's holder always has a new frame relayed, given their ticket and a fair pace.
+  claim if message_in(bytes) is some(:frame(frame))
+      and name_at(old @sessions, sender) is some(speaker)
+      and accepts(old @hub, speaker, frame) {
+    if is_let_in(bytes) {
+      relays(old @hub, old @debrief, self, result, speaker, frame, now)
+    }
+  }
+
   datagram = protocol.parse_datagram(bytes) else return []
   ticket = @issuer.ticket_for(sender) else return []
   :ticketed(shown, body) = datagram else return [line_to(sender, protocol.ticket_line(ticket))]
@@ -74,6 +95,19 @@ fn Server.relay(
   frame: Frame,
   now: MonotonicTime,
 ) -> List<Outgoing> {
+  proved require name_at(@sessions, sender) == speaker
+  claim identical(@sessions, old @sessions)
+  claim if accepts(old @hub, speaker, frame) {
+    relays(old @hub, old @debrief, self, result, speaker, frame, now)
+  } else {
+    identical(@hub, old @hub) and identical(@debrief, old @debrief)
+  }
+
+  // The speaker's own radio is never sent the frame.
+  claim if accepts(old @hub, speaker, frame) {
+    every datagram in result { datagram.to != sender }
+  }
+
   relay = @hub.relay(speaker, frame.call_id, frame.number, now) catch refusal {
     return match refusal {
       :no_such_call => [call_is_over(sender, frame)]
@@ -89,12 +123,18 @@ fn audio_for(sessions: Sessions, relay: Relay, frame: Frame) -> List<Outgoing> {
   // Audio only goes to the listeners who were picked to hear it, and to each address once.
   claim every datagram in result {
     sessions.by_peer.get(datagram.to)?.login is some(login)
-      and relay.outcomes.get(login.call_sign) is some(:heard(_))
+      and relay.outcomes.get(login.call_sign) is some(:heard(turn))
+      and datagram.bytes == protocol.audio_datagram(turn, relay.call, frame)
   }
 
-  claim every i in 0..result.size {
-    every j in 0..i { result[i].to != result[j].to }
+  // Each of them is sent it.
+  claim every peer, session in sessions.by_peer {
+    if session.login is some(login) and relay.outcomes.get(login.call_sign) is some(:heard(_)) {
+      is_sent_to(result, peer)
+    }
   }
+
+  claim goes_to_each_once(result)
 
   var outgoing = List<Outgoing>()
   for peer, session in sessions.by_peer {

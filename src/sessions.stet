@@ -64,8 +64,13 @@ pub fn Sessions.admit(edit self, peer: net.Peer, now: MonotonicTime) -> edit Ses
   })
 
   session.last_heard = now
-  if session.allowance.try_take(pace, now) is not :allowed { fail :too_fast }
+  if not session.keeps_pace(now) { fail :too_fast }
   session
+}
+
+// Counts one datagram against the radio's allowance.
+fn Session.keeps_pace(edit self, now: MonotonicTime) -> Bool {
+  @allowance.try_take(pace, now) is :allowed
 }
 
 fn Sessions.has_room_for(self, peer: net.Peer) -> Bool {

@@ -1,0 +1,83 @@
+// What one datagram or one sweep does to all the radios and the debrief, for the claims.
+part of server
+
+spec fn message_in(bytes: [u8]) -> Message? {
+  :ticketed(_, body) = try protocol.parse_datagram(bytes) else return none
+  protocol.parse_message(body)
+}
+
+// Whether the datagram has its sender's ticket, and wasn't over their pace.
+spec fn is_let_in(bytes: [u8]) -> Bool {
+  protocol.parse_datagram(bytes) is some(:ticketed(shown, _))
+    and (any tickets.Issuer.ticket_for returned some(ticket) { ticket == shown })
+    and not Session.keeps_pace returned false
+}
+
+spec fn name_at(sessions: Sessions, peer: net.Peer) -> CallSign? {
+  sessions.by_peer.get(peer)?.login?.call_sign
+}
+
+spec fn is_sent_to(sent: [Outgoing], peer: net.Peer) -> Bool {
+  any datagram in sent { datagram.to == peer }
+}
+
+spec fn goes_to_each_once(sent: [Outgoing]) -> Bool {
+  every i in 0..sent.size {
+    every j in 0..i { sent[i].to != sent[j].to }
+  }
+}
+
+spec fn accepts(hub: Hub, speaker: CallSign, frame: Frame) -> Bool {
+  hub.floors.call_by(speaker) is some(held)
+    and held.id == frame.call_id
+    and frame.number > held.last_frame
+}
+
+// Given the hub and the debrief as they were, each radio that scans the call is sent this frame, or
+// has it counted for a true reason. Any frames that it skipped are counted as lost.
+spec fn relays(
+  hub: Hub,
+  debrief: Debrief,
+  after: Server,
+  sent: [Outgoing],
+  speaker: CallSign,
+  frame: Frame,
+  now: MonotonicTime,
+) -> Bool {
+  held = hub.floors.call_by(speaker) else return false
+  call = Call { ..held, last_frame: frame.number, last_active: now }
+  accepts(hub, speaker, frame)
+    and after.hub.floors.has(call)
+    and counts_lost_frames(hub, debrief, after.debrief, held, frame.number - 1)
+    and (every _, other in hub.floors.calls {
+      other.speaker == speaker or after.hub.floors.has(other)
+    })
+    and only_counts_misses(hub, debrief, after.debrief, call)
+    and goes_to_each_once(sent)
+    and (every datagram in sent {
+      name_at(after.sessions, datagram.to) is some(name)
+        and is_listener(hub, name, call)
+        and is_due(hub.scanners[name], name, after.hub.floors, call, now)
+        and after.hub.scanners.get(name) is some(scanner)
+        and has_heard(hub.scanners[name], scanner, call)
+        and datagram.bytes == protocol.audio_datagram(scanner.turn, call, frame)
+    })
+    and every peer, session in after.sessions.by_peer {
+      if session.login?.call_sign is some(name) and is_listener(hub, name, call) {
+        is_sent_to(sent, peer) or any reason: Reason {
+          is_fair(:missed(reason), hub.scanners[name], name, after.hub.floors, call, now)
+            and counts_miss(debrief, after.debrief, name, call, reason, frame.number, frame.number)
+        }
+      }
+    }
+}
+
+// No line changes but those for frames of this call, and for its listeners. So none says `cut`.
+spec fn only_counts_misses(hub: Hub, before: Debrief, after: Debrief, call: Call) -> Bool {
+  every subject: Subject {
+    keeps_line(before, after, subject)
+      or (subject.call_id == call.id
+        and subject.reason is not :cut(_)
+        and is_listener(hub, subject.listener, call))
+  }
+}
