@@ -1,7 +1,9 @@
 // Carries out a radio's commands.
 import ./call_signs { CallSign }
-import ./debriefs { Debrief }
-import ./hub { Cut, Hub }
+import ./debriefs { Debrief, counts_lost_frames, only_counts_misses }
+import ./endings { ends_just_theirs, ends_no_call, is_in_the_way, yields_to_join }
+import ./floors { Cause, Floors }
+import ./hub { Cut, Hub, reports_cuts }
 import ./instructors
 import ./protocol { Answer, Command }
 import ./refusals { Refusal }
@@ -17,6 +19,13 @@ pub fn run(
   now: MonotonicTime,
 ) -> Answer fails Refusal {
   proved require if session.login is some(login) { hub.scanners.has(login.call_sign) }
+  proved require cuts.is_empty()
+
+  claim (ends_no_call(old hub.floors, hub.floors)
+      and identical(debrief, old debrief)
+      and cuts.is_empty())
+    or ((old session).login is some(asker)
+      and leaves_cuts(old hub, hub.floors, old debrief, debrief, cuts, asker, command))
 
   // A radio only takes a call sign that's free, and only gives up its own.
   claim if session.login is some(login) {
@@ -87,4 +96,66 @@ fn needs_instructor(command: Command, asker: CallSign) -> Bool {
     :log_in(_, _) | :ping | :bye | :scan(_) | :press(_, _) | :release(_, _) | :list_joined(_) =>
       false
   }
+}
+
+// Why the calls that this command ends were cut off. A release isn't a cut.
+pub spec fn cause_of(command: Command) -> Cause? {
+  match command {
+    :bye => :left
+    :press(_, :emergency) => :emergency
+    :join(_, _) => :joined
+    else => none
+  }
+}
+
+// Whether the command has a right to end calls or change the debrief, and ended just those calls
+// that it should. `hub` and `debrief` are as they were before it.
+pub spec fn obeys(
+  hub: Hub,
+  floors: Floors,
+  debrief: Debrief,
+  after: Debrief,
+  asker: Login,
+  command: Command,
+) -> Bool {
+  name = asker.call_sign
+  match command {
+    :release(call_id, last_sent) => hub.floors.call_by(name) is some(own)
+      and own.id == call_id
+      and ends_just_theirs(hub.floors, floors, name)
+      and counts_lost_frames(hub, debrief, after, own, last_sent)
+      and only_counts_misses(hub, debrief, after, own)
+    :bye => ends_just_theirs(hub.floors, floors, name)
+    :press(channel, :emergency) => floors.call_on(channel) is some(mayday)
+      and mayday.speaker == name
+      and mayday.kind is :emergency
+      and every _, call in hub.floors.calls {
+        floors.has(call) == not is_in_the_way(hub.floors, call, name, channel)
+      }
+    :join(a, b) => asker.role is :instructor
+      and floors.joins.are_joined(a, b)
+      and every _, call in hub.floors.calls {
+        floors.has(call) == not yields_to_join(hub.floors, call, a, b)
+      }
+    :clear => asker.role is :instructor and ends_no_call(hub.floors, floors)
+    else => false
+  }
+}
+
+// The command was obeyed, and the cuts that it made are still to be recorded.
+pub spec fn leaves_cuts(
+  hub: Hub,
+  floors: Floors,
+  debrief: Debrief,
+  after: Debrief,
+  cuts: [Cut],
+  asker: Login,
+  command: Command,
+) -> Bool {
+  obeys(hub, floors, debrief, after, asker, command)
+    and if cause_of(command) is some(cause) {
+      reports_cuts(hub, floors, cuts, cause) and identical(after, debrief)
+    } else {
+      cuts.is_empty()
+    }
 }

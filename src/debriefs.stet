@@ -91,6 +91,16 @@ pub spec fn counts_lost_frames(
   }
 }
 
+// No line changes but those for frames of this call, and for its listeners. So none says `cut`.
+pub spec fn only_counts_misses(hub: Hub, before: Debrief, after: Debrief, call: Call) -> Bool {
+  every subject: Subject {
+    keeps_line(before, after, subject)
+      or (subject.call_id == call.id
+        and subject.reason is not :cut(_)
+        and is_listener(hub, subject.listener, call))
+  }
+}
+
 // The listener has this call's `cut` line, or else the debrief admits that it's incomplete.
 pub spec fn shows_cut(debrief: Debrief, listener: CallSign, call: Call, cause: Cause) -> Bool {
   not debrief.is_complete

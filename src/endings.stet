@@ -7,6 +7,10 @@ pub spec fn starts_no_call(before: Floors, after: Floors) -> Bool {
   every _, call in after.calls { before.has(call) }
 }
 
+pub spec fn ends_no_call(before: Floors, after: Floors) -> Bool {
+  every _, call in before.calls { after.has(call) }
+}
+
 pub spec fn keeps_emergencies(before: Floors, after: Floors) -> Bool {
   every _, call in before.calls { call.kind is :ordinary or after.has(call) }
 }
@@ -38,4 +42,8 @@ pub spec fn is_join_of(before: Joins, after: Joins, a: Channel, b: Channel) -> B
         or (before.are_joined(x, a) and before.are_joined(y, b))
         or (before.are_joined(x, b) and before.are_joined(y, a)))
   }
+}
+
+pub spec fn ends_just_theirs(before: Floors, after: Floors, name: CallSign) -> Bool {
+  every _, call in before.calls { after.has(call) == (call.speaker != name) }
 }

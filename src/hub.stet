@@ -3,7 +3,8 @@
 import ./call_signs { CallSign }
 import ./channels { Channel }
 import ./endings {
-  is_in_the_way, is_join_of, is_silent, keeps_emergencies, starts_no_call, yields_to_join,
+  ends_just_theirs, ends_no_call, is_in_the_way, is_join_of, is_silent, keeps_emergencies,
+  starts_no_call, yields_to_join,
 }
 import ./fairness { is_fair, lingers_fairly, scans, was_in }
 import ./floors { Call, Cause, Floors, Kind }
@@ -27,8 +28,7 @@ pub type Hub {
   }
   // Only these can start, change or end a call, and each says below just which.
   claim every pub method except [press, relay, release, leave, join, cut_silent_calls] {
-    starts_no_call(old @floors, @floors)
-      and every _, call in old @floors.calls { @floors.has(call) }
+    starts_no_call(old @floors, @floors) and ends_no_call(old @floors, @floors)
   }
   claim every pub method except [join, split] { identical(@floors.joins, old @floors.joins) }
   // Nothing else logs anyone in or out, or changes what they scan.
@@ -60,7 +60,7 @@ pub fn Hub.enter(edit self, name: CallSign) fails Refusal {
 
 pub fn Hub.leave(edit self, name: CallSign, now: MonotonicTime) -> List<Cut> {
   claim starts_no_call(old @floors, @floors)
-  claim every _, call in old @floors.calls { @floors.has(call) == (call.speaker != name) }
+  claim ends_just_theirs(old @floors, @floors, name)
   claim reports_cuts(old self, @floors, result, :left)
   claim starts_lingers(old self, self, now)
   claim not @scanners.has(name)
@@ -328,9 +328,7 @@ pub fn Hub.release(
   // A speaker can always end their own call, and never anyone else's.
   claim succeeds == ((old @floors).call_by(speaker)?.id == call_id)
   claim starts_no_call(old @floors, @floors)
-  claim if succeeds {
-    every _, call in old @floors.calls { @floors.has(call) == (call.speaker != speaker) }
-  }
+  claim if succeeds { ends_just_theirs(old @floors, @floors, speaker) }
 
   claim if succeeds {
     (old @floors).call_by(speaker) is some(held) and reports_loss(old self, held, last_sent, result)
@@ -473,7 +471,7 @@ spec fn starts_lingers(before: Hub, after: Hub, now: MonotonicTime) -> Bool {
 
 // Each call that's gone is among the cuts once, as it last was and with those who were scanning it.
 // No other call is.
-spec fn reports_cuts(before: Hub, after: Floors, cuts: [Cut], cause: Cause) -> Bool {
+pub spec fn reports_cuts(before: Hub, after: Floors, cuts: [Cut], cause: Cause) -> Bool {
   (every _, call in before.floors.calls {
     cuts.count(cut => cut.call == call) == if after.has(call) { 0 } else { 1 }
   })

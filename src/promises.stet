@@ -6,6 +6,11 @@ spec fn message_in(bytes: [u8]) -> Message? {
   protocol.parse_message(body)
 }
 
+spec fn command_in(bytes: [u8]) -> Command? {
+  :command(_, text) = try message_in(bytes) else return none
+  protocol.parse_command(text)
+}
+
 // Whether the datagram has its sender's ticket, and wasn't over their pace.
 spec fn is_let_in(bytes: [u8]) -> Bool {
   protocol.parse_datagram(bytes) is some(:ticketed(shown, _))
@@ -72,12 +77,52 @@ spec fn relays(
     }
 }
 
-// No line changes but those for frames of this call, and for its listeners. So none says `cut`.
-spec fn only_counts_misses(hub: Hub, before: Debrief, after: Debrief, call: Call) -> Bool {
-  every subject: Subject {
-    keeps_line(before, after, subject)
-      or (subject.call_id == call.id
-        and subject.reason is not :cut(_)
-        and is_listener(hub, subject.listener, call))
-  }
+// Each call that's gone has a line with this cause for each of its listeners, and no other line
+// changes.
+spec fn records_cuts(
+  hub: Hub,
+  floors: Floors,
+  before: Debrief,
+  after: Debrief,
+  cause: Cause,
+) -> Bool {
+  (every _, call in hub.floors.calls {
+    every name: CallSign {
+      if not floors.has(call) and is_listener(hub, name, call) {
+        shows_cut(after, name, call, cause)
+      }
+    }
+  })
+    and every subject: Subject {
+      keeps_line(before, after, subject)
+        or (subject.reason == :cut(cause) and any _, call in hub.floors.calls {
+          call.id == subject.call_id
+            and not floors.has(call)
+            and is_listener(hub, subject.listener, call)
+        })
+    }
+}
+
+spec fn records_all(cuts: [Cut], before: Debrief, after: Debrief) -> Bool {
+  (every cut in cuts {
+    every listener in cut.listeners { shows_cut(after, listener, cut.call, cut.cause) }
+  })
+    and every subject: Subject {
+      keeps_line(before, after, subject) or any cut in cuts { is_about_cut(subject, cut) }
+    }
+}
+
+proof fn reported_cuts_are_recorded(
+  hub: Hub,
+  floors: Floors,
+  cuts: [Cut],
+  before: Debrief,
+  after: Debrief,
+  cause: Cause,
+) {
+  about reports_cuts(hub, floors, cuts, cause), records_all(cuts, before, after)
+
+  require reports_cuts(hub, floors, cuts, cause), records_all(cuts, before, after)
+
+  claim records_cuts(hub, floors, before, after, cause)
 }

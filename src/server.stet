@@ -3,15 +3,19 @@ part promises
 
 import net
 import ./call_signs { CallSign }
-import ./commands
-import ./debriefs { Debrief, Subject, keeps_line, counts_lost_frames, counts_miss }
+import ./commands { cause_of, leaves_cuts, obeys }
+import ./debriefs {
+  Debrief, Subject, keeps_line, counts_lost_frames, counts_miss, is_about_cut, only_counts_misses,
+  shows_cut,
+}
+import ./endings { ends_no_call }
 import ./fairness { is_due, is_fair }
-import ./floors { Call }
-import ./hub { Cut, Hub, Relay, is_listener }
-import ./protocol { Frame, Message }
+import ./floors { Call, Cause, Floors }
+import ./hub { Cut, Hub, Relay, is_listener, reports_cuts }
+import ./protocol { Command, Frame, Message }
 import ./refusals { Refusal }
 import ./scanners { Reason, has_heard }
-import ./sessions { Session, Sessions }
+import ./sessions { Login, Session, Sessions }
 import ./tickets
 
 pub data Outgoing { to: net.Peer, bytes: List<u8> }
@@ -61,6 +65,17 @@ pub fn Server.receive(
     }
   }
 
+  // Anything else only ends a call or changes the debrief as a logged-in radio's command may.
+  claim if message_in(bytes) is not some(:frame(_)) {
+    (ends_no_call(old @hub.floors, @hub.floors) and identical(@debrief, old @debrief))
+      or (command_in(bytes) is some(command)
+        and (old @sessions).by_peer.get(sender)?.login is some(asker)
+        and obeys(old @hub, @hub.floors, old @debrief, @debrief, asker, command)
+        and if cause_of(command) is some(cause) {
+          records_cuts(old @hub, @hub.floors, old @debrief, @debrief, cause)
+        })
+  }
+
   datagram = protocol.parse_datagram(bytes) else return []
   ticket = @issuer.ticket_for(sender) else return []
   :ticketed(shown, body) = datagram else return [line_to(sender, protocol.ticket_line(ticket))]
@@ -79,7 +94,9 @@ pub fn Server.receive(
     :command(number, text) => {
       var cuts = List<Cut>()
       reply = answer(edit @hub, edit @debrief, edit session, edit cuts, number, text, now)
-      [line_to(sender, reply)] + report(edit @debrief, @sessions, cuts)
+      prove every name, _ in @hub.scanners { @sessions.peer_of(name) is not none }
+      notices = report(edit @debrief, @sessions, cuts)
+      [line_to(sender, reply)] + notices
     }
     :frame(frame) => {
       speaker = session.login?.call_sign else return [call_is_over(sender, frame)]
@@ -169,6 +186,17 @@ pub fn Server.sweep(edit self, now: MonotonicTime) -> List<Outgoing> {
 
 // Puts the cuts in the debrief, and returns a notice for each speaker who is still logged in.
 fn report(edit debrief: Debrief, sessions: Sessions, cuts: [Cut]) -> List<Outgoing> {
+  proved require every cut in cuts {
+    every other in cuts { cut.call.id != other.call.id or cut.call == other.call }
+  }
+
+  proved require every cut in cuts {
+    cut.cause is :left or sessions.peer_of(cut.call.speaker) is not none
+  }
+
+  claim if cuts.is_empty() { identical(debrief, old debrief) }
+  claim records_all(cuts, old debrief, debrief)
+
   var notices = List<Outgoing>()
   for cut in cuts {
     debrief.record_cut(cut, Clock.now())
@@ -179,6 +207,8 @@ fn report(edit debrief: Debrief, sessions: Sessions, cuts: [Cut]) -> List<Outgoi
 }
 
 fn notice_of(sessions: Sessions, cut: Cut) -> Outgoing {
+  proved require sessions.peer_of(cut.call.speaker) is not none
+
   peer = sessions.peer_of(cut.call.speaker) else panic("a call ends when its speaker logs out")
   line_to(peer, protocol.cut_line(cut.call.id, cut.cause))
 }
@@ -193,6 +223,14 @@ fn answer(
   now: MonotonicTime,
 ) -> Text {
   proved require if session.login is some(login) { hub.scanners.has(login.call_sign) }
+  proved require cuts.is_empty()
+  claim every cut in cuts { cut.cause is :left or hub.scanners.has(cut.call.speaker) }
+  claim (ends_no_call(old hub.floors, hub.floors)
+      and identical(debrief, old debrief)
+      and cuts.is_empty())
+    or ((old session).login is some(asker)
+      and protocol.parse_command(text) is some(command)
+      and leaves_cuts(old hub, hub.floors, old debrief, debrief, cuts, asker, command))
 
   match session.classify(number, text) {
     :repeated(reply) => return reply
