@@ -63,6 +63,10 @@ pub fn Hub.leave(edit self, name: CallSign, now: MonotonicTime) -> List<Cut> {
   claim ends_just_theirs(old @floors, @floors, name)
   claim reports_cuts(old self, @floors, result, :left)
   claim starts_lingers(old self, self, now)
+  claim if (old @floors).call_by(name) is none {
+    identical(@floors, old @floors) and result.is_empty()
+  }
+
   claim not @scanners.has(name)
   claim every other: CallSign {
     other == name or @scanners.get(other)?.channels == (old @scanners).get(other)?.channels

@@ -8,7 +8,7 @@ import ./debriefs {
   Debrief, Subject, keeps_line, counts_lost_frames, counts_miss, is_about_cut, only_counts_misses,
   shows_cut,
 }
-import ./endings { ends_no_call }
+import ./endings { ends_no_call, is_silent, starts_no_call }
 import ./fairness { is_due, is_fair }
 import ./floors { Call, Cause, Floors }
 import ./hub { Cut, Hub, Relay, is_listener, reports_cuts }
@@ -32,6 +32,12 @@ pub type Server { issuer: tickets.Issuer, sessions: Sessions, hub: Hub, debrief:
     if session.login is some(login) { @hub.scanners.has(login.call_sign) }
   }
   claim every name, _ in @hub.scanners { @sessions.peer_of(name) is not none }
+  // A call goes silent before its speaker's radio times out.
+  claim every _, call in @hub.floors.calls {
+    every _, session in @sessions.by_peer {
+      if session.is_of(call.speaker) { call.last_active <= session.last_heard }
+    }
+  }
 
 pub fn Server.new() -> Server {
   Server {
@@ -112,7 +118,7 @@ fn Server.relay(
   frame: Frame,
   now: MonotonicTime,
 ) -> List<Outgoing> {
-  proved require name_at(@sessions, sender) == speaker
+  proved require name_at(@sessions, sender) == speaker, now <= @sessions.by_peer[sender].last_heard
   claim identical(@sessions, old @sessions)
   claim if accepts(old @hub, speaker, frame) {
     relays(old @hub, old @debrief, self, result, speaker, frame, now)
@@ -171,9 +177,19 @@ fn call_is_over(sender: net.Peer, frame: Frame) -> Outgoing {
 // Drops the calls and the radios that have gone quiet. If the hub was held up for so long that both
 // are due, the calls went silent first, while their listeners were still logged in.
 pub fn Server.sweep(edit self, now: MonotonicTime) -> List<Outgoing> {
+  claim starts_no_call(old @hub.floors, @hub.floors)
+  claim every _, call in old @hub.floors.calls { @hub.floors.has(call) == not is_silent(call, now) }
+  claim records_cuts(old @hub, @hub.floors, old @debrief, @debrief, :silence)
+  claim every peer, session in old @sessions.by_peer {
+    @sessions.by_peer.has(peer) == (now - session.last_heard < 30s)
+  }
+
   var notices = report(edit @debrief, @sessions, @hub.cut_silent_calls(now))
+  spec (floors, debrief) = (@hub.floors, @debrief)
   gone = @sessions.expire(now)
+  prove every _, call in floors.calls { not gone.has(call.speaker) }
   for at, name in gone {
+    invariant identical(@hub.floors, floors) and identical(@debrief, debrief)
     invariant every listener, _ in @hub.scanners {
       @sessions.peer_of(listener) is not none or gone[at..].has(listener)
     }
@@ -224,6 +240,11 @@ fn answer(
 ) -> Text {
   proved require if session.login is some(login) { hub.scanners.has(login.call_sign) }
   proved require cuts.is_empty()
+  claim session.last_heard == old session.last_heard
+  claim every _, call in hub.floors.calls {
+    (old hub).floors.has(call) or (session.is_of(call.speaker) and call.last_active == now)
+  }
+
   claim every cut in cuts { cut.cause is :left or hub.scanners.has(cut.call.speaker) }
   claim (ends_no_call(old hub.floors, hub.floors)
       and identical(debrief, old debrief)

@@ -24,7 +24,7 @@ pub data Login { call_sign: CallSign, role: Role }
 pub type Session {
   pub readonly peer: net.Peer,
   pub login: Login? = none,
-  last_heard: MonotonicTime,
+  pub readonly last_heard: MonotonicTime,
   latest: Answered? = none,
   allowance: Bucket,
 }
@@ -63,7 +63,7 @@ pub fn Sessions.admit(edit self, peer: net.Peer, now: MonotonicTime) -> edit Ses
     allowance: Bucket.full(pace, now),
   })
 
-  session.last_heard = now
+  session.last_heard = max(session.last_heard, now)
   if not session.keeps_pace(now) { fail :too_fast }
   session
 }
