@@ -10,9 +10,6 @@ const default_max_lines = 250_000
 // Five of the longest lines fit in a datagram.
 const lines_per_page = 5
 
-// A search for one listener's lines stops this far on, so that it can't hold up the audio.
-const max_searched = 10_000
-
 // There's one line for each of these, so a patchy link doesn't bury the rest of the debrief.
 pub data Subject { listener: CallSign, call_id: Int, reason: Reason }
 
@@ -26,16 +23,32 @@ pub data Tally { at: Moment, speaker: CallSign, channel: Channel, kind: Kind, ex
 
 pub type Debrief {
   max_lines: Size,
-  pub readonly lines: Map<Subject, Tally> = Map(),  // in the order that the misses began
+  lines: Map<Subject, Tally> = Map(),           // in the order that the misses began
+  positions: Map<CallSign, List<Int>> = Map(),  // where each listener's lines are among those
   pub readonly is_complete: Bool = true,
 }
   claim @lines.size <= @max_lines
+  claim every name: CallSign {
+    (@positions.get(name) else []) == positions_in(subjects_of(@lines), name)
+  }
   // It only says that it's incomplete when it's full.
   claim @is_complete or @lines.size == @max_lines
   claim every subject, tally in @lines {
     (subject.reason is :cut(_)) == (tally.extent is :after(_))
   }
   claim every method except [clear] { old @is_complete or not @is_complete }
+
+spec fn subjects_of(lines: Map<Subject, Tally>) -> [Subject] {
+  lines.entry_list().map(line => line.key)
+}
+
+spec fn positions_in(subjects: [Subject], name: CallSign) -> [Int] {
+  claim every at in result { 0 <= at < subjects.size and subjects[at].listener == name }
+
+  last = subjects.last() else return []
+  before = positions_in(subjects[..subjects.size - 1], name)
+  if last.listener == name { before + [subjects.size - 1] } else { before }
+}
 
 pub fn Debrief.new(max_lines: Size = default_max_lines) -> Debrief { Debrief { max_lines } }
 
@@ -155,6 +168,20 @@ pub fn Debrief.record_relay(edit self, relay: Relay, at: Moment) {
   if relay.loss is some(loss) { @record_loss(loss, at) }
   number = relay.call.last_frame
   for listener, outcome in relay.outcomes {
+    invariant every other, theirs in relay.outcomes {
+      if theirs is :missed(why) {
+        if _rest.has(other) {
+          keeps_line(old self, self, Subject {
+            listener: other,
+            call_id: relay.call.id,
+            reason: why,
+          })
+        } else {
+          counts_miss(old self, self, other, relay.call, why, number, number)
+        }
+      }
+    }
+
     if outcome is :missed(reason) {
       @record(listener, relay.call, reason, Frames { first: number, last: number }, at)
     }
@@ -215,6 +242,7 @@ fn Debrief.record(
   if edit @lines.get(subject) is some(tally) and tally.extent is :frames(first, _, count) {
     total = count.checked_add(frames.count()) else panic("a frame is only counted once")
     tally.extent = :frames(first, frames.last, total)
+    prove subjects_of(@lines) == subjects_of(old @lines)
   } else {
     @add_line(subject, call, :frames(frames.first, frames.last, frames.count()), at)
   }
@@ -229,8 +257,18 @@ fn Debrief.add_line(edit self, subject: Subject, call: Call, extent: Extent, at:
     return
   }
 
+  if not @lines.has(subject) {
+    @positions.get_or_insert(subject.listener, []).push(@lines.size)
+  }
+
   Call { speaker, channel, kind, .. } = call
   @lines[subject] = Tally { at, speaker, channel, kind, extent }
+  prove subjects_of(@lines)
+    == if (old @lines).has(subject) {
+      subjects_of(old @lines)
+    } else {
+      subjects_of(old @lines) + [subject]
+    }
 }
 
 pub type Whose = everyone | only(CallSign)
@@ -238,24 +276,37 @@ pub type Whose = everyone | only(CallSign)
 // `next` is where the next page starts, or none after the last.
 pub data Page { lines: List<(Subject, Tally)>, next: Int?, is_complete: Bool }
 
+// The lines that a reader asks for, in order.
+spec fn Debrief.lines_of(self, whose: Whose) -> [MapEntry<Subject, Tally>] {
+  all = @lines.entry_list()
+  if whose is :only(name) {
+    positions_in(subjects_of(@lines), name).map(at => all[at])
+  } else {
+    all
+  }
+}
+
+// `from` and `next` count only the lines that were asked for, or they'd tell a volunteer how much
+// everyone else has missed.
 pub fn Debrief.page(self, whose: Whose, from: Size) -> Page {
   claim every (subject, _) in result.lines {
     whose is :everyone or whose == :only(subject.listener)
   }
 
-  var lines = List<(Subject, Tally)>(), position = from
-  while position < @lines.size and lines.size < lines_per_page and position - from < max_searched {
-    subject = @lines.key_at(position)
-    if whose is :everyone or whose == :only(subject.listener) {
-      lines.push((subject, @lines.value_at(position)))
-    }
+  // The pages have each of those lines once, and depend on no others.
+  spec asked = @lines_of(whose)
+  claim result.lines.size == max(0, min(5, asked.size - from))
+  claim every i, line in result.lines { line == (asked[from + i].key, asked[from + i].value) }
+  claim if from + 5 < asked.size { result.next == from + 5 } else { result.next is none }
+  claim result.is_complete == @is_complete
 
-    position += 1
+  count = if whose is :only(name) { @positions.get(name)?.size else 0 } else { @lines.size }
+  end = min(count, from + lines_per_page)
+  var lines = List<(Subject, Tally)>()
+  for index in from..end {
+    position = if whose is :only(name) { @positions[name][index] } else { index }
+    lines.push((@lines.key_at(position), @lines.value_at(position)))
   }
 
-  Page {
-    lines,
-    next: if position < @lines.size { position } else { none },
-    is_complete: @is_complete,
-  }
+  Page { lines, next: if end < count { end } else { none }, is_complete: @is_complete }
 }

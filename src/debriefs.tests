@@ -34,14 +34,14 @@ test "a listener's misses of one call, for one reason, share a line" {
 
 test "the pages have each line once, however far apart a listener's lines are" {
   var debrief = Debrief.new()
-  rare = [0, 1, 2, 3, 4, 5, max_searched + 4, max_searched + 5, 3 * max_searched]
-  for id in 0..=3 * max_searched {
+  rare = [0, 1, 2, 3, 4, 5, 10_004, 10_005, 30_000]
+  for id in 0..=30_000 {
     debrief.miss(if rare.has(id) { "BOB" } else { "CAT" }, id, :talking, 1, 1)
   }
 
   expect debrief.all_pages(:only("BOB")).map(((subject, _)) => subject.call_id) == rare
   expect debrief.all_pages(:only("DAN")).is_empty()
-  expect debrief.all_pages(:everyone).size == 3 * max_searched + 1
+  expect debrief.all_pages(:everyone).size == 30_001
   expect debrief.page(:everyone, 1 << 40).next is none
 }
 

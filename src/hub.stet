@@ -231,25 +231,14 @@ pub fn Hub.relay(
     }
   }
 
-  // Hearing a frame ends a linger, and missing one changes nothing.
-  claim if succeeds {
-    every name, scanner in @scanners {
-      scanner.focus
-        == if result.outcomes.get(name) is some(:heard(_)) {
-          :hearing(call_id)
-        } else {
-          (old @scanners)[name].focus
-        }
-    }
-  }
-
-  // Each listener's record of what they've been given has just what they're told here.
+  // Hearing a frame ends a linger, and goes in the listener's record with the turn that they're
+  // told. Missing one changes nothing.
   claim if succeeds {
     every name, scanner in @scanners {
       if result.outcomes.get(name) is some(:heard(turn)) {
-        scanner.given == (old @scanners)[name].given + [Given { turn, call_id, number }]
+        has_heard((old @scanners)[name], scanner, result.call) and scanner.turn == turn
       } else {
-        scanner.given == (old @scanners)[name].given
+        scanner == (old @scanners)[name]
       }
     }
   }
