@@ -27,17 +27,7 @@ pub fn run(
     or ((old session).login is some(asker)
       and leaves_cuts(old hub, hub.floors, old debrief, debrief, cuts, asker, command))
 
-  // A radio only takes a call sign that's free, and only gives up its own.
-  claim if session.login is some(login) {
-    (old session).login == login
-      or ((old session).login is none and not (old hub).scanners.has(login.call_sign))
-  }
-
-  claim every name: CallSign {
-    hub.scanners.has(name)
-      == (session.is_of(name) or ((old hub).scanners.has(name) and not (old session).is_of(name)))
-  }
-
+  claim respects_call_signs(old hub, hub, old session, session)
   claim if (old session).login?.role != :instructor {
     Hub.join never called and Hub.split never called and Debrief.clear never called
   }
@@ -96,6 +86,17 @@ fn needs_instructor(command: Command, asker: CallSign) -> Bool {
     :log_in(_, _) | :ping | :bye | :scan(_) | :press(_, _) | :release(_, _) | :list_joined(_) =>
       false
   }
+}
+
+// A radio only takes a call sign that's free, and only gives up its own.
+pub spec fn respects_call_signs(before: Hub, after: Hub, was: Session, session: Session) -> Bool {
+  (if session.login is some(login) {
+    was.login == login or (was.login is none and not before.scanners.has(login.call_sign))
+  })
+    and every name: CallSign {
+      after.scanners.has(name)
+        == (session.is_of(name) or (before.scanners.has(name) and not was.is_of(name)))
+    }
 }
 
 // Why the calls that this command ends were cut off. A release isn't a cut.

@@ -23,6 +23,12 @@ claim never uses Hub.split except [commands.run]
 claim never uses Debrief.clear except [commands.run]
 claim never uses Debrief.page except [commands.run]
 
+// Nor round the claims on what's sent.
+claim never uses Hub.relay except [Server.relay]
+claim never uses protocol.audio_datagram except [server.audio_for]
+claim never uses server.audio_for except [Server.relay]
+claim never uses Udp.reply except [send]
+
 // How often the hub looks for radios that have gone quiet.
 const sweep_interval = 100ms
 
@@ -57,6 +63,12 @@ fn serve(socket: net.Socket) -> Bool {
 
 // A datagram that can't be sent is no different from one that the network loses.
 fn send(socket: net.Socket, outgoing: [Outgoing]) {
+  // Each goes to the socket once, in order.
+  claim Udp.reply.calls.size == outgoing.size
+  claim before Udp.reply(_, to, bytes) {
+    outgoing.get(Udp.reply.calls.size) is some(next) and to == next.to and bytes == next.bytes
+  }
+
   for datagram in outgoing { _ = Udp.reply(socket, datagram.to, datagram.bytes) }
 }
 

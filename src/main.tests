@@ -320,6 +320,15 @@ test "guessing at the instructors' key is slowed down, and the key is never logg
   })
 }
 
+test "a key that's nearly right is refused just as any other is" {
+  with_hub(() => {
+    var guesser = greet("guesser")
+    for guess in ["c", key[..key.size - 1], key[1..], "{key}x", key.upper_ascii()] {
+      expect guesser.ask("LOGIN CHIEF {guess}") == "ERROR wrong-key"
+    }
+  })
+}
+
 test "without a key, nobody is an instructor" {
   scenarios.run(main, settings: ["--listen", "127.0.0.1:8090"], () => {
     var radio = greet("chief")

@@ -18,8 +18,14 @@ spec fn is_let_in(bytes: [u8]) -> Bool {
     and not Session.keeps_pace returned false
 }
 
+spec fn login_at(sessions: Sessions, peer: net.Peer) -> Login? { sessions.by_peer.get(peer)?.login }
+
 spec fn name_at(sessions: Sessions, peer: net.Peer) -> CallSign? {
-  sessions.by_peer.get(peer)?.login?.call_sign
+  login_at(sessions, peer)?.call_sign
+}
+
+spec fn is_instructor(sessions: Sessions, peer: net.Peer) -> Bool {
+  login_at(sessions, peer)?.role == :instructor
 }
 
 spec fn is_sent_to(sent: [Outgoing], peer: net.Peer) -> Bool {

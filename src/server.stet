@@ -3,15 +3,16 @@ part promises
 
 import net
 import ./call_signs { CallSign }
-import ./commands { cause_of, leaves_cuts, obeys }
+import ./commands { cause_of, leaves_cuts, obeys, respects_call_signs }
 import ./debriefs {
-  Debrief, Subject, keeps_line, counts_lost_frames, counts_miss, is_about_cut, only_counts_misses,
+  Debrief, Subject, counts_lost_frames, counts_miss, is_about_cut, keeps_line, only_counts_misses,
   shows_cut,
 }
 import ./endings { ends_no_call, is_silent, starts_no_call }
 import ./fairness { is_due, is_fair }
 import ./floors { Call, Cause, Floors }
 import ./hub { Cut, Hub, Relay, is_listener, reports_cuts }
+import ./instructors { was_matched }
 import ./protocol { Command, Frame, Message }
 import ./refusals { Refusal }
 import ./scanners { Reason, has_heard }
@@ -75,11 +76,20 @@ pub fn Server.receive(
   claim if message_in(bytes) is not some(:frame(_)) {
     (ends_no_call(old @hub.floors, @hub.floors) and identical(@debrief, old @debrief))
       or (command_in(bytes) is some(command)
-        and (old @sessions).by_peer.get(sender)?.login is some(asker)
+        and login_at(old @sessions, sender) is some(asker)
         and obeys(old @hub, @hub.floors, old @debrief, @debrief, asker, command)
         and if cause_of(command) is some(cause) {
           records_cuts(old @hub, @hub.floors, old @debrief, @debrief, cause)
         })
+  }
+
+  // A datagram only logs its own sender in or out, and only the key makes them an instructor.
+  claim every peer: net.Peer {
+    peer == sender or login_at(@sessions, peer) == login_at(old @sessions, peer)
+  }
+
+  claim if is_instructor(@sessions, sender) and not is_instructor(old @sessions, sender) {
+    command_in(bytes) is some(:log_in(_, some(key))) and was_matched(key)
   }
 
   datagram = protocol.parse_datagram(bytes) else return []
@@ -100,7 +110,13 @@ pub fn Server.receive(
     :command(number, text) => {
       var cuts = List<Cut>()
       reply = answer(edit @hub, edit @debrief, edit session, edit cuts, number, text, now)
-      prove every name, _ in @hub.scanners { @sessions.peer_of(name) is not none }
+
+      // Each call sign is now the sender's, or else still has the radio that it had.
+      prove every name, _ in @hub.scanners { @sessions.peer_of(name) is not none } by {
+        prove name_at(@sessions, sender) == name
+          or ((old @sessions).peer_of(name) is some(peer) and name_at(@sessions, peer) == name)
+      }
+
       notices = report(edit @debrief, @sessions, cuts)
       [line_to(sender, reply)] + notices
     }
@@ -123,7 +139,9 @@ fn Server.relay(
   claim if accepts(old @hub, speaker, frame) {
     relays(old @hub, old @debrief, self, result, speaker, frame, now)
   } else {
-    identical(@hub, old @hub) and identical(@debrief, old @debrief)
+    identical(@hub, old @hub)
+      and identical(@debrief, old @debrief)
+      and every datagram in result { datagram == call_is_over(sender, frame) }
   }
 
   // The speaker's own radio is never sent the frame.
@@ -240,6 +258,7 @@ fn answer(
 ) -> Text {
   proved require if session.login is some(login) { hub.scanners.has(login.call_sign) }
   proved require cuts.is_empty()
+  claim respects_call_signs(old hub, hub, old session, session)
   claim session.last_heard == old session.last_heard
   claim every _, call in hub.floors.calls {
     (old hub).floors.has(call) or (session.is_of(call.speaker) and call.last_active == now)
