@@ -35,3 +35,42 @@ fn without_times(page: Str) -> Text {
 test "someone's own debrief shows nothing of how many lines anyone else has" {
   expect pages_for_bob(each("1", "2", "1 2")) == pages_for_bob("3")
 }
+
+test "every channel carries a call, and is free again after its speaker logs out" {
+  var brigade = Brigade.new()
+  for name in ["ANN", "BOB"] { brigade.log_in(name) }
+  for channel in 1..=255 {
+    expect brigade.ask("BOB", "SCAN {channel}") == "OK"
+    expect brigade.ask("ANN", "PRESS {channel}") == "OK {2 * channel - 1}"
+    brigade.send("ANN", "FRAME {2 * channel - 1} 1 a")
+    expect brigade.received("BOB")
+      == ["AUDIO {channel} ordinary ANN {channel} {2 * channel - 1} 1 a"]
+    expect brigade.ask("ANN", "BYE") == "OK"
+    expect brigade.ask("BOB", "PRESS {channel}") == "OK {2 * channel}"
+    expect brigade.ask("BOB", "RELEASE {2 * channel} 0") == "OK"
+    brigade.log_in("ANN")
+    brigade.wait(1s)
+  }
+}
+
+test "a listener gets every frame of a long call, through hundreds of turns" {
+  var brigade = Brigade.new()
+  for name in ["ANN", "BOB", "EVE"] { brigade.log_in(name) }
+  expect brigade.ask("BOB", "SCAN 1 2") == "OK" and brigade.ask("ANN", "PRESS 1") == "OK 1"
+  var turn = 1
+  for number in 1..=6000 {
+    brigade.send("ANN", "FRAME 1 {number} a")
+    expect brigade.received("BOB") == ["AUDIO {turn} ordinary ANN 1 1 {number} a"]
+    if number % 30 == 0 {
+      call = brigade.ask("EVE", "EMERGENCY 2").trim_prefix("OK ")
+      brigade.send("EVE", "FRAME {call} 1 e")
+      expect brigade.received("BOB") == ["AUDIO {turn + 1} emergency EVE 2 {call} 1 e"]
+      expect brigade.ask("EVE", "RELEASE {call} 1") == "OK" and brigade.ask("BOB", "PING") == "OK"
+      turn += 2
+    }
+
+    brigade.wait(20ms)
+  }
+
+  expect brigade.debrief("BOB").is_empty() and brigade.received("ANN").is_empty()
+}
