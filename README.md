@@ -78,8 +78,8 @@ A speaker who loses the floor gets `CUT CALL REASON`. The reason is `emergency`,
 (after 3 seconds with no frame), or `ended` in answer to a frame of a call that's over.
 
 **The debrief.** Start FROM 0. The reply is `OK NEXT complete`, and then up to five lines. Ask again
-from NEXT until it's `end`, even if a page is empty. There's a line for each listener, call and
-reason, with the time of its first miss in UTC:
+from NEXT until it's `end`. Both count only the lines that you asked for. There's a line for each
+listener, call and reason, with the time of its first miss in UTC:
 
     at=2027-03-01T09:00:04.120Z listener=CAT speaker=BOB channel=2 call=7 kind=ordinary frames=3-9 missed=7 why=priority by=ANN on=1
 
@@ -107,30 +107,55 @@ with a burst of 400, and the rest are dropped. The debrief holds 250,000 lines. 
 new ones, and says `incomplete` until it's cleared.
 
 ## What's proved, and what's tested
-These are proved of the hub's rules, for any state and input:
+These are proved for any state and input. The numbers are those of the rules in NOTES.md.
+
+**Who talks (1)**
 - Joined channels have at most one speaker between them, and nobody has two calls.
-- A listener is only given a frame if its call outranks every other call that they could hear. So
-  two calls are never mixed, and no ordinary frame gets through while an emergency that they scan
-  is on the air.
-- Only another emergency can keep an emergency off the air or from a listener, and no press, join or
-  split cuts one off.
-- Audio only goes to those who were picked to hear it, and its speaker never is.
-- A frame is relayed only if it's later than its call's last, and then to each address at most once.
-- Everyone else who scans a relayed frame's channel is either picked to hear it or given a reason.
-  `priority`, `emergency` and `talking` are only given when they're true. Recording those outcomes
-  leaves a line for each miss, unless the debrief says that it's incomplete.
-- An emergency, a join, a logout or a silence reports each call that it ends once, and no other call.
-  The report has that cause, the call's last frame and just those who were scanning it, less its
-  speaker. Recording it leaves a line for each of them, unless the debrief says that it's incomplete.
-- Someone who isn't logged in as an instructor can't join, split, clear or read another's lines.
+- The hub grants a press exactly when nothing is in its way. Only another emergency is in an
+  emergency's way.
+- A call ends exactly when its speaker releases it or logs out, an emergency needs its floor or its
+  speaker, it yields to a join, or a sweep finds it 3 seconds silent.
 
-These are only tested: when a linger or a time limit begins and ends, turn numbers, lost frames, the
-debrief's counts, order and pages, that the only other way for a call to end is its release, which
-leaves no `cut` line, tickets, the key, the quotas, the datagrams' formats, and the server's passing
-of frames and cut calls between the socket, the rules and the debrief. The tests compare the rules
-with a slow model, run the server on a simulated network, and run the built hub with 256 radios and
-32 speakers at once.
+**Who hears (2 to 5)**
+- A call sign is one radio's alone, and the hub's listeners are just the radios that are logged in.
+- A new frame from the floor's holder is relayed, if it has their ticket and is within their pace.
+  No other frame is.
+- A listener is sent it exactly when its call outranks every other that they could hear and, unless
+  it's an emergency, they aren't talking or lingering on a higher channel. So no ordinary frame gets
+  through while an emergency that they scan is on the air. The speaker's radio is never sent it.
+- A call's end starts a linger of 2 seconds for its speaker and whoever was hearing it. Nothing else
+  starts one, and only its time, another linger or hearing a frame ends one.
+- Over a whole login, a listener's turns never go back, and each turn has the frames of one call.
+  A call's frames come in order, and none comes twice.
 
-No index or arithmetic in this code can fail, apart from a counter overflowing. Three assumptions
-are checked at run time, and would stop the hub: a speaker is logged in, a sender has an IP address,
-and a debrief line's count fits in 64 bits.
+**The debrief (6, 8 and 9)**
+- Each relayed frame is sent to each radio that scans it, or counted in their debrief with a true
+  reason. The frames that a later one or a release skips are counted as `lost`.
+- A call that's cut off leaves each of its listeners a line, with its true cause and last frame.
+  Nothing else leaves a `cut` line, so a released call has none.
+- A line is only left out if the debrief says `incomplete`, which it only says when it's full. Only
+  an instructor's `CLEAR` removes one.
+
+**Instructors (7)**
+- A radio only becomes an instructor by logging in with the key. Nobody else can join, split, clear
+  or read another's lines.
+- A page is the next five of the lines that were asked for. So a volunteer's pages show nothing of
+  anyone else's, except that the debrief is full. Call signs have no password, though.
+
+**Where the proofs stop.** They begin with what the parser makes of a datagram, and end with the
+datagrams to send and the debrief's lines as values. They take the host's word that a key matches.
+These are only tested:
+- parsing, and the text of replies, `AUDIO`, `CUT` notices and debrief lines
+- that a valid command reaches the hub with its own arguments and gets the right reply, that a
+  repeat gets the same one, and that a speaker who is cut off is told
+- a line's time, the order of lines, and that its `frames` still span the earlier misses that it counts
+- tickets, the limit on guesses at the key, and the quotas
+- that the main loop passes on each datagram and what the server answers, and sweeps on time
+
+The tests compare every frame, notice and debrief line with a slow model's, run the server on a
+simulated network, and run the built hub with 256 radios and 32 speakers at once. Whether a radio
+plays frames in the order of their turns is up to the radio.
+
+No index or arithmetic in this code can fail, apart from a counter overflowing. Two assumptions are
+checked at run time, and would stop the hub: a sender has an IP address, and a debrief line's count
+fits in 64 bits.
