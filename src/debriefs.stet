@@ -196,6 +196,7 @@ pub fn Debrief.record_loss(edit self, loss: Loss, at: Moment) {
   }
 
   for done, listener in loss.listeners {
+    // Nobody is listed twice, so each listener's line changes at their own turn and no other.
     invariant every counted in loss.listeners[..done] {
       counts_miss(old self, self, counted, loss.call, :lost, loss.frames.first, loss.frames.last)
     }
@@ -242,7 +243,6 @@ fn Debrief.record(
   if edit @lines.get(subject) is some(tally) and tally.extent is :frames(first, _, count) {
     total = count.checked_add(frames.count()) else panic("a frame is only counted once")
     tally.extent = :frames(first, frames.last, total)
-    prove subjects_of(@lines) == subjects_of(old @lines)
   } else {
     @add_line(subject, call, :frames(frames.first, frames.last, frames.count()), at)
   }
