@@ -118,13 +118,13 @@ These are proved for any state and input. The numbers are those of the rules in 
 
 **Who hears (2 to 5)**
 - A call sign is one radio's alone, and the hub's listeners are just the radios that are logged in.
-- A new frame from the floor's holder is relayed, if it has their ticket and is within their pace.
-  No other frame is.
+- A frame is only relayed if it's new and from the floor's holder. Such a frame always is, if it has
+  their ticket and is within their pace.
 - A listener is sent it exactly when its call outranks every other that they could hear and, unless
   it's an emergency, they aren't talking or lingering on a higher channel. So no ordinary frame gets
   through while an emergency that they scan is on the air. The speaker's radio is never sent it.
 - A call's end starts a linger of 2 seconds for its speaker and whoever was hearing it. Nothing else
-  starts one, and only its time, another linger or hearing a frame ends one.
+  starts one or makes it longer.
 - Over a whole login, a listener's turns never go back, and each turn has the frames of one call.
   A call's frames come in order, and none comes twice.
 

@@ -27,6 +27,11 @@ pub fn run(
     or ((old session).login is some(asker)
       and leaves_cuts(old hub, hub.floors, old debrief, debrief, cuts, asker, command))
 
+  // A call only starts for the radio that asked.
+  claim every _, call in hub.floors.calls {
+    (old hub).floors.has(call) or (session.is_of(call.speaker) and call.last_active == now)
+  }
+
   claim respects_call_signs(old hub, hub, old session, session)
   claim if (old session).login?.role != :instructor {
     Hub.join never called and Hub.split never called and Debrief.clear never called

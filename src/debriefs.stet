@@ -37,6 +37,9 @@ pub type Debrief {
     (subject.reason is :cut(_)) == (tally.extent is :after(_))
   }
   claim every method except [clear] { old @is_complete or not @is_complete }
+  claim every method except [clear] {
+    every subject, _ in old @lines { @lines.has(subject) }
+  }
 
 spec fn subjects_of(lines: Map<Subject, Tally>) -> [Subject] {
   lines.entry_list().map(line => line.key)
