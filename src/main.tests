@@ -2,7 +2,7 @@
 import sim
 import tasks
 import time
-import server/scenarios { checkpoint, send_sigterm, udp_connect_to, wait, write_bytes }
+import server/scenarios { checkpoint, main_host, send_sigterm, udp_connect_to, wait, write_bytes }
 
 with scenarios
 
@@ -486,6 +486,20 @@ test "a call that's released leaves no line, even if its speaker then logs out" 
     expect ann.ask("RELEASE 1 3") == "OK" and ann.ask("BYE") == "OK"
     wait(4s)
     expect chief.debrief("*").is_empty()
+  })
+}
+
+test "a call that's released while the hub is held up is heard, and leaves no line" {
+  with_hub(() => {
+    var ann = log_in("ANN"), bob = scanning("BOB", "1")
+    expect ann.ask("PRESS 1") == "OK 1"
+    main_host().pause(4s)
+    ann.say_all(1, [1])
+    expect ann.send("3 RELEASE 1 1") == ""
+    wait(4s)
+    expect ann.heard() == ["3 OK\n"]
+    expect bob.heard() == ["AUDIO 1 ordinary ANN 1 1 1 a"]
+    expect bob.debrief("BOB").is_empty()
   })
 }
 
