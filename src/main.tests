@@ -503,6 +503,41 @@ test "a call that's released while the hub is held up is heard, and leaves no li
   })
 }
 
+// With these, all that's sent fits in the 256 datagrams that a simulated socket holds.
+type FrameGapMs = Int where 200 <= it <= 2500
+type HoldUpMs = Int where 0 <= it <= 45_000
+
+test "however long the hub is held up, only a radio that really goes quiet is dropped" (
+  gap: FrameGapMs,
+  hold_up: HoldUpMs,
+) {
+  with_hub(() => {
+    var ann = log_in("ANN"), bob = scanning("BOB", "1"), received = List<Text>()
+    expect ann.ask("PRESS 1") == "OK 1"
+    main_host().pause(Duration.from_ms(hold_up))
+    numbers = List.filled_by(hold_up / gap + 2, i => i + 1)
+    for number in numbers {
+      wait(Duration.from_ms(gap))
+      ann.say_all(1, [number])
+      if number % 10 == 0 {
+        bob.number += 1
+        received.push(exchange(bob.socket, "{bob.ticket} {bob.number} PING", limit: 20ms))
+      }
+    }
+
+    wait(2s)
+    expect ann.heard().is_empty()
+    wait(1.5s)
+    expect ann.heard() == ["CUT 1 silence\n"]
+    received.extend(bob.heard())
+    expect received.filter(datagram => datagram.starts_with("AUDIO"))
+      == numbers.map(number => "AUDIO 1 ordinary ANN 1 1 {number} a")
+
+    call = "listener=BOB speaker=ANN channel=1 call=1 kind=ordinary"
+    expect bob.debrief("BOB") == ["{call} after={numbers.size} why=cut cause=silence"]
+  })
+}
+
 test "one address gets 64 places, and an idle one comes free" {
   with_hub(() => {
     var radios = List.filled_by(64, i => log_in("R{i}")), late = greet("late")
