@@ -28,6 +28,7 @@ None.
 - After a split, a call carries on at the channel that its speaker pressed. AUDIO and the debrief name that channel, even to someone who hears it through a join.
 - The debrief leaves out whatever was said while a listener was logged out or not scanning the channel.
 - A speaker who goes from their own ordinary call to an emergency cuts that call off, with `cause=emergency`.
+- If the hub itself is held up, as when its laptop freezes, just 0.2 seconds of that count toward a silence, a linger or a radio's time-out. The frames that were waiting are then relayed late, up to a burst of 400 from each radio, and the rest count as lost.
 - A speaker whose radio times out was silent first, so their call's cause is `silence`. Only BYE gives `left`.
 - Lost frames count against those who scan the call when the gap is noticed. Frames dropped for being too long or too fast count as lost.
 - An address gets 30 wrong keys, and then one try every 2 seconds.

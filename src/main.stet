@@ -32,20 +32,27 @@ claim never uses Udp.reply except [send]
 // How often the hub looks for radios that have gone quiet.
 const sweep_interval = 100ms
 
+// A pass of the loop only takes longer than this if the hub was held up, as when its laptop
+// freezes. What the radios sent meanwhile is still waiting, so that time isn't their silence.
+const longest_pass = 200ms
+
 data Options is cli.Cli {
   listen: net.Address,  // where the radios send their datagrams
 }
 
 // Handles datagrams one at a time. Returns true if it was canceled, and false if the socket failed.
 fn serve(socket: net.Socket) -> Bool {
-  var server = Server.new(), bytes = List<u8>(), next_sweep = Clock.monotonic()
+  var server = Server.new(), bytes = List<u8>(), pass_began = Clock.monotonic()
+  var now = pass_began, next_sweep = now  // These leave out the time that the hub was held up.
   while not tasks.is_canceled() {
     bytes.clear()
     received = tasks.limit_waits(
       sweep_interval,
       () => Udp.receive(socket, edit bytes, protocol.max_datagram_size),
     )
-    now = Clock.monotonic()
+    pass_ended = Clock.monotonic()
+    now += min(pass_ended - pass_began, longest_pass)
+    pass_began = pass_ended
     if now >= next_sweep {
       send(socket, server.sweep(now))
       next_sweep = now + sweep_interval

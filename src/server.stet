@@ -192,8 +192,8 @@ fn call_is_over(sender: net.Peer, frame: Frame) -> Outgoing {
   line_to(sender, protocol.ended_line(frame.call_id))
 }
 
-// Drops the calls and the radios that have gone quiet. If the hub was held up for so long that both
-// are due, the calls went silent first, while their listeners were still logged in.
+// Drops the calls and the radios that have gone quiet. If both are due, the calls went silent
+// first, while their listeners were still logged in.
 pub fn Server.sweep(edit self, now: MonotonicTime) -> List<Outgoing> {
   claim starts_no_call(old @hub.floors, @hub.floors)
   claim every _, call in old @hub.floors.calls { @hub.floors.has(call) == not is_silent(call, now) }

@@ -3,7 +3,7 @@ import ./brigade { Brigade, instructor_keys }
 
 with Keys, NamedKeys, KeyChecks = instructor_keys()
 
-test "a call ends by silence, even if the hub is held up until everyone has timed out" {
+test "a call ends by silence, even if the same sweep times everyone out" {
   var brigade = Brigade.new()
   for name in each(["ANN", "BOB"], ["BOB", "ANN"]) { brigade.log_in(name) }
   expect brigade.ask("BOB", "SCAN 1") == "OK" and brigade.ask("ANN", "PRESS 1") == "OK 1"
