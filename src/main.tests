@@ -329,6 +329,17 @@ test "a key that's nearly right is refused just as any other is" {
   })
 }
 
+test "the key can be a phrase with spaces" {
+  scenarios.run(
+    main,
+    settings: ["--listen", "127.0.0.1:8090", "INSTRUCTOR_KEY=red truck 7"],
+    () => {
+      var chief = greet("chief")
+      expect chief.ask("LOGIN CHIEF red truck 7\n") == "OK" and chief.ask("JOIN 1 2") == "OK"
+    },
+  )
+}
+
 test "without a key, nobody is an instructor" {
   scenarios.run(main, settings: ["--listen", "127.0.0.1:8090"], () => {
     var radio = greet("chief")
