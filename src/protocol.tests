@@ -42,3 +42,10 @@ expect parse_message(each("FRAME 1 4294967296 a", "FRAME 1 -1 a", "FRAME 1 1", "
 
 expect parse_command(each("", "ping", "PING 1", "RELEASE 1", "JOIN 1", "DEBRIEF * -1")) is none
 expect parse_command("SCAN  3 1\r\n") == :scan([3, 1])
+
+test "a login's key reads back, whatever is in it" (parts: List<Text>) {
+  key = parts.join(each("", " ", "  ", "\t")).trim()
+  offered: Text? = if key.is_empty() { none } else { key }
+  (start, end) = each(("LOGIN chief ", ""), (" LOGIN  chief\t ", " \r\n"))
+  expect parse_command("{start}{key}{end}") == :log_in("CHIEF", offered)
+}
