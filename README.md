@@ -9,6 +9,7 @@ channels, and a debrief lists what each listener missed and why. Everything is k
     stet build
     INSTRUCTOR_KEY=choose-a-long-random-key tmp/main --listen 127.0.0.1:7355
 
+The key may have spaces, but can't begin or end with a blank, and has to fit in a `LOGIN` datagram.
 Listen on `0.0.0.0:7355` to let other laptops in. Nothing is encrypted, including the key, so use a
 network that you trust. With the hub running, paste this into bash:
 
@@ -51,7 +52,7 @@ the same reply again. An old N gets `ERROR stale` and the latest one.
 
 | Command | What it does | Its own errors |
 |-|-|-|
-| `LOGIN NAME [KEY]` | Takes a call sign of up to 20 letters, digits and hyphens. The key makes you an instructor | `call-sign-taken`, `already-logged-in`, `wrong-key`, `try-later` |
+| `LOGIN NAME [KEY]` | Takes a call sign of up to 20 letters, digits and hyphens. The key, which is all the rest, makes you an instructor | `call-sign-taken`, `already-logged-in`, `wrong-key`, `try-later` |
 | `PING` | Keeps you logged in. A radio that sends nothing for 30 seconds is logged out | |
 | `BYE` | Logs out | |
 | `SCAN [CHANNEL…]` | Sets your list of up to 32 channels, highest priority first. Channels are 1 to 255 | |

@@ -72,10 +72,11 @@ pub type Command =
   | clear
 
 pub fn parse_command(text: [u8]) -> Command? {
-  words = (try text.utf8()).words().list()
+  line = try text.utf8()
+  words = line.words().list()
   match words {
     ["LOGIN", name] => :log_in(try call_signs.parse(name), none)
-    ["LOGIN", name, key] => :log_in(try call_signs.parse(name), key)
+    ["LOGIN", name, ..] => :log_in(try call_signs.parse(name), key_in(line, name))
     ["PING"] => :ping
     ["BYE"] => :bye
     ["SCAN", ..] => :scan(try parse_scan_list(words[1..]))
@@ -91,6 +92,11 @@ pub fn parse_command(text: [u8]) -> Command? {
     ["CLEAR"] => :clear
     else => none
   }
+}
+
+// The key is all the rest of a LOGIN, since it may be a phrase.
+fn key_in(line: Str, name: Str) -> Str {
+  line.trim_start().trim_prefix("LOGIN").trim_start().trim_prefix(name).trim()
 }
 
 fn parse_channel(word: Str) -> Channel? { Channel.of(try word.parse_digits(10)) }
