@@ -143,6 +143,9 @@ These are proved for any state and input. The numbers are those of the rules in 
 - A page is the next five of the lines that were asked for. So a volunteer's pages show nothing of
   anyone else's, except that the debrief is full. Call signs have no password, though.
 
+**Strangers**
+- A datagram without its sender's ticket changes nothing, and only its sender gets an answer.
+
 **Where the proofs stop.** They begin with what the parser makes of a datagram, and end with the
 datagrams to send and the debrief's lines as values. They take the host's word that a key matches.
 These are only tested:
@@ -150,7 +153,7 @@ These are only tested:
 - that a valid command reaches the hub with its own arguments and gets the right reply, that a
   repeat gets the same one, and that a speaker who is cut off is told
 - a line's time, the order of lines, and that its `frames` still span the earlier misses that it counts
-- tickets, the limit on guesses at the key, and the quotas
+- that each address has its own ticket, the limit on guesses at the key, and the quotas
 - that the main loop passes on each datagram and what the server answers, and sweeps on time
 
 The tests compare every frame, notice and debrief line with a slow model's, run the server on a

@@ -79,6 +79,21 @@ test "a ticket only works from the address that it was given to" {
   })
 }
 
+test "someone who forges a speaker's address can't talk or give commands as them" {
+  with_hub(() => {
+    var ann = log_in("ANN")
+    bob = scanning("BOB", "1")
+    expect ann.ask("PRESS 1") == "OK 1"
+    forger = Radio { socket: ann.socket, ticket: bob.ticket }
+    for text in ["FRAME 1 1 forged", "9 RELEASE 1 0", "9 BYE"] {
+      expect forger.send(text) == "BAD-TICKET\n"
+    }
+
+    expect ann.say(1, 1, "a") == "" and bob.heard() == ["AUDIO 1 ordinary ANN 1 1 1 a"]
+    expect ann.ask("RELEASE 1 1") == "OK"
+  })
+}
+
 test "an unproved address is never sent more than it sent" {
   with_hub(() => {
     udp_connect_to("victim", 8090)

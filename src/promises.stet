@@ -11,11 +11,16 @@ spec fn command_in(bytes: [u8]) -> Command? {
   protocol.parse_command(text)
 }
 
-// Whether the datagram has its sender's ticket, and wasn't over their pace.
-spec fn is_let_in(bytes: [u8]) -> Bool {
+spec fn has_ticket(sender: net.Peer, bytes: [u8]) -> Bool {
   protocol.parse_datagram(bytes) is some(:ticketed(shown, _))
-    and (any tickets.Issuer.ticket_for returned some(ticket) { ticket == shown })
-    and not Session.keeps_pace returned false
+    and any tickets.Issuer.ticket_for(_, peer) returned some(ticket) {
+      peer == sender and ticket == shown
+    }
+}
+
+// Whether the datagram has its sender's ticket, and wasn't over their pace.
+spec fn is_let_in(sender: net.Peer, bytes: [u8]) -> Bool {
+  has_ticket(sender, bytes) and not Session.keeps_pace returned false
 }
 
 spec fn login_at(sessions: Sessions, peer: net.Peer) -> Login? { sessions.by_peer.get(peer)?.login }

@@ -56,6 +56,11 @@ pub fn Server.receive(
   bytes: [u8],
   now: MonotonicTime,
 ) -> List<Outgoing> {
+  // A datagram without its sender's ticket changes nothing, and nobody else hears of it.
+  claim if not has_ticket(sender, bytes) {
+    identical(self, old self) and result.size <= 1 and every reply in result { reply.to == sender }
+  }
+
   // A frame is relayed in full, or else changes nothing, so that it's later counted as lost.
   claim if message_in(bytes) is some(:frame(frame)) {
     (identical(@hub, old @hub) and identical(@debrief, old @debrief))
@@ -67,7 +72,7 @@ pub fn Server.receive(
   claim if message_in(bytes) is some(:frame(frame))
       and name_at(old @sessions, sender) is some(speaker)
       and accepts(old @hub, speaker, frame) {
-    if is_let_in(bytes) {
+    if is_let_in(sender, bytes) {
       relays(old @hub, old @debrief, self, result, speaker, frame, now)
     }
   }
