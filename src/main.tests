@@ -198,6 +198,21 @@ test "a speaker who sends nothing for three seconds is cut off" {
   })
 }
 
+test "a silent speaker is cut off on time, even if the hub is never idle" {
+  with_hub(() => {
+    var ann = log_in("ANN"), bob = log_in("BOB"), number = 0
+    expect ann.ask("PRESS 1") == "OK 1"
+    deadline = Clock.monotonic() + 3s + 2 * sweep_interval
+    expect bob.ask("PRESS 2") == "OK 2"
+    while Clock.monotonic() < deadline {
+      number += 1
+      bob.say_all(2, [number])
+    }
+
+    expect ann.heard() == ["CUT 1 silence\n"]
+  })
+}
+
 test "each listener hears the channel that's highest in their own list" {
   with_hub(() => {
     var ann = scanning("ANN", "1 2"), bob = scanning("BOB", "1 2")
@@ -256,6 +271,14 @@ test "audio is any 1,024 bytes, and passes through unchanged" {
     expect write_bytes(bob.socket, [], 20ms).bytes()
       == concat(["AUDIO 1 ordinary ANN 1 1 1 ", audio])
     expect ann.say(1, 2, "a".repeat(1025)) == "" and bob.heard().is_empty()
+  })
+}
+
+test "a datagram of 1,200 bytes is taken, and a longer one is dropped whole" {
+  with_hub(() => {
+    ann = log_in("ANN")
+    expect exchange(ann.socket, "{ann.ticket} 2 BYE".pad_end(1201)) == ""
+    expect exchange(ann.socket, "{ann.ticket} 2 PING".pad_end(1200)) == "2 OK\n"
   })
 }
 
@@ -382,6 +405,11 @@ fn Radio.debrief(edit self, whose: Str) -> List<Text> {
   lines
 }
 
+fn Radio.first_line_time(edit self, whose: Str) -> Moment {
+  (field, _) = @ask("DEBRIEF {whose} 0").lines()[1].cut(' ')
+  time.parse(field.trim_prefix("at=")) else panic("not a time: {field}")
+}
+
 test "the debrief gives every reason, even for a listener who has left" {
   with_hub(() => {
     var chief = instructor()
@@ -455,9 +483,21 @@ test "an emergency with no frames is in the debrief, at the time that it was cut
     expect bob.debrief("BOB")
       == ["listener=BOB speaker=ANN channel=1 call=1 kind=emergency after=0 why=cut cause=silence"]
 
-    (field, _) = bob.ask("DEBRIEF BOB 0").lines()[1].cut(' ')
-    at = time.parse(field.trim_prefix("at=")) else panic("not a time: {field}")
-    expect asked + 3s <= at <= answered + 3s + sweep_interval
+    expect asked + 3s <= bob.first_line_time("BOB") <= answered + 3s + sweep_interval
+  })
+}
+
+test "a line keeps the time of its first miss" {
+  with_hub(() => {
+    var ann = log_in("ANN"), bob = scanning("BOB", "1")
+    expect ann.ask("PRESS 1") == "OK 1"
+    before = Clock.now()
+    ann.say_all(1, [2])
+    after = Clock.now()
+    wait(2s)
+    ann.say_all(1, [4])
+    expect bob.heard().size == 2
+    expect before <= bob.first_line_time("BOB") <= after
   })
 }
 

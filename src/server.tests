@@ -36,6 +36,15 @@ test "someone's own debrief shows nothing of how many lines anyone else has" {
   expect pages_for_bob(each("1", "2", "1 2")) == pages_for_bob("3")
 }
 
+test "a radio that has logged out is still held to its pace" {
+  var brigade = Brigade.new()
+  brigade.log_in("ANN")
+  expect brigade.ask("ANN", "BYE") == "OK"
+  brigade.wait(2s)
+  for _ in 0..500 { brigade.send("ANN", "9 PING") }
+  expect brigade.received("ANN").size == 400
+}
+
 test "every channel carries a call, and is free again after its speaker logs out" {
   var brigade = Brigade.new()
   for name in ["ANN", "BOB"] { brigade.log_in(name) }
