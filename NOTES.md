@@ -1,7 +1,15 @@
 # Notes
 
 ## Open questions
-None.
+SPEC.md leaves these open. Each says what the hub does today, and what it could do instead.
+
+- **Should one laptop be able to fill the debrief?** With 64 radios and no key, it takes under a second. Nobody's misses then get new lines, even of an emergency, and `CLEAR` loses the old ones. The debrief says `incomplete`, but rule 6 makes no exception for that. Each speaker could have a share of the lines instead.
+- **Should a debrief be private once its listener has left?** Anyone can log in under a free call sign and read its debrief, despite rule 7. Call signs could have passwords, or a volunteer could read only this login's lines.
+- **Should a new program on the same address and port take over a login?** It does for 30 seconds, unless the old one said BYE, and so can be an instructor without the key. That needs a shared laptop or router. Each HELLO could give a new ticket, which a login is tied to.
+- **Should an instructor be able to end a call?** A stuck emergency key holds its channel, and everyone who scans it, for as long as its frames come. Nothing can stop it. There could be a command for that, or a time-out timer.
+- **Should an instructor always be able to log in?** Four addresses can take all 256 places without logging in, and wrong keys from the same address hold off the right one. Some places could be kept for the key, and a long key could be let past the limit.
+- **Should a lost frame count against whoever was scanning when it was spoken?** It counts against those who scan when the gap is noticed. So someone who changes channel during a gap gets no line, despite rule 6, and someone who has just tuned in gets one. Both could be given the line.
+- **Should TURN carry on from one login to the next?** It starts again. If the network delays a frame past a BYE and a LOGIN, a radio that plays it then drops new calls, even emergencies, until TURN catches up. TURN could come from one count for the whole hub.
 
 ## Rules that must always hold
 1. Only one person at a time can talk on my channel, or on any channel joined to it.
@@ -31,5 +39,5 @@ None.
 - If the hub itself is held up, as when its laptop freezes, just 0.2 seconds of that count toward a silence, a linger or a radio's time-out. The frames that were waiting are then relayed late, up to a burst of 400 from each radio, and the rest count as lost.
 - A speaker whose radio times out was silent first, so their call's cause is `silence`. Only BYE gives `left`.
 - Lost frames count against those who scan the call when the gap is noticed. Frames dropped for being too long or too fast count as lost.
-- An address gets 30 wrong keys, and then one try every 2 seconds.
+- An address gets 30 wrong keys, and then one try every 2 seconds. A whole IPv6 /48 counts as one address for this.
 - A datagram that isn't in the protocol gets no reply.

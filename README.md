@@ -139,7 +139,8 @@ These are proved for any state and input. The numbers are those of the rules in 
 
 **Instructors (7)**
 - A radio only becomes an instructor by logging in with the key. Nobody else can join, split, clear
-  or read another's lines.
+  or read another's lines. A radio here is an address and port, so a program that takes those over
+  also gets their login, until it times out.
 - A page is the next five of the lines that were asked for. So a volunteer's pages show nothing of
   anyone else's, except that the debrief is full. Call signs have no password, though.
 
@@ -153,8 +154,10 @@ These are only tested:
 - that a valid command reaches the hub with its own arguments and gets the right reply, that a
   repeat gets the same one, and that a speaker who is cut off is told
 - a line's time, the order of lines, and that its `frames` still span the earlier misses that it counts
-- that each address has its own ticket, the limit on guesses at the key, and the quotas
+- that the right key is accepted, and the limit on wrong ones
+- that each address has its own ticket, and the quotas
 - that the main loop passes on each datagram and what the server answers, and sweeps on time
+- the clock that the seconds above are counted by, which leaves out any time that the hub is held up
 
 The tests compare every frame, notice and debrief line with a slow model's, run the server on a
 simulated network, and run the built hub with 256 radios and 32 speakers at once. Whether a radio
