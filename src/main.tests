@@ -64,9 +64,9 @@ fn log_in(name: Str) -> Radio {
   radio
 }
 
-fn instructor() -> Radio {
-  var radio = greet("chief")
-  expect radio.ask("LOGIN CHIEF {key}") == "OK"
+fn instructor(name: Str = "CHIEF") -> Radio {
+  var radio = greet(name)
+  expect radio.ask("LOGIN {name} {key}") == "OK"
   radio
 }
 
@@ -552,6 +552,117 @@ test "a call that's released leaves no line, even if its speaker then logs out" 
     expect ann.ask("RELEASE 1 3") == "OK" and ann.ask("BYE") == "OK"
     wait(4s)
     expect chief.debrief("*").is_empty()
+  })
+}
+
+test "an instructor stops a stuck emergency, and the drill goes on" {
+  with_hub(() => {
+    var boss = instructor("BOSS"), ann = log_in("ANN"), cat = log_in("CAT")
+    var bob = scanning("BOB", "1 2")
+    expect ann.ask("EMERGENCY 2") == "OK 1" and cat.ask("PRESS 1") == "OK 2"
+    for number in 1..=10 {
+      expect ann.say(1, number, "a") + cat.say(2, number, "c") == ""
+    }
+
+    expect bob.heard() == List.filled_by(10, i => "AUDIO 1 emergency ANN 2 1 {i + 1} a")
+
+    expect boss.ask("STOP 1") == "OK" and ann.heard() == ["CUT 1 stopped\n"]
+    expect cat.say(2, 11, "c") == "" and ann.say(1, 11, "a") == "CUT 1 ended\n"
+    expect ann.ask("RELEASE 1 11") == "ERROR not-talking"
+    expect bob.heard() == ["AUDIO 2 ordinary CAT 1 2 11 c"]
+    of_cat = "listener=BOB speaker=CAT channel=1 call=2 kind=ordinary"
+    expect bob.debrief("BOB") == [
+      "{of_cat} frames=1-10 missed=10 why=emergency by=ANN on=2",
+      "listener=BOB speaker=ANN channel=2 call=1 kind=emergency after=10 why=cut cause=stopped",
+    ]
+    expect bob.ask("EMERGENCY 2") == "OK 3" and ann.ask("PRESS 3") == "OK 4"
+  })
+}
+
+test "a listener lingers after a call is stopped" {
+  with_hub(() => {
+    var boss = instructor("BOSS"), ann = log_in("ANN"), cat = log_in("CAT")
+    var bob = scanning("BOB", "1 2")
+    expect ann.ask("PRESS 1") == "OK 1" and cat.ask("PRESS 2") == "OK 2"
+    expect ann.say(1, 1, "a") == "" and boss.ask("STOP 1") == "OK" and cat.say(2, 1, "c") == ""
+    wait(2.5s)
+    expect cat.say(2, 2, "c") == ""
+    expect bob.heard() == ["AUDIO 1 ordinary ANN 1 1 1 a", "AUDIO 2 ordinary CAT 2 2 2 c"]
+    of_cat = "listener=BOB speaker=CAT channel=2 call=2 kind=ordinary"
+    expect bob.debrief("BOB") == [
+      "listener=BOB speaker=ANN channel=1 call=1 kind=ordinary after=1 why=cut cause=stopped",
+      "{of_cat} frames=1-1 missed=1 why=lingering on=1",
+    ]
+  })
+}
+
+test "a STOP that's refused changes nothing" {
+  with_hub(() => {
+    var boss = instructor("BOSS"), ann = log_in("ANN"), bob = scanning("BOB", "1")
+    huge = "9".repeat(30)
+    expect ann.ask("PRESS 1") == "OK 1" and ann.ask("STOP 1") == "ERROR not-instructor"
+    for call in ["1", "99", huge] { expect bob.ask("STOP {call}") == "ERROR not-instructor" }
+    for call in ["99", "0", huge] { expect boss.ask("STOP {call}") == "ERROR no-such-call" }
+    for command in ["STOP", "STOP x", "STOP -1", "STOP 1 2"] {
+      expect boss.ask(command) == "ERROR bad-command"
+    }
+
+    expect greet("stranger").send("1 STOP 1") == "1 ERROR not-logged-in\n"
+    expect ann.say(1, 1, "a") == "" and bob.heard() == ["AUDIO 1 ordinary ANN 1 1 1 a"]
+    expect ann.ask("RELEASE 1 1") == "OK" and boss.ask("STOP 1") == "ERROR no-such-call"
+    expect boss.debrief("*").is_empty()
+  })
+}
+
+test "a repeated STOP doesn't end the channel's next call" {
+  with_hub(() => {
+    boss = instructor("BOSS")
+    var ann = log_in("ANN"), bob = scanning("BOB", "1"), dan = log_in("DAN")
+    expect ann.ask("EMERGENCY 1") == "OK 1" and boss.send("5 STOP 1") == "5 OK\n"
+    expect dan.ask("EMERGENCY 1") == "OK 2" and boss.send("5 STOP 1") == "5 OK\n"
+    expect boss.send("6 STOP 1") == "6 ERROR no-such-call\n"
+    expect dan.say(2, 1, "d") == "" and bob.heard() == ["AUDIO 1 emergency DAN 1 2 1 d"]
+    expect ann.heard() == ["CUT 1 stopped\n"]
+    expect bob.debrief("BOB")
+      == ["listener=BOB speaker=ANN channel=1 call=1 kind=emergency after=0 why=cut cause=stopped"]
+  })
+}
+
+test "an instructor stops their own call, on joined channels and before its first frame" {
+  with_hub(() => {
+    var boss = instructor("BOSS")
+    expect boss.ask("JOIN 1 2") == "OK" and boss.ask("SCAN 1 2") == "OK"
+    _ = scanning("BOB", "1 2")
+    _ = scanning("CAT", "1")
+    expect boss.ask("PRESS 2") == "OK 1" and boss.ask("STOP 1") == "OK"
+    expect boss.heard() == ["CUT 1 stopped\n"]
+    rest = "speaker=BOSS channel=2 call=1 kind=ordinary after=0 why=cut cause=stopped"
+    expect boss.debrief("*") == ["listener=BOB {rest}", "listener=CAT {rest}"]
+  })
+}
+
+test "of two STOPs and a RELEASE at once, one ends the call" {
+  with_hub(() => {
+    var ann = log_in("ANN"), bob = scanning("BOB", "1")
+    expect ann.ask("PRESS 1") == "OK 1"
+    askers: List<(Radio, Text)> = [
+      (instructor("BOSS"), "STOP 1"),
+      (instructor(), "STOP 1"),
+      (ann, "RELEASE 1 0"),
+    ]
+    replies =
+      simulate(only: [], () => tasks.map(askers, ((radio, command)) => radio.send("3 {command}")))
+
+    too_late = "3 ERROR no-such-call\n"
+    to_ann = [replies[2]] + ann.heard()
+    if to_ann == ["3 OK\n"] {
+      expect replies[..2] == [too_late, too_late] and bob.debrief("BOB").is_empty()
+    } else {
+      expect to_ann == ["CUT 1 stopped\n", "3 ERROR not-talking\n"]
+      expect replies[..2].sorted() == [too_late, "3 OK\n"]
+      expect bob.debrief("BOB")
+        == ["listener=BOB speaker=ANN channel=1 call=1 kind=ordinary after=0 why=cut cause=stopped"]
+    }
   })
 }
 
