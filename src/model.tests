@@ -211,6 +211,14 @@ fn Pair.join(edit self, who: CallSign, a: Channel, b: Channel) {
   expect ids(@hub.join(a, b, @now())) == expected
 }
 
+// The call is usually on the air, but may be over or still to come.
+fn Pair.stop(edit self, who: CallSign) {
+  id = sim.one_of(@model.talks.map(talk => talk.id) + [Sim.below(@model.last_id + 2)])
+  ended = @model.cut(@model.talks.filter(talk => talk.id == id), "stopped")
+  expect @brigade.ask(who, "STOP {id}")
+    == if ended.is_empty() { "ERROR no-such-call" } else { "OK" }
+}
+
 // Mostly no frames go missing, but sometimes a few do, or a great many.
 fn any_gap() -> u32 {
   if Sim.below(6) == 0 { sim.one_of([1, 2, 4999, 70_000]) } else { 0 }
@@ -273,7 +281,7 @@ fn Pair.send_late(edit self, who: CallSign) {
 fn Pair.step(edit self) {
   who = people[Sim.below(4)]
   talk = @model.talk_by(who)
-  match Sim.below(34) {
+  match Sim.below(35) {
     0..=2 => {
       scans = List.filled_by(Sim.below(5), _ => @any_channel())
       @hub.scan(who, scans)
@@ -297,6 +305,7 @@ fn Pair.step(edit self) {
     15..=17 => if talk is some(own) { @release(own) }
     18 => @send_late(who)
     19 => if Sim.below(4) == 0 { @clear(who) }
+    20 => @stop(who)
     else => if talk is some(own) { @frame(own) }
   }
 
