@@ -6,7 +6,6 @@ SPEC.md leaves these open. Each says what the hub does today, and what it could 
 - **Should one laptop be able to fill the debrief?** With 64 radios and no key, it takes under a second. Nobody's misses then get new lines, even of an emergency, and `CLEAR` loses the old ones. The debrief says `incomplete`, but rule 6 makes no exception for that. Each speaker could have a share of the lines instead.
 - **Should a debrief be private once its listener has left?** Anyone can log in under a free call sign and read its debrief, despite rule 7. Call signs could have passwords, or a volunteer could read only this login's lines.
 - **Should a new program on the same address and port take over a login?** It does for 30 seconds, unless the old one said BYE, and so can be an instructor without the key. That needs a shared laptop or router. Each HELLO could give a new ticket, which a login is tied to.
-- **Should an instructor be able to end a call?** A stuck emergency key holds its channel, and everyone who scans it, for as long as its frames come. Nothing can stop it. There could be a command for that, or a time-out timer.
 - **Should an instructor always be able to log in?** Four addresses can take all 256 places without logging in, and wrong keys from the same address hold off the right one. Some places could be kept for the key, and a long key could be let past the limit.
 - **Should a lost frame count against whoever was scanning when it was spoken?** It counts against those who scan when the gap is noticed. So someone who changes channel during a gap gets no line, despite rule 6, and someone who has just tuned in gets one. Both could be given the line.
 - **Should TURN carry on from one login to the next?** It starts again. If the network delays a frame past a BYE and a LOGIN, a radio that plays it then drops new calls, even emergencies, until TURN catches up. TURN could come from one count for the whole hub.
@@ -19,8 +18,9 @@ SPEC.md leaves these open. Each says what the hub does today, and what it could 
 5. I never get the same frame twice, however the channels are joined.
 6. Every frame on a channel that I scan is either sent to me, or in my debrief with the reason. Those after the last that the hub accepted, in a call that wasn't released, come under rule 8.
 7. Only an instructor can join or split channels, clear the debrief or read someone else's.
-8. If a call that I scan ends without its speaker's release, my debrief says so once, with the true cause, unless it says that it's incomplete.
+8. If a call that I scan ends without its speaker's release, as when it's stopped, my debrief says so once, with the true cause, unless it says that it's incomplete.
 9. A call that's released never gets such a line.
+10. An instructor can stop any call, and nobody else can. `STOP` never ends any call but the one that it names.
 
 ## Other rules
 - A higher-priority channel interrupts a call, and the linger after one. A linger only holds off channels that are lower in the listener's list.
@@ -32,7 +32,7 @@ SPEC.md leaves these open. Each says what the hub does today, and what it could 
 - A radio that comes back from a new port waits for its old session to time out before it gets its call sign back.
 - A place at the hub is taken by an address's first command or frame, and comes free 30 seconds after its last, even if that was BYE.
 - A speaker needn't scan the channel that they talk on, but only lingers on it if they do.
-- A call can last as long as its frames keep coming. There's no time-out timer.
+- A `STOP` with a negative number is a `bad-command`. Any run of digits is a number, however long.
 - After a split, a call carries on at the channel that its speaker pressed. AUDIO and the debrief name that channel, even to someone who hears it through a join.
 - The debrief leaves out whatever was said while a listener was logged out or not scanning the channel.
 - A speaker who goes from their own ordinary call to an emergency cuts that call off, with `cause=emergency`.

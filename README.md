@@ -2,7 +2,8 @@
 
 A UDP hub for rehearsing radio discipline. Each channel has one speaker at a time, and each listener
 scans several channels in their own order and hears one call at a time. Instructors can join
-channels, and a debrief lists what each listener missed and why. Everything is kept in memory.
+channels and stop calls, and a debrief lists what each listener missed and why. Everything is kept
+in memory.
 
 ## Running it
 
@@ -61,6 +62,7 @@ the same reply again. An old N gets `ERROR stale` and the latest one.
 | `RELEASE CALL LAST` | Ends your call. LAST is the last frame that you sent, or 0 | `not-talking` |
 | `JOINED CHANNEL` | Lists the channel and those joined to it | |
 | `DEBRIEF NAME FROM` | Reads a page of the debrief. Only an instructor can name someone else, or `*` for everyone | `not-instructor` |
+| `STOP CALL` | Cuts off the call with that number at once, even an emergency or your own. Its speaker may press again | `not-instructor`, `no-such-call` |
 | `JOIN A B` | Joins two channels, and all that are joined to either | `not-instructor`, `two-emergencies` |
 | `SPLIT CHANNEL` | Takes one channel out of its join | `not-instructor` |
 | `CLEAR` | Empties the debrief | `not-instructor` |
@@ -75,8 +77,10 @@ Listeners get `AUDIO TURN KIND SPEAKER CHANNEL CALL NUMBER AUDIO`, where KIND is
 another call. The network can still reorder or repeat datagrams, so a radio should only play a frame
 whose TURN and then NUMBER are later than the last one's.
 
-A speaker who loses the floor gets `CUT CALL REASON`. The reason is `emergency`, `joined`, `silence`
-(after 3 seconds with no frame), or `ended` in answer to a frame of a call that's over.
+A speaker who loses the floor gets `CUT CALL REASON`. The reason is `emergency`, `joined`, `stopped`
+(by an instructor), `silence` (after 3 seconds with no frame), or `ended` in answer to a frame of a
+call that's over. There's no time-out timer, so a stuck key needs an instructor's `STOP`. The call's
+number is in each `AUDIO`, and in the debrief of anyone who is missing it.
 
 **The debrief.** Start FROM 0. The reply is `OK NEXT complete`, and then up to five lines. Ask again
 from NEXT until it's `end`. Both count only the lines that you asked for. There's a line for each
@@ -99,9 +103,10 @@ moment, except its speaker, gets one more line, after the call's others:
 
 `at` is when the call ended, and `after` is the last frame that the hub accepted, or 0. **The hub
 can't know how many frames the speaker sent after that,** so the line has no `frames` or `missed`,
-and a later frame or `RELEASE` adds nothing. `cause` is `silence`, `emergency` or `joined`, as in the
-speaker's `CUT`, or `left` if they logged out. Scanning a joined channel counts, whether or not the
-listener was hearing the call. A `JOIN` that cuts a call goes by the channels as they were before it.
+and a later frame or `RELEASE` adds nothing. `cause` is `silence`, `emergency`, `joined` or
+`stopped`, as in the speaker's `CUT`, or `left` if they logged out. Scanning a joined channel counts,
+whether or not the listener was hearing the call. A `JOIN` that cuts a call goes by the channels as
+they were before it.
 
 **Quotas.** The hub takes 256 radios, and 64 from one address. Each may send 200 datagrams a second,
 with a burst of 400, and the rest are dropped. The debrief holds 250,000 lines. After that it adds no
@@ -110,12 +115,13 @@ new ones, and says `incomplete` until it's cleared.
 ## What's proved, and what's tested
 These are proved for any state and input. The numbers are those of the rules in NOTES.md.
 
-**Who talks (1)**
+**Who talks (1 and 10)**
 - Joined channels have at most one speaker between them, and nobody has two calls.
 - The hub grants a press exactly when nothing is in its way. Only another emergency is in an
   emergency's way.
 - A call ends exactly when its speaker releases it or logs out, an emergency needs its floor or its
-  speaker, it yields to a join, or a sweep finds it 3 seconds silent.
+  speaker, it yields to a join, an instructor's `STOP` names it, or a sweep finds it 3 seconds silent.
+  A `STOP` that's refused changes no call and no debrief.
 
 **Who hears (2 to 5)**
 - A call sign is one radio's alone, and the hub's listeners are just the radios that are logged in.
@@ -138,9 +144,9 @@ These are proved for any state and input. The numbers are those of the rules in 
   an instructor's `CLEAR` removes one.
 
 **Instructors (7)**
-- A radio only becomes an instructor by logging in with the key. Nobody else can join, split, clear
-  or read another's lines. A radio here is an address and port, so a program that takes those over
-  also gets their login, until it times out.
+- A radio only becomes an instructor by logging in with the key. Nobody else can stop a call, join,
+  split, clear or read another's lines. A radio here is an address and port, so a program that takes
+  those over also gets their login, until it times out.
 - A page is the next five of the lines that were asked for. So a volunteer's pages show nothing of
   anyone else's, except that the debrief is full. Call signs have no password, though.
 

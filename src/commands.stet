@@ -1,7 +1,7 @@
 // Carries out a radio's commands.
 import ./call_signs { CallSign }
 import ./debriefs { Debrief, counts_lost_frames, only_counts_misses }
-import ./endings { ends_just_theirs, ends_no_call, is_in_the_way, yields_to_join }
+import ./endings { ends_just_that, ends_just_theirs, ends_no_call, is_in_the_way, yields_to_join }
 import ./floors { Cause, Floors }
 import ./hub { Cut, Hub, reports_cuts }
 import ./instructors
@@ -34,7 +34,21 @@ pub fn run(
 
   claim respects_call_signs(old hub, hub, old session, session)
   claim if (old session).login?.role != :instructor {
-    Hub.join never called and Hub.split never called and Debrief.clear never called
+    Hub.stop never called
+      and Hub.join never called
+      and Hub.split never called
+      and Debrief.clear never called
+  }
+
+  // No call outlasts an instructor's STOP, and one that's refused changes nothing.
+  claim if command is :stop(call_id) {
+    if (old session).login?.role == :instructor {
+      every _, call in hub.floors.calls { call.id != call_id }
+    }
+  }
+
+  claim if command is :stop(_) and fails {
+    identical(hub, old hub) and identical(debrief, old debrief) and cuts.is_empty()
   }
 
   claim if succeeds and result is :page(page) {
@@ -74,6 +88,7 @@ pub fn run(
         debrief.record_loss(loss, Clock.now())
       }
     }
+    :stop(call_id) => cuts.push(hub.stop(call_id, now))
     :join(a, b) => cuts.extend(hub.join(a, b, now))
     :split(channel) => hub.split(channel)
     :list_joined(channel) => return :joined(hub.joined_with(channel))
@@ -86,7 +101,7 @@ pub fn run(
 
 fn needs_instructor(command: Command, asker: CallSign) -> Bool {
   match command {
-    :join(_, _) | :split(_) | :clear => true
+    :stop(_) | :join(_, _) | :split(_) | :clear => true
     :debrief(whose, _) => whose != :only(asker)
     :log_in(_, _) | :ping | :bye | :scan(_) | :press(_, _) | :release(_, _) | :list_joined(_) =>
       false
@@ -109,6 +124,7 @@ pub spec fn cause_of(command: Command) -> Cause? {
   match command {
     :bye => :left
     :press(_, :emergency) => :emergency
+    :stop(_) => :stopped
     :join(_, _) => :joined
     else => none
   }
@@ -138,6 +154,7 @@ pub spec fn obeys(
       and every _, call in hub.floors.calls {
         floors.has(call) == not is_in_the_way(hub.floors, call, name, channel)
       }
+    :stop(call_id) => asker.role is :instructor and ends_just_that(hub.floors, floors, call_id)
     :join(a, b) => asker.role is :instructor
       and floors.joins.are_joined(a, b)
       and every _, call in hub.floors.calls {

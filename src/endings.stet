@@ -44,6 +44,10 @@ pub spec fn is_join_of(before: Joins, after: Joins, a: Channel, b: Channel) -> B
   }
 }
 
+pub spec fn ends_just_that(before: Floors, after: Floors, call_id: Int) -> Bool {
+  every _, call in before.calls { after.has(call) == (call.id != call_id) }
+}
+
 pub spec fn ends_just_theirs(before: Floors, after: Floors, name: CallSign) -> Bool {
   every _, call in before.calls { after.has(call) == (call.speaker != name) }
 }

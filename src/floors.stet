@@ -20,7 +20,7 @@ pub data Call {
 }
 
 // Why a call ended, if its speaker didn't release it.
-pub type Cause = silence | emergency | joined | left
+pub type Cause = silence | emergency | joined | left | stopped
 
 pub type Floors {
   pub readonly joins: Joins = Joins.new(),
@@ -70,6 +70,19 @@ pub fn Floors.call_by(self, speaker: CallSign) -> read Call? {
 
   for _, call in @calls {
     if call.speaker == speaker { return call }
+  }
+
+  none
+}
+
+pub fn Floors.call_with_id(self, id: Int) -> read Call? {
+  claim if result is some(call) { call.id == id and @has(call) }
+  claim if result is none {
+    every _, call in @calls { call.id != id }
+  }
+
+  for _, call in @calls {
+    if call.id == id { return call }
   }
 
   none

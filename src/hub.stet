@@ -3,8 +3,8 @@
 import ./call_signs { CallSign }
 import ./channels { Channel }
 import ./endings {
-  ends_just_theirs, ends_no_call, is_in_the_way, is_join_of, is_silent, keeps_emergencies,
-  starts_no_call, yields_to_join,
+  ends_just_that, ends_just_theirs, ends_no_call, is_in_the_way, is_join_of, is_silent,
+  keeps_emergencies, starts_no_call, yields_to_join,
 }
 import ./fairness { is_fair, lingers_fairly, scans, was_in }
 import ./floors { Call, Cause, Floors, Kind }
@@ -27,7 +27,7 @@ pub type Hub {
     }
   }
   // Only these can start, change or end a call, and each says below just which.
-  claim every pub method except [press, relay, release, leave, join, cut_silent_calls] {
+  claim every pub method except [press, relay, release, stop, leave, join, cut_silent_calls] {
     starts_no_call(old @floors, @floors) and ends_no_call(old @floors, @floors)
   }
   claim every pub method except [join, split] { identical(@floors.joins, old @floors.joins) }
@@ -102,7 +102,7 @@ pub fn Hub.press(
 ) -> Grant fails Refusal {
   proved require @scanners.has(speaker)
 
-  // Only another emergency can keep an emergency off the air, and nothing cuts one off.
+  // Only another emergency can keep an emergency off the air, and no press cuts one off.
   claim if kind is :emergency {
     succeeds == every _, call in old @floors.calls {
       call.kind is :ordinary
@@ -335,6 +335,19 @@ pub fn Hub.release(
   loss = @loss(call, last_sent)
   @end(call, now)
   loss
+}
+
+pub fn Hub.stop(edit self, call_id: Int, now: MonotonicTime) -> Cut fails Refusal {
+  // Any call can be stopped, even an emergency, and no other ends with it.
+  claim succeeds == any _, call in old @floors.calls { call.id == call_id }
+  claim starts_no_call(old @floors, @floors)
+  claim ends_just_that(old @floors, @floors, call_id)
+  claim if succeeds { reports_cuts(old self, @floors, [result], :stopped) }
+  claim starts_lingers(old self, self, now)
+  claim if fails { identical(self, old self) }
+
+  call = @floors.call_with_id(call_id) else fail :no_such_call
+  @cut(call, :stopped, now)
 }
 
 // If both sides have a speaker, one of them is cut off. That comes first, so that the cut's

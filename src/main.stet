@@ -18,6 +18,7 @@ import ./protocol
 import ./server { Outgoing, Server }
 
 // There's no way round the check that these are for instructors.
+claim never uses Hub.stop except [commands.run]
 claim never uses Hub.join except [commands.run]
 claim never uses Hub.split except [commands.run]
 claim never uses Debrief.clear except [commands.run]

@@ -215,8 +215,13 @@ fn Pair.join(edit self, who: CallSign, a: Channel, b: Channel) {
 fn Pair.stop(edit self, who: CallSign) {
   id = sim.one_of(@model.talks.map(talk => talk.id) + [Sim.below(@model.last_id + 2)])
   ended = @model.cut(@model.talks.filter(talk => talk.id == id), "stopped")
-  expect @brigade.ask(who, "STOP {id}")
-    == if ended.is_empty() { "ERROR no-such-call" } else { "OK" }
+  reply = @brigade.ask(who, "STOP {id}")
+  if ended.is_empty() {
+    expect reply == "ERROR no-such-call"
+    expect @hub.stop(id, @now()) fails :no_such_call
+  } else {
+    expect reply == "OK" and @hub.stop(id, @now()).call.id == id
+  }
 }
 
 // Mostly no frames go missing, but sometimes a few do, or a great many.

@@ -65,6 +65,7 @@ pub type Command =
   | scan(ScanList)
   | press(Channel, Kind)
   | release(call_id: Int, last_frame: u32)
+  | stop(call_id: Int)
   | join(Channel, Channel)
   | split(Channel)
   | list_joined(Channel)
@@ -84,6 +85,8 @@ pub fn parse_command(text: [u8]) -> Command? {
     ["EMERGENCY", channel] => :press(try parse_channel(channel), :emergency)
     ["RELEASE", call_id, last] =>
       :release(try call_id.parse_digits(10), try parse_frame_number(last))
+    // A number that's too large for any call is refused as a call that never began.
+    ["STOP", call_id] => :stop(try call_id.parse_size_clamped())
     ["JOIN", a, b] => :join(try parse_channel(a), try parse_channel(b))
     ["SPLIT", channel] => :split(try parse_channel(channel))
     ["JOINED", channel] => :list_joined(try parse_channel(channel))

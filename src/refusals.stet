@@ -11,5 +11,6 @@ pub table Refusal   | word: Str {
   channel_busy      | "channel-busy"
   already_talking   | "already-talking"
   not_talking       | "not-talking"
+  no_such_call      | "no-such-call"
   two_emergencies   | "two-emergencies"
 }

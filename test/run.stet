@@ -108,6 +108,22 @@ fn drop_every_call(edit radios: List<Radio>) {
   read_debrief(edit radios, channel_count * (radio_count - 1), "complete", "why=cut cause=silence")
 }
 
+// An instructor stops an emergency on every channel, starting with their own.
+fn stop_every_call(edit radios: List<Radio>) {
+  check(radios[0].ask("CLEAR"), "OK")
+  var calls = List<Text>()
+  for index in 0..channel_count {
+    calls.push(radios[index].ask("EMERGENCY {index + 1}").trim_prefix("OK "))
+  }
+
+  for index, call in calls {
+    check(radios[0].ask("STOP {call}"), "OK")
+    check(radios[index].receive(), "CUT {call} stopped\n")
+  }
+
+  read_debrief(edit radios, channel_count * (radio_count - 1), "complete", "why=cut cause=stopped")
+}
+
 // Each call loses its only frame, which adds a line for every other radio.
 fn overfill_debrief(edit radios: List<Radio>) {
   check(radios[0].ask("CLEAR"), "OK")
@@ -165,6 +181,7 @@ fn main() {
   var radios = fill_hub(port)
   timed("{rounds} frames on each channel", () => talk_on_every_channel(edit radios))
   timed("dropping every call", () => drop_every_call(edit radios))
+  timed("stopping every call", () => stop_every_call(edit radios))
   timed("filling the debrief", () => overfill_debrief(edit radios))
   timed(
     "reading the debrief",
