@@ -83,3 +83,16 @@ test "a listener gets every frame of a long call, through hundreds of turns" {
 
   expect brigade.debrief("BOB").is_empty() and brigade.received("ANN").is_empty()
 }
+
+test "a listener keeps their TURN if their own call ends while they hear an emergency" {
+  var brigade = Brigade.new()
+  for name in ["ANN", "BOB"] { brigade.log_in(name) }
+  expect brigade.ask("BOB", "SCAN 1 2") == "OK" and brigade.ask("BOB", "PRESS 1") == "OK 1"
+  expect brigade.ask("ANN", "EMERGENCY 2") == "OK 2"
+  brigade.send("ANN", "FRAME 2 1 a")
+  expect brigade.received("BOB") == ["AUDIO 1 emergency ANN 2 2 1 a"]
+
+  expect brigade.ask("BOB", each("RELEASE 1 0", "STOP 1")) == "OK"
+  brigade.send("ANN", "FRAME 2 2 a")
+  expect brigade.received("BOB").last() == "AUDIO 1 emergency ANN 2 2 2 a"
+}
