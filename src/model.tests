@@ -18,6 +18,7 @@ type Person {
   scans: List<Channel> = [],
   hearing: Int? = none,
   linger: (Channel, Int)? = none,  // where, and until when
+  last_heard: Int? = none,         // the call of the last frame that they were sent
   turn: Int = 0,
 }
 
@@ -143,7 +144,8 @@ fn Model.outcome(edit self, who: CallSign, talk: Talk) -> Outcome {
   }
 
   edit person = @people[who]
-  if person.hearing != talk.id { person.turn += 1 }
+  if person.last_heard != talk.id { person.turn += 1 }
+  person.last_heard = talk.id
   person.hearing = talk.id
   person.linger = none
   :heard(person.turn)

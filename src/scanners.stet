@@ -29,6 +29,10 @@ pub type Scanner {
   claim every later in 0..@given.size {
     every earlier in 0..later { follows(@given[earlier], @given[later]) }
   }
+  // The turn only changes when the call does.
+  claim every at in 1..@given.size {
+    if @given[at].call_id == @given[at - 1].call_id { @given[at].turn == @given[at - 1].turn }
+  }
   claim every frame in @given {
     frame.turn <= @turn
       and if frame.turn == @turn and @focus is :hearing(id) { frame.call_id == id }
