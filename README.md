@@ -132,8 +132,8 @@ These are proved for any state and input. The numbers are those of the rules in 
   through while an emergency that they scan is on the air. The speaker's radio is never sent it.
 - A call's end starts a linger of 2 seconds for its speaker and whoever was hearing it. Nothing else
   starts one or makes it longer.
-- Over a whole login, a listener's turns never go back, and each turn has the frames of one call.
-  A call's frames come in order, and none comes twice.
+- Over a whole login, a listener's turn goes up exactly when they're given a different call, and
+  never goes back. A call's frames come in order, and none comes twice.
 
 **The debrief (6, 8 and 9)**
 - Each relayed frame is sent to each radio that scans it, or counted in their debrief with a true

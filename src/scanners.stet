@@ -21,6 +21,8 @@ pub type Scanner {
   // This goes up whenever the listener is given a different call. Frames carry it, so that a radio
   // can drop the old call's frames if the network delivers them after the new one's.
   pub readonly turn: Size = 0,
+  // The call that has this turn. The focus can leave it, as when the listener's own call ends.
+  pub readonly last_call_id: Int? = none,
   // Every frame since the listener logged in. Only proofs have it.
   pub readonly given: ProofOnly<List<Given>> = proof_only([]),
 }
@@ -34,9 +36,9 @@ pub type Scanner {
     if @given[at].call_id == @given[at - 1].call_id { @given[at].turn == @given[at - 1].turn }
   }
   claim every frame in @given {
-    frame.turn <= @turn
-      and if frame.turn == @turn and @focus is :hearing(id) { frame.call_id == id }
+    frame.turn <= @turn and if frame.turn == @turn { frame.call_id == @last_call_id }
   }
+  claim if @given.last() is some(frame) { frame.turn == @turn }
 
 // A call's frames come in order, so none comes twice, and another call's come in a later turn.
 spec fn follows(earlier: Given, later: Given) -> Bool {
@@ -109,7 +111,7 @@ pub fn Scanner.outcome(
 }
 
 pub fn Scanner.turn_for(self, call_id: Int) -> Int {
-  if @focus == :hearing(call_id) { @turn } else { @turn + 1 }
+  if @last_call_id == call_id { @turn } else { @turn + 1 }
 }
 
 pub spec fn Scanner.has_yet_to_hear(self, call: Call) -> Bool {
@@ -119,7 +121,8 @@ pub spec fn Scanner.has_yet_to_hear(self, call: Call) -> Bool {
 pub spec fn has_heard(was: Scanner, scanner: Scanner, call: Call) -> Bool {
   scanner.channels == was.channels
     and scanner.focus == :hearing(call.id)
-    and scanner.turn == if was.focus == :hearing(call.id) { was.turn } else { was.turn + 1 }
+    and scanner.last_call_id == call.id
+    and scanner.turn == if was.last_call_id == call.id { was.turn } else { was.turn + 1 }
     and scanner.given
       == was.given + [Given { turn: scanner.turn, call_id: call.id, number: call.last_frame }]
 }
@@ -129,7 +132,8 @@ pub fn Scanner.hear(edit self, call: Call) {
   proved require @has_yet_to_hear(call)
   claim has_heard(old self, self, call)
 
-  if @focus != :hearing(call.id) { @turn += 1 }
+  if @last_call_id != call.id { @turn += 1 }
+  @last_call_id = call.id
   @focus = :hearing(call.id)
   @given = proof_only(@given + [Given { turn: @turn, call_id: call.id, number: call.last_frame }])
 }
