@@ -715,6 +715,55 @@ test "however long the hub is held up, only a radio that really goes quiet is dr
   })
 }
 
+// Returns the TURN of the one datagram that has arrived, which has to be this frame.
+fn Radio.turn_of(self, frame: Str) -> Int {
+  [datagram] = @heard() else panic("not just {frame}")
+  (turn, rest) = datagram.trim_prefix("AUDIO ").cut(' ')
+  expect rest == frame
+  turn.to_int() else panic("no TURN in {datagram}")
+}
+
+test "an emergency after a new login has a higher TURN than the calls before it" {
+  (name, times_out) = each(("BOB", false), ("EVE", false), ("BOB", true))
+  with_hub(() => {
+    var ann = log_in("ANN"), bob = scanning("BOB", "1")
+    for call in 1..=4 {
+      expect ann.ask("PRESS 1") == "OK {call}" and ann.say(call, 1, "a") == ""
+      expect bob.turn_of("ordinary ANN 1 {call} 1 a") == call
+      expect ann.ask("RELEASE {call} 1") == "OK"
+    }
+
+    if times_out {
+      for _ in 0..2 {
+        wait(16s)
+        expect ann.ask("PING") == "OK"
+      }
+    } else {
+      expect bob.ask("BYE") == "OK"
+    }
+
+    expect bob.ask("LOGIN {name}") == "OK" and bob.ask("SCAN 1") == "OK"
+    expect ann.ask("EMERGENCY 1") == "OK 5" and ann.say(5, 1, "help") == ""
+    expect bob.turn_of("emergency ANN 1 5 1 help") > 4
+  })
+}
+
+test "a call that carries on through a new login gets one higher TURN" {
+  with_hub(() => {
+    var ann = log_in("ANN"), bob = scanning("BOB", "1")
+    expect ann.ask("PRESS 1") == "OK 1"
+    for number in 1..=3 {
+      expect ann.say(1, number, "a") == "" and bob.turn_of("ordinary ANN 1 1 {number} a") == 1
+    }
+
+    for command in ["BYE", "LOGIN BOB", "SCAN 1"] { expect bob.ask(command) == "OK" }
+    ann.say_all(1, [4])
+    turn = bob.turn_of("ordinary ANN 1 1 4 a")
+    ann.say_all(1, [5])
+    expect turn > 1 and bob.turn_of("ordinary ANN 1 1 5 a") == turn
+  })
+}
+
 test "one address gets 64 places, and an idle one comes free" {
   with_hub(() => {
     var radios = List.filled_by(64, i => log_in("R{i}")), late = greet("late")
