@@ -33,6 +33,24 @@ spec fn is_instructor(sessions: Sessions, peer: net.Peer) -> Bool {
   login_at(sessions, peer)?.role == :instructor
 }
 
+spec fn scanner_at(server: Server, peer: net.Peer) -> Scanner? {
+  server.hub.scanners.get(try name_at(server.sessions, peer))
+}
+
+// `relays` says that a frame carries this turn, as it is once the frame has been sent.
+spec fn turn_at(server: Server, peer: net.Peer) -> Int { scanner_at(server, peer)?.turn else 0 }
+
+// An address's turn never goes back, whether or not anyone is logged in there. A turn is only ever
+// for one call in one login, so the first frame after a login has a higher one.
+spec fn turn_moves_on(before: Server, after: Server, peer: net.Peer) -> Bool {
+  call_id = scanner_at(after, peer)?.last_call_id
+  turn_at(after, peer) >= turn_at(before, peer)
+    and if turn_at(after, peer) == turn_at(before, peer) and call_id is not none {
+      call_id == scanner_at(before, peer)?.last_call_id
+        and login_at(after.sessions, peer) == login_at(before.sessions, peer)
+    }
+}
+
 spec fn is_sent_to(sent: [Outgoing], peer: net.Peer) -> Bool {
   any datagram in sent { datagram.to == peer }
 }

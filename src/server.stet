@@ -15,7 +15,7 @@ import ./hub { Cut, Hub, Relay, is_listener, reports_cuts }
 import ./instructors { was_matched }
 import ./protocol { Command, Frame, Message }
 import ./refusals { Refusal }
-import ./scanners { Reason, has_heard }
+import ./scanners { Reason, Scanner, has_heard }
 import ./sessions { Login, Session, Sessions }
 import ./tickets
 
@@ -38,6 +38,10 @@ pub type Server { issuer: tickets.Issuer, sessions: Sessions, hub: Hub, debrief:
     every _, session in @sessions.by_peer {
       if session.is_of(call.speaker) { call.last_active <= session.last_heard }
     }
+  }
+  // However late the network delivers a frame, it can't make a radio drop a newer one.
+  claim every pub method {
+    every peer: net.Peer { turn_moves_on(old self, self, peer) }
   }
 
 pub fn Server.new() -> Server {

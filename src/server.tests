@@ -96,3 +96,86 @@ test "a listener keeps their TURN if their own call ends while they hear an emer
   brigade.send("ANN", "FRAME 2 2 a")
   expect brigade.received("BOB").last() == "AUDIO 1 emergency ANN 2 2 2 a"
 }
+
+// Two laptops, which are each an address and port, share three call signs.
+type Laptop = left | right
+type Name = bob | cat | eve
+type Event = frame | next_call | log_in(Laptop, Name) | bye(Laptop) | time_out(Laptop)
+
+// What a laptop has been sent. `call` is the one that it last heard in this login.
+type Ear { name: Name? = none, turn: Int = 0, call: Int? = none }
+
+// ANN talks on channel 1, which the laptops scan whenever they're logged in.
+type Exercise { brigade: Brigade, ears: Map<Laptop, Ear>, call: Int = 0, frame: Int = 0 }
+
+fn Exercise.next_call(edit self) {
+  _ = @brigade.ask("ANN", "RELEASE {@call} {@frame}")
+  @call += 1
+  expect @brigade.ask("ANN", "EMERGENCY 1") == "OK {@call}"
+  @frame = 0
+  @send_frame()
+}
+
+fn Exercise.send_frame(edit self) {
+  @frame += 1
+  @brigade.send("ANN", "FRAME {@call} {@frame} a")
+  for laptop, edit ear in @ears {
+    received = @brigade.received(laptop.name)
+    if ear.name is none {
+      expect received.is_empty()
+      continue
+    }
+
+    turn = received.first()?.words().get(1)?.to_int() else panic("no audio")
+    expect received == ["AUDIO {turn} emergency ANN 1 {@call} {@frame} a"]
+    expect if ear.call == @call { turn == ear.turn } else { turn > ear.turn }
+    ear.turn = turn
+    ear.call = @call
+  }
+}
+
+fn Exercise.log_out(edit self, laptop: Laptop) { @ears[laptop] = Ear { turn: @ears[laptop].turn } }
+
+fn Exercise.take_step(edit self, event: Event) {
+  match event {
+    :frame => @send_frame()
+    :next_call => @next_call()
+    :log_in(laptop, name) => if @brigade.ask(laptop.name, "LOGIN {name.name}") == "OK" {
+      expect @brigade.ask(laptop.name, "SCAN 1") == "OK"
+      @ears[laptop].name = name
+    }
+    :bye(laptop) => {
+      _ = @brigade.ask(laptop.name, "BYE")
+      @log_out(laptop)
+    }
+    :time_out(laptop) => {
+      for _ in 0..15 {
+        for other in Laptop.all {
+          if other != laptop { _ = @brigade.ask(other.name, "PING") }
+        }
+
+        @send_frame()
+        @brigade.wait(2s)
+      }
+
+      @log_out(laptop)
+    }
+  }
+}
+
+test "whoever comes and goes, an address gets a higher TURN for each new call or login" (
+  events: List<Event>,
+) {
+  var brigade = Brigade.new()
+  brigade.log_in("ANN")
+  for laptop in Laptop.all {
+    brigade.log_in(laptop.name)
+    expect brigade.ask(laptop.name, "BYE") == "OK"
+  }
+
+  var exercise = Exercise { brigade, ears: Map.of(Laptop.all, laptop => (laptop, Ear {})) }
+  exercise.next_call()
+  for event in [:log_in(:left, :bob), :log_in(:right, :cat)] + events { exercise.take_step(event) }
+
+  exercise.send_frame()
+}
