@@ -8,7 +8,6 @@ SPEC.md leaves these open. Each says what the hub does today, and what it could 
 - **Should a new program on the same address and port take over a login?** It does for 30 seconds, unless the old one said BYE, and so can be an instructor without the key. That needs a shared laptop or router. Each HELLO could give a new ticket, which a login is tied to.
 - **Should an instructor always be able to log in?** Four addresses can take all 256 places without logging in, and wrong keys from the same address hold off the right one. Some places could be kept for the key, and a long key could be let past the limit.
 - **Should a lost frame count against whoever was scanning when it was spoken?** It counts against those who scan when the gap is noticed. So someone who changes channel during a gap gets no line, despite rule 6, and someone who has just tuned in gets one. Both could be given the line.
-- **Should TURN carry on from one login to the next?** It starts again. If the network delays a frame past a BYE and a LOGIN, a radio that plays it then drops new calls, even emergencies, until TURN catches up. TURN could come from one count for the whole hub.
 
 ## Rules that must always hold
 1. Only one person at a time can talk on my channel, or on any channel joined to it.
@@ -21,6 +20,7 @@ SPEC.md leaves these open. Each says what the hub does today, and what it could 
 8. If a call that I scan ends without its speaker's release, as when it's stopped, my debrief says so once, with the true cause, unless it says that it's incomplete.
 9. A call that's released never gets such a line.
 10. An instructor can stop any call, and nobody else can. `STOP` never ends any call but the one that it names.
+11. While the hub runs, a late frame from an earlier login never makes my radio drop a newer one.
 
 ## Other rules
 - A higher-priority channel interrupts a call, and the linger after one. A linger only holds off channels that are lower in the listener's list.
@@ -31,6 +31,7 @@ SPEC.md leaves these open. Each says what the hub does today, and what it could 
 - Call signs ignore case, and are shown in capitals. They have no password, so whoever logs in with one can read its debrief.
 - A radio that comes back from a new port waits for its old session to time out before it gets its call sign back.
 - A place at the hub is taken by an address's first command or frame, and comes free 30 seconds after its last, even if that was BYE.
+- A login's first TURN is one more than the highest of any login that has ended, at any address.
 - A speaker needn't scan the channel that they talk on, but only lingers on it if they do.
 - A `STOP` with a negative number is a `bad-command`. Any run of digits is a number, however long.
 - After a split, a call carries on at the channel that its speaker pressed. AUDIO and the debrief name that channel, even to someone who hears it through a join.

@@ -73,9 +73,12 @@ Any command may get `bad-command`, `not-logged-in` or `hub-full`.
 each call, and the audio is any 1,024 bytes or fewer. A repeated or late frame is dropped.
 
 Listeners get `AUDIO TURN KIND SPEAKER CHANNEL CALL NUMBER AUDIO`, where KIND is `ordinary` or
-`emergency`. TURN starts again at each login, and goes up whenever the listener is switched to
-another call. The network can still reorder or repeat datagrams, so a radio should only play a frame
-whose TURN and then NUMBER are later than the last one's.
+`emergency`. TURN goes up when the listener is switched to another call, and for the first frame
+after a login, when it may jump by more than one. While the hub runs, it never goes back for one
+address and port, through any `BYE`, time-out or change of call sign. The network can still reorder
+or repeat datagrams, so a radio should only play a frame whose TURN and then NUMBER are later than
+the last one's. **A radio forgets its last TURN only when its ticket changes,** as it does when the
+hub restarts.
 
 A speaker who loses the floor gets `CUT CALL REASON`. The reason is `emergency`, `joined`, `stopped`
 (by an instructor), `silence` (after 3 seconds with no frame), or `ended` in answer to a frame of a
@@ -123,7 +126,7 @@ These are proved for any state and input. The numbers are those of the rules in 
   speaker, it yields to a join, an instructor's `STOP` names it, or a sweep finds it 3 seconds silent.
   A `STOP` that's refused changes no call and no debrief.
 
-**Who hears (2 to 5)**
+**Who hears (2 to 5, and 11)**
 - A call sign is one radio's alone, and the hub's listeners are just the radios that are logged in.
 - A frame is only relayed if it's new and from the floor's holder. Such a frame always is, if it has
   their ticket and is within their pace.
@@ -134,6 +137,8 @@ These are proved for any state and input. The numbers are those of the rules in 
   starts one or makes it longer.
 - Over a whole login, a listener's turn goes up exactly when they're given a different call, and
   never goes back. A call's frames come in order, and none comes twice.
+- While the hub runs, an address's turn never goes back, whoever logs in or out there. The first
+  frame after a login has a higher turn than any that was sent there before.
 
 **The debrief (6, 8 and 9)**
 - Each relayed frame is sent to each radio that scans it, or counted in their debrief with a true

@@ -3,7 +3,7 @@ import ./call_signs { CallSign }
 import ./debriefs { Debrief, counts_lost_frames, only_counts_misses }
 import ./endings { ends_just_that, ends_just_theirs, ends_no_call, is_in_the_way, yields_to_join }
 import ./floors { Cause, Floors }
-import ./hub { Cut, Hub, reports_cuts }
+import ./hub { Cut, Hub, keeps_turns, reports_cuts }
 import ./instructors
 import ./protocol { Answer, Command }
 import ./refusals { Refusal }
@@ -33,6 +33,7 @@ pub fn run(
   }
 
   claim respects_call_signs(old hub, hub, old session, session)
+  claim keeps_turns(old hub, hub)
   claim if (old session).login?.role != :instructor {
     Hub.stop never called
       and Hub.join never called

@@ -14,6 +14,9 @@ import ./scanners { Given, Outcome, ScanList, Scanner, has_heard }
 pub type Hub {
   pub readonly scanners: Map<CallSign, Scanner> = Map(),
   pub readonly floors: Floors = Floors.new(),
+  // The highest turn of anyone who has left. Every login carries on from it, so an address's turns
+  // never go back, and the hub needn't remember each address that it has ever seen.
+  pub readonly login_turn: Size = 0,
 }
   claim every _, call in @floors.calls { @scanners.has(call.speaker) }
   // Nobody has been given a frame that's still to come.
@@ -26,6 +29,7 @@ pub type Hub {
       if (old @scanners).get(name) is some(was) { scanner.given == was.given }
     }
   }
+  claim every method except [relay] { keeps_turns(old self, self) }
   // Only these can start, change or end a call, and each says below just which.
   claim every pub method except [press, relay, release, stop, leave, join, cut_silent_calls] {
     starts_no_call(old @floors, @floors) and ends_no_call(old @floors, @floors)
@@ -55,7 +59,7 @@ pub fn Hub.enter(edit self, name: CallSign) fails Refusal {
   }
 
   if @scanners.has(name) { fail :call_sign_taken }
-  @scanners[name] = Scanner.new()
+  @scanners[name] = Scanner.new(@login_turn)
 }
 
 pub fn Hub.leave(edit self, name: CallSign, now: MonotonicTime) -> List<Cut> {
@@ -74,7 +78,7 @@ pub fn Hub.leave(edit self, name: CallSign, now: MonotonicTime) -> List<Cut> {
 
   var cuts = List<Cut>()
   if @floors.call_by(name) is some(call) { cuts.push(@cut(call, :left, now)) }
-  @scanners.swap_remove(name)
+  if @scanners.swap_remove(name) is some(scanner) { @login_turn = max(@login_turn, scanner.turn) }
   cuts
 }
 
@@ -466,6 +470,21 @@ spec fn is_past(floors: Floors, frame: Given) -> Bool {
   frame.call_id <= floors.last_id and every _, call in floors.calls {
     call.id != frame.call_id or frame.number <= call.last_frame
   }
+}
+
+// Whoever stays keeps their turn, and whoever comes later starts no lower than anyone who has left.
+pub spec fn keeps_turns(before: Hub, after: Hub) -> Bool {
+  after.login_turn >= before.login_turn
+    and (every name, was in before.scanners {
+      after.scanners.has(name) or was.turn <= after.login_turn
+    })
+    and every name, scanner in after.scanners {
+      if before.scanners.get(name) is some(was) {
+        scanner.turn == was.turn and scanner.last_call_id == was.last_call_id
+      } else {
+        scanner.turn >= before.login_turn and scanner.last_call_id is none
+      }
+    }
 }
 
 spec fn starts_lingers(before: Hub, after: Hub, now: MonotonicTime) -> Bool {

@@ -42,6 +42,7 @@ type Model {
   links: Set<(Channel, Channel)> = Set(),  // every ordered pair of joined channels
   talks: List<Talk> = [],
   last_id: Int = 0,
+  past_turns: List<Int> = [],  // the last TURN of each login that's over
   people: Map<CallSign, Person> = Map.of(people, who => (who, Person {})),
   lines: Map<CallSign, List<Line>> = Map.of(people, who => (who, [])),
   inboxes: Map<CallSign, List<Text>> = Map.of(people, who => (who, [])),
@@ -256,13 +257,19 @@ fn Pair.clear(edit self, who: CallSign) {
   for _, edit lines in @model.lines { lines.clear() }
 }
 
-// For someone who has been logged out.
-fn Pair.come_back(edit self, who: CallSign) {
-  own = @model.talks.filter(talk => talk.who == who)
-  expect ids(@hub.leave(who, @now())) == @model.cut(own, "left")
-  @hub.enter(who)
-  @brigade.log_in(who)
-  @model.people[who] = Person {}
+// For people who have been logged out.
+fn Pair.come_back(edit self, gone: [CallSign]) {
+  for who in gone {
+    own = @model.talks.filter(talk => talk.who == who)
+    expect ids(@hub.leave(who, @now())) == @model.cut(own, "left")
+    @model.past_turns.push(@model.people[who].turn)
+  }
+
+  for who in gone {
+    @hub.enter(who)
+    @brigade.log_in(who)
+    @model.people[who] = Person { turn: @model.past_turns.max() else panic("someone has left") }
+  }
 }
 
 fn Pair.wait(edit self, ms: Int) {
@@ -271,9 +278,7 @@ fn Pair.wait(edit self, ms: Int) {
   @model.ms += ms
   silent = @model.talks.filter(talk => @model.ms - talk.active_ms >= 3000)
   expect ids(@hub.cut_silent_calls(@now())).sorted() == @model.cut(silent, "silence")
-  if ms >= 30_000 {
-    for who in people { @come_back(who) }
-  }
+  if ms >= 30_000 { @come_back(people) }
 }
 
 // A frame and a release, for any call but the one that this person has now.
@@ -306,7 +311,7 @@ fn Pair.step(edit self) {
     }
     12 => {
       expect @brigade.ask(who, "BYE") == "OK"
-      @come_back(who)
+      @come_back([who])
     }
     13..=14 => @wait(if Sim.below(16) == 0 { 30_000 } else { sim.one_of([1, 999, 1000, 1000]) })
     15..=17 => if talk is some(own) { @release(own) }

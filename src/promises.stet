@@ -38,7 +38,9 @@ spec fn scanner_at(server: Server, peer: net.Peer) -> Scanner? {
 }
 
 // `relays` says that a frame carries this turn, as it is once the frame has been sent.
-spec fn turn_at(server: Server, peer: net.Peer) -> Int { scanner_at(server, peer)?.turn else 0 }
+spec fn turn_at(server: Server, peer: net.Peer) -> Int {
+  scanner_at(server, peer)?.turn else server.hub.login_turn
+}
 
 // An address's turn never goes back, whether or not anyone is logged in there. A turn is only ever
 // for one call in one login, so the first frame after a login has a higher one.

@@ -20,7 +20,7 @@ pub type Scanner {
   pub readonly focus: Focus = :searching,
   // This goes up whenever the listener is given a different call. Frames carry it, so that a radio
   // can drop the old call's frames if the network delivers them after the new one's.
-  pub readonly turn: Size = 0,
+  pub readonly turn: Size,
   // The call that has this turn. The focus can leave it, as when the listener's own call ends.
   pub readonly last_call_id: Int? = none,
   // Every frame since the listener logged in. Only proofs have it.
@@ -60,7 +60,8 @@ pub type Reason =
 
 pub type Outcome = heard(turn: Int) | missed(Reason)
 
-pub fn Scanner.new() -> Scanner { Scanner {} }
+// The listener's first frame has the turn after this one.
+pub fn Scanner.new(turn: Size) -> Scanner { Scanner { turn } }
 
 pub fn Scanner.scan(edit self, take channels: ScanList) { @channels = channels }
 

@@ -11,7 +11,7 @@ import ./debriefs {
 import ./endings { ends_no_call, is_silent, starts_no_call }
 import ./fairness { is_due, is_fair }
 import ./floors { Call, Cause, Floors }
-import ./hub { Cut, Hub, Relay, is_listener, reports_cuts }
+import ./hub { Cut, Hub, Relay, is_listener, keeps_turns, reports_cuts }
 import ./instructors { was_matched }
 import ./protocol { Command, Frame, Message }
 import ./refusals { Refusal }
@@ -40,7 +40,7 @@ pub type Server { issuer: tickets.Issuer, sessions: Sessions, hub: Hub, debrief:
     }
   }
   // However late the network delivers a frame, it can't make a radio drop a newer one.
-  claim every pub method {
+  claim every method {
     every peer: net.Peer { turn_moves_on(old self, self, peer) }
   }
 
@@ -216,6 +216,7 @@ pub fn Server.sweep(edit self, now: MonotonicTime) -> List<Outgoing> {
   gone = @sessions.expire(now)
   prove every _, call in floors.calls { not gone.has(call.speaker) }
   for at, name in gone {
+    invariant keeps_turns(old @hub, @hub)
     invariant identical(@hub.floors, floors) and identical(@debrief, debrief)
     invariant every listener, _ in @hub.scanners {
       @sessions.peer_of(listener) is not none or gone[at..].has(listener)
@@ -268,6 +269,7 @@ fn answer(
   proved require if session.login is some(login) { hub.scanners.has(login.call_sign) }
   proved require cuts.is_empty()
   claim respects_call_signs(old hub, hub, old session, session)
+  claim keeps_turns(old hub, hub)
   claim session.last_heard == old session.last_heard
   claim every _, call in hub.floors.calls {
     (old hub).floors.has(call) or (session.is_of(call.speaker) and call.last_active == now)

@@ -113,7 +113,6 @@ fn Exercise.next_call(edit self) {
   @call += 1
   expect @brigade.ask("ANN", "EMERGENCY 1") == "OK {@call}"
   @frame = 0
-  @send_frame()
 }
 
 fn Exercise.send_frame(edit self) {
@@ -134,12 +133,25 @@ fn Exercise.send_frame(edit self) {
   }
 }
 
+// ANN presses again if she's cut off for silence.
+fn Exercise.wait(edit self, delay: Duration, quiet: Laptop? = none) {
+  for laptop in Laptop.all {
+    if laptop != quiet { _ = @brigade.ask(laptop.name, "PING") }
+  }
+
+  @brigade.wait(delay)
+  if @brigade.received("ANN") == ["CUT {@call} silence\n"] { @next_call() }
+}
+
 fn Exercise.log_out(edit self, laptop: Laptop) { @ears[laptop] = Ear { turn: @ears[laptop].turn } }
 
 fn Exercise.take_step(edit self, event: Event) {
   match event {
     :frame => @send_frame()
-    :next_call => @next_call()
+    :next_call => {
+      @next_call()
+      @send_frame()
+    }
     :log_in(laptop, name) => if @brigade.ask(laptop.name, "LOGIN {name.name}") == "OK" {
       expect @brigade.ask(laptop.name, "SCAN 1") == "OK"
       @ears[laptop].name = name
@@ -149,18 +161,12 @@ fn Exercise.take_step(edit self, event: Event) {
       @log_out(laptop)
     }
     :time_out(laptop) => {
-      for _ in 0..15 {
-        for other in Laptop.all {
-          if other != laptop { _ = @brigade.ask(other.name, "PING") }
-        }
-
-        @send_frame()
-        @brigade.wait(2s)
-      }
-
+      for _ in 0..2 { @wait(15s, quiet: laptop) }
       @log_out(laptop)
     }
   }
+
+  @wait(20ms)  // This keeps everyone within their pace.
 }
 
 test "whoever comes and goes, an address gets a higher TURN for each new call or login" (
