@@ -115,6 +115,24 @@ they were before it.
 with a burst of 400, and the rest are dropped. The debrief holds 250,000 lines. After that it adds no
 new ones, and says `incomplete` until it's cleared.
 
+## Limits
+- **The debrief can be filled.** One laptop with no key can do that in under a second. Nobody's
+  misses then get new lines, even of an emergency, and `CLEAR` loses the old ones.
+- **The hub can't know when a lost frame was spoken.** It counts against those who scan the call when
+  the gap is noticed. So someone who changes channel during a gap gets no line, and someone who has
+  just tuned in gets one.
+- **Call signs have no password.** Whoever logs in with a free one can read its debrief.
+- **A login belongs to its address and port.** Another program that takes those over gets the login,
+  unless it has timed out, and needs no key. An instructor should say `BYE` before handing over a
+  laptop.
+- **No places are kept for instructors.** Four addresses can take all 256 without logging in. An
+  address also gets 30 wrong keys, and then one try every 2 seconds, which can hold off the right
+  key from there. An instructor should log in before the drill begins.
+- **The key isn't checked at the start.** The hub gives no warning of one that begins or ends with a
+  blank, or is too long for a datagram, and nobody can then log in with it.
+- **A send can wait, and hold everyone up.** That takes up to 10 seconds if the socket's buffer is
+  full, as it might be when laptops leave the Wi-Fi. This hasn't been tried on a real network.
+
 ## What's proved, and what's tested
 These are proved for any state and input. The numbers are those of the rules in NOTES.md.
 
@@ -123,8 +141,8 @@ These are proved for any state and input. The numbers are those of the rules in 
 - The hub grants a press exactly when nothing is in its way. Only another emergency is in an
   emergency's way.
 - A call ends exactly when its speaker releases it or logs out, an emergency needs its floor or its
-  speaker, it yields to a join, an instructor's `STOP` names it, or a sweep finds it 3 seconds silent.
-  A `STOP` that's refused changes no call and no debrief.
+  speaker, it yields to a join, an instructor's `STOP` names it, or a sweep finds it 3 seconds
+  silent. A `STOP` that's refused changes no call and no debrief.
 
 **Who hears (2 to 5, and 11)**
 - A call sign is one radio's alone, and the hub's listeners are just the radios that are logged in.
