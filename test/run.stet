@@ -50,13 +50,17 @@ fn greet(index: Int, hub: net.Port) -> Radio {
 }
 
 // Each radio scans every channel, starting from a different one.
+fn Radio.log_in(edit self, index: Int) {
+  channels = List.filled_by(channel_count, rank => "{(index + rank) % channel_count + 1}")
+  check(@ask("LOGIN R{index} {key}"), "OK")
+  check(@ask("SCAN {channels.join(" ")}"), "OK")
+}
+
 fn fill_hub(hub: net.Port) -> List<Radio> {
   var radios = List<Radio>()
   for index in 0..radio_count {
     var radio = greet(index, hub)
-    channels = List.filled_by(channel_count, rank => "{(index + rank) % channel_count + 1}")
-    check(radio.ask("LOGIN R{index} {key}"), "OK")
-    check(radio.ask("SCAN {channels.join(" ")}"), "OK")
+    radio.log_in(index)
     radios.push(radio)
   }
 
@@ -94,6 +98,19 @@ fn talk_on_every_channel(edit radios: List<Radio>) {
     // A stray frame would arrive in place of this reply.
     check(radios[index].ask("RELEASE {index + 1} {rounds}"), "OK")
   }
+}
+
+// The highest TURN so far is 2, and everyone carries on from there.
+fn log_everyone_in_again(edit radios: List<Radio>) {
+  for edit radio in radios { check(radio.ask("BYE"), "OK") }
+  for index, edit radio in radios { radio.log_in(index) }
+  call = radios[0].ask("EMERGENCY 1").trim_prefix("OK ")
+  radios[0].send("{radios[0].ticket} FRAME {call} 1 help")
+  for radio in radios[1..] {
+    check(radio.receive(), "AUDIO 3 emergency R0 1 {call} 1 help")
+  }
+
+  check(radios[0].ask("RELEASE {call} 1"), "OK")
 }
 
 // Every channel's call goes silent at once, and each leaves a line for every other radio.
@@ -180,6 +197,7 @@ fn main() {
 
   var radios = fill_hub(port)
   timed("{rounds} frames on each channel", () => talk_on_every_channel(edit radios))
+  timed("logging everyone in again", () => log_everyone_in_again(edit radios))
   timed("dropping every call", () => drop_every_call(edit radios))
   timed("stopping every call", () => stop_every_call(edit radios))
   timed("filling the debrief", () => overfill_debrief(edit radios))
