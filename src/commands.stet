@@ -27,6 +27,8 @@ pub fn run(
     or ((old session).login is some(asker)
       and leaves_cuts(old hub, hub.floors, old debrief, debrief, cuts, asker, command))
 
+  claim every cut in cuts { cut.cause is :left or hub.scanners.has(cut.call.speaker) }
+
   // A call only starts for the radio that asked.
   claim every _, call in hub.floors.calls {
     (old hub).floors.has(call) or (session.is_of(call.speaker) and call.last_active == now)
