@@ -15,23 +15,27 @@ None.
 9. A call that's released never gets such a line.
 10. An instructor can stop any call, and nobody else can. `STOP` never ends any call but the one that it names.
 11. While the hub runs, a late frame from an earlier login never makes my radio drop a newer one.
+12. My mayday stays open until an instructor's `ALLCLEAR` names it.
+13. While it's open, nobody who scans its channel misses a frame there for someone else's ordinary call, or a linger, on a channel that isn't raised.
+14. My mayday is shown as answered exactly when I've been sent an answer.
 
 ## Other rules
-- A higher-priority channel interrupts a call, and the linger after one. A linger only holds off channels that are lower in the listener's list.
+- A higher-priority channel interrupts a call, and the linger after one. A linger only holds off channels that rank lower. Raised channels rank above the rest, and the listener's list orders each group.
 - Someone who is talking hears only other people's emergency calls.
 - Of two emergencies, a listener hears the one that's higher in their own list. On one channel, the first keeps it.
 - When an instructor joins two busy channels, an emergency keeps the floor, or else the earlier call does, and the other speaker is cut off. With an emergency on both, the join is refused.
-- The debrief is kept in memory, and doesn't outlast the hub. It doesn't cover frames lost on the way to a listener, since listeners don't acknowledge frames.
+- The debrief and the open maydays are kept in memory, and don't outlast the hub. The debrief doesn't cover frames lost on the way to a listener, since listeners don't acknowledge frames.
 - Call signs ignore case, and are shown in capitals.
 - A radio that comes back from a new port waits for its old session to time out before it gets its call sign back.
 - A place at the hub is taken by an address's first command or frame, and comes free 30 seconds after its last, even if that was BYE.
 - A login's first TURN is one more than the highest of any login that has ended, at any address.
 - A speaker needn't scan the channel that they talk on, but only lingers on it if they do.
-- A `STOP` with a negative number is a `bad-command`. Any run of digits is a number, however long.
+- A `STOP`, `MAYDAYS` or `ALLCLEAR` with a negative number is a `bad-command`. Any run of digits is a number, however long.
 - After a split, a call carries on at the channel that its speaker pressed. AUDIO and the debrief name that channel, even to someone who hears it through a join.
 - The debrief leaves out whatever was said while a listener was logged out or not scanning the channel.
 - A speaker who goes from their own ordinary call to an emergency cuts that call off, with `cause=emergency`.
 - If the hub itself is held up, as when its laptop freezes, just 0.2 seconds of that count toward a silence, a linger or a radio's time-out. The frames that were waiting are then relayed late, up to a burst of 400 from each radio, and the rest count as lost.
+- A mayday's `wait_ms` includes any time that the hub was held up, since its caller was waiting. Setting the laptop's clock doesn't affect it.
 - A speaker whose radio times out was silent first, so their call's cause is `silence`. Only BYE gives `left`.
 - Frames dropped for being too long or too fast count as lost.
 - A whole IPv6 /48 counts as one address for the limit on wrong keys.
