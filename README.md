@@ -58,10 +58,11 @@ the same reply again. An old N gets `ERROR stale` and the latest one.
 | `BYE` | Logs out | |
 | `SCAN [CHANNEL…]` | Sets your list of up to 32 channels, highest priority first. Channels are 1 to 255 | |
 | `PRESS CHANNEL` | Starts a call, and replies `OK CALL` with its number | `channel-busy`, `already-talking` |
-| `EMERGENCY CHANNEL` | The same, but it cuts off an ordinary call on that channel, and one of your own | the same |
+| `EMERGENCY CHANNEL` | The same, but it cuts off an ordinary call on that channel, and one of your own. It opens a mayday | the same |
 | `RELEASE CALL LAST` | Ends your call. LAST is the last frame that you sent, or 0 | `not-talking` |
 | `JOINED CHANNEL` | Lists the channel and those joined to it | |
 | `DEBRIEF NAME FROM` | Reads a page of the debrief. Only an instructor can name someone else, or `*` for everyone | `not-instructor` |
+| `MAYDAYS FROM` | Lists the open maydays, five at a time | |
 | `STOP CALL` | Cuts off the call with that number at once, even an emergency or your own. Its speaker may press again | `not-instructor`, `no-such-call` |
 | `JOIN A B` | Joins two channels, and all that are joined to either | `not-instructor`, `two-emergencies` |
 | `SPLIT CHANNEL` | Takes one channel out of its join | `not-instructor` |
@@ -111,11 +112,22 @@ and a later frame or `RELEASE` adds nothing. `cause` is `silence`, `emergency`, 
 whether or not the listener was hearing the call. A `JOIN` that cuts a call goes by the channels as
 they were before it.
 
+**Maydays.** A granted `EMERGENCY` opens a mayday, even if no frame follows. It has that call's
+number, and belongs to the caller's call sign and the channel that they pressed. If they already have
+one open there, that one stays as it is. It outlasts its call, its caller's login and `CLEAR`.
+
+The reply to `MAYDAYS FROM` is `OK NEXT`, and then the first five open maydays numbered FROM or above,
+lowest first. NEXT is the following one's number, or `end`. `at` is when it opened:
+
+    at=2027-03-01T09:00:09.300Z mayday=5 caller=CAT channel=1 answered=no
+
 **Quotas.** The hub takes 256 radios, and 64 from one address. Each may send 200 datagrams a second,
 with a burst of 400, and the rest are dropped. The debrief holds 250,000 lines. After that it adds no
 new ones, and says `incomplete` until it's cleared.
 
 ## Limits
+- **A channel holds 32 open maydays.** Beyond that, an emergency is granted and heard as usual, but
+  opens none.
 - **The debrief can be filled.** One laptop with no key can do that in under a second. Nobody's
   misses then get new lines, even of an emergency, and `CLEAR` loses the old ones.
 - **The hub can't know when a lost frame was spoken.** It counts against those who scan the call when

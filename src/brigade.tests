@@ -1,6 +1,7 @@
 // Radios that hand their datagrams straight to a Server, so that a test decides when it sweeps.
 import keys { FakeKeys }
 import net
+import tasks
 import ./server { Outgoing, Server }
 
 const key = "correct-horse-battery"
@@ -58,6 +59,7 @@ pub fn Brigade.ask(edit self, name: Str, command: Str) -> Text {
 
 // The server does nothing for this long, and then sweeps.
 pub fn Brigade.wait(edit self, delay: Duration) {
+  _ = tasks.sleep(delay)
   @now += delay
   notices = @server.sweep(@now)
   @deliver(notices)

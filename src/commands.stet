@@ -5,6 +5,7 @@ import ./endings { ends_just_that, ends_just_theirs, ends_no_call, is_in_the_way
 import ./floors { Cause, Floors }
 import ./hub { Cut, Hub, keeps_turns, reports_cuts }
 import ./instructors
+import ./maydays { RealTime }
 import ./protocol { Answer, Command }
 import ./refusals { Refusal }
 import ./sessions { Login, Session }
@@ -82,7 +83,7 @@ pub fn run(
     }
     :scan(channels) => hub.scan(name, channels)
     :press(channel, kind) => {
-      grant = hub.press(name, channel, kind, now)
+      grant = hub.press(name, channel, kind, now, RealTime.now())
       cuts.extend(grant.cuts)
       return :granted(grant.call_id)
     }
@@ -97,6 +98,7 @@ pub fn run(
     :list_joined(channel) => return :joined(hub.joined_with(channel))
     :debrief(whose, from) => return :page(debrief.page(whose, from))
     :clear => debrief.clear()
+    :list_maydays(from) => return :maydays(hub.maydays.page(from))
   }
 
   :done
@@ -106,8 +108,8 @@ fn needs_instructor(command: Command, asker: CallSign) -> Bool {
   match command {
     :stop(_) | :join(_, _) | :split(_) | :clear => true
     :debrief(whose, _) => whose != :only(asker)
-    :log_in(_, _) | :ping | :bye | :scan(_) | :press(_, _) | :release(_, _) | :list_joined(_) =>
-      false
+    :log_in(_, _) | :ping | :bye | :scan(_) | :press(_, _) | :release(_, _) => false
+    :list_joined(_) | :list_maydays(_) => false
   }
 }
 
@@ -151,9 +153,9 @@ pub spec fn obeys(
       and counts_lost_frames(hub, debrief, after, own, last_sent)
       and only_counts_misses(hub, debrief, after, own)
     :bye => ends_just_theirs(hub.floors, floors, name)
-    :press(channel, :emergency) => floors.call_on(channel) is some(mayday)
-      and mayday.speaker == name
-      and mayday.kind is :emergency
+    :press(channel, :emergency) => floors.call_on(channel) is some(granted)
+      and granted.speaker == name
+      and granted.kind is :emergency
       and every _, call in hub.floors.calls {
         floors.has(call) == not is_in_the_way(hub.floors, call, name, channel)
       }

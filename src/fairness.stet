@@ -128,13 +128,13 @@ pub proof fn emergencies_take_over(
   scanner: Scanner,
   name: CallSign,
   floors: Floors,
-  mayday: Call,
+  emergency: Call,
   call: Call,
   now: MonotonicTime,
   outcome: Outcome,
 ) {
-  require mayday.kind is :emergency
-  require floors.has(mayday), competes(scanner.channels, name, floors.joins, mayday)
+  require emergency.kind is :emergency
+  require floors.has(emergency), competes(scanner.channels, name, floors.joins, emergency)
   require floors.has(call), is_fair(outcome, scanner, name, floors, call, now)
 
   claim if call.kind is :emergency {

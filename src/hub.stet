@@ -8,12 +8,14 @@ import ./endings {
 }
 import ./fairness { is_fair, lingers_fairly, scans, was_in }
 import ./floors { Call, Cause, Floors, Kind }
+import ./maydays { Mayday, Maydays, RealTime }
 import ./refusals { Refusal }
 import ./scanners { Given, Outcome, ScanList, Scanner, has_heard }
 
 pub type Hub {
   pub readonly scanners: Map<CallSign, Scanner> = Map(),
   pub readonly floors: Floors = Floors.new(),
+  pub readonly maydays: Maydays = Maydays.new(),
   // The highest turn of anyone who has left. Every login carries on from it, so an address's turns
   // never go back, and the hub needn't remember each address that it has ever seen.
   pub readonly login_turn: Size = 0,
@@ -96,13 +98,15 @@ pub fn Hub.scan(edit self, name: CallSign, take channels: ScanList) fails Refusa
 
 pub data Grant { call_id: Int, cuts: List<Cut> }
 
-// An emergency cuts off the ordinary calls in its way, which may include the speaker's own.
+// An emergency cuts off the ordinary calls in its way, which may include the speaker's own, and
+// opens a mayday.
 pub fn Hub.press(
   edit self,
   speaker: CallSign,
   channel: Channel,
   kind: Kind,
   now: MonotonicTime,
+  real_time: RealTime,
 ) -> Grant fails Refusal {
   proved require @scanners.has(speaker)
 
@@ -147,7 +151,12 @@ pub fn Hub.press(
     if @floors.call_on(channel) is some(other) { cuts.push(@cut(other, :emergency, now)) }
   }
 
-  Grant { call_id: @floors.grant(speaker, channel, kind, now), cuts }
+  call_id = @floors.grant(speaker, channel, kind, now)
+  if kind is :emergency {
+    @maydays.add(Mayday { id: call_id, caller: speaker, channel, opened: real_time })
+  }
+
+  Grant { call_id, cuts }
 }
 
 pub data Frames { first: u32, last: u32 } where first <= last

@@ -16,7 +16,7 @@ fn Drill.call_by(self, name: CallSign) -> Call {
 }
 
 fn Drill.press(edit self, name: CallSign, channel: Channel, kind: Kind = :ordinary) {
-  _ = @hub.press(name, channel, kind, @now)
+  _ = @hub.press(name, channel, kind, @now, RealTime.now())
 }
 
 fn Drill.release(edit self, name: CallSign) {
@@ -128,7 +128,7 @@ test "a speaker can go straight from an ordinary call to an emergency" {
   var drill = drill_with([("ANN", []), ("BOB", [])])
   drill.press("ANN", 1)
   drill.press("BOB", 2)
-  grant = drill.hub.press("ANN", 2, :emergency, drill.now)
+  grant = drill.hub.press("ANN", 2, :emergency, drill.now, RealTime.now())
   expect grant.cuts.map(cut => cut.call.speaker) == ["ANN", "BOB"]
   expect drill.press("ANN", 3, :emergency) fails :already_talking
 }

@@ -406,7 +406,11 @@ fn Radio.debrief(edit self, whose: Str) -> List<Text> {
 }
 
 fn Radio.first_line_time(edit self, whose: Str) -> Moment {
-  (field, _) = @ask("DEBRIEF {whose} 0").lines()[1].cut(' ')
+  first_time_in(@ask("DEBRIEF {whose} 0"))
+}
+
+fn first_time_in(page: Str) -> Moment {
+  (field, _) = page.lines()[1].cut(' ')
   time.parse(field.trim_prefix("at=")) else panic("not a time: {field}")
 }
 
@@ -663,6 +667,54 @@ test "of two STOPs and a RELEASE at once, one ends the call" {
       expect bob.debrief("BOB")
         == ["listener=BOB speaker=ANN channel=1 call=1 kind=ordinary after=0 why=cut cause=stopped"]
     }
+  })
+}
+
+// Returns the reply's lines, without their times.
+fn Radio.maydays(edit self, from: Int = 0) -> List<Text> {
+  @ask("MAYDAYS {from}")
+    .lines()
+    .map(line => line.words().filter(word => not word.starts_with("at=")).join(" "))
+}
+
+// Calls an emergency, and releases it with no frame.
+fn Radio.open_mayday(edit self, channel: Int, call_id: Int) {
+  expect @ask("EMERGENCY {channel}") == "OK {call_id}" and @ask("RELEASE {call_id} 0") == "OK"
+}
+
+test "a granted emergency opens a mayday, which outlasts its call and its caller's login" {
+  with_hub(() => {
+    var ann = log_in("ANN"), bob = log_in("BOB")
+    expect bob.ask("PRESS 2") == "OK 1" and bob.ask("RELEASE 1 0") == "OK"
+    asked = Clock.now()
+    expect ann.ask("EMERGENCY 3") == "OK 2"
+    granted = Clock.now()
+    expect bob.ask("EMERGENCY 3") == "ERROR channel-busy"
+    wait(31s)
+    expect bob.ask("MAYDAYS 0") == "ERROR not-logged-in" and bob.ask("LOGIN BOB") == "OK"
+    expect bob.maydays() == ["OK end", "mayday=2 caller=ANN channel=3 answered=no"]
+    expect asked.ms() <= first_time_in(bob.ask("MAYDAYS 0")).ms() <= granted.ms()
+    expect bob.ask("MAYDAYS {"9".repeat(30)}") == "OK end"
+  })
+}
+
+test "a channel holds 32 maydays, and a further emergency is still granted and heard" {
+  with_hub(() => {
+    var radios = List.filled_by(33, i => log_in("R{i + 1}")), bob = scanning("BOB", "1")
+    for index in 0..32 { radios[index].open_mayday(1, call_id: index + 1) }
+    expect radios[32].ask("EMERGENCY 1") == "OK 33" and radios[32].say(33, 1, "help") == ""
+    expect bob.heard() == ["AUDIO 1 emergency R33 1 33 1 help"]
+    expect bob.maydays(from: 31) == [
+      "OK end",
+      "mayday=31 caller=R31 channel=1 answered=no",
+      "mayday=32 caller=R32 channel=1 answered=no",
+    ]
+
+    // A joined channel has room of its own.
+    var boss = instructor("BOSS")
+    expect radios[32].ask("RELEASE 33 1") == "OK" and boss.ask("JOIN 1 2") == "OK"
+    radios[32].open_mayday(2, call_id: 34)
+    expect bob.maydays(from: 33) == ["OK end", "mayday=34 caller=R33 channel=2 answered=no"]
   })
 }
 

@@ -1,11 +1,13 @@
 // Compares the hub with a slow model that's written from README.md, and shares none of its logic.
 import keys { KeyChecks, NamedKeys }
 import sim
+import time
 import ./brigade { Brigade, instructor_keys }
 import ./call_signs { CallSign }
 import ./channels { Channel }
 import ./floors { Kind }
 import ./hub { Cut, Hub }
+import ./maydays { RealTime }
 import ./refusals { Refusal }
 import ./scanners { Outcome, Reason }
 
@@ -36,11 +38,19 @@ fn Line.text(self, who: CallSign) -> Text {
     + " kind={@talk.kind.name} {extent} why={@why}"
 }
 
+// An open mayday, and the call that opened it.
+type Distress { talk: Talk, at: Moment }
+
+fn Distress.text(self) -> Text {
+  "at={time.format_ms(@at)} mayday={@talk.id} caller={@talk.who} channel={@talk.channel} answered=no"
+}
+
 type Model {
   channels: List<Channel>,  // the few that this run uses
   ms: Int = 0,
   links: Set<(Channel, Channel)> = Set(),  // every ordered pair of joined channels
   talks: List<Talk> = [],
+  maydays: List<Distress> = [],
   last_id: Int = 0,
   past_turns: List<Int> = [],  // the last TURN of each login that's over
   people: Map<CallSign, Person> = Map.of(people, who => (who, Person {})),
@@ -106,7 +116,13 @@ fn Model.press(edit self, who: CallSign, channel: Channel, kind: Kind) -> List<I
   if not firm.is_empty() { fail :channel_busy }
   ended = @cut(in_the_way.sorted_by(talk => talk.who != who), "emergency")
   @last_id += 1
-  @talks.push(Talk { id: @last_id, who, channel, kind, active_ms: @ms })
+  granted = Talk { id: @last_id, who, channel, kind, active_ms: @ms }
+  @talks.push(granted)
+  callers = @maydays.filter(open => open.talk.channel == channel).map(open => open.talk.who)
+  if kind is :emergency and not callers.has(who) and callers.size < 32 {
+    @maydays.push(Distress { talk: granted, at: Clock.now() })
+  }
+
   ended
 }
 
@@ -184,6 +200,12 @@ fn Model.frame(edit self, talk: Talk, number: u32, audio: Str) -> Map<CallSign, 
   outcomes
 }
 
+fn Model.list_maydays(self, from: Int) -> Text {
+  asked = @maydays.filter(open => open.talk.id >= from).sorted_by(open => open.talk.id)
+  head: Text = if asked.size > 5 { "OK {asked[5].talk.id}" } else { "OK end" }
+  ([head] + asked.first_items(5).map(open => open.text())).join("\n")
+}
+
 // Each step is also sent to a whole server, to check what its radios are sent and can read.
 type Pair { hub: Hub, brigade: Brigade, model: Model, start: MonotonicTime }
 
@@ -196,11 +218,11 @@ fn ids(cuts: [Cut]) -> List<Int> { cuts.map(cut => cut.call.id) }
 fn Pair.press(edit self, who: CallSign, channel: Channel, kind: Kind) {
   _ = @brigade.ask(who, "{if kind is :emergency { "EMERGENCY" } else { "PRESS" }} {channel}")
   expected = @model.press(who, channel, kind) catch refusal {
-    expect @hub.press(who, channel, kind, @now()) fails e and e == refusal
+    expect @hub.press(who, channel, kind, @now(), RealTime.now()) fails e and e == refusal
     return
   }
 
-  grant = @hub.press(who, channel, kind, @now())
+  grant = @hub.press(who, channel, kind, @now(), RealTime.now())
   expect grant.call_id == @model.last_id and ids(grant.cuts) == expected
 }
 
@@ -321,6 +343,8 @@ fn Pair.step(edit self) {
     else => if talk is some(own) { @frame(own) }
   }
 
+  from = sim.one_of([0, Sim.below(@model.last_id + 2)])
+  expect @brigade.ask(who, "MAYDAYS {from}") == @model.list_maydays(from)
   for name in people {
     expect @brigade.received(name) == replace(edit @model.inboxes[name], [])
   }
@@ -355,6 +379,6 @@ fn run_steps(channels: [Channel], steps: Int) {
 
 with Keys, NamedKeys, KeyChecks = instructor_keys()
 
-test "the hub agrees with the model on all audio, cut notices and debrief lines" (steps: u8) {
+test "the hub agrees with the model on all audio, notices, debrief lines and maydays" (steps: u8) {
   run_steps(List.filled_by(4, quarter => max(1, 64 * quarter + Sim.below(64))), 100 + Int(steps))
 }

@@ -5,6 +5,7 @@ import ./call_signs { CallSign }
 import ./channels { Channel }
 import ./debriefs { Extent, Page, Subject, Tally, Whose }
 import ./floors { Call, Cause, Kind }
+import ./maydays { Mayday, MaydayPage }
 import ./refusals { Refusal }
 import ./scanners { Reason, ScanList }
 import ./tickets { Ticket }
@@ -71,6 +72,7 @@ pub type Command =
   | list_joined(Channel)
   | debrief(Whose, from: Size)
   | clear
+  | list_maydays(from: Int)
 
 pub fn parse_command(text: [u8]) -> Command? {
   line = try text.utf8()
@@ -93,6 +95,7 @@ pub fn parse_command(text: [u8]) -> Command? {
     ["DEBRIEF", whose, from] =>
       :debrief(try parse_whose(whose), try Size.of(try from.parse_digits(10)))
     ["CLEAR"] => :clear
+    ["MAYDAYS", from] => :list_maydays(try from.parse_size_clamped())
     else => none
   }
 }
@@ -114,7 +117,12 @@ fn parse_scan_list(words: [Str]) -> ScanList? {
   ScanList.of(channels)
 }
 
-pub type Answer = done | granted(call_id: Int) | joined(List<Channel>) | page(Page)
+pub type Answer =
+  | done
+  | granted(call_id: Int)
+  | joined(List<Channel>)
+  | page(Page)
+  | maydays(MaydayPage)
 
 pub fn answer_text(number: Int, answer: Answer) -> Text {
   match answer {
@@ -122,12 +130,16 @@ pub fn answer_text(number: Int, answer: Answer) -> Text {
     :granted(call_id) => "{number} OK {call_id}\n"
     :joined(joined) => "{number} OK {joined.map(channel => "{channel}").join(" ")}\n"
     :page(page) => "{number} OK {page_text(page)}"
+    :maydays(page) => "{number} OK {next_text(page.next)}\n{page.maydays.map(mayday_line).join("")}"
   }
 }
 
+fn next_text(next: Int?) -> Text {
+  if next is some(from) { "{from}" } else { "end" }
+}
+
 fn page_text(page: Page) -> Text {
-  next: Text = if page.next is some(position) { "{position}" } else { "end" }
-  var text = "{next} {if page.is_complete { "complete" } else { "incomplete" }}\n"
+  var text = "{next_text(page.next)} {if page.is_complete { "complete" } else { "incomplete" }}\n"
   for (subject, tally) in page.lines { text.add(miss_line(subject, tally)) }
   text
 }
@@ -154,6 +166,11 @@ fn reason_text(reason: Reason) -> Text {
     :lingering(channel) => "lingering on={channel}"
     :cut(cause) => "cut cause={cause.name}"
   }
+}
+
+fn mayday_line(mayday: Mayday) -> Text {
+  "at={time.format_ms(mayday.opened.utc)} mayday={mayday.id} caller={mayday.caller}"
+    + " channel={mayday.channel} answered=no\n"
 }
 
 pub fn audio_datagram(turn: Int, call: Call, frame: Frame) -> List<u8> {

@@ -41,6 +41,7 @@ expect parse_message(each("FRAME 1 4294967296 a", "FRAME 1 -1 a", "FRAME 1 1", "
   is none
 
 expect parse_command(each("", "ping", "PING 1", "RELEASE 1", "JOIN 1", "DEBRIEF * -1")) is none
+expect parse_command(each("MAYDAYS", "MAYDAYS -1", "MAYDAYS x", "MAYDAYS 1 2")) is none
 expect parse_command("SCAN  3 1\r\n") == :scan([3, 1])
 
 test "a login's key reads back, whatever is in it" (parts: List<Text>) {

@@ -1,0 +1,41 @@
+// The maydays that are open. Each outlasts the call that opened it, and its caller's login.
+import ./call_signs { CallSign }
+import ./channels { Channel }
+
+const max_per_channel = 32
+const maydays_per_page = 5
+
+// Unlike the `now` of silences and lingers, this includes any time that the hub was held up.
+pub data RealTime { utc: Moment, monotonic: MonotonicTime }
+
+pub fn RealTime.now() -> RealTime { RealTime { utc: Clock.now(), monotonic: Clock.monotonic() } }
+
+// It has the id of the call that opened it.
+pub data Mayday { id: Int, caller: CallSign, channel: Channel, opened: RealTime }
+
+pub type Maydays { pub readonly open: List<Mayday> = [] }
+  claim every later in 0..@open.size {
+    every earlier in 0..later { @open[earlier].id < @open[later].id }
+  }
+
+pub fn Maydays.new() -> Maydays { Maydays {} }
+
+// Does nothing if the caller already has one open on that channel, or the channel is full.
+pub fn Maydays.add(edit self, take mayday: Mayday) {
+  proved require every other in @open { other.id < mayday.id }
+
+  if @has_room_for(mayday.caller, mayday.channel) { @open.push(mayday) }
+}
+
+fn Maydays.has_room_for(self, caller: CallSign, channel: Channel) -> Bool {
+  not @open.any(mayday => mayday.channel == channel and mayday.caller == caller)
+    and @open.count(mayday => mayday.channel == channel) < max_per_channel
+}
+
+// `next` is the id of the first mayday after these, if there is one.
+pub data MaydayPage { maydays: List<Mayday>, next: Int? }
+
+pub fn Maydays.page(self, from: Int) -> MaydayPage {
+  rest = @open[@open.partition_point(mayday => mayday.id < from)..]
+  MaydayPage { maydays: rest.first_items(maydays_per_page), next: rest.get(maydays_per_page)?.id }
+}
