@@ -64,6 +64,7 @@ the same reply again. An old N gets `ERROR stale` and the latest one.
 | `DEBRIEF NAME FROM` | Reads a page of the debrief. Only an instructor can name someone else, or `*` for everyone | `not-instructor` |
 | `MAYDAYS FROM` | Lists the open maydays, five at a time | |
 | `STOP CALL` | Cuts off the call with that number at once, even an emergency or your own. Its speaker may press again | `not-instructor`, `no-such-call` |
+| `ALLCLEAR NUMBER` | Closes the mayday with that number | `not-instructor`, `no-such-mayday`, `still-calling` |
 | `JOIN A B` | Joins two channels, and all that are joined to either | `not-instructor`, `two-emergencies` |
 | `SPLIT CHANNEL` | Takes one channel out of its join | `not-instructor` |
 | `CLEAR` | Empties the debrief | `not-instructor` |
@@ -120,6 +121,10 @@ The reply to `MAYDAYS FROM` is `OK NEXT`, and then the first five open maydays n
 lowest first. NEXT is the following one's number, or `end`. `at` is when it opened:
 
     at=2027-03-01T09:00:09.300Z mayday=5 caller=CAT channel=1 answered=no
+
+Only an instructor's `ALLCLEAR` closes one. It's refused with `still-calling` while the caller holds
+an emergency call that they pressed on the mayday's channel. Everyone who scans that channel, or one
+joined to it, is sent `ALLCLEAR NUMBER CHANNEL` once. It ends no call, and starts or ends no linger.
 
 **Quotas.** The hub takes 256 radios, and 64 from one address. Each may send 200 datagrams a second,
 with a burst of 400, and the rest are dropped. The debrief holds 250,000 lines. After that it adds no

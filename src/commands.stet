@@ -3,19 +3,20 @@ import ./call_signs { CallSign }
 import ./debriefs { Debrief, counts_lost_frames, only_counts_misses }
 import ./endings { ends_just_that, ends_just_theirs, ends_no_call, is_in_the_way, yields_to_join }
 import ./floors { Cause, Floors }
-import ./hub { Cut, Hub, keeps_turns, reports_cuts }
+import ./hub { AllClear, Cut, Hub, keeps_turns, reports_cuts }
 import ./instructors
 import ./maydays { RealTime }
 import ./protocol { Answer, Command }
 import ./refusals { Refusal }
 import ./sessions { Login, Session }
 
-// Adds any calls that the command cuts off to `cuts`.
+// Adds any calls that the command cuts off to `cuts`, and sets `all_clear` if it closes a mayday.
 pub fn run(
   edit hub: Hub,
   edit debrief: Debrief,
   edit session: Session,
   edit cuts: List<Cut>,
+  edit all_clear: AllClear?,
   command: Command,
   now: MonotonicTime,
 ) -> Answer fails Refusal {
@@ -41,6 +42,7 @@ pub fn run(
     Hub.stop never called
       and Hub.join never called
       and Hub.split never called
+      and Hub.all_clear never called
       and Debrief.clear never called
   }
 
@@ -99,6 +101,7 @@ pub fn run(
     :debrief(whose, from) => return :page(debrief.page(whose, from))
     :clear => debrief.clear()
     :list_maydays(from) => return :maydays(hub.maydays.page(from))
+    :all_clear(id) => all_clear = hub.all_clear(id)
   }
 
   :done
@@ -106,7 +109,7 @@ pub fn run(
 
 fn needs_instructor(command: Command, asker: CallSign) -> Bool {
   match command {
-    :stop(_) | :join(_, _) | :split(_) | :clear => true
+    :stop(_) | :join(_, _) | :split(_) | :clear | :all_clear(_) => true
     :debrief(whose, _) => whose != :only(asker)
     :log_in(_, _) | :ping | :bye | :scan(_) | :press(_, _) | :release(_, _) => false
     :list_joined(_) | :list_maydays(_) => false

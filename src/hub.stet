@@ -363,6 +363,29 @@ pub fn Hub.stop(edit self, call_id: Int, now: MonotonicTime) -> Cut fails Refusa
   @cut(call, :stopped, now)
 }
 
+// A mayday that has been closed, and the listeners who scan its channel.
+pub data AllClear { mayday: Mayday, listeners: List<CallSign> }
+
+pub fn Hub.all_clear(edit self, id: Int) -> AllClear fails Refusal {
+  mayday = @maydays.with_id(id) else fail :no_such_mayday
+  if @floors.call_by(mayday.caller) is some(call)
+      and call.kind is :emergency
+      and call.channel == mayday.channel {
+    fail :still_calling
+  }
+
+  @maydays.close(id)
+  AllClear { mayday, listeners: @listeners_on(mayday.channel) }
+}
+
+fn Hub.listeners_on(self, channel: Channel) -> List<CallSign> {
+  @scanners.filter_map((name, scanner) => if scanner.covers(@floors, channel) {
+    name
+  } else {
+    none
+  })
+}
+
 // If both sides have a speaker, one of them is cut off. That comes first, so that the cut's
 // listeners are just those on its own side.
 pub fn Hub.join(edit self, a: Channel, b: Channel, now: MonotonicTime) -> List<Cut> fails Refusal {

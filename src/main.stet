@@ -21,6 +21,7 @@ import ./server { Outgoing, Server }
 claim never uses Hub.stop except [commands.run]
 claim never uses Hub.join except [commands.run]
 claim never uses Hub.split except [commands.run]
+claim never uses Hub.all_clear except [commands.run]
 claim never uses Debrief.clear except [commands.run]
 claim never uses Debrief.page except [commands.run]
 

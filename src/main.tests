@@ -718,6 +718,67 @@ test "a channel holds 32 maydays, and a further emergency is still granted and h
   })
 }
 
+test "only an instructor's ALLCLEAR closes a mayday, and not while its caller is calling" {
+  with_hub(() => {
+    var boss = instructor("BOSS"), ann = log_in("ANN")
+    expect ann.ask("EMERGENCY 1") == "OK 1" and boss.ask("ALLCLEAR 1") == "ERROR still-calling"
+    expect boss.ask("STOP 1") == "OK" and ann.heard() == ["CUT 1 stopped\n"]
+    expect boss.ask("CLEAR") == "OK" and ann.ask("BYE") == "OK"
+    expect boss.maydays() == ["OK end", "mayday=1 caller=ANN channel=1 answered=no"]
+
+    listed = boss.ask("MAYDAYS 0")
+    expect ann.ask("LOGIN ANN") == "OK" and ann.ask("EMERGENCY 1") == "OK 2"
+    expect boss.ask("MAYDAYS 0") == listed and boss.ask("ALLCLEAR 1") == "ERROR still-calling"
+    huge = "9".repeat(30)
+    for id in ["2", "0", huge] { expect boss.ask("ALLCLEAR {id}") == "ERROR no-such-mayday" }
+    expect ann.ask("ALLCLEAR 1") == "ERROR not-instructor" and ann.ask("RELEASE 2 0") == "OK"
+    for id in ["1", "99", huge] { expect ann.ask("ALLCLEAR {id}") == "ERROR not-instructor" }
+    for command in ["ALLCLEAR", "ALLCLEAR -1", "ALLCLEAR 1 1", "MAYDAYS"] {
+      expect boss.ask(command) == "ERROR bad-command"
+    }
+
+    expect boss.ask("MAYDAYS 0") == listed
+    expect boss.ask("ALLCLEAR 1") == "OK" and boss.ask("ALLCLEAR 1") == "ERROR no-such-mayday"
+    expect ann.ask("EMERGENCY 1") == "OK 3"
+    expect boss.maydays() == ["OK end", "mayday=3 caller=ANN channel=1 answered=no"]
+  })
+}
+
+test "a mayday can be closed during any call but its caller's emergency on its own channel" {
+  (speaker, command) = each((0, "PRESS 1"), (0, "EMERGENCY 2"), (1, "EMERGENCY 1"))
+  with_hub(() => {
+    var boss = instructor("BOSS"), radios = [log_in("ANN"), log_in("BOB")]
+    radios[0].open_mayday(1, call_id: 1)
+    expect boss.ask("JOIN 1 2") == "OK" and radios[speaker].ask(command) == "OK 2"
+    expect boss.ask("ALLCLEAR 1") == "OK" and radios[speaker].ask("RELEASE 2 0") == "OK"
+  })
+}
+
+test "the maydays are listed five at a time, by number" {
+  with_hub(() => {
+    var boss = instructor("BOSS"), ann = log_in("ANN")
+    for channel in 1..=7 { ann.open_mayday(channel, call_id: channel) }
+    expect boss.ask("ALLCLEAR 2") == "OK"
+    expect ann.maydays()
+      == ["OK 7"] + [1, 3, 4, 5, 6].map(id => "mayday={id} caller=ANN channel={id} answered=no")
+    expect ann.maydays(from: 7) == ["OK end", "mayday=7 caller=ANN channel=7 answered=no"]
+    expect ann.maydays(from: 8) == ["OK end"]
+  })
+}
+
+test "of two ALLCLEARs at once, one closes the mayday, and a repeat sends no second notice" {
+  with_hub(() => {
+    var ann = log_in("ANN")
+    bob = scanning("BOB", "1 1")
+    ann.open_mayday(1, call_id: 1)
+    askers = [instructor("BOSS"), instructor()]
+    replies = simulate(only: [], () => tasks.map(askers, radio => radio.send("2 ALLCLEAR 1")))
+    expect replies.sorted() == ["2 ERROR no-such-mayday\n", "2 OK\n"]
+    expect askers.map(radio => radio.send("2 ALLCLEAR 1")) == replies
+    expect bob.heard() == ["ALLCLEAR 1 1\n"] and ann.heard().is_empty()
+  })
+}
+
 test "a call that's released while the hub is held up is heard, and leaves no line" {
   with_hub(() => {
     var ann = log_in("ANN"), bob = scanning("BOB", "1")

@@ -32,6 +32,10 @@ fn Maydays.has_room_for(self, caller: CallSign, channel: Channel) -> Bool {
     and @open.count(mayday => mayday.channel == channel) < max_per_channel
 }
 
+pub fn Maydays.with_id(self, id: Int) -> Mayday? { @open.first_where(mayday => mayday.id == id) }
+
+pub fn Maydays.close(edit self, id: Int) { @open.retain(mayday => mayday.id != id) }
+
 // `next` is the id of the first mayday after these, if there is one.
 pub data MaydayPage { maydays: List<Mayday>, next: Int? }
 

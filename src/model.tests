@@ -206,6 +206,22 @@ fn Model.list_maydays(self, from: Int) -> Text {
   ([head] + asked.first_items(5).map(open => open.text())).join("\n")
 }
 
+fn Model.all_clear(edit self, id: Int) fails Refusal {
+  opener = @maydays.first_where(open => open.talk.id == id)?.talk else fail :no_such_mayday
+  if @talks.any(
+    talk => (talk.who, talk.channel, talk.kind) == (opener.who, opener.channel, opener.kind)
+  ) {
+    fail :still_calling
+  }
+
+  @maydays.retain(open => open.talk.id != id)
+  for who in people {
+    if @rank(who, opener.channel) is not none {
+      @inboxes[who].push("ALLCLEAR {id} {opener.channel}\n")
+    }
+  }
+}
+
 // Each step is also sent to a whole server, to check what its radios are sent and can read.
 type Pair { hub: Hub, brigade: Brigade, model: Model, start: MonotonicTime }
 
@@ -247,6 +263,19 @@ fn Pair.stop(edit self, who: CallSign) {
   } else {
     expect reply == "OK" and @hub.stop(id, @now()).call.id == id
   }
+}
+
+// The mayday is usually open, but may be closed or never have been.
+fn Pair.all_clear(edit self, who: CallSign) {
+  id = sim.one_of(@model.maydays.map(open => open.talk.id) + [Sim.below(@model.last_id + 2)])
+  reply = @brigade.ask(who, "ALLCLEAR {id}")
+  @model.all_clear(id) catch refusal {
+    expect reply == "ERROR {refusal.word}"
+    expect @hub.all_clear(id) fails e and e == refusal
+    return
+  }
+
+  expect reply == "OK" and @hub.all_clear(id).mayday.id == id
 }
 
 // Mostly no frames go missing, but sometimes a few do, or a great many.
@@ -315,7 +344,7 @@ fn Pair.send_late(edit self, who: CallSign) {
 fn Pair.step(edit self) {
   who = people[Sim.below(4)]
   talk = @model.talk_by(who)
-  match Sim.below(35) {
+  match Sim.below(36) {
     0..=2 => {
       scans = List.filled_by(Sim.below(5), _ => @any_channel())
       @hub.scan(who, scans)
@@ -340,6 +369,7 @@ fn Pair.step(edit self) {
     18 => @send_late(who)
     19 => if Sim.below(4) == 0 { @clear(who) }
     20 => @stop(who)
+    21 => @all_clear(who)
     else => if talk is some(own) { @frame(own) }
   }
 

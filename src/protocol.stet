@@ -73,6 +73,7 @@ pub type Command =
   | debrief(Whose, from: Size)
   | clear
   | list_maydays(from: Int)
+  | all_clear(mayday_id: Int)
 
 pub fn parse_command(text: [u8]) -> Command? {
   line = try text.utf8()
@@ -96,6 +97,7 @@ pub fn parse_command(text: [u8]) -> Command? {
       :debrief(try parse_whose(whose), try Size.of(try from.parse_digits(10)))
     ["CLEAR"] => :clear
     ["MAYDAYS", from] => :list_maydays(try from.parse_size_clamped())
+    ["ALLCLEAR", id] => :all_clear(try id.parse_size_clamped())
     else => none
   }
 }
@@ -181,6 +183,8 @@ pub fn audio_datagram(turn: Int, call: Call, frame: Frame) -> List<u8> {
 pub fn cut_line(call_id: Int, cause: Cause) -> Text { "CUT {call_id} {cause.name}\n" }
 
 pub fn ended_line(call_id: Int) -> Text { "CUT {call_id} ended\n" }
+
+pub fn all_clear_line(mayday: Mayday) -> Text { "ALLCLEAR {mayday.id} {mayday.channel}\n" }
 
 pub fn error_line(number: Int, refusal: Refusal) -> Text { "{number} ERROR {refusal.word}\n" }
 

@@ -13,4 +13,6 @@ pub table Refusal   | word: Str {
   not_talking       | "not-talking"
   no_such_call      | "no-such-call"
   two_emergencies   | "two-emergencies"
+  no_such_mayday    | "no-such-mayday"
+  still_calling     | "still-calling"
 }

@@ -86,11 +86,16 @@ fn Scanner.lingers_on(self, floors: Floors, channel: Channel, now: MonotonicTime
   @focus is :lingering(held, until) and floors.joins.are_joined(held, channel) and now < until
 }
 
+// Whether the listener scans this channel, or one that's joined to it.
+pub fn Scanner.covers(self, floors: Floors, channel: Channel) -> Bool {
+  @channels.any(scanned => floors.joins.are_joined(scanned, channel))
+}
+
 // Whether this listener is owed the call's frames, or else a reason for missing them.
 pub fn Scanner.wants(self, name: CallSign, floors: Floors, call: Call) -> Bool {
   claim result == (name != call.speaker and scans(@channels, floors.joins, call))
 
-  name != call.speaker and @channels.any(channel => floors.joins.are_joined(channel, call.channel))
+  name != call.speaker and @covers(floors, call.channel)
 }
 
 // Decides whether the listener hears the latest frame of a call that they want.

@@ -11,7 +11,7 @@ import ./debriefs {
 import ./endings { ends_no_call, is_silent, starts_no_call }
 import ./fairness { is_due, is_fair }
 import ./floors { Call, Cause, Floors }
-import ./hub { Cut, Hub, Relay, is_listener, keeps_turns, reports_cuts }
+import ./hub { AllClear, Cut, Hub, Relay, is_listener, keeps_turns, reports_cuts }
 import ./instructors { was_matched }
 import ./protocol { Command, Frame, Message }
 import ./refusals { Refusal }
@@ -117,8 +117,9 @@ pub fn Server.receive(
 
   match message {
     :command(number, text) => {
-      var cuts = List<Cut>()
-      reply = answer(edit @hub, edit @debrief, edit session, edit cuts, number, text, now)
+      var cuts = List<Cut>(), all_clear: AllClear? = none
+      reply =
+        answer(edit @hub, edit @debrief, edit session, edit cuts, edit all_clear, number, text, now)
 
       // Each call sign is now the sender's, or else still has the radio that it had.
       prove every name, _ in @hub.scanners { @sessions.peer_of(name) is not none } by {
@@ -126,7 +127,8 @@ pub fn Server.receive(
           or ((old @sessions).peer_of(name) is some(peer) and name_at(@sessions, peer) == name)
       }
 
-      notices = report(edit @debrief, @sessions, cuts)
+      var notices = report(edit @debrief, @sessions, cuts)
+      if all_clear is some(given) { notices.extend(announce(@sessions, given)) }
       [line_to(sender, reply)] + notices
     }
     :frame(frame) => {
@@ -257,11 +259,23 @@ fn notice_of(sessions: Sessions, cut: Cut) -> Outgoing {
   line_to(peer, protocol.cut_line(cut.call.id, cut.cause))
 }
 
+fn announce(sessions: Sessions, all_clear: AllClear) -> List<Outgoing> {
+  var notices = List<Outgoing>()
+  for peer, session in sessions.by_peer {
+    if session.login is some(login) and all_clear.listeners.has(login.call_sign) {
+      notices.push(line_to(peer, protocol.all_clear_line(all_clear.mayday)))
+    }
+  }
+
+  notices
+}
+
 fn answer(
   edit hub: Hub,
   edit debrief: Debrief,
   edit session: Session,
   edit cuts: List<Cut>,
+  edit all_clear: AllClear?,
   number: Int,
   text: [u8],
   now: MonotonicTime,
@@ -293,7 +307,7 @@ fn answer(
     command = protocol.parse_command(text) else fail Refusal.bad_command
     protocol.answer_text(
       number,
-      commands.run(edit hub, edit debrief, edit session, edit cuts, command, now),
+      commands.run(edit hub, edit debrief, edit session, edit cuts, edit all_clear, command, now),
     )
   } catch refusal {
     protocol.error_line(number, refusal)
