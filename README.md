@@ -120,7 +120,12 @@ one open there, that one stays as it is. It outlasts its call, its caller's logi
 The reply to `MAYDAYS FROM` is `OK NEXT`, and then the first five open maydays numbered FROM or above,
 lowest first. NEXT is the following one's number, or `end`. `at` is when it opened:
 
+    at=2027-03-01T09:00:04.120Z mayday=2 caller=ANN channel=3 answered=DAN wait_ms=2500
     at=2027-03-01T09:00:09.300Z mayday=5 caller=CAT channel=1 answered=no
+
+It's answered by the first frame of an ordinary call, on its channel or one then joined to it, that
+is sent to its caller's call sign. `answered` names that speaker, and `wait_ms` is the whole
+milliseconds from the opening to that frame. Neither changes afterward, and it stays open.
 
 Only an instructor's `ALLCLEAR` closes one. It's refused with `still-calling` while the caller holds
 an emergency call that they pressed on the mayday's channel. Everyone who scans that channel, or one

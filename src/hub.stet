@@ -197,6 +197,7 @@ pub fn Hub.relay(
   call_id: Int,
   number: u32,
   now: MonotonicTime,
+  real_time: RealTime,
 ) -> Relay fails FrameRefusal {
   // A frame goes out if it's from the floor's holder and is later than their last, which it then
   // becomes. So none goes out twice.
@@ -263,6 +264,7 @@ pub fn Hub.relay(
   call = @floors.record_frame(before.channel, number, now)
   outcomes = outcomes_for(@scanners, @floors, call, now)
   tune_in(edit @scanners, outcomes, call)
+  @maydays.record_answers(call, outcomes, @floors.joins, real_time)
   Relay { call, outcomes, loss }
 }
 

@@ -32,7 +32,7 @@ fn Drill.join(edit self, a: Channel, b: Channel) -> List<CallSign> {
 // Sends the speaker's next frame.
 fn Drill.say(edit self, name: CallSign) -> Map<CallSign, Outcome> {
   call = @call_by(name)
-  @hub.relay(name, call.id, call.last_frame + 1, @now).outcomes
+  @hub.relay(name, call.id, call.last_frame + 1, @now, RealTime.now()).outcomes
 }
 
 // Presses the key and sends a first frame.
@@ -187,8 +187,8 @@ test "after a split, a call carries on where its speaker pressed" {
 test "a gap in a call's numbers is a loss for those who scan it, even at the end" {
   var drill = drill_with([("ANN", [1]), ("BOB", [1]), ("CAT", [2])])
   drill.press("ANN", 1)
-  gap = drill.hub.relay("ANN", 1, 3, drill.now).loss
+  gap = drill.hub.relay("ANN", 1, 3, drill.now, RealTime.now()).loss
   expect gap?.frames == Frames { first: 1, last: 2 } and gap?.listeners == ["BOB"]
-  expect drill.hub.relay("ANN", 1, 4, drill.now).loss is none
+  expect drill.hub.relay("ANN", 1, 4, drill.now, RealTime.now()).loss is none
   expect drill.hub.release("ANN", 1, 5, drill.now)?.frames == Frames { first: 5, last: 5 }
 }

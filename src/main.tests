@@ -2,7 +2,9 @@
 import sim
 import tasks
 import time
-import server/scenarios { checkpoint, main_host, send_sigterm, udp_connect_to, wait, write_bytes }
+import server/scenarios {
+  checkpoint, main_host, move_clock, send_sigterm, udp_connect_to, wait, write_bytes,
+}
 
 with scenarios
 
@@ -776,6 +778,48 @@ test "of two ALLCLEARs at once, one closes the mayday, and a repeat sends no sec
     expect replies.sorted() == ["2 ERROR no-such-mayday\n", "2 OK\n"]
     expect askers.map(radio => radio.send("2 ALLCLEAR 1")) == replies
     expect bob.heard() == ["ALLCLEAR 1 1\n"] and ann.heard().is_empty()
+  })
+}
+
+// Returns the `wait_ms` of a line that's otherwise as expected.
+fn wait_in(line: Str, expected: Str) -> Int {
+  line.strip_prefix("{expected} wait_ms=")?.to_int() else panic("not {expected}: {line}")
+}
+
+test "a mayday is answered by the first ordinary frame that its caller is sent" {
+  with_hub(() => {
+    var ann = scanning("ANN", "3"), dan = log_in("DAN"), eve = log_in("EVE")
+    ann.open_mayday(3, call_id: 1)
+    expect ann.ask("PRESS 1") == "OK 2" and dan.ask("PRESS 3") == "OK 3"
+    expect dan.say(3, 1, "d") == "" and ann.heard().is_empty()
+    expect ann.debrief("ANN")
+      == ["listener=ANN speaker=DAN channel=3 call=3 kind=ordinary frames=1-1 missed=1 why=talking"]
+    expect eve.maydays() == ["OK end", "mayday=1 caller=ANN channel=3 answered=no"]
+
+    expect ann.ask("RELEASE 2 0") == "OK" and dan.say(3, 2, "d") == ""
+    expect ann.heard() == ["AUDIO 1 ordinary DAN 3 3 2 d"]
+    expect wait_in(eve.maydays()[1], "mayday=1 caller=ANN channel=3 answered=DAN") > 0
+
+    listed = eve.ask("MAYDAYS 0")
+    expect dan.ask("RELEASE 3 2") == "OK" and eve.ask("PRESS 3") == "OK 4"
+    expect eve.say(4, 1, "e") == "" and ann.heard() == ["AUDIO 2 ordinary EVE 3 4 1 e"]
+    expect eve.ask("MAYDAYS 0") == listed
+    ann.open_mayday(3, call_id: 5)
+    expect ann.ask("MAYDAYS 0") == listed
+  })
+}
+
+test "a mayday's wait includes a hold-up, and not a change of the date" {
+  with_hub(() => {
+    var ann = scanning("ANN", "3"), dan = log_in("DAN")
+    began = Clock.monotonic()
+    ann.open_mayday(3, call_id: 1)
+    main_host().pause(4s)
+    wait(5s)
+    move_clock(-1h)
+    expect dan.ask("PRESS 3") == "OK 2" and dan.say(2, 1, "d") == ""
+    waited = wait_in(dan.maydays()[1], "mayday=1 caller=ANN channel=3 answered=DAN")
+    expect 5000 <= waited <= (Clock.monotonic() - began).ms()
   })
 }
 

@@ -1,6 +1,8 @@
 // The maydays that are open. Each outlasts the call that opened it, and its caller's login.
 import ./call_signs { CallSign }
-import ./channels { Channel }
+import ./channels { Channel, Joins }
+import ./floors { Call }
+import ./scanners { Outcome }
 
 const max_per_channel = 32
 const maydays_per_page = 5
@@ -10,8 +12,16 @@ pub data RealTime { utc: Moment, monotonic: MonotonicTime }
 
 pub fn RealTime.now() -> RealTime { RealTime { utc: Clock.now(), monotonic: Clock.monotonic() } }
 
+pub data Answered { by: CallSign, wait: Duration }
+
 // It has the id of the call that opened it.
-pub data Mayday { id: Int, caller: CallSign, channel: Channel, opened: RealTime }
+pub data Mayday {
+  id: Int,
+  caller: CallSign,
+  channel: Channel,
+  opened: RealTime,
+  answered: Answered? = none,
+}
 
 pub type Maydays { pub readonly open: List<Mayday> = [] }
   claim every later in 0..@open.size {
@@ -30,6 +40,27 @@ pub fn Maydays.add(edit self, take mayday: Mayday) {
 fn Maydays.has_room_for(self, caller: CallSign, channel: Channel) -> Bool {
   not @open.any(mayday => mayday.channel == channel and mayday.caller == caller)
     and @open.count(mayday => mayday.channel == channel) < max_per_channel
+}
+
+// The call's latest frame answers the maydays on its channels whose callers are sent it.
+pub fn Maydays.record_answers(
+  edit self,
+  call: Call,
+  outcomes: Map<CallSign, Outcome>,
+  joins: Joins,
+  sent: RealTime,
+) {
+  if call.kind is :emergency { return }
+  for edit mayday in @open {
+    if joins.are_joined(mayday.channel, call.channel)
+        and mayday.answered is none
+        and outcomes.get(mayday.caller) is some(:heard(_)) {
+      mayday.answered = Answered {
+        by: call.speaker,
+        wait: sent.monotonic - mayday.opened.monotonic,
+      }
+    }
+  }
 }
 
 pub fn Maydays.with_id(self, id: Int) -> Mayday? { @open.first_where(mayday => mayday.id == id) }

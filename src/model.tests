@@ -39,10 +39,11 @@ fn Line.text(self, who: CallSign) -> Text {
 }
 
 // An open mayday, and the call that opened it.
-type Distress { talk: Talk, at: Moment }
+type Distress { talk: Talk, at: Moment, answer: Text? = none }
 
 fn Distress.text(self) -> Text {
-  "at={time.format_ms(@at)} mayday={@talk.id} caller={@talk.who} channel={@talk.channel} answered=no"
+  "at={time.format_ms(@at)} mayday={@talk.id} caller={@talk.who} channel={@talk.channel}"
+    + " answered={@answer else "no"}"
 }
 
 type Model {
@@ -178,6 +179,14 @@ fn why_of(reason: Reason) -> Text {
   }
 }
 
+fn Model.answer(edit self, who: CallSign, talk: Talk) {
+  for at, open in copy @maydays {
+    if open.talk.who == who and open.answer is none and @linked(open.talk.channel, talk.channel) {
+      @maydays[at].answer = "{talk.who} wait_ms={(Clock.now() - open.at).ms()}"
+    }
+  }
+}
+
 fn Model.frame(edit self, talk: Talk, number: u32, audio: Str) -> Map<CallSign, Outcome> {
   @lose(talk, number - 1)
   for edit each in @talks {
@@ -188,9 +197,12 @@ fn Model.frame(edit self, talk: Talk, number: u32, audio: Str) -> Map<CallSign, 
   for who in @listeners(talk) {
     outcome = @outcome(who, talk)
     match outcome {
-      :heard(turn) => @inboxes[who].push(
-        "AUDIO {turn} {talk.kind.name} {talk.who} {talk.channel} {talk.id} {number} {audio}"
-      )
+      :heard(turn) => {
+        @inboxes[who].push(
+          "AUDIO {turn} {talk.kind.name} {talk.who} {talk.channel} {talk.id} {number} {audio}"
+        )
+        if talk.kind is :ordinary { @answer(who, talk) }
+      }
       :missed(reason) => @miss(who, talk, why_of(reason), number, number)
     }
 
@@ -287,10 +299,12 @@ fn any_gap() -> u32 {
 fn Pair.frame(edit self, talk: Talk) {
   number = talk.frame + any_gap() + 1
   audio: Text = "words {Sim.below(1000)}"
-  for _ in 0..2 { @brigade.send(talk.who, "FRAME {talk.id} {number} {audio}") }
-  relay = @hub.relay(talk.who, talk.id, number, @now())
+  datagram: Text = "FRAME {talk.id} {number} {audio}"
+  @brigade.send(talk.who, datagram)
+  relay = @hub.relay(talk.who, talk.id, number, @now(), RealTime.now())
   expect relay.outcomes == @model.frame(talk, number, audio)
-  expect @hub.relay(talk.who, talk.id, number, @now()) fails :not_new
+  @brigade.send(talk.who, datagram)
+  expect @hub.relay(talk.who, talk.id, number, @now(), RealTime.now()) fails :not_new
 }
 
 // A speaker may give a last frame that never arrived, or one before the last that did.

@@ -171,8 +171,13 @@ fn reason_text(reason: Reason) -> Text {
 }
 
 fn mayday_line(mayday: Mayday) -> Text {
+  answered: Text = match mayday.answered {
+    some(answer) => "{answer.by} wait_ms={answer.wait.ms()}"
+    none => "no"
+  }
+
   "at={time.format_ms(mayday.opened.utc)} mayday={mayday.id} caller={mayday.caller}"
-    + " channel={mayday.channel} answered=no\n"
+    + " channel={mayday.channel} answered={answered}\n"
 }
 
 pub fn audio_datagram(turn: Int, call: Call, frame: Frame) -> List<u8> {

@@ -1,3 +1,5 @@
+import ./maydays { Answered, RealTime }
+
 test "the longest replies fit in a datagram" {
   name: CallSign = "W".repeat(20)
   most = Int.max_value()
@@ -12,6 +14,11 @@ test "the longest replies fit in a datagram" {
   page = Page { lines: List.filled(5, (subject, tally)), next: 250_000, is_complete: false }
   expect answer_text(most, :page(page)).size <= max_datagram_size
   expect answer_text(most, :joined(List.filled(255, 255))).size <= max_datagram_size
+
+  answered = Answered { by: name, wait: Duration.from_ms(most) }
+  mayday = Mayday { id: most, caller: name, channel: 255, opened: RealTime.now(), answered }
+  listed = MaydayPage { maydays: List.filled(5, mayday), next: most }
+  expect answer_text(most, :maydays(listed)).size <= max_datagram_size
 
   call = Call {
     id: most,

@@ -13,6 +13,7 @@ import ./fairness { is_due, is_fair }
 import ./floors { Call, Cause, Floors }
 import ./hub { AllClear, Cut, Hub, Relay, is_listener, keeps_turns, reports_cuts }
 import ./instructors { was_matched }
+import ./maydays { RealTime }
 import ./protocol { Command, Frame, Message }
 import ./refusals { Refusal }
 import ./scanners { Reason, Scanner, has_heard }
@@ -160,14 +161,15 @@ fn Server.relay(
     every datagram in result { datagram.to != sender }
   }
 
-  relay = @hub.relay(speaker, frame.call_id, frame.number, now) catch refusal {
+  real_time = RealTime.now()
+  relay = @hub.relay(speaker, frame.call_id, frame.number, now, real_time) catch refusal {
     return match refusal {
       :no_such_call => [call_is_over(sender, frame)]
       :not_new => []
     }
   }
 
-  @debrief.record_relay(relay, Clock.now())
+  @debrief.record_relay(relay, real_time.utc)
   audio_for(@sessions, relay, frame)
 }
 
