@@ -2,8 +2,8 @@
 
 A UDP hub for rehearsing radio discipline. Each channel has one speaker at a time, and each listener
 scans several channels in their own order and hears one call at a time. Instructors can join
-channels and stop calls, and a debrief lists what each listener missed and why. Everything is kept
-in memory.
+channels and stop calls, and a debrief lists what each listener missed and why. A mayday gives its
+channel priority until an instructor's all-clear. Everything is kept in memory.
 
 ## Running it
 
@@ -37,6 +37,9 @@ ask 4 "$bob 3 DEBRIEF BOB 0"            # 3 OK end complete, and a line for lost
    lower one. A channel is busy from a call's first frame.
 4. When a call ends, its speaker and whoever was hearing it linger on its channel for 2 seconds. That
    holds off lower channels, but not higher ones or emergencies.
+5. A channel is *raised* while it, or one joined to it, has an open mayday. For 3 and 4, a listener's
+   raised channels are higher than all their others, and their own order holds within each group. A
+   raised channel with no call or linger holds nothing off. No channel is added to anyone's list.
 
 Joined channels act as one, which ranks as the highest of them in a listener's list.
 
@@ -95,9 +98,10 @@ listener, call and reason, with the time of its first miss in UTC:
 
 | `why` | The listener missed them because |
 |-|-|
-| `priority` | they were hearing a channel that's higher in their list |
+| `priority` | they were hearing a channel that's higher in their list, and both or neither were raised |
+| `mayday` | they were hearing an ordinary call on a raised channel, and this channel wasn't raised |
 | `emergency` | they were hearing an emergency |
-| `lingering` | they were waiting for a reply on a higher channel |
+| `lingering` | they were waiting for a reply on a channel that ranks higher, by their list or by being raised |
 | `talking` | they were holding their own talk key |
 | `lost` | the frames never reached the hub, or came too late |
 

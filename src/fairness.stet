@@ -2,6 +2,7 @@
 import ./call_signs { CallSign }
 import ./channels { Channel, Joins }
 import ./floors { Call, Floors }
+import ./maydays { Raised }
 import ./scanners { Outcome, Scanner }
 
 // Where a call first comes in a scan list, or the list's size if it isn't there.
@@ -13,13 +14,20 @@ pub spec fn scans(channels: [Channel], joins: Joins, call: Call) -> Bool {
   rank(channels, joins, call) < channels.size
 }
 
-// An emergency outranks ordinary traffic, and otherwise the listener's own order decides.
-pub spec fn outranks(channels: [Channel], joins: Joins, a: Call, b: Call) -> Bool {
-  if a.kind == b.kind {
-    rank(channels, joins, a) < rank(channels, joins, b)
-  } else {
-    a.kind is :emergency
+pub spec fn is_raised(raised: Raised, joins: Joins, channel: Channel) -> Bool {
+  raised.has(joins.net_of(channel))
+}
+
+// Emergencies come first, and then ordinary calls on raised channels. Otherwise the listener's own
+// order decides.
+pub spec fn outranks(channels: [Channel], joins: Joins, raised: Raised, a: Call, b: Call) -> Bool {
+  if a.kind != b.kind { return a.kind is :emergency }
+  if a.kind is :ordinary
+      and is_raised(raised, joins, a.channel) != is_raised(raised, joins, b.channel) {
+    return is_raised(raised, joins, a.channel)
   }
+
+  rank(channels, joins, a) < rank(channels, joins, b)
 }
 
 // Whether this is someone else's call, which has begun, on a channel in the scan list.
@@ -32,9 +40,19 @@ spec fn waits_on(scanner: Scanner, joins: Joins, channel: Channel, now: Monotoni
   scanner.focus is :lingering(held, until) and now < until and joins.are_joined(held, channel)
 }
 
-// The channels that come before the call's in the listener's list.
-spec fn above(scanner: Scanner, joins: Joins, call: Call) -> [Channel] {
-  scanner.channels[..rank(scanner.channels, joins, call)]
+// Whether the listener scans this channel, and it ranks above an ordinary call's.
+spec fn is_above(
+  scanner: Scanner,
+  joins: Joins,
+  raised: Raised,
+  channel: Channel,
+  call: Call,
+) -> Bool {
+  if is_raised(raised, joins, channel) == is_raised(raised, joins, call.channel) {
+    scanner.channels[..rank(scanner.channels, joins, call)].has(channel)
+  } else {
+    is_raised(raised, joins, channel) and scanner.channels.has(channel)
+  }
 }
 
 // Whether nothing keeps the listener from this call. It outranks all the others, and if it's
@@ -43,17 +61,20 @@ pub spec fn is_due(
   scanner: Scanner,
   name: CallSign,
   floors: Floors,
+  raised: Raised,
   call: Call,
   now: MonotonicTime,
 ) -> Bool {
   (every _, other in floors.calls {
     if other.speaker != call.speaker and competes(scanner.channels, name, floors.joins, other) {
-      outranks(scanner.channels, floors.joins, call, other)
+      outranks(scanner.channels, floors.joins, raised, call, other)
     }
   })
     and if call.kind is :ordinary {
-      floors.call_by(name) is none and every channel in above(scanner, floors.joins, call) {
-        not waits_on(scanner, floors.joins, channel, now)
+      floors.call_by(name) is none and every channel in scanner.channels {
+        if waits_on(scanner, floors.joins, channel, now) {
+          not is_above(scanner, floors.joins, raised, channel, call)
+        }
       }
     } else {
       true
@@ -66,20 +87,32 @@ pub spec fn is_fair(
   scanner: Scanner,
   name: CallSign,
   floors: Floors,
+  raised: Raised,
   call: Call,
   now: MonotonicTime,
 ) -> Bool {
   match outcome {
-    :heard(_) => is_due(scanner, name, floors, call, now)
+    :heard(_) => is_due(scanner, name, floors, raised, call, now)
     :missed(:outranked(by, on, kind)) => floors.call_on(on) is some(other)
       and other.speaker == by
       and other.channel == on
       and other.kind == kind
       and competes(scanner.channels, name, floors.joins, other)
-      and outranks(scanner.channels, floors.joins, other, call)
+      and outranks(scanner.channels, floors.joins, raised, other, call)
+      and if kind is :ordinary {
+        is_raised(raised, floors.joins, on) == is_raised(raised, floors.joins, call.channel)
+      }
+    :missed(:mayday(by, on)) => floors.call_on(on) is some(other)
+      and other.speaker == by
+      and other.channel == on
+      and other.kind is :ordinary
+      and call.kind is :ordinary
+      and competes(scanner.channels, name, floors.joins, other)
+      and is_raised(raised, floors.joins, on)
+      and not is_raised(raised, floors.joins, call.channel)
     :missed(:talking) => call.kind is :ordinary and floors.call_by(name) is not none
     :missed(:lingering(on)) => call.kind is :ordinary
-      and above(scanner, floors.joins, call).has(on)
+      and is_above(scanner, floors.joins, raised, on, call)
       and waits_on(scanner, floors.joins, on, now)
     :missed(:lost | :cut(_)) => false
   }
@@ -90,13 +123,14 @@ pub proof fn due_calls_are_heard(
   scanner: Scanner,
   name: CallSign,
   floors: Floors,
+  raised: Raised,
   call: Call,
   now: MonotonicTime,
   outcome: Outcome,
 ) {
-  require floors.has(call), is_fair(outcome, scanner, name, floors, call, now)
+  require floors.has(call), is_fair(outcome, scanner, name, floors, raised, call, now)
 
-  claim (outcome is :heard(_)) == is_due(scanner, name, floors, call, now)
+  claim (outcome is :heard(_)) == is_due(scanner, name, floors, raised, call, now)
 }
 
 // With the same calls on the air, a listener who is given one speaker can't be given another. So
@@ -106,6 +140,7 @@ pub proof fn calls_are_never_mixed(
   later: Scanner,
   name: CallSign,
   floors: Floors,
+  raised: Raised,
   a: Call,
   b: Call,
   now: MonotonicTime,
@@ -116,8 +151,8 @@ pub proof fn calls_are_never_mixed(
   require later.channels == scanner.channels
   require floors.has(a), competes(scanner.channels, name, floors.joins, a)
   require floors.has(b), competes(scanner.channels, name, floors.joins, b)
-  require is_fair(:heard(turn), scanner, name, floors, a, now),
-    is_fair(other, later, name, floors, b, then)
+  require is_fair(:heard(turn), scanner, name, floors, raised, a, now),
+    is_fair(other, later, name, floors, raised, b, then)
 
   claim a == b or other is :missed(_)
 }
@@ -128,6 +163,7 @@ pub proof fn emergencies_take_over(
   scanner: Scanner,
   name: CallSign,
   floors: Floors,
+  raised: Raised,
   emergency: Call,
   call: Call,
   now: MonotonicTime,
@@ -135,7 +171,7 @@ pub proof fn emergencies_take_over(
 ) {
   require emergency.kind is :emergency
   require floors.has(emergency), competes(scanner.channels, name, floors.joins, emergency)
-  require floors.has(call), is_fair(outcome, scanner, name, floors, call, now)
+  require floors.has(call), is_fair(outcome, scanner, name, floors, raised, call, now)
 
   claim if call.kind is :emergency {
     outcome is :heard(_) | :missed(:outranked(_, _, :emergency))

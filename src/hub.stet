@@ -8,7 +8,7 @@ import ./endings {
 }
 import ./fairness { is_fair, lingers_fairly, scans, was_in }
 import ./floors { Call, Cause, Floors, Kind }
-import ./maydays { Mayday, Maydays, RealTime }
+import ./maydays { Mayday, Maydays, Raised, RealTime }
 import ./refusals { Refusal }
 import ./scanners { Given, Outcome, ScanList, Scanner, has_heard }
 
@@ -16,6 +16,8 @@ pub type Hub {
   pub readonly scanners: Map<CallSign, Scanner> = Map(),
   pub readonly floors: Floors = Floors.new(),
   pub readonly maydays: Maydays = Maydays.new(),
+  // This follows from the maydays and the joins. It's kept because every frame needs it.
+  pub readonly raised: Raised = Set(),
   // The highest turn of anyone who has left. Every login carries on from it, so an address's turns
   // never go back, and the hub needn't remember each address that it has ever seen.
   pub readonly login_turn: Size = 0,
@@ -154,6 +156,7 @@ pub fn Hub.press(
   call_id = @floors.grant(speaker, channel, kind, now)
   if kind is :emergency {
     @maydays.add(Mayday { id: call_id, caller: speaker, channel, opened: real_time })
+    @raised.add(@floors.joins.net_of(channel))  // If none opened, the channel already had one.
   }
 
   Grant { call_id, cuts }
@@ -241,7 +244,7 @@ pub fn Hub.relay(
 
   claim if succeeds {
     every name, outcome in result.outcomes {
-      is_fair(outcome, (old @scanners)[name], name, @floors, result.call, now)
+      is_fair(outcome, (old @scanners)[name], name, @floors, @raised, result.call, now)
     }
   }
 
@@ -262,7 +265,7 @@ pub fn Hub.relay(
   if number <= before.last_frame { fail :not_new }
   loss = @loss(before, number - 1)
   call = @floors.record_frame(before.channel, number, now)
-  outcomes = outcomes_for(@scanners, @floors, call, now)
+  outcomes = outcomes_for(@scanners, @floors, @raised, call, now)
   tune_in(edit @scanners, outcomes, call)
   @maydays.record_answers(call, outcomes, @floors.joins, real_time)
   Relay { call, outcomes, loss }
@@ -271,6 +274,7 @@ pub fn Hub.relay(
 fn outcomes_for(
   scanners: Map<CallSign, Scanner>,
   floors: Floors,
+  raised: Raised,
   call: Call,
   now: MonotonicTime,
 ) -> Map<CallSign, Outcome> {
@@ -284,14 +288,14 @@ fn outcomes_for(
 
   claim every name, outcome in result {
     scanners.get(name) is some(scanner)
-      and is_fair(outcome, scanner, name, floors, call, now)
+      and is_fair(outcome, scanner, name, floors, raised, call, now)
       and if outcome is :heard(turn) { turn == scanner.turn_for(call.id) }
   }
 
   var outcomes = Map<CallSign, Outcome>()
   for name, scanner in scanners {
     if scanner.wants(name, floors, call) {
-      outcomes[name] = scanner.outcome(name, floors, call, now)
+      outcomes[name] = scanner.outcome(name, floors, raised, call, now)
     }
   }
 
@@ -377,6 +381,7 @@ pub fn Hub.all_clear(edit self, id: Int) -> AllClear fails Refusal {
   }
 
   @maydays.close(id)
+  @raised = @maydays.raised(@floors.joins)
   AllClear { mayday, listeners: @listeners_on(mayday.channel) }
 }
 
@@ -415,6 +420,7 @@ pub fn Hub.join(edit self, a: Channel, b: Channel, now: MonotonicTime) -> List<C
   }
 
   @floors.join(a, b)
+  @raised = @maydays.raised(@floors.joins)
   cuts
 }
 
@@ -437,6 +443,7 @@ pub fn Hub.split(edit self, channel: Channel) {
   }
 
   @floors.split(channel)
+  @raised = @maydays.raised(@floors.joins)
 }
 
 pub fn Hub.joined_with(self, channel: Channel) -> List<Channel> {

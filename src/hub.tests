@@ -100,6 +100,8 @@ test "an emergency on the lowest channel takes over at its first frame" {
   expect drill.say("BOB")["CAT"] == :heard(2)
   expect drill.say("ANN")["CAT"] == :missed(:outranked("BOB", 3, :emergency))
   drill.release("BOB")
+  expect drill.say("ANN")["CAT"] == :missed(:lingering(3))
+  drill.now += 2s
   expect drill.say("ANN")["CAT"] == :heard(3)
 }
 
@@ -122,6 +124,32 @@ test "a listener's own order decides between two emergencies" {
   outcomes = drill.start("BOB", 2, :emergency)
   expect outcomes["CAT"] == :missed(:outranked("ANN", 1, :emergency))
   expect outcomes["DAN"] == :heard(2)
+}
+
+test "an emergency on a raised channel doesn't outrank one that opened no mayday" {
+  crews: List<CallSign> = List.filled_by(32, i => "R{i}")
+  var drill = drill_with([("ANN", []), ("BOB", []), ("CAT", [1, 2])])
+  for name in crews {
+    drill.hub.enter(name)
+    drill.press(name, 1, :emergency)
+    drill.release(name)
+  }
+
+  expect drill.start("ANN", 1, :emergency)["CAT"] == :heard(1)
+  for id in 1..=32 { _ = drill.hub.all_clear(id) }
+  expect drill.hub.maydays.open.is_empty()
+  expect drill.start("BOB", 2, :emergency)["CAT"] == :missed(:outranked("ANN", 1, :emergency))
+}
+
+test "after an all-clear, a linger goes on, and only holds off lower channels" {
+  var drill = drill_with([("ANN", []), ("BOB", []), ("CAT", [1, 2, 3]), ("DAN", [])])
+  _ = drill.start("ANN", 2, :emergency)
+  drill.release("ANN")
+  expect drill.start("BOB", 1)["CAT"] == :missed(:lingering(2))
+  drill.release("BOB")
+  _ = drill.hub.all_clear(1)
+  expect drill.start("DAN", 3)["CAT"] == :missed(:lingering(2))
+  expect drill.start("BOB", 1)["CAT"] == :heard(2)
 }
 
 test "a speaker can go straight from an ordinary call to an emergency" {

@@ -575,11 +575,12 @@ test "an instructor stops a stuck emergency, and the drill goes on" {
     expect boss.ask("STOP 1") == "OK" and ann.heard() == ["CUT 1 stopped\n"]
     expect cat.say(2, 11, "c") == "" and ann.say(1, 11, "a") == "CUT 1 ended\n"
     expect ann.ask("RELEASE 1 11") == "ERROR not-talking"
-    expect bob.heard() == ["AUDIO 2 ordinary CAT 1 2 11 c"]
+    expect bob.heard().is_empty()
     of_cat = "listener=BOB speaker=CAT channel=1 call=2 kind=ordinary"
     expect bob.debrief("BOB") == [
       "{of_cat} frames=1-10 missed=10 why=emergency by=ANN on=2",
       "listener=BOB speaker=ANN channel=2 call=1 kind=emergency after=10 why=cut cause=stopped",
+      "{of_cat} frames=11-11 missed=1 why=lingering on=2",
     ]
     expect bob.ask("EMERGENCY 2") == "OK 3" and ann.ask("PRESS 3") == "OK 4"
   })
@@ -820,6 +821,129 @@ test "a mayday's wait includes a hold-up, and not a change of the date" {
     expect dan.ask("PRESS 3") == "OK 2" and dan.say(2, 1, "d") == ""
     waited = wait_in(dan.maydays()[1], "mayday=1 caller=ANN channel=3 answered=DAN")
     expect 5000 <= waited <= (Clock.monotonic() - began).ms()
+  })
+}
+
+test "a mayday's answer is heard over a higher channel, until the all-clear" {
+  with_hub(() => {
+    var ann = scanning("ANN", "1 3"), bob = scanning("BOB", "1 3")
+    var boss = instructor("BOSS"), cat = log_in("CAT"), dan = log_in("DAN")
+    expect cat.ask("PRESS 1") == "OK 1" and cat.say(1, 1, "c") == ""
+    began = Clock.monotonic()
+    expect ann.heard() == ["AUDIO 1 ordinary CAT 1 1 1 c"] and ann.ask("EMERGENCY 3") == "OK 2"
+    expect ann.say(2, 1, "a") == "" and ann.ask("RELEASE 2 1") == "OK"
+    expect bob.heard() == ["AUDIO 1 ordinary CAT 1 1 1 c", "AUDIO 2 emergency ANN 3 2 1 a"]
+    expect bob.maydays() == ["OK end", "mayday=2 caller=ANN channel=3 answered=no"]
+
+    cat.say_all(1, [2])
+    wait(2.5s)
+    expect cat.say(1, 3, "c") == "" and dan.ask("PRESS 3") == "OK 3"
+    expect dan.say(3, 1, "d") + cat.say(1, 4, "c") == ""
+    waited = wait_in(boss.maydays()[1], "mayday=2 caller=ANN channel=3 answered=DAN")
+    expect 2500 <= waited <= (Clock.monotonic() - began).ms()
+
+    expect boss.ask("ALLCLEAR 2") == "OK" and dan.say(3, 2, "d") + cat.say(1, 5, "c") == ""
+    for (radio, turn) in [(ann, 1), (bob, 3)] {
+      expect radio.heard() == [
+        "AUDIO {turn} ordinary CAT 1 1 3 c",
+        "AUDIO {turn + 1} ordinary DAN 3 3 1 d",
+        "ALLCLEAR 2 3\n",
+        "AUDIO {turn + 2} ordinary CAT 1 1 5 c",
+      ]
+    }
+
+    expect [boss, cat, dan].all(radio => radio.heard().is_empty())
+    for name in ["ANN", "BOB"] {
+      of_cat = "listener={name} speaker=CAT channel=1 call=1 kind=ordinary"
+      of_dan = "listener={name} speaker=DAN channel=3 call=3 kind=ordinary"
+      expect boss.debrief(name) == [
+        "{of_cat} frames=2-2 missed=1 why=lingering on=3",
+        "{of_cat} frames=4-4 missed=1 why=mayday by=DAN on=3",
+        "{of_dan} frames=2-2 missed=1 why=priority by=CAT on=1",
+      ]
+    }
+
+    expect bob.maydays() == ["OK end"]
+  })
+}
+
+test "a listener's own order holds between raised channels, and an emergency comes first" {
+  with_hub(() => {
+    var boss = instructor("BOSS"), ann = log_in("ANN"), bob = scanning("BOB", "1 2 3 4")
+    var cat = log_in("CAT"), dan = log_in("DAN"), eve = log_in("EVE")
+    ann.open_mayday(3, call_id: 1)
+    cat.open_mayday(2, call_id: 2)
+    expect dan.ask("PRESS 3") == "OK 3" and eve.ask("PRESS 2") == "OK 4"
+    expect dan.say(3, 1, "d") + eve.say(4, 1, "e") + dan.say(3, 2, "d") == ""
+    expect boss.ask("EMERGENCY 4") == "OK 5" and boss.say(5, 1, "b") + eve.say(4, 2, "e") == ""
+    expect bob.heard() == [
+      "AUDIO 1 ordinary DAN 3 3 1 d",
+      "AUDIO 2 ordinary EVE 2 4 1 e",
+      "AUDIO 3 emergency BOSS 4 5 1 b",
+    ]
+    missed = "kind=ordinary frames=2-2 missed=1"
+    expect bob.debrief("BOB") == [
+      "listener=BOB speaker=DAN channel=3 call=3 {missed} why=priority by=EVE on=2",
+      "listener=BOB speaker=EVE channel=2 call=4 {missed} why=emergency by=BOSS on=4",
+    ]
+    expect bob.maydays() == [
+      "OK end",
+      "mayday=1 caller=ANN channel=3 answered=no",
+      "mayday=2 caller=CAT channel=2 answered=no",
+      "mayday=5 caller=BOSS channel=4 answered=no",
+    ]
+  })
+}
+
+test "a join raises a channel, and a split lowers it, at once" {
+  with_hub(() => {
+    var boss = instructor("BOSS"), ann = log_in("ANN"), bob = scanning("BOB", "1 2")
+    var cat = log_in("CAT"), dan = log_in("DAN")
+    eve = scanning("EVE", "2 3")
+    ann.open_mayday(3, call_id: 1)
+    expect cat.ask("PRESS 1") == "OK 2" and dan.ask("PRESS 2") == "OK 3"
+    expect cat.say(2, 1, "c") + dan.say(3, 1, "d") == ""
+    expect boss.ask("JOIN 2 3") == "OK" and dan.say(3, 2, "d") + cat.say(2, 2, "c") == ""
+    expect boss.ask("SPLIT 3") == "OK" and cat.say(2, 3, "c") == ""
+    expect boss.ask("JOIN 2 3") == "OK" and boss.ask("ALLCLEAR 1") == "OK"
+    expect bob.heard() == [
+      "AUDIO 1 ordinary CAT 1 2 1 c",
+      "AUDIO 2 ordinary DAN 2 3 2 d",
+      "AUDIO 3 ordinary CAT 1 2 3 c",
+      "ALLCLEAR 1 3\n",
+    ]
+    expect eve.heard()
+      == ["AUDIO 1 ordinary DAN 2 3 1 d", "AUDIO 1 ordinary DAN 2 3 2 d", "ALLCLEAR 1 3\n"]
+    expect [boss, ann, cat, dan].all(radio => radio.heard().is_empty())
+    of_cat = "listener=BOB speaker=CAT channel=1 call=2 kind=ordinary"
+    of_dan = "listener=BOB speaker=DAN channel=2 call=3 kind=ordinary"
+    expect bob.debrief("BOB") == [
+      "{of_dan} frames=1-1 missed=1 why=priority by=CAT on=1",
+      "{of_cat} frames=2-2 missed=1 why=mayday by=DAN on=2",
+    ]
+  })
+}
+
+test "neither an emergency nor its own caller answers a mayday, and each keeps its channel raised" {
+  with_hub(() => {
+    var ann = scanning("ANN", "3"), bob = scanning("BOB", "1 3"), cat = scanning("CAT", "3")
+    var boss = instructor("BOSS"), dan = log_in("DAN")
+    expect ann.ask("EMERGENCY 3") == "OK 1" and ann.say(1, 1, "a") == ""
+    expect ann.ask("RELEASE 1 1") == "OK" and cat.heard() == ["AUDIO 1 emergency ANN 3 1 1 a"]
+    expect cat.ask("EMERGENCY 3") == "OK 2" and cat.say(2, 1, "c") == ""
+    expect cat.ask("RELEASE 2 1") == "OK" and ann.heard() == ["AUDIO 1 emergency CAT 3 2 1 c"]
+    of_ann = "mayday=1 caller=ANN channel=3 answered=no"
+    expect boss.maydays() == ["OK end", of_ann, "mayday=2 caller=CAT channel=3 answered=no"]
+
+    expect ann.ask("PRESS 3") == "OK 3" and ann.say(3, 1, "a") == ""
+    listed = boss.maydays()
+    expect listed[1] == of_ann
+    expect wait_in(listed[2], "mayday=2 caller=CAT channel=3 answered=ANN") > 0
+
+    expect boss.ask("ALLCLEAR 2") == "OK" and dan.ask("PRESS 1") == "OK 4"
+    expect dan.say(4, 1, "d") == "" and bob.heard().last() == "ALLCLEAR 2 3\n"
+    of_dan = "listener=BOB speaker=DAN channel=1 call=4 kind=ordinary"
+    expect bob.debrief("BOB") == ["{of_dan} frames=1-1 missed=1 why=mayday by=ANN on=3"]
   })
 }
 

@@ -1,6 +1,6 @@
 // The maydays that are open. Each outlasts the call that opened it, and its caller's login.
 import ./call_signs { CallSign }
-import ./channels { Channel, Joins }
+import ./channels { Channel, Joins, Net }
 import ./floors { Call }
 import ./scanners { Outcome }
 
@@ -40,6 +40,15 @@ pub fn Maydays.add(edit self, take mayday: Mayday) {
 fn Maydays.has_room_for(self, caller: CallSign, channel: Channel) -> Bool {
   not @open.any(mayday => mayday.channel == channel and mayday.caller == caller)
     and @open.count(mayday => mayday.channel == channel) < max_per_channel
+}
+
+// The nets that have an open mayday.
+pub type Raised = Set<Net>
+
+pub fn Maydays.raised(self, joins: Joins) -> Raised {
+  var nets = Set<Net>()
+  for mayday in @open { nets.add(joins.net_of(mayday.channel)) }
+  nets
 }
 
 // The call's latest frame answers the maydays on its channels whose callers are sent it.

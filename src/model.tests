@@ -140,21 +140,45 @@ fn Model.join(edit self, a: Channel, b: Channel) -> List<Int> fails Refusal {
   ended
 }
 
+fn Model.is_raised(self, channel: Channel) -> Bool {
+  @maydays.any(open => @linked(open.talk.channel, channel))
+}
+
+// Where a channel comes for ordinary traffic, once the raised ones have moved to the top.
+fn Model.ordinary_rank(self, who: CallSign, channel: Channel) -> Int? {
+  reordered = @people[who].scans.sorted_by(scanned => not @is_raised(scanned))
+  reordered.find_where(scanned => @linked(scanned, channel))
+}
+
+fn Model.talk_rank(self, who: CallSign, talk: Talk) -> Int {
+  rank = if talk.kind is :emergency {
+    @rank(who, talk.channel)
+  } else {
+    @ordinary_rank(who, talk.channel)
+  }
+
+  rank else panic("the call is scanned")
+}
+
 fn Model.outcome(edit self, who: CallSign, talk: Talk) -> Outcome {
   audible = @talks.filter(other => other.frame > 0 and other.who != who)
   best = audible
       .filter(other => @rank(who, other.channel) is not none)
-      .min_by(other => (other.kind is :ordinary, @rank(who, other.channel) else panic("scanned")))
+      .min_by(other => (other.kind is :ordinary, @talk_rank(who, other)))
     else panic("this call is scanned")
   if best.kind is :ordinary {
     if @talk_by(who) is not none { return :missed(:talking) }
     if @people[who].linger is some((channel, until))
         and @ms < until
         and @rank(who, channel) is some(rank)
-        and @rank(who, best.channel) is some(best_rank)
-        and rank < best_rank {
+        and @ordinary_rank(who, channel) is some(linger_rank)
+        and linger_rank < @talk_rank(who, best) {
       return :missed(:lingering(@people[who].scans[rank]))
     }
+  }
+
+  if best.kind is :ordinary and @is_raised(best.channel) and not @is_raised(talk.channel) {
+    return :missed(:mayday(best.who, best.channel))
   }
 
   if best.id != talk.id {
@@ -175,6 +199,7 @@ fn why_of(reason: Reason) -> Text {
     :lingering(on) => "lingering on={on}"
     :outranked(by, on, :ordinary) => "priority by={by} on={on}"
     :outranked(by, on, :emergency) => "emergency by={by} on={on}"
+    :mayday(by, on) => "mayday by={by} on={on}"
     :lost | :cut(_) => panic("the model gives neither for a frame that arrived")
   }
 }

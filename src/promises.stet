@@ -93,7 +93,7 @@ spec fn relays(
     and (every datagram in sent {
       name_at(after.sessions, datagram.to) is some(name)
         and is_listener(hub, name, call)
-        and is_due(hub.scanners[name], name, after.hub.floors, call, now)
+        and is_due(hub.scanners[name], name, after.hub.floors, hub.raised, call, now)
         and after.hub.scanners.get(name) is some(scanner)
         and has_heard(hub.scanners[name], scanner, call)
         and datagram.bytes == protocol.audio_datagram(scanner.turn, call, frame)
@@ -101,8 +101,15 @@ spec fn relays(
     and every peer, session in after.sessions.by_peer {
       if session.login?.call_sign is some(name) and is_listener(hub, name, call) {
         is_sent_to(sent, peer) or any reason: Reason {
-          is_fair(:missed(reason), hub.scanners[name], name, after.hub.floors, call, now)
-            and counts_miss(debrief, after.debrief, name, call, reason, frame.number, frame.number)
+          is_fair(
+            :missed(reason),
+            hub.scanners[name],
+            name,
+            after.hub.floors,
+            hub.raised,
+            call,
+            now,
+          ) and counts_miss(debrief, after.debrief, name, call, reason, frame.number, frame.number)
         }
       }
     }

@@ -3,6 +3,7 @@ import ./call_signs { CallSign }
 import ./channels { Channel }
 import ./fairness { is_fair, scans }
 import ./floors { Call, Cause, Floors, Kind }
+import ./maydays { Raised }
 
 const max_scanned = 32
 const linger_time = 2s
@@ -55,6 +56,8 @@ pub type Reason =
   | lost
   | talking
   | outranked(by: CallSign, on: Channel, Kind)
+  // They were hearing an ordinary call on a raised channel, and this frame's wasn't raised.
+  | mayday(by: CallSign, on: Channel)
   | lingering(on: Channel)
   | cut(Cause)
 
@@ -67,15 +70,26 @@ pub fn Scanner.scan(edit self, take channels: ScanList) { @channels = channels }
 
 // Returns the one channel that the listener is tuned to, if any. It doesn't depend on whose frame
 // has just arrived, which is what keeps two calls from being mixed.
-fn Scanner.tuned_channel(self, name: CallSign, floors: Floors, now: MonotonicTime) -> Channel? {
+fn Scanner.tuned_channel(
+  self,
+  name: CallSign,
+  floors: Floors,
+  raised: Raised,
+  now: MonotonicTime,
+) -> Channel? {
   if @channels.first_where(channel => has_emergency(floors, channel, name)) is some(channel) {
     return channel
   }
 
   if floors.call_by(name) is not none { return none }
-  @channels.first_where(
-    channel => floors.on_air(channel) is not none or @lingers_on(floors, channel, now)
+  first_raised = @channels.first_where(
+    channel => raised.has(floors.joins.net_of(channel)) and @stops_at(floors, channel, now)
   )
+  first_raised else @channels.first_where(channel => @stops_at(floors, channel, now))
+}
+
+fn Scanner.stops_at(self, floors: Floors, channel: Channel, now: MonotonicTime) -> Bool {
+  floors.on_air(channel) is not none or @lingers_on(floors, channel, now)
 }
 
 fn has_emergency(floors: Floors, channel: Channel, listener: CallSign) -> Bool {
@@ -103,16 +117,23 @@ pub fn Scanner.outcome(
   self,
   name: CallSign,
   floors: Floors,
+  raised: Raised,
   call: Call,
   now: MonotonicTime,
 ) -> Outcome {
   proved require floors.on_air(call.channel) == call, name != call.speaker
   proved require scans(@channels, floors.joins, call)
-  claim is_fair(result, self, name, floors, call, now)
+  claim is_fair(result, self, name, floors, raised, call, now)
 
-  tuned = @tuned_channel(name, floors, now) else return :missed(:talking)
+  tuned = @tuned_channel(name, floors, raised, now) else return :missed(:talking)
   if floors.joins.are_joined(tuned, call.channel) { return :heard(@turn_for(call.id)) }
   other = floors.on_air(tuned) else return :missed(:lingering(tuned))
+  if other.kind is :ordinary
+      and raised.has(floors.joins.net_of(tuned))
+      and not raised.has(floors.joins.net_of(call.channel)) {
+    return :missed(:mayday(other.speaker, other.channel))
+  }
+
   :missed(:outranked(other.speaker, other.channel, other.kind))
 }
 

@@ -75,6 +75,8 @@ test "a listener gets every frame of a long call, through hundreds of turns" {
       brigade.send("EVE", "FRAME {call} 1 e")
       expect brigade.received("BOB") == ["AUDIO {turn + 1} emergency EVE 2 {call} 1 e"]
       expect brigade.ask("EVE", "RELEASE {call} 1") == "OK" and brigade.ask("BOB", "PING") == "OK"
+      expect brigade.ask("EVE", "ALLCLEAR {call}") == "OK"
+      expect brigade.received("BOB") == ["ALLCLEAR {call} 2\n"]
       turn += 2
     }
 
