@@ -1,5 +1,5 @@
 // Runs the built hub on real sockets at its largest sizes: every place taken, the longest scan
-// lists, the largest frames and a full debrief.
+// lists, the largest frames, a full debrief and all the maydays that it holds.
 import exec
 import net
 import random
@@ -11,6 +11,8 @@ const radio_count = 256
 const channel_count = 32
 const rounds = 250
 const debrief_lines = 250_000
+const maydays_per_channel = 32
+const mayday_count = 255 * maydays_per_channel
 
 // One address only gets 64 places.
 const hosts: List<Host> = ["127.0.0.2", "127.0.0.3", "127.0.0.4", "127.0.0.5", "127.0.0.6"]
@@ -70,33 +72,34 @@ fn fill_hub(hub: net.Port) -> List<Radio> {
 }
 
 // The first radios talk on all the channels at once, and each of the rest hears their first choice.
-fn talk_on_every_channel(edit radios: List<Radio>) {
+// `last_call` is the hub's latest call so far, and `turn` is the listeners' latest TURN.
+fn talk_on_every_channel(edit radios: List<Radio>, last_call: Int = 0, turn: Int = 0) {
   audio = "x".repeat(1024)
   for index in 0..channel_count {
-    check(radios[index].ask("PRESS {index + 1}"), "OK {index + 1}")
+    check(radios[index].ask("PRESS {index + 1}"), "OK {last_call + index + 1}")
   }
 
   for number in 1..=rounds {
     for index, radio in radios[..channel_count] {
-      radio.send("{radio.ticket} FRAME {index + 1} {number} {audio}")
+      radio.send("{radio.ticket} FRAME {last_call + index + 1} {number} {audio}")
     }
 
     for index in channel_count..radio_count {
       speaker = index % channel_count
-      expected = "ordinary R{speaker} {speaker + 1} {speaker + 1} {number} {audio}"
+      expected = "ordinary R{speaker} {speaker + 1} {last_call + speaker + 1} {number} {audio}"
 
       // The calls begin in order, so all but channel 1's listeners hear its first frame first.
       if number == 1 and speaker != 0 {
-        check(radios[index].receive(), "AUDIO 1 ordinary R0 1 1 1 {audio}")
+        check(radios[index].receive(), "AUDIO {turn + 1} ordinary R0 1 {last_call + 1} 1 {audio}")
       }
 
-      check(radios[index].receive(), "AUDIO {if speaker == 0 { 1 } else { 2 }} {expected}")
+      check(radios[index].receive(), "AUDIO {turn + if speaker == 0 { 1 } else { 2 }} {expected}")
     }
   }
 
   for index in 0..channel_count {
     // A stray frame would arrive in place of this reply.
-    check(radios[index].ask("RELEASE {index + 1} {rounds}"), "OK")
+    check(radios[index].ask("RELEASE {last_call + index + 1} {rounds}"), "OK")
   }
 }
 
@@ -176,6 +179,48 @@ fn send_noise(edit radio: Radio) {
   }
 }
 
+// Returns the last call. Each radio ends on a channel that it doesn't scan, so no linger matters.
+fn open_every_mayday(edit radios: List<Radio>) -> Int {
+  var call = 0
+  for index in 0..mayday_count {
+    edit radio = radios[index % radio_count]
+    granted = radio.ask("EMERGENCY {index / maydays_per_channel + 1}")
+    call = granted.trim_prefix("OK ").to_int() else panic("not a call: {granted}")
+    check(radio.ask("RELEASE {call} 0"), "OK")
+  }
+
+  call
+}
+
+// Closes the first in the list until there's none. Every radio scans the lowest channels.
+fn close_every_mayday(edit radios: List<Radio>, count: Int) {
+  for index in 0..count {
+    page = radios[index % radio_count].ask("MAYDAYS 0")
+    ["OK", _, _, id_field, _, channel_field, ..] = page.words().list() else panic("no line: {page}")
+    id = id_field.trim_prefix("mayday=")
+    channel = channel_field.trim_prefix("channel=").to_int() else panic("no channel: {page}")
+    check(radios[index % radio_count].ask("ALLCLEAR {id}"), "OK")
+    if channel <= channel_count {
+      for radio in radios { check(radio.receive(), "ALLCLEAR {id} {channel}\n") }
+    }
+  }
+
+  check(radios[0].ask("MAYDAYS 0"), "OK end")
+}
+
+fn talk_with_every_mayday_open(edit radios: List<Radio>) {
+  _ = tasks.sleep(2s)  // This gives each radio its full burst again.
+  check(radios[0].ask("CLEAR"), "OK")
+  close_every_mayday(edit radios, channel_count)  // The emergencies so far left these.
+  var last_call = 0
+  timed("opening every mayday", () => { last_call = open_every_mayday(edit radios) })
+  timed(
+    "{rounds} frames with them open",
+    () => talk_on_every_channel(edit radios, last_call, turn: 3),
+  )
+  timed("closing every mayday", () => close_every_mayday(edit radios, mayday_count))
+}
+
 fn timed(what: Str, work: fn()) {
   began = Clock.monotonic()
   work()
@@ -206,5 +251,6 @@ fn main() {
     () => read_debrief(edit radios, debrief_lines, "incomplete", "why=lost"),
   )
   send_noise(edit radios[0])
+  talk_with_every_mayday_open(edit radios)
   if exec.stop(hub, :term, 10s) is not :exited(0) { panic("the hub didn't stop cleanly") }
 }
