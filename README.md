@@ -141,7 +141,8 @@ new ones, and says `incomplete` until it's cleared.
 
 ## Limits
 - **A channel holds 32 open maydays.** Beyond that, an emergency is granted and heard as usual, but
-  opens none.
+  opens none. One laptop with no key can fill a channel, by changing its call sign, and each mayday
+  then needs its own `ALLCLEAR`.
 - **The debrief can be filled.** One laptop with no key can do that in under a second. Nobody's
   misses then get new lines, even of an emergency, and `CLEAR` loses the old ones.
 - **The hub can't know when a lost frame was spoken.** It counts against those who scan the call when
@@ -192,10 +193,21 @@ These are proved for any state and input. The numbers are those of the rules in 
 - A line is only left out if the debrief says `incomplete`, which it only says when it's full. Only
   an instructor's `CLEAR` removes one.
 
+**Maydays (12 to 14)**
+- An emergency that the hub grants opens a mayday, unless its caller has one on that channel or the
+  channel has 32. Nothing else opens one.
+- A mayday stays open until an instructor's `ALLCLEAR` names it. The hub then closes just that one,
+  unless its caller is still calling there, and changes no call or linger.
+- A channel is raised exactly while it, or one joined to it, has an open mayday. Nobody then misses
+  a frame there for someone else's ordinary call, or a linger, on a channel that isn't raised.
+- A mayday becomes answered exactly when its caller's radio is first sent an ordinary frame on its
+  channel or a joined one. The answer names that speaker, and never changes.
+- A page is the first five open maydays from the number asked for, with the following one's number.
+
 **Instructors (7)**
 - A radio only becomes an instructor by logging in with the key. Nobody else can stop a call, join,
-  split, clear or read another's lines. A radio here is an address and port, so a program that takes
-  those over also gets their login, until it times out.
+  split, clear, close a mayday or read another's lines. A radio here is an address and port, so a
+  program that takes those over also gets their login, until it times out.
 - A page is the next five of the lines that were asked for. So a volunteer's pages show nothing of
   anyone else's, except that the debrief is full. Call signs have no password, though.
 
@@ -205,18 +217,19 @@ These are proved for any state and input. The numbers are those of the rules in 
 **Where the proofs stop.** They begin with what the parser makes of a datagram, and end with the
 datagrams to send and the debrief's lines as values. They take the host's word that a key matches.
 These are only tested:
-- parsing, and the text of replies, `AUDIO`, `CUT` notices and debrief lines
+- parsing, and the text of replies, `AUDIO`, notices, debrief lines and the list of maydays
 - that a valid command reaches the hub with its own arguments and gets the right reply, that a
   repeat gets the same one, and that a speaker who is cut off is told
 - a line's time, the order of lines, and that its `frames` still span the earlier misses that it counts
+- who is sent an `ALLCLEAR` notice, and a mayday's `at` and `wait_ms`
 - that the right key is accepted, and the limit on wrong ones
 - that each address has its own ticket, and the quotas
 - that the main loop passes on each datagram and what the server answers, and sweeps on time
 - the clock that the seconds above are counted by, which leaves out any time that the hub is held up
 
-The tests compare every frame, notice and debrief line with a slow model's, run the server on a
-simulated network, and run the built hub with 256 radios and 32 speakers at once. Whether a radio
-plays frames in the order of their turns is up to the radio.
+The tests compare every frame, notice, debrief line and mayday with a slow model's, run the server on
+a simulated network, and run the built hub with 256 radios, 32 speakers at once and all 8,160 maydays
+open. Whether a radio plays frames in the order of their turns is up to the radio.
 
 No index or arithmetic in this code can fail, apart from a counter overflowing. Two assumptions are
 checked at run time, and would stop the hub: a sender has an IP address, and a debrief line's count

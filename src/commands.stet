@@ -5,6 +5,7 @@ import ./endings { ends_just_that, ends_just_theirs, ends_no_call, is_in_the_way
 import ./floors { Cause, Floors }
 import ./hub { AllClear, Cut, Hub, keeps_turns, reports_cuts }
 import ./instructors
+import ./mayday_rules { closes_just_that, opens_mayday }
 import ./maydays { RealTime }
 import ./protocol { Answer, Command }
 import ./refusals { Refusal }
@@ -36,6 +37,7 @@ pub fn run(
     (old hub).floors.has(call) or (session.is_of(call.speaker) and call.last_active == now)
   }
 
+  claim respects_maydays(old hub, hub, (old session).login, command)
   claim respects_call_signs(old hub, hub, old session, session)
   claim keeps_turns(old hub, hub)
   claim if (old session).login?.role != :instructor {
@@ -125,6 +127,17 @@ pub spec fn respects_call_signs(before: Hub, after: Hub, was: Session, session: 
       after.scanners.has(name)
         == (session.is_of(name) or (before.scanners.has(name) and not was.is_of(name)))
     }
+}
+
+// Only an emergency opens a mayday, and only an instructor closes one. No command answers one.
+pub spec fn respects_maydays(before: Hub, after: Hub, login: Login?, command: Command?) -> Bool {
+  identical(after.maydays, before.maydays) or match (login, command) {
+    (some(asker), some(:press(channel, :emergency))) =>
+      opens_mayday(before.maydays, after.maydays, after.floors.last_id, asker.call_sign, channel)
+    (some(asker), some(:all_clear(id))) =>
+      asker.role is :instructor and closes_just_that(before.maydays, after.maydays, id)
+    else => false
+  }
 }
 
 // Why the calls that this command ends were cut off. A release isn't a cut.

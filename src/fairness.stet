@@ -133,8 +133,8 @@ pub proof fn due_calls_are_heard(
   claim (outcome is :heard(_)) == is_due(scanner, name, floors, raised, call, now)
 }
 
-// With the same calls on the air, a listener who is given one speaker can't be given another. So
-// frames of two calls never alternate, in whatever order they arrive.
+// With the same calls on the air and the same channels raised, a listener who is given one speaker
+// can't be given another. So frames of two calls never alternate, in whatever order they arrive.
 pub proof fn calls_are_never_mixed(
   scanner: Scanner,
   later: Scanner,

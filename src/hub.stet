@@ -6,9 +6,10 @@ import ./endings {
   ends_just_that, ends_just_theirs, ends_no_call, is_in_the_way, is_join_of, is_silent,
   keeps_emergencies, starts_no_call, yields_to_join,
 }
-import ./fairness { is_fair, lingers_fairly, scans, was_in }
+import ./fairness { is_fair, is_raised, lingers_fairly, scans, was_in }
 import ./floors { Call, Cause, Floors, Kind }
-import ./maydays { Mayday, Maydays, Raised, RealTime }
+import ./mayday_rules { closes_just_that, has_mayday, opens_mayday }
+import ./maydays { Mayday, Maydays, Raised, RealTime, records_answers }
 import ./refusals { Refusal }
 import ./scanners { Given, Outcome, ScanList, Scanner, has_heard }
 
@@ -45,6 +46,13 @@ pub type Hub {
       @scanners.get(name)?.channels == (old @scanners).get(name)?.channels
     }
   }
+  claim every mayday in @maydays.open { mayday.id <= @floors.last_id }
+  // A channel is raised just while it, or one joined to it, has an open mayday.
+  claim every channel: Channel {
+    is_raised(@raised, @floors.joins, channel) == has_mayday(@maydays, @floors.joins, channel)
+  }
+  // Only these can open, answer or close a mayday.
+  claim every method except [press, relay, all_clear] { identical(@maydays, old @maydays) }
 
 // A call that ended without its speaker's release, and the listeners who were scanning it.
 pub data Cut { call: Call, cause: Cause, listeners: List<CallSign> }
@@ -144,6 +152,12 @@ pub fn Hub.press(
   claim if succeeds { reports_cuts(old self, @floors, result.cuts, :emergency) }
   claim starts_lingers(old self, self, now)
   claim if fails { identical(@floors, old @floors) }
+
+  claim if succeeds and kind is :emergency {
+    opens_mayday(old @maydays, @maydays, result.call_id, speaker, channel)
+  } else {
+    identical(@maydays, old @maydays)
+  }
 
   var cuts = List<Cut>()
   if kind is :emergency {
@@ -260,6 +274,20 @@ pub fn Hub.relay(
     }
   }
 
+  // While a mayday is open, no call or linger on a channel without one gets in the way of a frame
+  // there, unless it's an emergency or the listener's own call.
+  claim if succeeds and has_mayday(old @maydays, @floors.joins, result.call.channel) {
+    every _, outcome in result.outcomes {
+      if outcome is :missed(:outranked(_, on, :ordinary) | :mayday(_, on) | :lingering(on)) {
+        has_mayday(old @maydays, @floors.joins, on)
+      }
+    }
+  }
+
+  claim if succeeds {
+    records_answers(old @maydays, @maydays, result.call, result.outcomes, @floors.joins, real_time)
+  }
+
   before = @floors.call_by(speaker) else fail :no_such_call
   if before.id != call_id { fail :no_such_call }
   if number <= before.last_frame { fail :not_new }
@@ -373,6 +401,23 @@ pub fn Hub.stop(edit self, call_id: Int, now: MonotonicTime) -> Cut fails Refusa
 pub data AllClear { mayday: Mayday, listeners: List<CallSign> }
 
 pub fn Hub.all_clear(edit self, id: Int) -> AllClear fails Refusal {
+  // Any open mayday can be closed, unless its caller holds an emergency on its channel.
+  claim succeeds == any open in old @maydays.open {
+    open.id == id and every _, held in @floors.calls {
+      held.speaker != open.caller or held.channel != open.channel or held.kind is :ordinary
+    }
+  }
+
+  claim if succeeds { closes_just_that(old @maydays, @maydays, id) }
+  claim if succeeds {
+    result.mayday.id == id and (old @maydays.open).has(result.mayday)
+  }
+
+  claim if fails { identical(self, old self) }
+
+  // It ends no call, and starts or ends no linger.
+  claim identical(@floors, old @floors) and identical(@scanners, old @scanners)
+
   mayday = @maydays.with_id(id) else fail :no_such_mayday
   if @floors.call_by(mayday.caller) is some(call)
       and call.kind is :emergency

@@ -2,6 +2,7 @@
 import ./call_signs { CallSign }
 import ./channels { Channel, Joins, Net }
 import ./floors { Call }
+import ./mayday_rules { awaits, closes_just_that, has_mayday, is_same_mayday, opens_mayday }
 import ./scanners { Outcome }
 
 const max_per_channel = 32
@@ -33,6 +34,9 @@ pub fn Maydays.new() -> Maydays { Maydays {} }
 // Does nothing if the caller already has one open on that channel, or the channel is full.
 pub fn Maydays.add(edit self, take mayday: Mayday) {
   proved require every other in @open { other.id < mayday.id }
+  proved require mayday.answered is none
+  claim opens_mayday(old self, self, mayday.id, mayday.caller, mayday.channel)
+  claim any other in @open { other.channel == mayday.channel }
 
   if @has_room_for(mayday.caller, mayday.channel) { @open.push(mayday) }
 }
@@ -46,9 +50,33 @@ fn Maydays.has_room_for(self, caller: CallSign, channel: Channel) -> Bool {
 pub type Raised = Set<Net>
 
 pub fn Maydays.raised(self, joins: Joins) -> Raised {
+  claim every channel: Channel {
+    result.has(joins.net_of(channel)) == has_mayday(self, joins, channel)
+  }
+
   var nets = Set<Net>()
   for mayday in @open { nets.add(joins.net_of(mayday.channel)) }
   nets
+}
+
+pub spec fn records_answers(
+  before: Maydays,
+  after: Maydays,
+  call: Call,
+  outcomes: Map<CallSign, Outcome>,
+  joins: Joins,
+  sent: RealTime,
+) -> Bool {
+  after.open.size == before.open.size and every at, was in before.open {
+    is_same_mayday(was, after.open[at])
+      and if awaits(was, joins, call) and outcomes.get(was.caller) is some(:heard(_)) {
+        after.open[at].answered is some(answer)
+          and answer.by == call.speaker
+          and answer.wait == sent.monotonic - was.opened.monotonic
+      } else {
+        after.open[at].answered == was.answered
+      }
+  }
 }
 
 // The call's latest frame answers the maydays on its channels whose callers are sent it.
@@ -59,6 +87,8 @@ pub fn Maydays.record_answers(
   joins: Joins,
   sent: RealTime,
 ) {
+  claim records_answers(old self, self, call, outcomes, joins, sent)
+
   if call.kind is :emergency { return }
   for edit mayday in @open {
     if joins.are_joined(mayday.channel, call.channel)
@@ -74,12 +104,25 @@ pub fn Maydays.record_answers(
 
 pub fn Maydays.with_id(self, id: Int) -> Mayday? { @open.first_where(mayday => mayday.id == id) }
 
-pub fn Maydays.close(edit self, id: Int) { @open.retain(mayday => mayday.id != id) }
+pub fn Maydays.close(edit self, id: Int) {
+  claim closes_just_that(old self, self, id)
+
+  @open.retain(mayday => mayday.id != id)
+}
 
 // `next` is the id of the first mayday after these, if there is one.
 pub data MaydayPage { maydays: List<Mayday>, next: Int? }
 
 pub fn Maydays.page(self, from: Int) -> MaydayPage {
-  rest = @open[@open.partition_point(mayday => mayday.id < from)..]
+  spec asked = @open.filter(mayday => mayday.id >= from)
+  claim result.maydays == asked[..min(5, asked.size)]
+  claim result.next == asked.get(5)?.id
+
+  start = @open.partition_point(mayday => mayday.id < from)
+  rest = @open[start..]
+  prove @open[..start].filter(mayday => mayday.id >= from) == []
+  prove rest.filter(mayday => mayday.id >= from) == rest
+  prove @open == @open[..start] + rest
+  prove rest == asked
   MaydayPage { maydays: rest.first_items(maydays_per_page), next: rest.get(maydays_per_page)?.id }
 }

@@ -90,6 +90,7 @@ spec fn relays(
     })
     and only_counts_misses(hub, debrief, after.debrief, call)
     and goes_to_each_once(sent)
+    and shows_answers(hub.maydays, after, sent, call)
     and (every datagram in sent {
       name_at(after.sessions, datagram.to) is some(name)
         and is_listener(hub, name, call)
@@ -113,6 +114,25 @@ spec fn relays(
         }
       }
     }
+}
+
+// A mayday is answered by this frame just if it was waiting for one, and its caller's radio is sent
+// it. Nothing else about the maydays changes.
+spec fn shows_answers(before: Maydays, after: Server, sent: [Outgoing], call: Call) -> Bool {
+  open = after.hub.maydays.open
+  open.size == before.open.size and every at, was in before.open {
+    is_same_mayday(was, open[at])
+      and if awaits(was, after.hub.floors.joins, call)
+          and reaches(sent, after.sessions, was.caller) {
+            open[at].answered?.by == call.speaker
+          } else {
+            open[at].answered == was.answered
+          }
+  }
+}
+
+spec fn reaches(sent: [Outgoing], sessions: Sessions, name: CallSign) -> Bool {
+  any datagram in sent { name_at(sessions, datagram.to) == name }
 }
 
 // Each call that's gone has a line with this cause for each of its listeners, and no other line

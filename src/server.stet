@@ -3,7 +3,7 @@ part promises
 
 import net
 import ./call_signs { CallSign }
-import ./commands { cause_of, leaves_cuts, obeys, respects_call_signs }
+import ./commands { cause_of, leaves_cuts, obeys, respects_call_signs, respects_maydays }
 import ./debriefs {
   Debrief, Subject, counts_lost_frames, counts_miss, is_about_cut, keeps_line, only_counts_misses,
   shows_cut,
@@ -13,7 +13,8 @@ import ./fairness { is_due, is_fair }
 import ./floors { Call, Cause, Floors }
 import ./hub { AllClear, Cut, Hub, Relay, is_listener, keeps_turns, reports_cuts }
 import ./instructors { was_matched }
-import ./maydays { RealTime }
+import ./mayday_rules { awaits, is_same_mayday }
+import ./maydays { Maydays, RealTime }
 import ./protocol { Command, Frame, Message }
 import ./refusals { Refusal }
 import ./scanners { Reason, Scanner, has_heard }
@@ -93,6 +94,16 @@ pub fn Server.receive(
         })
   }
 
+  claim if message_in(bytes) is not some(:frame(_)) {
+    respects_maydays(old @hub, @hub, login_at(old @sessions, sender), command_in(bytes))
+  }
+
+  // A mayday stays open until an instructor's ALLCLEAR names it.
+  claim every was in old @hub.maydays.open {
+    (any mayday in @hub.maydays.open { is_same_mayday(was, mayday) })
+      or (command_in(bytes) == :all_clear(was.id) and is_instructor(old @sessions, sender))
+  }
+
   // A datagram only logs its own sender in or out, and only the key makes them an instructor.
   claim every peer: net.Peer {
     peer == sender or login_at(@sessions, peer) == login_at(old @sessions, peer)
@@ -170,7 +181,20 @@ fn Server.relay(
   }
 
   @debrief.record_relay(relay, real_time.utc)
-  audio_for(@sessions, relay, frame)
+  audio = audio_for(@sessions, relay, frame)
+
+  // Each listener has a radio, so whoever was picked to hear the frame is sent it.
+  prove every name: CallSign {
+    reaches(audio, @sessions, name) == (relay.outcomes.get(name) is some(:heard(_)))
+  } by {
+    prove if relay.outcomes.get(name) is some(:heard(_)) {
+      @sessions.peer_of(name) is some(peer)
+        and name_at(@sessions, peer) == name
+        and is_sent_to(audio, peer)
+    }
+  }
+
+  audio
 }
 
 fn audio_for(sessions: Sessions, relay: Relay, frame: Frame) -> List<Outgoing> {
@@ -211,6 +235,7 @@ pub fn Server.sweep(edit self, now: MonotonicTime) -> List<Outgoing> {
   claim starts_no_call(old @hub.floors, @hub.floors)
   claim every _, call in old @hub.floors.calls { @hub.floors.has(call) == not is_silent(call, now) }
   claim records_cuts(old @hub, @hub.floors, old @debrief, @debrief, :silence)
+  claim identical(@hub.maydays, old @hub.maydays)
   claim every peer, session in old @sessions.by_peer {
     @sessions.by_peer.has(peer) == (now - session.last_heard < 30s)
   }
@@ -221,6 +246,7 @@ pub fn Server.sweep(edit self, now: MonotonicTime) -> List<Outgoing> {
   prove every _, call in floors.calls { not gone.has(call.speaker) }
   for at, name in gone {
     invariant keeps_turns(old @hub, @hub)
+    invariant identical(@hub.maydays, old @hub.maydays)
     invariant identical(@hub.floors, floors) and identical(@debrief, debrief)
     invariant every listener, _ in @hub.scanners {
       @sessions.peer_of(listener) is not none or gone[at..].has(listener)
@@ -284,6 +310,7 @@ fn answer(
 ) -> Text {
   proved require if session.login is some(login) { hub.scanners.has(login.call_sign) }
   proved require cuts.is_empty()
+  claim respects_maydays(old hub, hub, (old session).login, protocol.parse_command(text))
   claim respects_call_signs(old hub, hub, old session, session)
   claim keeps_turns(old hub, hub)
   claim session.last_heard == old session.last_heard

@@ -1,0 +1,48 @@
+// What may happen to the open maydays, for the claims. It uses none of the code that changes them.
+import ./call_signs { CallSign }
+import ./channels { Channel, Joins }
+import ./floors { Call }
+import ./maydays { Mayday, Maydays }
+
+// Whether a mayday is open on this channel, or on one that's joined to it.
+pub spec fn has_mayday(maydays: Maydays, joins: Joins, channel: Channel) -> Bool {
+  any mayday in maydays.open { joins.are_joined(mayday.channel, channel) }
+}
+
+// The caller gets a new, unanswered mayday, unless they have one there or the channel has 32. No
+// other changes.
+pub spec fn opens_mayday(
+  before: Maydays,
+  after: Maydays,
+  id: Int,
+  caller: CallSign,
+  channel: Channel,
+) -> Bool {
+  if (any other in before.open { other.caller == caller and other.channel == channel })
+      or before.open.count(other => other.channel == channel) >= 32 {
+    return after.open == before.open
+  }
+
+  after.open.last() is some(added)
+    and after.open == before.open + [added]
+    and added.id == id
+    and added.caller == caller
+    and added.channel == channel
+    and added.answered is none
+}
+
+pub spec fn closes_just_that(before: Maydays, after: Maydays, id: Int) -> Bool {
+  after.open == before.open.filter(mayday => mayday.id != id)
+}
+
+// Whether these differ in nothing but their answers.
+pub spec fn is_same_mayday(was: Mayday, mayday: Mayday) -> Bool {
+  mayday == Mayday { ..was, answered: mayday.answered }
+}
+
+// Whether this call's next frame is the mayday's answer, if its caller is sent it.
+pub spec fn awaits(mayday: Mayday, joins: Joins, call: Call) -> Bool {
+  mayday.answered is none
+    and call.kind is :ordinary
+    and joins.are_joined(mayday.channel, call.channel)
+}
