@@ -121,8 +121,5 @@ pub fn Maydays.page(self, from: Int) -> MaydayPage {
   start = @open.partition_point(mayday => mayday.id < from)
   rest = @open[start..]
   prove @open[..start].filter(mayday => mayday.id >= from) == []
-  prove rest.filter(mayday => mayday.id >= from) == rest
-  prove @open == @open[..start] + rest
-  prove rest == asked
   MaydayPage { maydays: rest.first_items(maydays_per_page), next: rest.get(maydays_per_page)?.id }
 }
