@@ -1,7 +1,8 @@
 # Notes
 
 ## Open questions
-None.
+- **Should a hold keep out an emergency, or the traffic on a mayday's channel?** The ticket has a held call heard "whatever is on their other channels", but rules 4 and 13 say otherwise, and it doesn't name them. So they stand, and a held ordinary call gives way to both. Letting the hold win would mean changing those rules.
+- **Should a held emergency keep out a second emergency?** It does, as the ticket says, since rule 4 is only about ordinary traffic. The listener then misses the second even if it's higher in their list.
 
 ## Rules that must always hold
 1. Only one person at a time can talk on my channel, or on any channel joined to it.
@@ -18,11 +19,17 @@ None.
 12. My mayday stays open until an instructor's `ALLCLEAR` names it.
 13. While it's open, nobody who scans its channel misses a frame there for someone else's ordinary call, or a linger, on a channel that isn't raised.
 14. My mayday is shown as answered exactly when I've been sent an answer.
+15. My hold never outlasts its call or my login.
+16. My hold never changes what anyone else hears, or who gets the floor.
 
 ## Other rules
-- A higher-priority channel interrupts a call, and the linger after one. A linger only holds off channels that rank lower. Raised channels rank above the rest, and the listener's list orders each group.
+- A higher-priority channel interrupts a call that isn't held, and the linger after any call. A linger only holds off channels that rank lower. Raised channels rank above the rest, and the listener's list orders each group.
 - Someone who is talking hears only other people's emergency calls.
-- Of two emergencies, a listener hears the one that's higher in their own list. On one channel, the first keeps it.
+- Of two emergencies, a listener hears the one that they hold, or else the one that's higher in their own list. On one channel, the first keeps it.
+- A held ordinary call gives way while an emergency that the listener scans is on the air. If its channel isn't raised, it also gives way while a call is on the air on a raised channel that they scan. Meanwhile they hear and miss just what they would with no hold, and the hold then applies again.
+- A linger alone never keeps a listener from a held call, even on a raised channel.
+- A frame that's missed for a held call has `why=hold`, even if that call is an emergency or on a raised channel.
+- `HOLD` itself doesn't end a linger or count as hearing the call. Someone who is sent none of its frames before it ends doesn't linger after it.
 - When an instructor joins two busy channels, an emergency keeps the floor, or else the earlier call does, and the other speaker is cut off. With an emergency on both, the join is refused.
 - The debrief and the open maydays are kept in memory, and don't outlast the hub. The debrief doesn't cover frames lost on the way to a listener, since listeners don't acknowledge frames.
 - Call signs ignore case, and are shown in capitals.
@@ -30,7 +37,7 @@ None.
 - A place at the hub is taken by an address's first command or frame, and comes free 30 seconds after its last, even if that was BYE.
 - A login's first TURN is one more than the highest of any login that has ended, at any address.
 - A speaker needn't scan the channel that they talk on, but only lingers on it if they do.
-- A `STOP`, `MAYDAYS` or `ALLCLEAR` with a negative number is a `bad-command`. Any run of digits is a number, however long.
+- A `STOP`, `HOLD`, `MAYDAYS` or `ALLCLEAR` with a negative number is a `bad-command`. Any run of digits is a number, however long.
 - After a split, a call carries on at the channel that its speaker pressed. AUDIO and the debrief name that channel, even to someone who hears it through a join.
 - The debrief leaves out whatever was said while a listener was logged out or not scanning the channel.
 - A speaker who goes from their own ordinary call to an emergency cuts that call off, with `cause=emergency`.
