@@ -60,6 +60,7 @@ the same reply again. An old N gets `ERROR stale` and the latest one.
 | `PING` | Keeps you logged in. A radio that sends nothing for 30 seconds is logged out | |
 | `BYE` | Logs out | |
 | `SCAN [CHANNEL…]` | Sets your list of up to 32 channels, highest priority first. Channels are 1 to 255 | |
+| `HOLD [CALL]` | Holds the call with that number, in place of any other. With no number, it lets go | `no-such-call` |
 | `PRESS CHANNEL` | Starts a call, and replies `OK CALL` with its number | `channel-busy`, `already-talking` |
 | `EMERGENCY CHANNEL` | The same, but it cuts off an ordinary call on that channel, and one of your own. It opens a mayday | the same |
 | `RELEASE CALL LAST` | Ends your call. LAST is the last frame that you sent, or 0 | `not-talking` |

@@ -86,6 +86,7 @@ pub fn run(
       session.login = none
     }
     :scan(channels) => hub.scan(name, channels)
+    :hold(call_id) => hub.hold(name, call_id)
     :press(channel, kind) => {
       grant = hub.press(name, channel, kind, now, RealTime.now())
       cuts.extend(grant.cuts)
@@ -113,7 +114,7 @@ fn needs_instructor(command: Command, asker: CallSign) -> Bool {
   match command {
     :stop(_) | :join(_, _) | :split(_) | :clear | :all_clear(_) => true
     :debrief(whose, _) => whose != :only(asker)
-    :log_in(_, _) | :ping | :bye | :scan(_) | :press(_, _) | :release(_, _) => false
+    :log_in(_, _) | :ping | :bye | :scan(_) | :hold(_) | :press(_, _) | :release(_, _) => false
     :list_joined(_) | :list_maydays(_) => false
   }
 }

@@ -106,6 +106,13 @@ pub fn Hub.scan(edit self, name: CallSign, take channels: ScanList) fails Refusa
   scanner.scan(channels)
 }
 
+// With no call, the listener lets go.
+pub fn Hub.hold(edit self, name: CallSign, call_id: Int?) fails Refusal {
+  edit scanner = @scanners.get(name) else fail :not_logged_in
+  if call_id is some(id) and scanner.audible_call(name, @floors, id) is none { fail :no_such_call }
+  scanner.hold(call_id)
+}
+
 pub data Grant { call_id: Int, cuts: List<Cut> }
 
 // An emergency cuts off the ordinary calls in its way, which may include the speaker's own, and

@@ -220,3 +220,29 @@ test "a gap in a call's numbers is a loss for those who scan it, even at the end
   expect drill.hub.relay("ANN", 1, 4, drill.now, RealTime.now()).loss is none
   expect drill.hub.release("ANN", 1, 5, drill.now)?.frames == Frames { first: 5, last: 5 }
 }
+
+fn Drill.hold(edit self, name: CallSign, speaker: CallSign) {
+  @hub.hold(name, @call_by(speaker).id)
+}
+
+type Ending = release | stop | leave | silence | emergency | join
+
+test "a hold ends with its call, however that ends, and not with another" {
+  var drill = drill_with([("ANN", []), ("BOB", [1, 2]), ("CAT", []), ("DAN", [])])
+  drill.press("DAN", 3)
+  _ = drill.start("ANN", 2)
+  drill.hold("BOB", "ANN")
+  _ = drill.start("CAT", 1)
+  drill.release("CAT")
+  expect drill.hub.scanners["BOB"].held_id == 2
+  match each(Ending.all) {
+    :release => drill.release("ANN")
+    :stop => _ = drill.hub.stop(2, drill.now)
+    :leave => _ = drill.hub.leave("ANN", drill.now)
+    :silence => _ = drill.hub.cut_silent_calls(drill.now + 3s)
+    :emergency => drill.press("CAT", 2, :emergency)
+    :join => _ = drill.join(2, 3)
+  }
+
+  expect drill.hub.scanners["BOB"].held_id is none
+}

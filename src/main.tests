@@ -947,6 +947,25 @@ test "neither an emergency nor its own caller answers a mayday, and each keeps i
   })
 }
 
+test "only someone else's call can be held, while it's on the air and scanned" {
+  with_hub(() => {
+    var ann = scanning("ANN", "2"), bob = scanning("BOB", "1 2"), dan = log_in("DAN")
+    expect ann.ask("PRESS 2") == "OK 1" and bob.ask("HOLD 1") == "ERROR no-such-call"
+    expect ann.say(1, 1, "a") == "" and bob.heard() == ["AUDIO 1 ordinary ANN 2 1 1 a"]
+    expect ann.ask("HOLD 1") == "ERROR no-such-call" and dan.ask("HOLD 1") == "ERROR no-such-call"
+    expect dan.ask("HOLD") == "OK"
+      and greet("stranger").send("1 HOLD 1") == "1 ERROR not-logged-in\n"
+    expect bob.ask("HOLD 1") == "OK"
+    for call in ["0", "99", "9".repeat(30)] {
+      expect bob.ask("HOLD {call}") == "ERROR no-such-call"
+    }
+
+    for call in ["-1", "1 2", "x"] { expect bob.ask("HOLD {call}") == "ERROR bad-command" }
+
+    expect ann.ask("RELEASE 1 1") == "OK" and bob.ask("HOLD 1") == "ERROR no-such-call"
+  })
+}
+
 test "a call that's released while the hub is held up is heard, and leaves no line" {
   with_hub(() => {
     var ann = log_in("ANN"), bob = scanning("BOB", "1")

@@ -64,6 +64,7 @@ pub type Command =
   | ping
   | bye
   | scan(ScanList)
+  | hold(call_id: Int?)
   | press(Channel, Kind)
   | release(call_id: Int, last_frame: u32)
   | stop(call_id: Int)
@@ -90,6 +91,8 @@ pub fn parse_command(text: [u8]) -> Command? {
       :release(try call_id.parse_digits(10), try parse_frame_number(last))
     // A number that's too large for any call is refused as a call that never began.
     ["STOP", call_id] => :stop(try call_id.parse_size_clamped())
+    ["HOLD", call_id] => :hold(try call_id.parse_size_clamped())
+    ["HOLD"] => :hold(none)
     ["JOIN", a, b] => :join(try parse_channel(a), try parse_channel(b))
     ["SPLIT", channel] => :split(try parse_channel(channel))
     ["JOINED", channel] => :list_joined(try parse_channel(channel))

@@ -19,6 +19,8 @@ pub data Given { turn: Int, call_id: Int, number: u32 }
 pub type Scanner {
   pub readonly channels: ScanList = [],
   pub readonly focus: Focus = :searching,
+  // The call that the listener has asked to hear to its end.
+  pub readonly held_id: Int? = none,
   // This goes up whenever the listener is given a different call. Frames carry it, so that a radio
   // can drop the old call's frames if the network delivers them after the new one's.
   pub readonly turn: Size,
@@ -67,6 +69,14 @@ pub type Outcome = heard(turn: Int) | missed(Reason)
 pub fn Scanner.new(turn: Size) -> Scanner { Scanner { turn } }
 
 pub fn Scanner.scan(edit self, take channels: ScanList) { @channels = channels }
+
+pub fn Scanner.hold(edit self, call_id: Int?) { @held_id = call_id }
+
+// Finds the call with this id, if it's someone else's, is on the air and is scanned.
+pub fn Scanner.audible_call(self, name: CallSign, floors: Floors, id: Int) -> read Call? {
+  call = try floors.call_with_id(id)
+  if call.last_frame > 0 and @wants(name, floors, call) { call } else { none }
+}
 
 // Returns the one channel that the listener is tuned to, if any. It doesn't depend on whose frame
 // has just arrived, which is what keeps two calls from being mixed.
@@ -165,8 +175,9 @@ pub fn Scanner.hear(edit self, call: Call) {
   @given = proof_only(@given + [Given { turn: @turn, call_id: call.id, number: call.last_frame }])
 }
 
-// Whoever was hearing the call waits for the reply, and so does its speaker.
+// Whoever was hearing the call waits for the reply, and so does its speaker. A hold on it ends.
 pub fn Scanner.call_ended(edit self, name: CallSign, call: Call, now: MonotonicTime) {
+  if @held_id == call.id { @held_id = none }
   if name == call.speaker or @focus == :hearing(call.id) {
     @focus = :lingering(call.channel, now + linger_time)
   }
