@@ -40,6 +40,9 @@ ask 4 "$bob 3 DEBRIEF BOB 0"            # 3 OK end complete, and a line for lost
 5. A channel is *raised* while it, or one joined to it, has an open mayday. For 3 and 4, a listener's
    raised channels are higher than all their others, and their own order holds within each group. A
    raised channel with no call or linger holds nothing off. No channel is added to anyone's list.
+6. A call that they *hold* comes before all their others, and before any linger. But a held ordinary
+   call still gives way to an emergency and to their own talk key. If its channel isn't raised, it
+   also gives way while one of their raised channels is busy. Meanwhile the hold does nothing.
 
 Joined channels act as one, which ranks as the highest of them in a listener's list.
 
@@ -91,6 +94,12 @@ A speaker who loses the floor gets `CUT CALL REASON`. The reason is `emergency`,
 call that's over. There's no time-out timer, so a stuck key needs an instructor's `STOP`. The call's
 number is in each `AUDIO`, and in the debrief of anyone who is missing it.
 
+**Holds.** `HOLD CALL` takes the number from an `AUDIO`. It has to be someone else's call, which has
+had a frame and hasn't ended, on a channel that the listener scans or one joined to it. Otherwise the
+reply is `no-such-call`, and any hold that they had stays. A hold ends with its call or their login,
+and the linger afterward is the usual one. While a `SCAN` or `SPLIT` leaves them not scanning the
+call, the hold does nothing, and it applies again if they scan that call again.
+
 **The debrief.** Start FROM 0. The reply is `OK NEXT complete`, and then up to five lines. Ask again
 from NEXT until it's `end`. Both count only the lines that you asked for. There's a line for each
 listener, call and reason, with the time of its first miss in UTC:
@@ -102,6 +111,7 @@ listener, call and reason, with the time of its first miss in UTC:
 | `priority` | they were hearing a channel that's higher in their list, and both or neither were raised |
 | `mayday` | they were hearing an ordinary call on a raised channel, and this channel wasn't raised |
 | `emergency` | they were hearing an emergency |
+| `hold` | they were hearing the call that they hold, of whatever kind or rank |
 | `lingering` | they were waiting for a reply on a channel that ranks higher, by their list or by being raised |
 | `talking` | they were holding their own talk key |
 | `lost` | the frames never reached the hub, or came too late |

@@ -114,7 +114,7 @@ pub spec fn is_fair(
     :missed(:lingering(on)) => call.kind is :ordinary
       and is_above(scanner, floors.joins, raised, on, call)
       and waits_on(scanner, floors.joins, on, now)
-    :missed(:lost | :cut(_)) => false
+    :missed(:lost | :cut(_) | :hold(_, _)) => false
   }
 }
 

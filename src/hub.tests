@@ -246,3 +246,40 @@ test "a hold ends with its call, however that ends, and not with another" {
 
   expect drill.hub.scanners["BOB"].held_id is none
 }
+
+// BOB scans 1 to 4, and holds ANN's call on 2.
+fn holding(kind: Kind = :ordinary) -> Drill {
+  var drill = drill_with([("ANN", []), ("BOB", [1, 2, 3, 4]), ("CAT", []), ("DAN", [])])
+  expect drill.start("ANN", 2, kind)["BOB"] == :heard(1)
+  drill.hold("BOB", "ANN")
+  drill
+}
+
+fn Drill.open_mayday(edit self, name: CallSign, channel: Channel) {
+  @press(name, channel, :emergency)
+  @release(name)
+}
+
+test "an emergency takes over from a held call, which comes back without a linger" {
+  var drill = holding()
+  drill.press("CAT", 3, :emergency)
+  expect drill.say("ANN")["BOB"] == :heard(1)
+  expect drill.say("CAT")["BOB"] == :heard(2)
+  expect drill.say("ANN")["BOB"] == :missed(:outranked("CAT", 3, :emergency))
+  expect drill.start("DAN", 1)["BOB"] == :missed(:outranked("CAT", 3, :emergency))
+  drill.release("CAT")
+  expect drill.say("DAN")["BOB"] == :missed(:hold("ANN", 2))
+  expect drill.say("ANN")["BOB"] == :heard(3)
+}
+
+test "a call on a mayday's channel takes over from a held call, until the all-clear" {
+  var drill = holding()
+  drill.open_mayday("CAT", 3)
+  expect drill.say("ANN")["BOB"] == :heard(1)
+  expect drill.start("DAN", 3)["BOB"] == :heard(2)
+  drill.hold("BOB", "ANN")
+  expect drill.say("ANN")["BOB"] == :missed(:mayday("DAN", 3))
+  _ = drill.hub.all_clear(2)
+  expect drill.say("DAN")["BOB"] == :missed(:hold("ANN", 2))
+  expect drill.say("ANN")["BOB"] == :heard(3)
+}

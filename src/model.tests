@@ -200,6 +200,7 @@ fn why_of(reason: Reason) -> Text {
     :outranked(by, on, :ordinary) => "priority by={by} on={on}"
     :outranked(by, on, :emergency) => "emergency by={by} on={on}"
     :mayday(by, on) => "mayday by={by} on={on}"
+    :hold(by, on) => "hold by={by} on={on}"
     :lost | :cut(_) => panic("the model gives neither for a frame that arrived")
   }
 }

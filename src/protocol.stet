@@ -169,6 +169,7 @@ fn reason_text(reason: Reason) -> Text {
     :outranked(speaker, channel, :ordinary) => "priority by={speaker} on={channel}"
     :outranked(speaker, channel, :emergency) => "emergency by={speaker} on={channel}"
     :mayday(speaker, channel) => "mayday by={speaker} on={channel}"
+    :hold(speaker, channel) => "hold by={speaker} on={channel}"
     :lingering(channel) => "lingering on={channel}"
     :cut(cause) => "cut cause={cause.name}"
   }

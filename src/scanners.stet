@@ -60,6 +60,8 @@ pub type Reason =
   | outranked(by: CallSign, on: Channel, Kind)
   // They were hearing an ordinary call on a raised channel, and this frame's wasn't raised.
   | mayday(by: CallSign, on: Channel)
+  // They were hearing the call that they hold.
+  | hold(by: CallSign, on: Channel)
   | lingering(on: Channel)
   | cut(Cause)
 
@@ -78,8 +80,21 @@ pub fn Scanner.audible_call(self, name: CallSign, floors: Floors, id: Int) -> re
   if call.last_frame > 0 and @wants(name, floors, call) { call } else { none }
 }
 
-// Returns the one channel that the listener is tuned to, if any. It doesn't depend on whose frame
-// has just arrived, which is what keeps two calls from being mixed.
+// Returns the held call, unless the listener doesn't scan it now or it has to give way. An ordinary
+// one gives way to their own talk key and to an emergency, and if its channel isn't raised, to a
+// call on one that is.
+fn Scanner.held_call(self, name: CallSign, floors: Floors, raised: Raised) -> read Call? {
+  held = try @audible_call(name, floors, try @held_id)
+  if held.kind is :emergency { return held }
+  if floors.call_by(name) is not none { return none }
+  if @channels.any(channel => has_emergency(floors, channel, name)) { return none }
+  if raised.has(floors.joins.net_of(held.channel)) { return held }
+  if @channels.any(channel => has_raised_call(floors, raised, channel)) { return none }
+  held
+}
+
+// Returns the one channel that the listener is tuned to, if any, when no hold applies. Neither
+// depends on whose frame has just arrived, which is what keeps two calls from being mixed.
 fn Scanner.tuned_channel(
   self,
   name: CallSign,
@@ -104,6 +119,10 @@ fn Scanner.stops_at(self, floors: Floors, channel: Channel, now: MonotonicTime) 
 
 fn has_emergency(floors: Floors, channel: Channel, listener: CallSign) -> Bool {
   floors.on_air(channel) is some(call) and call.kind is :emergency and call.speaker != listener
+}
+
+fn has_raised_call(floors: Floors, raised: Raised, channel: Channel) -> Bool {
+  raised.has(floors.joins.net_of(channel)) and floors.on_air(channel) is not none
 }
 
 fn Scanner.lingers_on(self, floors: Floors, channel: Channel, now: MonotonicTime) -> Bool {
@@ -134,6 +153,11 @@ pub fn Scanner.outcome(
   proved require floors.on_air(call.channel) == call, name != call.speaker
   proved require scans(@channels, floors.joins, call)
   claim is_fair(result, self, name, floors, raised, call, now)
+
+  if @held_call(name, floors, raised) is some(held) {
+    if held.id == call.id { return :heard(@turn_for(call.id)) }
+    return :missed(:hold(held.speaker, held.channel))
+  }
 
   tuned = @tuned_channel(name, floors, raised, now) else return :missed(:talking)
   if floors.joins.are_joined(tuned, call.channel) { return :heard(@turn_for(call.id)) }
