@@ -283,3 +283,47 @@ test "a call on a mayday's channel takes over from a held call, until the all-cl
   expect drill.say("DAN")["BOB"] == :missed(:hold("ANN", 2))
   expect drill.say("ANN")["BOB"] == :heard(3)
 }
+
+test "a held call on a raised channel keeps out other ordinary calls, raised or not" {
+  var drill = drill_with([("ANN", []), ("BOB", [1, 2, 3]), ("CAT", []), ("DAN", [])])
+  for channel in 1..=2 { drill.open_mayday("CAT", channel) }
+  expect drill.start("ANN", 2)["BOB"] == :heard(1)
+  drill.hold("BOB", "ANN")
+  expect drill.start("DAN", each(1, 3))["BOB"] == :missed(:hold("ANN", 2))
+  expect drill.say("ANN")["BOB"] == :heard(1)
+}
+
+test "a held emergency keeps out any other call, even while its listener talks" {
+  var drill = holding(:emergency)
+  if each(false, true) { drill.press("BOB", 4) }
+  expect drill.start("CAT", 1, each(Kind.all))["BOB"] == :missed(:hold("ANN", 2))
+  expect drill.say("ANN")["BOB"] == :heard(1)
+}
+
+test "while a hold gives way, a linger on a higher raised channel works as usual" {
+  var drill = holding()
+  for channel in 3..=4 { drill.open_mayday("CAT", channel) }
+  expect drill.start("CAT", 3)["BOB"] == :heard(2)
+  drill.release("CAT")
+  expect drill.start("DAN", 4)["BOB"] == :missed(:lingering(3))
+  expect drill.say("ANN")["BOB"] == :missed(:lingering(3))
+  drill.release("DAN")
+  expect drill.say("ANN")["BOB"] == :heard(3)
+}
+
+test "the linger after a held call holds off lower channels, and not higher ones" {
+  var drill = holding()
+  drill.release("ANN")
+  expect drill.start("DAN", 3)["BOB"] == :missed(:lingering(2))
+  expect drill.start("CAT", 1)["BOB"] == :heard(2)
+}
+
+test "nobody lingers after a held call that they were sent none of" {
+  var drill = drill_with([("ANN", []), ("BOB", [1, 2, 3]), ("CAT", []), ("DAN", [])])
+  expect drill.start("CAT", 1)["BOB"] == :heard(1)
+  _ = drill.start("ANN", 2)
+  drill.hold("BOB", "ANN")
+  drill.release("ANN")
+  drill.hub.scan("BOB", [2, 3])
+  expect drill.start("DAN", 3)["BOB"] == :heard(2)
+}

@@ -1096,6 +1096,29 @@ test "a hold ends when its listener logs out, or its call is stopped" {
   })
 }
 
+test "holds that race their call's release don't outlast it" {
+  with_hub(() => {
+    var ann = log_in("ANN"), cat = log_in("CAT")
+    listeners = [scanning("BOB", "1 2"), scanning("EVE", "1 2")]
+    ann.start(2, call: 1)
+    for radio in listeners { expect radio.heard() == ["AUDIO 1 ordinary ANN 2 1 1 a"] }
+    askers: List<(Radio, Text)> = [
+      (ann, "RELEASE 1 1"),
+      (listeners[0], "HOLD 1"),
+      (listeners[1], "HOLD 1"),
+    ]
+    replies =
+      simulate(only: [], () => tasks.map(askers, ((radio, command)) => radio.send("3 {command}")))
+    expect replies[0] == "3 OK\n"
+    for reply in replies[1..] {
+      expect reply == "3 OK\n" or reply == "3 ERROR no-such-call\n"
+    }
+
+    cat.start(1, call: 2)
+    for radio in listeners { expect radio.heard() == ["AUDIO 2 ordinary CAT 1 2 1 a"] }
+  })
+}
+
 test "a call that's released while the hub is held up is heard, and leaves no line" {
   with_hub(() => {
     var ann = log_in("ANN"), bob = scanning("BOB", "1")

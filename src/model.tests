@@ -19,6 +19,7 @@ type Talk { id: Int, who: CallSign, channel: Channel, kind: Kind, frame: u32 = 0
 type Person {
   scans: List<Channel> = [],
   hearing: Int? = none,
+  holds: Int? = none,
   linger: (Channel, Int)? = none,  // where, and until when
   last_heard: Int? = none,         // the call of the last frame that they were sent
   turn: Int = 0,
@@ -89,6 +90,7 @@ fn Model.lose(edit self, talk: Talk, last: u32) {
 fn Model.release(edit self, talk: Talk) {
   @talks.retain(other => other.id != talk.id)
   for who, edit person in @people {
+    if person.holds == talk.id { person.holds = none }
     if who == talk.who or person.hearing == talk.id {
       person.hearing = none
       person.linger = (talk.channel, @ms + 2000)
@@ -160,14 +162,34 @@ fn Model.talk_rank(self, who: CallSign, talk: Talk) -> Int {
   rank else panic("the call is scanned")
 }
 
+fn Model.audible(self, who: CallSign) -> List<Talk> {
+  @talks.filter(talk => talk.frame > 0 and @listeners(talk).has(who))
+}
+
+fn Model.hold(edit self, who: CallSign, id: Int?) fails Refusal {
+  if id is not none and not @audible(who).any(talk => talk.id == id) { fail :no_such_call }
+  @people[who].holds = id
+}
+
+// A hold picks among the calls of one urgency, and never puts a lesser one first.
+fn Model.urgency(self, talk: Talk) -> Int {
+  if talk.kind is :emergency { 2 } else if @is_raised(talk.channel) { 1 } else { 0 }
+}
+
 fn Model.outcome(edit self, who: CallSign, talk: Talk) -> Outcome {
-  audible = @talks.filter(other => other.frame > 0 and other.who != who)
-  best = audible
-      .filter(other => @rank(who, other.channel) is not none)
-      .min_by(other => (other.kind is :ordinary, @talk_rank(who, other)))
+  best = @audible(who).min_by(other => (other.kind is :ordinary, @talk_rank(who, other)))
     else panic("this call is scanned")
+  if best.kind is :ordinary and @talk_by(who) is not none { return :missed(:talking) }
+  if @audible(who).first_where(other => other.id == @people[who].holds) is some(held)
+      and @urgency(held) == @urgency(best) {
+    return if held.id == talk.id {
+      @hear(who, talk)
+    } else {
+      :missed(:hold(held.who, held.channel))
+    }
+  }
+
   if best.kind is :ordinary {
-    if @talk_by(who) is not none { return :missed(:talking) }
     if @people[who].linger is some((channel, until))
         and @ms < until
         and @rank(who, channel) is some(rank)
@@ -185,6 +207,10 @@ fn Model.outcome(edit self, who: CallSign, talk: Talk) -> Outcome {
     return :missed(:outranked(best.who, best.channel, best.kind))
   }
 
+  @hear(who, talk)
+}
+
+fn Model.hear(edit self, who: CallSign, talk: Talk) -> Outcome {
   edit person = @people[who]
   if person.last_heard != talk.id { person.turn += 1 }
   person.last_heard = talk.id
@@ -301,6 +327,26 @@ fn Pair.stop(edit self, who: CallSign) {
   } else {
     expect reply == "OK" and @hub.stop(id, @now()).call.id == id
   }
+}
+
+// The call is usually on the air, but may be over or still to come, or the listener may let go.
+fn Pair.hold(edit self, who: CallSign) {
+  number = sim.one_of(@model.talks.map(talk => talk.id) + [Sim.below(@model.last_id + 2)])
+  (id, command): (Int?, Text) = if Sim.below(8) == 0 {
+    (none, "HOLD")
+  } else {
+    (number, "HOLD {number}")
+  }
+
+  reply = @brigade.ask(who, command)
+  @model.hold(who, id) catch refusal {
+    expect reply == "ERROR {refusal.word}"
+    expect @hub.hold(who, id) fails e and e == refusal
+    return
+  }
+
+  expect reply == "OK"
+  @hub.hold(who, id)
 }
 
 // The mayday is usually open, but may be closed or never have been.
@@ -430,7 +476,7 @@ fn Pair.check_debriefs(edit self) {
   }
 }
 
-fn run_steps(channels: [Channel], steps: Int) {
+fn run_steps(channels: [Channel], steps: Int, with_holds: Bool = false) {
   var pair = Pair {
     hub: Hub.new(),
     brigade: Brigade.new(),
@@ -443,7 +489,11 @@ fn run_steps(channels: [Channel], steps: Int) {
     pair.brigade.log_in(who)
   }
 
-  for _ in 0..steps { pair.step() }
+  for _ in 0..steps {
+    if with_holds and Sim.below(2) == 0 { pair.hold(sim.one_of(people)) }
+    pair.step()
+  }
+
   pair.check_debriefs()
 }
 
@@ -451,4 +501,8 @@ with Keys, NamedKeys, KeyChecks = instructor_keys()
 
 test "the hub agrees with the model on all audio, notices, debrief lines and maydays" (steps: u8) {
   run_steps(List.filled_by(4, quarter => max(1, 64 * quarter + Sim.below(64))), 100 + Int(steps))
+}
+
+test "the hub agrees with the model while listeners hold calls" (steps: u8) {
+  run_steps([1, 2, 3, 4], 100 + Int(steps), with_holds: true)
 }
