@@ -1,5 +1,5 @@
 // Runs the built hub on real sockets at its largest sizes: every place taken, the longest scan
-// lists, the largest frames, a full debrief and all the maydays that it holds.
+// lists, the largest frames, a full debrief, every mayday open and every listener holding a call.
 import exec
 import net
 import random
@@ -221,6 +221,47 @@ fn talk_with_every_mayday_open(edit radios: List<Radio>) {
   timed("closing every mayday", () => close_every_mayday(edit radios, mayday_count))
 }
 
+// Each listener holds the call that's last in their list, and then hears just that one. The highest
+// TURN so far is 5, and a new login has everyone carry on from there.
+fn talk_with_every_listener_holding(edit radios: List<Radio>) {
+  for edit radio in radios { check(radio.ask("BYE"), "OK") }
+  for index, edit radio in radios { radio.log_in(index) }
+  var calls = List<Text>()
+  for index in 0..channel_count {
+    calls.push(radios[index].ask("PRESS {index + 1}").trim_prefix("OK "))
+  }
+
+  for index, call in calls {
+    radios[index].send("{radios[index].ticket} FRAME {call} 1 a")
+  }
+
+  for index in channel_count..radio_count {
+    first = index % channel_count
+    check(radios[index].receive(), "AUDIO 6 ordinary R0 1 {calls[0]} 1 a")
+    if first != 0 {
+      check(radios[index].receive(), "AUDIO 7 ordinary R{first} {first + 1} {calls[first]} 1 a")
+    }
+
+    check(radios[index].ask("HOLD {calls[(index - 1) % channel_count]}"), "OK")
+  }
+
+  audio = "x".repeat(1024)
+  for number in 2..=rounds {
+    for index, call in calls {
+      radios[index].send("{radios[index].ticket} FRAME {call} {number} {audio}")
+    }
+
+    for index in channel_count..radio_count {
+      held = (index - 1) % channel_count
+      turn = if index % channel_count == 0 { 7 } else { 8 }
+      expected = "AUDIO {turn} ordinary R{held} {held + 1} {calls[held]} {number} {audio}"
+      check(radios[index].receive(), expected)
+    }
+  }
+
+  for index, call in calls { check(radios[index].ask("RELEASE {call} {rounds}"), "OK") }
+}
+
 fn timed(what: Str, work: fn()) {
   began = Clock.monotonic()
   work()
@@ -252,5 +293,7 @@ fn main() {
   )
   send_noise(edit radios[0])
   talk_with_every_mayday_open(edit radios)
+  _ = tasks.sleep(2s)  // This gives each radio its full burst again.
+  timed("{rounds} frames with holds", () => talk_with_every_listener_holding(edit radios))
   if exec.stop(hub, :term, 10s) is not :exited(0) { panic("the hub didn't stop cleanly") }
 }
