@@ -3,7 +3,8 @@
 A UDP hub for rehearsing radio discipline. Each channel has one speaker at a time, and each listener
 scans several channels in their own order and hears one call at a time. Instructors can join
 channels and stop calls, and a debrief lists what each listener missed and why. A mayday gives its
-channel priority until an instructor's all-clear. Everything is kept in memory.
+channel priority until an instructor's all-clear, and a listener can hold a call to hear it to its
+end. Everything is kept in memory.
 
 ## Running it
 
@@ -31,7 +32,8 @@ ask 4 "$bob 3 DEBRIEF BOB 0"            # 3 OK end complete, and a line for lost
 ```
 
 ## What a listener hears
-1. An emergency on a channel that they scan comes first. Of two, the one higher in their list wins.
+1. An emergency on a channel that they scan comes first. Of two, the one higher in their list wins,
+   unless they hold the other.
 2. Someone who is talking hears nothing else.
 3. Otherwise they hear the busy channel that's highest in their list, even if that interrupts a
    lower one. A channel is busy from a call's first frame.
@@ -186,9 +188,10 @@ These are proved for any state and input. The numbers are those of the rules in 
 - A call sign is one radio's alone, and the hub's listeners are just the radios that are logged in.
 - A frame is only relayed if it's new and from the floor's holder. Such a frame always is, if it has
   their ticket and is within their pace.
-- A listener is sent it exactly when its call outranks every other that they could hear and, unless
-  it's an emergency, they aren't talking or lingering on a higher channel. So no ordinary frame gets
-  through while an emergency that they scan is on the air. The speaker's radio is never sent it.
+- If no hold applies, a listener is sent it exactly when its call outranks every other that they
+  could hear and, unless it's an emergency, they aren't talking or lingering on a higher channel.
+- With or without a hold, no ordinary frame gets through while an emergency that they scan is on the
+  air. The speaker's radio is never sent it.
 - A call's end starts a linger of 2 seconds for its speaker and whoever was hearing it. Nothing else
   starts one or makes it longer.
 - Over a whole login, a listener's turn goes up exactly when they're given a different call, and
@@ -215,6 +218,16 @@ These are proved for any state and input. The numbers are those of the rules in 
   channel or a joined one. The answer names that speaker, and never changes.
 - A page is the first five open maydays from the number asked for, with the following one's number.
 
+**Holds (15 and 16)**
+- The hub takes a hold exactly when it's for someone else's call, which has had a frame, hasn't ended
+  and is scanned. One that's refused changes nothing.
+- A hold lasts until its call ends, its listener logs out or their own `HOLD` changes it, and no
+  longer. A login begins with none.
+- While a listener scans the held call, they're sent its frames and no others, and a miss names it
+  as the `hold`. The exceptions are just those in 6 of "What a listener hears".
+- `HOLD` changes no call, join or mayday, and nothing of any other listener's. Who gets the floor and
+  who is sent a frame go by the rules above, in which nobody else's hold counts.
+
 **Instructors (7)**
 - A radio only becomes an instructor by logging in with the key. Nobody else can stop a call, join,
   split, clear, close a mayday or read another's lines. A radio here is an address and port, so a
@@ -239,8 +252,9 @@ These are only tested:
 - the clock that the seconds above are counted by, which leaves out any time that the hub is held up
 
 The tests compare every frame, notice, debrief line and mayday with a slow model's, run the server on
-a simulated network, and run the built hub with 256 radios, 32 speakers at once and all 8,160 maydays
-open. Whether a radio plays frames in the order of their turns is up to the radio.
+a simulated network, and run the built hub with 256 radios, 32 speakers at once, all 8,160 maydays
+open, and then every listener holding a call. Whether a radio plays frames in the order of their
+turns is up to the radio.
 
 No index or arithmetic in this code can fail, apart from a counter overflowing. Two assumptions are
 checked at run time, and would stop the hub: a sender has an IP address, and a debrief line's count

@@ -37,6 +37,11 @@ pub fn run(
     (old hub).floors.has(call) or (session.is_of(call.speaker) and call.last_active == now)
   }
 
+  // A radio only changes its own hold, and only as it asked.
+  claim before Hub.hold(_, holder, call_id) {
+    (old session).is_of(holder) and command == :hold(call_id)
+  }
+
   claim respects_maydays(old hub, hub, (old session).login, command)
   claim respects_call_signs(old hub, hub, old session, session)
   claim keeps_turns(old hub, hub)

@@ -55,8 +55,41 @@ spec fn is_above(
   }
 }
 
-// Whether nothing keeps the listener from this call. It outranks all the others, and if it's
-// ordinary, they aren't talking or lingering on a higher channel.
+// Whether the listener holds this call and scans it, and it needn't give way. An ordinary one gives
+// way to their talk key and to an emergency, and if it isn't raised, to a call that is.
+spec fn hold_applies(
+  scanner: Scanner,
+  name: CallSign,
+  floors: Floors,
+  raised: Raised,
+  held: Call,
+) -> Bool {
+  scanner.held_id == held.id
+    and competes(scanner.channels, name, floors.joins, held)
+    and (held.kind is :emergency
+      or (floors.call_by(name) is none and every _, other in floors.calls {
+        if competes(scanner.channels, name, floors.joins, other) {
+          other.kind is :ordinary
+            and (is_raised(raised, floors.joins, held.channel)
+              or not is_raised(raised, floors.joins, other.channel))
+        }
+      }))
+}
+
+// The call whose hold applies, if there is one.
+pub spec fn hold_in_force(
+  scanner: Scanner,
+  name: CallSign,
+  floors: Floors,
+  raised: Raised,
+) -> Call? {
+  held = try floors.call_with_id(try scanner.held_id)
+  if hold_applies(scanner, name, floors, raised, held) { held } else { none }
+}
+
+// Whether nothing keeps the listener from this call. If a hold applies, it's the held one.
+// Otherwise it outranks all the others, and if it's ordinary, they aren't talking or lingering on a
+// higher channel.
 pub spec fn is_due(
   scanner: Scanner,
   name: CallSign,
@@ -65,6 +98,7 @@ pub spec fn is_due(
   call: Call,
   now: MonotonicTime,
 ) -> Bool {
+  if hold_in_force(scanner, name, floors, raised) is some(held) { return call == held }
   (every _, other in floors.calls {
     if other.speaker != call.speaker and competes(scanner.channels, name, floors.joins, other) {
       outranks(scanner.channels, floors.joins, raised, call, other)
@@ -91,6 +125,14 @@ pub spec fn is_fair(
   call: Call,
   now: MonotonicTime,
 ) -> Bool {
+  if hold_in_force(scanner, name, floors, raised) is some(held) {
+    return if call == held {
+      outcome is :heard(_)
+    } else {
+      outcome == :missed(:hold(held.speaker, held.channel))
+    }
+  }
+
   match outcome {
     :heard(_) => is_due(scanner, name, floors, raised, call, now)
     :missed(:outranked(by, on, kind)) => floors.call_on(on) is some(other)
@@ -133,8 +175,9 @@ pub proof fn due_calls_are_heard(
   claim (outcome is :heard(_)) == is_due(scanner, name, floors, raised, call, now)
 }
 
-// With the same calls on the air and the same channels raised, a listener who is given one speaker
-// can't be given another. So frames of two calls never alternate, in whatever order they arrive.
+// With the same calls on the air, the same channels raised and the same hold, a listener who is
+// given one speaker can't be given another. So frames of two calls never alternate, in whatever
+// order they arrive.
 pub proof fn calls_are_never_mixed(
   scanner: Scanner,
   later: Scanner,
@@ -148,7 +191,7 @@ pub proof fn calls_are_never_mixed(
   turn: Int,
   other: Outcome,
 ) {
-  require later.channels == scanner.channels
+  require later.channels == scanner.channels, later.held_id == scanner.held_id
   require floors.has(a), competes(scanner.channels, name, floors.joins, a)
   require floors.has(b), competes(scanner.channels, name, floors.joins, b)
   require is_fair(:heard(turn), scanner, name, floors, raised, a, now),
@@ -175,9 +218,33 @@ pub proof fn emergencies_take_over(
 
   claim if call.kind is :emergency {
     outcome is :heard(_) | :missed(:outranked(_, _, :emergency))
+      or (outcome is :missed(:hold(_, on)) and floors.call_on(on)?.kind == :emergency)
   } else {
     outcome is :missed(_)
   }
+}
+
+// Someone who holds a call that they scan only misses its frames while they talk, or can hear an
+// emergency or a call on a raised channel. A held emergency is never missed.
+pub proof fn held_calls_are_heard(
+  scanner: Scanner,
+  name: CallSign,
+  floors: Floors,
+  raised: Raised,
+  call: Call,
+  now: MonotonicTime,
+  outcome: Outcome,
+) {
+  require floors.has(call), competes(scanner.channels, name, floors.joins, call)
+  require scanner.held_id == call.id, is_fair(outcome, scanner, name, floors, raised, call, now)
+
+  claim outcome is :heard(_)
+    or (call.kind is :ordinary and any _, other in floors.calls {
+      other.speaker == name
+        or (other != call
+          and competes(scanner.channels, name, floors.joins, other)
+          and (other.kind is :emergency or is_raised(raised, floors.joins, other.channel)))
+    })
 }
 
 // When calls end, their speakers and whoever was hearing them linger for two seconds from now, and

@@ -6,7 +6,7 @@ import ./endings {
   ends_just_that, ends_just_theirs, ends_no_call, is_in_the_way, is_join_of, is_silent,
   keeps_emergencies, starts_no_call, yields_to_join,
 }
-import ./fairness { is_fair, is_raised, lingers_fairly, scans, was_in }
+import ./fairness { competes, is_fair, is_raised, lingers_fairly, scans, was_in }
 import ./floors { Call, Cause, Floors, Kind }
 import ./mayday_rules { closes_just_that, has_mayday, opens_mayday }
 import ./maydays { Mayday, Maydays, Raised, RealTime, records_answers }
@@ -46,6 +46,12 @@ pub type Hub {
       @scanners.get(name)?.channels == (old @scanners).get(name)?.channels
     }
   }
+  // A hold never outlasts its call.
+  claim every _, scanner in @scanners {
+    if scanner.held_id is some(id) { has_call(@floors, id) }
+  }
+  // Apart from that, only `hold` starts or ends one, and a login begins with none.
+  claim every method except [hold] { keeps_holds(old self, self) }
   claim every mayday in @maydays.open { mayday.id <= @floors.last_id }
   // A channel is raised just while it, or one joined to it, has an open mayday.
   claim every channel: Channel {
@@ -108,6 +114,26 @@ pub fn Hub.scan(edit self, name: CallSign, take channels: ScanList) fails Refusa
 
 // With no call, the listener lets go.
 pub fn Hub.hold(edit self, name: CallSign, call_id: Int?) fails Refusal {
+  claim succeeds
+    == ((old @scanners).get(name) is some(was)
+      and if call_id is some(id) {
+        any _, call in @floors.calls {
+          call.id == id and competes(was.channels, name, @floors.joins, call)
+        }
+      } else {
+        true
+      })
+
+  claim if succeeds { @scanners[name].held_id == call_id }
+  claim if fails { identical(self, old self) }
+
+  // It changes nothing but this listener's hold, so nobody else can tell.
+  claim identical(self, Hub { ..old self, scanners: @scanners })
+  claim @scanners.get(name)?.focus == (old @scanners).get(name)?.focus
+  claim every other: CallSign {
+    other == name or @scanners.get(other) == (old @scanners).get(other)
+  }
+
   edit scanner = @scanners.get(name) else fail :not_logged_in
   if call_id is some(id) and scanner.audible_call(name, @floors, id) is none { fail :no_such_call }
   scanner.hold(call_id)
@@ -287,6 +313,8 @@ pub fn Hub.relay(
     every _, outcome in result.outcomes {
       if outcome is :missed(:outranked(_, on, :ordinary) | :mayday(_, on) | :lingering(on)) {
         has_mayday(old @maydays, @floors.joins, on)
+      } else if outcome is :missed(:hold(_, on)) {
+        @floors.call_on(on)?.kind == :emergency or has_mayday(old @maydays, @floors.joins, on)
       }
     }
   }
@@ -524,6 +552,7 @@ pub fn Hub.cut_silent_calls(edit self, now: MonotonicTime) -> List<Cut> {
 }
 
 fn Hub.cut(edit self, call: Call, cause: Cause, now: MonotonicTime) -> Cut {
+  proved require @floors.has(call)
   claim every channel: Channel {
     if @floors.joins.are_joined(channel, call.channel) {
       @floors.call_on(channel) is none
@@ -538,20 +567,28 @@ fn Hub.cut(edit self, call: Call, cause: Cause, now: MonotonicTime) -> Cut {
 }
 
 fn Hub.end(edit self, call: Call, now: MonotonicTime) {
+  proved require @floors.has(call)
   claim every name, scanner in @scanners {
     (old @scanners).get(name) is some(was)
       and scanner.focus
         == if was_in(was, name, call) { :lingering(call.channel, now + 2s) } else { was.focus }
+      and scanner.held_id == if was.held_id == call.id { none } else { was.held_id }
   }
 
   @floors.free(call.channel)
   for name, edit scanner in @scanners {
     invariant every other, visited in @scanners {
       (old @scanners).get(other) is some(was)
-        and if not _rest.has(other) and was_in(was, other, call) {
-          visited.focus == :lingering(call.channel, now + 2s)
-        } else {
+        and if _rest.has(other) {
           visited == was
+        } else {
+          visited.focus
+              == (if was_in(was, other, call) {
+                :lingering(call.channel, now + 2s)
+              } else {
+                was.focus
+              })
+            and visited.held_id == if was.held_id == call.id { none } else { was.held_id }
         }
     }
 
@@ -578,6 +615,22 @@ pub spec fn keeps_turns(before: Hub, after: Hub) -> Bool {
         scanner.turn >= before.login_turn and scanner.last_call_id is none
       }
     }
+}
+
+spec fn has_call(floors: Floors, id: Int) -> Bool {
+  any _, call in floors.calls { call.id == id }
+}
+
+// Whoever stays keeps their hold for as long as its call lasts, and whoever comes has none.
+spec fn keeps_holds(before: Hub, after: Hub) -> Bool {
+  every name, scanner in after.scanners {
+    scanner.held_id
+      == if before.scanners.get(name)?.held_id is some(id) and has_call(after.floors, id) {
+        id
+      } else {
+        none
+      }
+  }
 }
 
 spec fn starts_lingers(before: Hub, after: Hub, now: MonotonicTime) -> Bool {

@@ -25,7 +25,8 @@ claim never uses Hub.all_clear except [commands.run]
 claim never uses Debrief.clear except [commands.run]
 claim never uses Debrief.page except [commands.run]
 
-// Nor round the claims on what's sent.
+// Nor round the claims on whose hold changes, and on what's sent.
+claim never uses Hub.hold except [commands.run]
 claim never uses Hub.relay except [Server.relay]
 claim never uses protocol.audio_datagram except [server.audio_for]
 claim never uses server.audio_for except [Server.relay]

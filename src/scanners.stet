@@ -1,7 +1,7 @@
 // Picks the one transmission that a listener hears.
 import ./call_signs { CallSign }
 import ./channels { Channel }
-import ./fairness { is_fair, scans }
+import ./fairness { hold_in_force, is_fair, scans }
 import ./floors { Call, Cause, Floors, Kind }
 import ./maydays { Raised }
 
@@ -84,6 +84,8 @@ pub fn Scanner.audible_call(self, name: CallSign, floors: Floors, id: Int) -> re
 // one gives way to their own talk key and to an emergency, and if its channel isn't raised, to a
 // call on one that is.
 fn Scanner.held_call(self, name: CallSign, floors: Floors, raised: Raised) -> read Call? {
+  claim result == hold_in_force(self, name, floors, raised)
+
   held = try @audible_call(name, floors, try @held_id)
   if held.kind is :emergency { return held }
   if floors.call_by(name) is not none { return none }
@@ -181,6 +183,7 @@ pub spec fn Scanner.has_yet_to_hear(self, call: Call) -> Bool {
 
 pub spec fn has_heard(was: Scanner, scanner: Scanner, call: Call) -> Bool {
   scanner.channels == was.channels
+    and scanner.held_id == was.held_id
     and scanner.focus == :hearing(call.id)
     and scanner.last_call_id == call.id
     and scanner.turn == if was.last_call_id == call.id { was.turn } else { was.turn + 1 }
