@@ -174,12 +174,14 @@ new ones, and says `incomplete` until it's cleared.
   full, as it might be when laptops leave the Wi-Fi. This hasn't been tried on a real network.
 
 ## What's proved, and what's tested
-These are proved for any state and input. The numbers are those of the rules in NOTES.md.
+These are proved for any state and input, with the gaps in "Where the proofs stop" below. The numbers
+are those of the rules in NOTES.md. A *radio* is an address and port, and a call is *on the air* from
+its first frame until it ends.
 
 **Who talks (1 and 10)**
 - Joined channels have at most one speaker between them, and nobody has two calls.
-- The hub grants a press exactly when nothing is in its way. Only another emergency is in an
-  emergency's way.
+- The hub grants a press exactly when the speaker has no call, and there's none on that channel or
+  one joined to it. For an emergency, only other emergencies count.
 - A call ends exactly when its speaker releases it or logs out, an emergency needs its floor or its
   speaker, it yields to a join, an instructor's `STOP` names it, or a sweep finds it 3 seconds
   silent. A `STOP` that's refused changes no call and no debrief.
@@ -188,15 +190,18 @@ These are proved for any state and input. The numbers are those of the rules in 
 - A call sign is one radio's alone, and the hub's listeners are just the radios that are logged in.
 - A frame is only relayed if it's new and from the floor's holder. Such a frame always is, if it has
   their ticket and is within their pace.
-- If no hold applies, a listener is sent it exactly when its call outranks every other that they
-  could hear and, unless it's an emergency, they aren't talking or lingering on a higher channel.
+- If no hold applies, a listener is sent just the call that ranks highest of those on the air that
+  they scan. They miss it only if it's ordinary, and they're talking or lingering on a higher channel.
 - With or without a hold, no ordinary frame gets through while an emergency that they scan is on the
-  air. The speaker's radio is never sent it.
-- A call's end starts a linger of 2 seconds for its speaker and whoever was hearing it. Nothing else
-  starts one or makes it longer.
+  air.
+- A speaker's radio is never sent their own frames.
+- A call's end starts a linger of 2 seconds for its speaker, and for anyone whose latest frame came
+  from it and who hasn't begun another linger since. Nothing else starts one or makes it longer.
+  **It isn't proved that they were still hearing the call.** Someone who has left it by `HOLD` or
+  `SCAN`, and has been sent nothing since, lingers too. REVIEWS.md lists that as a bug.
 - Over a whole login, a listener's turn goes up exactly when they're given a different call, and
   never goes back. A call's frames come in order, and none comes twice.
-- While the hub runs, an address's turn never goes back, whoever logs in or out there. The first
+- While the hub runs, a radio's turn never goes back, whoever logs in or out there. The first
   frame after a login has a higher turn than any that was sent there before.
 
 **The debrief (6, 8 and 9)**
@@ -223,15 +228,18 @@ These are proved for any state and input. The numbers are those of the rules in 
   and is scanned. One that's refused changes nothing.
 - A hold lasts until its call ends, its listener logs out or their own `HOLD` changes it, and no
   longer. A login begins with none.
-- While a listener scans the held call, they're sent its frames and no others, and a miss names it
-  as the `hold`. The exceptions are just those in 6 of "What a listener hears".
-- `HOLD` changes no call, join or mayday, and nothing of any other listener's. Who gets the floor and
-  who is sent a frame go by the rules above, in which nobody else's hold counts.
+- While a listener scans the held call, they're sent its frames and no others, unless it gives way.
+  Each frame that it keeps out is counted as `hold`, with the held call's speaker and channel.
+- A held emergency never gives way. A held ordinary call gives way just while the listener is talking,
+  or scans a call on the air that's more urgent. That means an emergency or, if the held call's
+  channel isn't raised, a call on one that is.
+- Taking a hold or letting go changes no call, join or mayday, and nothing of any other listener's.
+  No hold counts toward who gets the floor, or what anyone else is sent.
 
 **Instructors (7)**
 - A radio only becomes an instructor by logging in with the key. Nobody else can stop a call, join,
-  split, clear, close a mayday or read another's lines. A radio here is an address and port, so a
-  program that takes those over also gets their login, until it times out.
+  split, clear, close a mayday or read another's lines. But a program that takes over their address
+  and port also gets their login, until it times out.
 - A page is the next five of the lines that were asked for. So a volunteer's pages show nothing of
   anyone else's, except that the debrief is full. Call signs have no password, though.
 
@@ -242,8 +250,10 @@ These are proved for any state and input. The numbers are those of the rules in 
 datagrams to send and the debrief's lines as values. They take the host's word that a key matches.
 These are only tested:
 - parsing, and the text of replies, `AUDIO`, notices, debrief lines and the list of maydays
-- that a valid command reaches the hub with its own arguments and gets the right reply, that a
-  repeat gets the same one, and that a speaker who is cut off is told
+- that a valid command is carried out as it was sent and gets the right reply, and that a speaker
+  who is cut off is told
+- that a command does nothing extra, such as changing someone else's scan list
+- that a repeated or late command isn't carried out, and that a repeat gets the same reply
 - a line's time, the order of lines, and that its `frames` still span the earlier misses that it counts
 - who is sent an `ALLCLEAR` notice, and a mayday's `at` and `wait_ms`
 - that the right key is accepted, and the limit on wrong ones
