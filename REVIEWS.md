@@ -64,3 +64,59 @@ These limits in README.md, which earlier tickets accepted, are still as it descr
 - A listener whose socket closes, a 5-second freeze and a time-out during a hold, and a restart.
 
 A send that waits on a full buffer wasn't tried, since it needs a real network.
+
+## 2027-01-07, second review, at 2b62298
+
+**No new bug was found.** The linger bug above is still open, and a `SPLIT` also leads to it. With 1
+and 3 joined, BOB scans 1 and 2, and hears ANN on 3. An instructor sends `SPLIT 3`, ANN releases a
+second later, and the instructor sends `JOIN 1 3`. BOB wasn't scanning her call when it ended, so he
+should hear CAT's next 50 frames on 2. He missed them all with `why=lingering on=1`.
+
+### For the owner to decide
+Each of these was seen on the built hub, and isn't in the list above. Each follows a written rule or
+limit, but could hurt a user. The worst come first.
+
+- **A second mayday on a channel leaves no trace.** While ANN's emergency is on 1, CAT's `EMERGENCY 1`
+  gets `channel-busy`. Neither `MAYDAYS` nor the debrief tells an instructor that she tried.
+- **An `ALLCLEAR` can close an emergency that the instructor hasn't seen.** They list ANN's mayday,
+  and she makes a new emergency call there and releases. That opens none, so their `ALLCLEAR` for the
+  first leaves the list empty.
+- **A `JOIN` can cut off a mayday's answer, and then show it as answered.** CAT is talking on 1, ANN
+  calls a mayday on 2, and DAN presses 2 to answer. `JOIN 1 2` cuts DAN off, since CAT's call is
+  earlier. CAT's next frame gives `answered=CAT`, although she began before the mayday.
+- **A mayday's caller can miss the whole answer.** ANN scans 1 and 2, and calls on 2 while 1 has
+  someone else's mayday. Ordinary talk on 1 kept out all 75 frames of her answer. A caller who doesn't
+  scan their mayday's channel hears no answer either, and has no debrief line for it.
+- **A listener is logged out with no notice,** even in the middle of a call, if they send nothing for
+  30 seconds. BOB then missed a whole emergency, and his debrief was empty and `complete`. A restart
+  is as quiet until his next command, and `MAYDAYS` then shows no sign of the maydays that it lost.
+- **A radio that comes back from a new port can't use its call sign for up to 30 seconds,** even for
+  an emergency. Its frames go to the old port meanwhile, so its debrief shows nothing missed.
+- **A freeze stretches a linger over the frames that were waiting.** The hub froze for 6 seconds just
+  as BOB began to linger on 1. He missed 390 frames on 2, or nearly 8 seconds, with `why=lingering`.
+- **A listener's own release takes away another linger.** BOB scans 1, 2 and 3, talks on 3, and hears
+  ANN's emergency on 1. He releases, and so does she, with no frame between. He doesn't linger on 1,
+  and hears a call on 2 at once. Item 4 of "What a listener hears" gives him that linger, and only the
+  proved section has the exception. A press and release on a channel that he doesn't scan also ends one.
+- **A speaker whose frames are too long is told `silence`.** Frames of 1,025 bytes get no reply, and
+  the call is cut after 3 seconds. Nothing shows the speaker or an instructor the real cause.
+- **A `CLEAR` between two pages isn't shown to the reader.** The next page was `OK end complete`, which
+  left out both the rest of the old lines and the three new ones.
+- **Greetings have no quota.** One sender of a million a second, on loopback, cost an emergency 88 of
+  its 250 frames, which the debrief counted. At 100,000 a second, none was lost.
+- **`hex:` and `base64:` mean something in a key,** which README.md doesn't say. With the key
+  `the old hex: gate`, the hub won't start, and says why. With `hex:4142`, the key `AB` also works.
+
+### What else was tried, with no bug found
+- 256 radios with up to 253 speakers at 50 frames a second, and with 32 speakers at the quota of 200.
+  An emergency among them lost no frame, and none took more than 11 ms.
+- Freezes of 5 to 35 seconds that overran the socket's buffer or a radio's burst. Each frame was sent
+  or counted as `lost`, and no call or login was dropped.
+- 256,000 instructor logins, 100,000 call signs, and filling and clearing the debrief three times.
+  Memory peaked at about 52 MB each time.
+- Listening on `0.0.0.0` and `[::]`, with one radio writing to two of the hub's addresses. The limits
+  on places and wrong keys stayed separate for each IPv4 address.
+- A second hub on the same port, page numbers around each power of two from 2^28 to 2^65, the highest
+  command number, and README.md's example.
+
+A send that waits on a full buffer still hasn't been tried, nor has a laptop that sleeps.
