@@ -810,6 +810,45 @@ test "a mayday is answered by the first ordinary frame that its caller is sent" 
   })
 }
 
+test "an emergency after an answer opens a new mayday, which needs its own ALLCLEAR" {
+  with_hub(() => {
+    var boss = instructor("BOSS"), ann = scanning("ANN", "1")
+    var cat = log_in("CAT"), dan = log_in("DAN")
+    for call_id in 1..=2 { ann.open_mayday(1, call_id) }
+    expect boss.maydays() == ["OK end", "mayday=1 caller=ANN channel=1 answered=no"]
+
+    dan.start(1, call: 3)
+    expect dan.ask("RELEASE 3 1") == "OK" and ann.heard() == ["AUDIO 1 ordinary DAN 1 3 1 a"]
+    answered = boss.maydays()[1]
+    expect wait_in(answered, "mayday=1 caller=ANN channel=1 answered=DAN") > 0
+    unanswered = "mayday=4 caller=ANN channel=1 answered=no"
+    expect ann.ask("EMERGENCY 1") == "OK 4" and boss.maydays() == ["OK end", answered, unanswered]
+
+    for id in [1, 4] { expect boss.ask("ALLCLEAR {id}") == "ERROR still-calling" }
+    expect ann.ask("RELEASE 4 0") == "OK" and boss.ask("ALLCLEAR 1") == "OK"
+    expect boss.maydays() == ["OK end", unanswered]
+    cat.start(1, call: 5)
+    expect wait_in(boss.maydays()[1], "mayday=4 caller=ANN channel=1 answered=CAT") > 0
+  })
+}
+
+test "one caller's answered maydays count toward the channel's 32" {
+  with_hub(() => {
+    var ann = scanning("ANN", "1"), dan = log_in("DAN")
+    for round in 1..=32 {
+      ann.open_mayday(1, call_id: 2 * round - 1)
+      dan.start(1, call: 2 * round)
+      expect dan.ask("RELEASE {2 * round} 1") == "OK" and ann.heard().size == 1
+    }
+
+    expect ann.ask("EMERGENCY 1") == "OK 65"
+    listed = ann.maydays(from: 61)
+    expect listed.size == 3 and listed[0] == "OK end"
+    expect wait_in(listed[1], "mayday=61 caller=ANN channel=1 answered=DAN") > 0
+    expect wait_in(listed[2], "mayday=63 caller=ANN channel=1 answered=DAN") > 0
+  })
+}
+
 test "a mayday's wait includes a hold-up, and not a change of the date" {
   with_hub(() => {
     var ann = scanning("ANN", "3"), dan = log_in("DAN")
