@@ -8,7 +8,7 @@ import ./endings {
 }
 import ./fairness { competes, is_fair, is_raised, lingers_fairly, scans, was_in }
 import ./floors { Call, Cause, Floors, Kind }
-import ./mayday_rules { closes_just_that, has_mayday, opens_mayday }
+import ./mayday_rules { closes_just_that, has_mayday, is_full, is_waiting, opens_mayday }
 import ./maydays { Mayday, Maydays, Raised, RealTime, records_answers }
 import ./refusals { Refusal }
 import ./scanners { Given, Outcome, ScanList, Scanner, has_heard }
@@ -190,6 +190,11 @@ pub fn Hub.press(
     opens_mayday(old @maydays, @maydays, result.call_id, speaker, channel)
   } else {
     identical(@maydays, old @maydays)
+  }
+
+  // No emergency shows as answered before anyone has replied to it.
+  claim if succeeds and kind is :emergency {
+    is_waiting(@maydays, speaker, channel) or is_full(old @maydays, channel)
   }
 
   var cuts = List<Cut>()

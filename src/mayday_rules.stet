@@ -9,8 +9,18 @@ pub spec fn has_mayday(maydays: Maydays, joins: Joins, channel: Channel) -> Bool
   any mayday in maydays.open { joins.are_joined(mayday.channel, channel) }
 }
 
-// The caller gets a new, unanswered mayday, unless they have one there or the channel has 32. No
-// other changes.
+pub spec fn is_waiting(maydays: Maydays, caller: CallSign, channel: Channel) -> Bool {
+  any mayday in maydays.open {
+    mayday.caller == caller and mayday.channel == channel and mayday.answered is none
+  }
+}
+
+pub spec fn is_full(maydays: Maydays, channel: Channel) -> Bool {
+  maydays.open.count(mayday => mayday.channel == channel) >= 32
+}
+
+// The caller gets a new, unanswered mayday, unless they have an unanswered one there or the channel
+// has 32. No other changes.
 pub spec fn opens_mayday(
   before: Maydays,
   after: Maydays,
@@ -18,8 +28,7 @@ pub spec fn opens_mayday(
   caller: CallSign,
   channel: Channel,
 ) -> Bool {
-  if (any other in before.open { other.caller == caller and other.channel == channel })
-      or before.open.count(other => other.channel == channel) >= 32 {
+  if is_waiting(before, caller, channel) or is_full(before, channel) {
     return after.open == before.open
   }
 

@@ -121,8 +121,9 @@ fn Model.press(edit self, who: CallSign, channel: Channel, kind: Kind) -> List<I
   @last_id += 1
   granted = Talk { id: @last_id, who, channel, kind, active_ms: @ms }
   @talks.push(granted)
-  callers = @maydays.filter(open => open.talk.channel == channel).map(open => open.talk.who)
-  if kind is :emergency and not callers.has(who) and callers.size < 32 {
+  here = @maydays.filter(open => open.talk.channel == channel)
+  waiting = here.filter(open => open.answer is none).map(open => open.talk.who)
+  if kind is :emergency and not waiting.has(who) and here.size < 32 {
     @maydays.push(Distress { talk: granted, at: Clock.now() })
   }
 
