@@ -132,7 +132,8 @@ they were before it.
 
 **Maydays.** A granted `EMERGENCY` opens a mayday, even if no frame follows. It has that call's
 number, and belongs to the caller's call sign and the channel that they pressed. If they already have
-one open there, that one stays as it is. It outlasts its call, its caller's login and `CLEAR`.
+an unanswered one open there, no new one opens. Their earlier ones stay as they are, and each needs
+its own `ALLCLEAR`. A mayday outlasts its call, its caller's login and `CLEAR`.
 
 The reply to `MAYDAYS FROM` is `OK NEXT`, and then the first five open maydays numbered FROM or above,
 lowest first. NEXT is the following one's number, or `end`. `at` is when it opened:
@@ -153,9 +154,9 @@ with a burst of 400, and the rest are dropped. The debrief holds 250,000 lines. 
 new ones, and says `incomplete` until it's cleared.
 
 ## Limits
-- **A channel holds 32 open maydays.** Beyond that, an emergency is granted and heard as usual, but
-  opens none. One laptop with no key can fill a channel, by changing its call sign, and each mayday
-  then needs its own `ALLCLEAR`.
+- **A channel holds 32 open maydays,** answered or not. Beyond that, an emergency is granted and heard
+  as usual, but opens none. One laptop with no key can fill a channel, by changing its call sign, and
+  each mayday then needs its own `ALLCLEAR`.
 - **The debrief can be filled.** One laptop with no key can do that in under a second. Nobody's
   misses then get new lines, even of an emergency, and `CLEAR` loses the old ones.
 - **The hub can't know when a lost frame was spoken.** It counts against those who scan the call when
@@ -212,9 +213,9 @@ its first frame until it ends.
 - A line is only left out if the debrief says `incomplete`, which it only says when it's full. Only
   an instructor's `CLEAR` removes one.
 
-**Maydays (12 to 14)**
-- An emergency that the hub grants opens a mayday, unless its caller has one on that channel or the
-  channel has 32. Nothing else opens one.
+**Maydays (12 to 14, and 17)**
+- An emergency that the hub grants opens a mayday, unless its caller has an unanswered one on that
+  channel or the channel has 32. Nothing else opens one.
 - A mayday stays open until an instructor's `ALLCLEAR` names it. The hub then closes just that one,
   unless its caller is still calling there, and changes no call or linger.
 - A channel is raised exactly while it, or one joined to it, has an open mayday. Nobody then misses

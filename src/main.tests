@@ -806,7 +806,8 @@ test "a mayday is answered by the first ordinary frame that its caller is sent" 
     expect eve.say(4, 1, "e") == "" and ann.heard() == ["AUDIO 2 ordinary EVE 3 4 1 e"]
     expect eve.ask("MAYDAYS 0") == listed
     ann.open_mayday(3, call_id: 5)
-    expect ann.ask("MAYDAYS 0") == listed
+    expect ann.ask("MAYDAYS 0").lines()[..2] == listed.lines()
+    expect ann.maydays(from: 2) == ["OK end", "mayday=5 caller=ANN channel=3 answered=no"]
   })
 }
 

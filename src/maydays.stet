@@ -31,7 +31,7 @@ pub type Maydays { pub readonly open: List<Mayday> = [] }
 
 pub fn Maydays.new() -> Maydays { Maydays {} }
 
-// Does nothing if the caller already has one open on that channel, or the channel is full.
+// Does nothing if the caller already has an unanswered one on that channel, or the channel is full.
 pub fn Maydays.add(edit self, take mayday: Mayday) {
   proved require every other in @open { other.id < mayday.id }
   proved require mayday.answered is none
@@ -42,8 +42,10 @@ pub fn Maydays.add(edit self, take mayday: Mayday) {
 }
 
 fn Maydays.has_room_for(self, caller: CallSign, channel: Channel) -> Bool {
-  not @open.any(mayday => mayday.channel == channel and mayday.caller == caller)
-    and @open.count(mayday => mayday.channel == channel) < max_per_channel
+  is_repeat = @open.any(
+    mayday => mayday.channel == channel and mayday.caller == caller and mayday.answered is none
+  )
+  not is_repeat and @open.count(mayday => mayday.channel == channel) < max_per_channel
 }
 
 // The nets that have an open mayday.
