@@ -987,6 +987,57 @@ test "neither an emergency nor its own caller answers a mayday, and each keeps i
   })
 }
 
+test "a caller hears their own mayday's answer over a higher raised channel, until the all-clear" {
+  with_hub(() => {
+    var ann = scanning("ANN", "1 2"), bob = scanning("BOB", "1 2")
+    var boss = instructor("BOSS"), cat = log_in("CAT"), dan = log_in("DAN"), eve = log_in("EVE")
+    eve.open_mayday(1, call_id: 1)
+    ann.open_mayday(2, call_id: 2)
+    cat.start(1, call: 3)
+    dan.start(2, call: 4)
+    cat.say_all(3, [2])
+    expect ann.heard() == ["AUDIO 1 ordinary DAN 2 4 1 a"]
+    expect bob.heard() == ["AUDIO 1 ordinary CAT 1 3 1 a", "AUDIO 1 ordinary CAT 1 3 2 a"]
+    expect wait_in(boss.maydays()[2], "mayday=2 caller=ANN channel=2 answered=DAN") > 0
+
+    expect boss.ask("ALLCLEAR 2") == "OK" and cat.say(3, 3, "a") == ""
+    expect ann.heard() == ["ALLCLEAR 2 2\n", "AUDIO 2 ordinary CAT 1 3 3 a"]
+    expect bob.heard() == ["ALLCLEAR 2 2\n", "AUDIO 1 ordinary CAT 1 3 3 a"]
+    of_cat = "listener=ANN speaker=CAT channel=1 call=3 kind=ordinary"
+    expect boss.debrief("*") == [
+      "{of_cat} frames=1-1 missed=1 why=lingering on=2",
+      one_miss("DAN", 2, call: 4, frame: 1, why: "priority by=CAT on=1"),
+      "{of_cat} frames=2-2 missed=1 why=mayday by=DAN on=2",
+    ]
+  })
+}
+
+test "a join makes a channel a caller's own, but their hold and an emergency still come first" {
+  with_hub(() => {
+    var ann = scanning("ANN", "1 2")
+    var boss = instructor("BOSS"), cat = log_in("CAT"), dan = log_in("DAN"), eve = log_in("EVE")
+    eve.open_mayday(1, call_id: 1)
+    ann.open_mayday(3, call_id: 2)
+    cat.start(1, call: 3)
+    dan.start(2, call: 4)
+    expect ann.heard() == ["AUDIO 1 ordinary CAT 1 3 1 a"]
+    expect boss.ask("JOIN 2 3") == "OK" and dan.say(4, 2, "a") == ""
+    expect ann.heard() == ["AUDIO 2 ordinary DAN 2 4 2 a"]
+    expect wait_in(boss.maydays()[2], "mayday=2 caller=ANN channel=3 answered=DAN") > 0
+
+    expect ann.ask("HOLD 3") == "OK" and dan.say(4, 3, "a") == "" and ann.ask("HOLD") == "OK"
+    boss.start(1, call: 5, command: "EMERGENCY")
+    expect dan.say(4, 4, "a") == "" and ann.heard() == ["AUDIO 3 emergency BOSS 1 5 1 a"]
+    of_dan = "listener=ANN speaker=DAN channel=2 call=4 kind=ordinary"
+    expect ann.debrief("ANN") == [
+      "{of_dan} frames=1-1 missed=1 why=mayday by=CAT on=1",
+      "{of_dan} frames=3-3 missed=1 why=hold by=CAT on=1",
+      "listener=ANN speaker=CAT channel=1 call=3 kind=ordinary after=1 why=cut cause=emergency",
+      "{of_dan} frames=4-4 missed=1 why=emergency by=BOSS on=1",
+    ]
+  })
+}
+
 test "only someone else's call can be held, while it's on the air and scanned" {
   with_hub(() => {
     var ann = scanning("ANN", "2"), bob = scanning("BOB", "1 2"), dan = log_in("DAN")
