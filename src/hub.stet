@@ -8,7 +8,9 @@ import ./endings {
 }
 import ./fairness { competes, is_fair, is_raised, lingers_fairly, scans, was_in }
 import ./floors { Call, Cause, Floors, Kind }
-import ./mayday_rules { closes_just_that, has_mayday, is_full, is_waiting, opens_mayday }
+import ./mayday_rules {
+  closes_just_that, has_mayday, has_own_mayday, is_full, is_waiting, opens_mayday,
+}
 import ./maydays { Mayday, Maydays, Raised, RealTime, records_answers }
 import ./refusals { Refusal }
 import ./scanners { Given, Outcome, ScanList, Scanner, has_heard }
@@ -320,6 +322,20 @@ pub fn Hub.relay(
         has_mayday(old @maydays, @floors.joins, on)
       } else if outcome is :missed(:hold(_, on)) {
         @floors.call_on(on)?.kind == :emergency or has_mayday(old @maydays, @floors.joins, on)
+      }
+    }
+  }
+
+  // Its caller doesn't miss a frame there for an ordinary call or a linger on a channel that isn't
+  // their own, unless they hold that call.
+  claim if succeeds {
+    every name, outcome in result.outcomes {
+      if has_own_mayday(old @maydays, name, @floors.joins, result.call.channel) {
+        if outcome is :missed(:outranked(_, on, :ordinary) | :mayday(_, on) | :lingering(on)) {
+          has_own_mayday(old @maydays, name, @floors.joins, on)
+        } else if outcome is :missed(:hold(_, on)) {
+          @floors.call_on(on) is some(held) and (old @scanners)[name].held_id == held.id
+        }
       }
     }
   }

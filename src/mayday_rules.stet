@@ -9,6 +9,18 @@ pub spec fn has_mayday(maydays: Maydays, joins: Joins, channel: Channel) -> Bool
   any mayday in maydays.open { joins.are_joined(mayday.channel, channel) }
 }
 
+// Whether one of those is this caller's, answered or not.
+pub spec fn has_own_mayday(
+  maydays: Maydays,
+  caller: CallSign,
+  joins: Joins,
+  channel: Channel,
+) -> Bool {
+  any mayday in maydays.open {
+    mayday.caller == caller and joins.are_joined(mayday.channel, channel)
+  }
+}
+
 pub spec fn is_waiting(maydays: Maydays, caller: CallSign, channel: Channel) -> Bool {
   any mayday in maydays.open {
     mayday.caller == caller and mayday.channel == channel and mayday.answered is none

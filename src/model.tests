@@ -147,9 +147,15 @@ fn Model.is_raised(self, channel: Channel) -> Bool {
   @maydays.any(open => @linked(open.talk.channel, channel))
 }
 
-// Where a channel comes for ordinary traffic, once the raised ones have moved to the top.
+fn Model.is_own(self, who: CallSign, channel: Channel) -> Bool {
+  @maydays.any(open => open.talk.who == who and @linked(open.talk.channel, channel))
+}
+
+// Where a channel comes for ordinary traffic, once the listener's own channels have moved to the
+// top, and the other raised ones below those.
 fn Model.ordinary_rank(self, who: CallSign, channel: Channel) -> Int? {
-  reordered = @people[who].scans.sorted_by(scanned => not @is_raised(scanned))
+  reordered =
+    @people[who].scans.sorted_by(scanned => (not @is_own(who, scanned), not @is_raised(scanned)))
   reordered.find_where(scanned => @linked(scanned, channel))
 }
 
@@ -201,6 +207,10 @@ fn Model.outcome(edit self, who: CallSign, talk: Talk) -> Outcome {
   }
 
   if best.kind is :ordinary and @is_raised(best.channel) and not @is_raised(talk.channel) {
+    return :missed(:mayday(best.who, best.channel))
+  }
+
+  if best.kind is :ordinary and @is_own(who, best.channel) and not @is_own(who, talk.channel) {
     return :missed(:mayday(best.who, best.channel))
   }
 
@@ -295,6 +305,12 @@ fn Pair.now(self) -> MonotonicTime { @start + Duration.from_ms(@model.ms) }
 fn Pair.any_channel(self) -> Channel { sim.one_of(@model.channels) }
 
 fn ids(cuts: [Cut]) -> List<Int> { cuts.map(cut => cut.call.id) }
+
+fn Pair.scan(edit self, who: CallSign, scans: [Channel]) {
+  @hub.scan(who, scans)
+  expect @brigade.ask(who, "SCAN {scans.map(channel => "{channel}").join(" ")}") == "OK"
+  @model.people[who].scans = scans
+}
 
 fn Pair.press(edit self, who: CallSign, channel: Channel, kind: Kind) {
   _ = @brigade.ask(who, "{if kind is :emergency { "EMERGENCY" } else { "PRESS" }} {channel}")
@@ -432,12 +448,7 @@ fn Pair.step(edit self) {
   who = people[Sim.below(4)]
   talk = @model.talk_by(who)
   match Sim.below(36) {
-    0..=2 => {
-      scans = List.filled_by(Sim.below(5), _ => @any_channel())
-      @hub.scan(who, scans)
-      expect @brigade.ask(who, "SCAN {scans.map(channel => "{channel}").join(" ")}") == "OK"
-      @model.people[who].scans = scans
-    }
+    0..=2 => @scan(who, List.filled_by(Sim.below(5), _ => @any_channel()))
     3..=7 => @press(who, @any_channel(), :ordinary)
     8 => @press(who, @any_channel(), :emergency)
     9 => @join(who, @any_channel(), @any_channel())
@@ -467,6 +478,26 @@ fn Pair.step(edit self) {
   }
 }
 
+fn Pair.maybe_hold(edit self) {
+  if Sim.below(2) == 0 { @hold(sim.one_of(people)) }
+}
+
+// Someone with a short list now scans every channel, in any order.
+fn Pair.scan_widely(edit self) {
+  who = sim.one_of(people)
+  if @model.people[who].scans.size >= @model.channels.size { return }
+  var scans = List<Channel>()
+  for channel in @model.channels { scans.insert(Sim.below(scans.size + 1), channel) }
+  @scan(who, scans)
+}
+
+fn Pair.maybe_open_mayday(edit self) {
+  if Sim.below(20) != 0 { return }
+  who = sim.one_of(people)
+  @press(who, @any_channel(), :emergency)
+  if @model.talk_by(who) is some(talk) { @release(talk) }
+}
+
 fn call_of(line: Str) -> Text { line.words().get(3) else panic("not a line: {line}") }
 
 // Calls that go silent together may be cut in any order, but each call's lines have just one.
@@ -477,7 +508,8 @@ fn Pair.check_debriefs(edit self) {
   }
 }
 
-fn run_steps(channels: [Channel], steps: Int, with_holds: Bool = false) {
+// `prelude` is given the pair before each step, to make some kind of case more common.
+fn run_steps(channels: [Channel], steps: Int, prelude: fn(edit Pair)) {
   var pair = Pair {
     hub: Hub.new(),
     brigade: Brigade.new(),
@@ -491,7 +523,7 @@ fn run_steps(channels: [Channel], steps: Int, with_holds: Bool = false) {
   }
 
   for _ in 0..steps {
-    if with_holds and Sim.below(2) == 0 { pair.hold(sim.one_of(people)) }
+    prelude(edit pair)
     pair.step()
   }
 
@@ -501,9 +533,18 @@ fn run_steps(channels: [Channel], steps: Int, with_holds: Bool = false) {
 with Keys, NamedKeys, KeyChecks = instructor_keys()
 
 test "the hub agrees with the model on all audio, notices, debrief lines and maydays" (steps: u8) {
-  run_steps(List.filled_by(4, quarter => max(1, 64 * quarter + Sim.below(64))), 100 + Int(steps))
+  channels: List<Channel> = List.filled_by(4, quarter => max(1, 64 * quarter + Sim.below(64)))
+  run_steps(channels, 100 + Int(steps), _ => {})
 }
 
 test "the hub agrees with the model while listeners hold calls" (steps: u8) {
-  run_steps([1, 2, 3, 4], 100 + Int(steps), with_holds: true)
+  run_steps([1, 2, 3, 4], 100 + Int(steps), pair => pair.maybe_hold())
+}
+
+test "the hub agrees with the model while listeners scan widely and call maydays" (steps: u8) {
+  run_steps([1, 2, 3, 4], 100 + Int(steps), pair => {
+    pair.scan_widely()
+    pair.maybe_open_mayday()
+    pair.maybe_hold()
+  })
 }
