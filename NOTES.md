@@ -25,7 +25,8 @@
 18. While my mayday is open, I never miss a frame on its channel for someone else's ordinary call, or a linger, on a channel that isn't my own, unless I hold that call.
 
 ## Other rules
-- A higher-priority channel interrupts a call that isn't held, and the linger after any call. A linger only holds off channels that rank lower. Raised channels rank above the rest, and the listener's list orders each group.
+- A higher-priority channel interrupts a call that isn't held, and the linger after any call. A linger only holds off channels that rank lower. A listener's own channels rank first, then their other raised ones and then the rest, and their list orders each group.
+- An emergency that opens no mayday, because its channel has 32, doesn't make that channel its caller's own.
 - Someone who is talking hears only other people's emergency calls.
 - Of two emergencies, a listener hears the one that they hold, or else the one that's higher in their own list. On one channel, the first keeps it.
 - A held ordinary call gives way while an emergency that the listener scans is on the air. If its channel isn't raised, it also gives way while a call is on the air on a raised channel that they scan. Meanwhile they hear and miss just what they would with no hold, and the hold then applies again.

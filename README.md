@@ -39,12 +39,14 @@ ask 4 "$bob 3 DEBRIEF BOB 0"            # 3 OK end complete, and a line for lost
    lower one. A channel is busy from a call's first frame.
 4. When a call ends, its speaker and whoever was hearing it linger on its channel for 2 seconds. That
    holds off lower channels, but not higher ones or emergencies.
-5. A channel is *raised* while it, or one joined to it, has an open mayday. For 3 and 4, a listener's
-   raised channels are higher than all their others, and their own order holds within each group. A
+5. A channel is *raised* while it, or one joined to it, has an open mayday. It's a listener's *own*
+   while one of those maydays, answered or not, is their call sign's. For 3 and 4, their own channels
+   come first, then their other raised ones, and then the rest, and their list orders each group. A
    raised channel with no call or linger holds nothing off. No channel is added to anyone's list.
 6. A call that they *hold* comes before all their others, and before any linger. But a held ordinary
    call still gives way to an emergency and to their own talk key. If its channel isn't raised, it
-   also gives way while one of their raised channels is busy. Meanwhile the hold does nothing.
+   also gives way while one of their raised channels is busy. Meanwhile the hold does nothing. On a
+   raised channel, it keeps out even the answer to their own mayday.
 
 Joined channels act as one, which ranks as the highest of them in a listener's list.
 
@@ -110,11 +112,11 @@ listener, call and reason, with the time of its first miss in UTC:
 
 | `why` | The listener missed them because |
 |-|-|
-| `priority` | they were hearing a channel that's higher in their list, and both or neither were raised |
-| `mayday` | they were hearing an ordinary call on a raised channel, and this channel wasn't raised |
+| `priority` | they were hearing a channel that's higher in their list, and both were their own, both just raised, or neither raised |
+| `mayday` | they were hearing an ordinary call on a raised channel, and this one wasn't raised, or on their own channel, and this one wasn't their own |
 | `emergency` | they were hearing an emergency |
 | `hold` | they were hearing the call that they hold, of whatever kind or rank |
-| `lingering` | they were waiting for a reply on a channel that ranks higher, by their list or by being raised |
+| `lingering` | they were waiting for a reply on a channel that ranks higher, by their list or by a mayday |
 | `talking` | they were holding their own talk key |
 | `lost` | the frames never reached the hub, or came too late |
 
@@ -213,13 +215,16 @@ its first frame until it ends.
 - A line is only left out if the debrief says `incomplete`, which it only says when it's full. Only
   an instructor's `CLEAR` removes one.
 
-**Maydays (12 to 14, and 17)**
+**Maydays (12 to 14, 17 and 18)**
 - An emergency that the hub grants opens a mayday, unless its caller has an unanswered one on that
   channel or the channel has 32. Nothing else opens one.
 - A mayday stays open until an instructor's `ALLCLEAR` names it. The hub then closes just that one,
   unless its caller is still calling there, and changes no call or linger.
 - A channel is raised exactly while it, or one joined to it, has an open mayday. Nobody then misses
   a frame there for someone else's ordinary call, or a linger, on a channel that isn't raised.
+- A channel is a listener's own exactly while one of those maydays is their call sign's. They then
+  miss no frame there for someone else's ordinary call, or a linger, on a channel that isn't their
+  own, unless they hold that call.
 - A mayday becomes answered exactly when its caller's radio is first sent an ordinary frame on its
   channel or a joined one. The answer names that speaker, and never changes.
 - A page is the first five open maydays from the number asked for, with the following one's number.

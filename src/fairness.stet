@@ -15,16 +15,40 @@ pub spec fn scans(channels: [Channel], joins: Joins, call: Call) -> Bool {
 }
 
 pub spec fn is_raised(raised: Raised, joins: Joins, channel: Channel) -> Bool {
-  raised.has(joins.net_of(channel))
+  raised.nets.has(joins.net_of(channel))
 }
 
-// Emergencies come first, and then ordinary calls on raised channels. Otherwise the listener's own
-// order decides.
-pub spec fn outranks(channels: [Channel], joins: Joins, raised: Raised, a: Call, b: Call) -> Bool {
+pub spec fn is_own(raised: Raised, name: CallSign, joins: Joins, channel: Channel) -> Bool {
+  raised.own.get(name) is some(nets) and nets.has(joins.net_of(channel))
+}
+
+// Whether a mayday puts channel `a` above `b` for this listener, whatever their list says. Their
+// own channels come first, and then the other raised ones.
+spec fn is_lifted_over(
+  raised: Raised,
+  name: CallSign,
+  joins: Joins,
+  a: Channel,
+  b: Channel,
+) -> Bool {
+  (is_own(raised, name, joins, a) and not is_own(raised, name, joins, b))
+    or (is_raised(raised, joins, a) and not is_raised(raised, joins, b))
+}
+
+// Emergencies come first, and then the ordinary calls that a mayday lifts. Otherwise the listener's
+// own order decides.
+pub spec fn outranks(
+  channels: [Channel],
+  name: CallSign,
+  joins: Joins,
+  raised: Raised,
+  a: Call,
+  b: Call,
+) -> Bool {
   if a.kind != b.kind { return a.kind is :emergency }
-  if a.kind is :ordinary
-      and is_raised(raised, joins, a.channel) != is_raised(raised, joins, b.channel) {
-    return is_raised(raised, joins, a.channel)
+  if a.kind is :ordinary {
+    if is_lifted_over(raised, name, joins, a.channel, b.channel) { return true }
+    if is_lifted_over(raised, name, joins, b.channel, a.channel) { return false }
   }
 
   rank(channels, joins, a) < rank(channels, joins, b)
@@ -43,15 +67,17 @@ spec fn waits_on(scanner: Scanner, joins: Joins, channel: Channel, now: Monotoni
 // Whether the listener scans this channel, and it ranks above an ordinary call's.
 spec fn is_above(
   scanner: Scanner,
+  name: CallSign,
   joins: Joins,
   raised: Raised,
   channel: Channel,
   call: Call,
 ) -> Bool {
-  if is_raised(raised, joins, channel) == is_raised(raised, joins, call.channel) {
-    scanner.channels[..rank(scanner.channels, joins, call)].has(channel)
+  if is_lifted_over(raised, name, joins, channel, call.channel) {
+    scanner.channels.has(channel)
   } else {
-    is_raised(raised, joins, channel) and scanner.channels.has(channel)
+    not is_lifted_over(raised, name, joins, call.channel, channel)
+      and scanner.channels[..rank(scanner.channels, joins, call)].has(channel)
   }
 }
 
@@ -101,13 +127,13 @@ pub spec fn is_due(
   if hold_in_force(scanner, name, floors, raised) is some(held) { return call == held }
   (every _, other in floors.calls {
     if other.speaker != call.speaker and competes(scanner.channels, name, floors.joins, other) {
-      outranks(scanner.channels, floors.joins, raised, call, other)
+      outranks(scanner.channels, name, floors.joins, raised, call, other)
     }
   })
     and if call.kind is :ordinary {
       floors.call_by(name) is none and every channel in scanner.channels {
         if waits_on(scanner, floors.joins, channel, now) {
-          not is_above(scanner, floors.joins, raised, channel, call)
+          not is_above(scanner, name, floors.joins, raised, channel, call)
         }
       }
     } else {
@@ -140,9 +166,9 @@ pub spec fn is_fair(
       and other.channel == on
       and other.kind == kind
       and competes(scanner.channels, name, floors.joins, other)
-      and outranks(scanner.channels, floors.joins, raised, other, call)
+      and outranks(scanner.channels, name, floors.joins, raised, other, call)
       and if kind is :ordinary {
-        is_raised(raised, floors.joins, on) == is_raised(raised, floors.joins, call.channel)
+        not is_lifted_over(raised, name, floors.joins, on, call.channel)
       }
     :missed(:mayday(by, on)) => floors.call_on(on) is some(other)
       and other.speaker == by
@@ -150,11 +176,10 @@ pub spec fn is_fair(
       and other.kind is :ordinary
       and call.kind is :ordinary
       and competes(scanner.channels, name, floors.joins, other)
-      and is_raised(raised, floors.joins, on)
-      and not is_raised(raised, floors.joins, call.channel)
+      and is_lifted_over(raised, name, floors.joins, on, call.channel)
     :missed(:talking) => call.kind is :ordinary and floors.call_by(name) is not none
     :missed(:lingering(on)) => call.kind is :ordinary
-      and is_above(scanner, floors.joins, raised, on, call)
+      and is_above(scanner, name, floors.joins, raised, on, call)
       and waits_on(scanner, floors.joins, on, now)
     :missed(:lost | :cut(_) | :hold(_, _)) => false
   }

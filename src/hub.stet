@@ -6,7 +6,7 @@ import ./endings {
   ends_just_that, ends_just_theirs, ends_no_call, is_in_the_way, is_join_of, is_silent,
   keeps_emergencies, starts_no_call, yields_to_join,
 }
-import ./fairness { competes, is_fair, is_raised, lingers_fairly, scans, was_in }
+import ./fairness { competes, is_fair, lingers_fairly, scans, was_in }
 import ./floors { Call, Cause, Floors, Kind }
 import ./mayday_rules {
   closes_just_that, has_mayday, has_own_mayday, is_full, is_waiting, opens_mayday,
@@ -20,7 +20,7 @@ pub type Hub {
   pub readonly floors: Floors = Floors.new(),
   pub readonly maydays: Maydays = Maydays.new(),
   // This follows from the maydays and the joins. It's kept because every frame needs it.
-  pub readonly raised: Raised = Set(),
+  pub readonly raised: Raised = Raised.new(),
   // The highest turn of anyone who has left. Every login carries on from it, so an address's turns
   // never go back, and the hub needn't remember each address that it has ever seen.
   pub readonly login_turn: Size = 0,
@@ -55,10 +55,7 @@ pub type Hub {
   // Apart from that, only `hold` starts or ends one, and a login begins with none.
   claim every method except [hold] { keeps_holds(old self, self) }
   claim every mayday in @maydays.open { mayday.id <= @floors.last_id }
-  // A channel is raised just while it, or one joined to it, has an open mayday.
-  claim every channel: Channel {
-    is_raised(@raised, @floors.joins, channel) == has_mayday(@maydays, @floors.joins, channel)
-  }
+  claim @raised.matches(@maydays, @floors.joins)
   // Only these can open, answer or close a mayday.
   claim every method except [press, relay, all_clear] { identical(@maydays, old @maydays) }
 
@@ -209,8 +206,8 @@ pub fn Hub.press(
 
   call_id = @floors.grant(speaker, channel, kind, now)
   if kind is :emergency {
-    @maydays.add(Mayday { id: call_id, caller: speaker, channel, opened: real_time })
-    @raised.add(@floors.joins.net_of(channel))  // If none opened, the channel already had one.
+    mayday = Mayday { id: call_id, caller: speaker, channel, opened: real_time }
+    @maydays.add(mayday, edit @raised, @floors.joins)
   }
 
   Grant { call_id, cuts }

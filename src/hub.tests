@@ -141,6 +141,33 @@ test "an emergency on a raised channel doesn't outrank one that opened no mayday
   expect drill.start("BOB", 2, :emergency)["CAT"] == :missed(:outranked("ANN", 1, :emergency))
 }
 
+test "an emergency that opens no mayday doesn't make a full channel its caller's own" {
+  crews: List<CallSign> = List.filled_by(32, i => "R{i}")
+  var drill = drill_with([("ANN", [1, 2]), ("BOB", []), ("CAT", [])])
+  for name in crews {
+    drill.hub.enter(name)
+    drill.open_mayday(name, 2)
+  }
+
+  drill.open_mayday("BOB", 1)
+  drill.open_mayday("ANN", 2)
+  expect drill.start("BOB", 1)["ANN"] == :heard(1)
+  expect drill.start("CAT", 2)["ANN"] == :missed(:outranked("BOB", 1, :ordinary))
+}
+
+test "a caller's own channels keep their list's order, through a new login" {
+  var drill = drill_with([("ANN", []), ("BOB", []), ("CAT", []), ("DAN", [])])
+  drill.open_mayday("BOB", 1)
+  for channel in 2..=3 { drill.open_mayday("ANN", channel) }
+  _ = drill.hub.leave("ANN", drill.now)
+  drill.hub.enter("ANN")
+  drill.hub.scan("ANN", [1, 2, 3])
+  expect drill.start("DAN", 3)["ANN"] == :heard(1)
+  expect drill.start("BOB", 1)["ANN"] == :missed(:mayday("DAN", 3))
+  expect drill.start("CAT", 2)["ANN"] == :heard(2)
+  expect drill.say("DAN")["ANN"] == :missed(:outranked("CAT", 2, :ordinary))
+}
+
 test "after an all-clear, a linger goes on, and only holds off lower channels" {
   var drill = drill_with([("ANN", []), ("BOB", []), ("CAT", [1, 2, 3]), ("DAN", [])])
   _ = drill.start("ANN", 2, :emergency)

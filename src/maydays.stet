@@ -1,8 +1,11 @@
 // The maydays that are open. Each outlasts the call that opened it, and its caller's login.
 import ./call_signs { CallSign }
 import ./channels { Channel, Joins, Net }
+import ./fairness { is_own, is_raised }
 import ./floors { Call }
-import ./mayday_rules { awaits, closes_just_that, has_mayday, is_same_mayday, opens_mayday }
+import ./mayday_rules {
+  awaits, closes_just_that, has_mayday, has_own_mayday, is_same_mayday, opens_mayday,
+}
 import ./scanners { Outcome }
 
 const max_per_channel = 32
@@ -32,13 +35,15 @@ pub type Maydays { pub readonly open: List<Mayday> = [] }
 pub fn Maydays.new() -> Maydays { Maydays {} }
 
 // Does nothing if the caller already has an unanswered one on that channel, or the channel is full.
-pub fn Maydays.add(edit self, take mayday: Mayday) {
+pub fn Maydays.add(edit self, take mayday: Mayday, edit raised: Raised, joins: Joins) {
   proved require every other in @open { other.id < mayday.id }
-  proved require mayday.answered is none
+  proved require mayday.answered is none, raised.matches(self, joins)
   claim opens_mayday(old self, self, mayday.id, mayday.caller, mayday.channel)
-  claim any other in @open { other.channel == mayday.channel }
+  claim raised.matches(self, joins)
 
-  if @has_room_for(mayday.caller, mayday.channel) { @open.push(mayday) }
+  if not @has_room_for(mayday.caller, mayday.channel) { return }
+  raised.add(mayday.caller, joins.net_of(mayday.channel))
+  @open.push(mayday)
 }
 
 fn Maydays.has_room_for(self, caller: CallSign, channel: Channel) -> Bool {
@@ -48,17 +53,45 @@ fn Maydays.has_room_for(self, caller: CallSign, channel: Channel) -> Bool {
   not is_repeat and @open.count(mayday => mayday.channel == channel) < max_per_channel
 }
 
-// The nets that have an open mayday.
-pub type Raised = Set<Net>
-
-pub fn Maydays.raised(self, joins: Joins) -> Raised {
-  claim every channel: Channel {
-    result.has(joins.net_of(channel)) == has_mayday(self, joins, channel)
+// The nets that have an open mayday, and which of them are each caller's own.
+pub type Raised {
+  pub readonly nets: Set<Net> = Set(),
+  pub readonly own: Map<CallSign, Set<Net>> = Map(),
+}
+  claim every _, owned in @own {
+    every net in owned { @nets.has(net) }
   }
 
-  var nets = Set<Net>()
-  for mayday in @open { nets.add(joins.net_of(mayday.channel)) }
-  nets
+pub fn Raised.new() -> Raised { Raised {} }
+
+fn Raised.add(edit self, caller: CallSign, net: Net) {
+  @nets.add(net)
+  @own.get_or_insert(caller, Set()).add(net)
+}
+
+// A listener's own channels stand highest, and then the other raised ones.
+pub fn Raised.standing(self, name: CallSign, net: Net) -> Int {
+  if not @nets.has(net) { return 0 }
+  if @own.get(name) is some(own) and own.has(net) { 2 } else { 1 }
+}
+
+// A channel is raised just while it, or one joined to it, has an open mayday. It's a listener's own
+// just while one of those is theirs.
+pub spec fn Raised.matches(self, maydays: Maydays, joins: Joins) -> Bool {
+  (every channel: Channel {
+    is_raised(self, joins, channel) == has_mayday(maydays, joins, channel)
+  })
+    and every name: CallSign, channel: Channel {
+      is_own(self, name, joins, channel) == has_own_mayday(maydays, name, joins, channel)
+    }
+}
+
+pub fn Maydays.raised(self, joins: Joins) -> Raised {
+  claim result.matches(self, joins)
+
+  var raised = Raised.new()
+  for mayday in @open { raised.add(mayday.caller, joins.net_of(mayday.channel)) }
+  raised
 }
 
 pub spec fn records_answers(

@@ -1,6 +1,6 @@
 // Picks the one transmission that a listener hears.
 import ./call_signs { CallSign }
-import ./channels { Channel }
+import ./channels { Channel, Net }
 import ./fairness { hold_in_force, is_fair, scans }
 import ./floors { Call, Cause, Floors, Kind }
 import ./maydays { Raised }
@@ -58,7 +58,8 @@ pub type Reason =
   | lost
   | talking
   | outranked(by: CallSign, on: Channel, Kind)
-  // They were hearing an ordinary call on a raised channel, and this frame's wasn't raised.
+  // They were hearing an ordinary call on a raised channel, and this frame's wasn't raised. Or it
+  // was on their own, and this frame's wasn't.
   | mayday(by: CallSign, on: Channel)
   // They were hearing the call that they hold.
   | hold(by: CallSign, on: Channel)
@@ -90,7 +91,7 @@ fn Scanner.held_call(self, name: CallSign, floors: Floors, raised: Raised) -> re
   if held.kind is :emergency { return held }
   if floors.call_by(name) is not none { return none }
   if @channels.any(channel => has_emergency(floors, channel, name)) { return none }
-  if raised.has(floors.joins.net_of(held.channel)) { return held }
+  if raised.nets.has(floors.joins.net_of(held.channel)) { return held }
   if @channels.any(channel => has_raised_call(floors, raised, channel)) { return none }
   held
 }
@@ -109,10 +110,18 @@ fn Scanner.tuned_channel(
   }
 
   if floors.call_by(name) is not none { return none }
-  first_raised = @channels.first_where(
-    channel => raised.has(floors.joins.net_of(channel)) and @stops_at(floors, channel, now)
+  if raised.own.get(name) is some(own) and @first_stop_in(own, floors, now) is some(channel) {
+    return channel
+  }
+
+  @first_stop_in(raised.nets, floors, now)
+    else @channels.first_where(channel => @stops_at(floors, channel, now))
+}
+
+fn Scanner.first_stop_in(self, nets: Set<Net>, floors: Floors, now: MonotonicTime) -> Channel? {
+  @channels.first_where(
+    channel => nets.has(floors.joins.net_of(channel)) and @stops_at(floors, channel, now)
   )
-  first_raised else @channels.first_where(channel => @stops_at(floors, channel, now))
 }
 
 fn Scanner.stops_at(self, floors: Floors, channel: Channel, now: MonotonicTime) -> Bool {
@@ -124,7 +133,7 @@ fn has_emergency(floors: Floors, channel: Channel, listener: CallSign) -> Bool {
 }
 
 fn has_raised_call(floors: Floors, raised: Raised, channel: Channel) -> Bool {
-  raised.has(floors.joins.net_of(channel)) and floors.on_air(channel) is not none
+  raised.nets.has(floors.joins.net_of(channel)) and floors.on_air(channel) is not none
 }
 
 fn Scanner.lingers_on(self, floors: Floors, channel: Channel, now: MonotonicTime) -> Bool {
@@ -165,8 +174,8 @@ pub fn Scanner.outcome(
   if floors.joins.are_joined(tuned, call.channel) { return :heard(@turn_for(call.id)) }
   other = floors.on_air(tuned) else return :missed(:lingering(tuned))
   if other.kind is :ordinary
-      and raised.has(floors.joins.net_of(tuned))
-      and not raised.has(floors.joins.net_of(call.channel)) {
+      and raised.standing(name, floors.joins.net_of(tuned))
+        > raised.standing(name, floors.joins.net_of(call.channel)) {
     return :missed(:mayday(other.speaker, other.channel))
   }
 

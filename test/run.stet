@@ -71,10 +71,31 @@ fn fill_hub(hub: net.Port) -> List<Radio> {
   radios
 }
 
+// Whether `open_every_mayday` has this radio call on this channel.
+fn is_caller(index: Int, channel: Int) -> Bool {
+  (channel - 1) % (radio_count / maydays_per_channel) == index / maydays_per_channel
+}
+
+// The calls begin in order, so a listener hears each speaker who outranks those before, and stays
+// with the last of them.
+fn speakers_heard(index: Int, has_maydays: Bool) -> List<Int> {
+  listed = List.filled_by(channel_count, rank => (index + rank) % channel_count)
+  ranked = listed.sorted_by(speaker => not (has_maydays and is_caller(index, speaker + 1)))
+  listed.sorted().filter(speaker => ranked.first_where(other => other <= speaker) == speaker)
+}
+
 // The first radios talk on all the channels at once, and each of the rest hears their first choice.
-// `last_call` is the hub's latest call so far, and `turn` is the listeners' latest TURN.
-fn talk_on_every_channel(edit radios: List<Radio>, last_call: Int = 0, turn: Int = 0) {
+// `last_call` is the hub's latest call so far, and `turn` is the listeners' latest TURN. Returns
+// the highest TURN afterward.
+fn talk_on_every_channel(
+  edit radios: List<Radio>,
+  last_call: Int = 0,
+  turn: Int = 0,
+  has_maydays: Bool = false,
+) -> Int {
   audio = "x".repeat(1024)
+  heard = List.filled_by(radio_count, index => speakers_heard(index, has_maydays))
+  var highest_turn = turn
   for index in 0..channel_count {
     check(radios[index].ask("PRESS {index + 1}"), "OK {last_call + index + 1}")
   }
@@ -85,15 +106,12 @@ fn talk_on_every_channel(edit radios: List<Radio>, last_call: Int = 0, turn: Int
     }
 
     for index in channel_count..radio_count {
-      speaker = index % channel_count
-      expected = "ordinary R{speaker} {speaker + 1} {last_call + speaker + 1} {number} {audio}"
-
-      // The calls begin in order, so all but channel 1's listeners hear its first frame first.
-      if number == 1 and speaker != 0 {
-        check(radios[index].receive(), "AUDIO {turn + 1} ordinary R0 1 {last_call + 1} 1 {audio}")
+      for at, speaker in heard[index] {
+        if number > 1 and speaker != heard[index].last() { continue }
+        expected = "ordinary R{speaker} {speaker + 1} {last_call + speaker + 1} {number} {audio}"
+        check(radios[index].receive(), "AUDIO {turn + at + 1} {expected}")
+        highest_turn = max(highest_turn, turn + at + 1)
       }
-
-      check(radios[index].receive(), "AUDIO {turn + if speaker == 0 { 1 } else { 2 }} {expected}")
     }
   }
 
@@ -101,6 +119,8 @@ fn talk_on_every_channel(edit radios: List<Radio>, last_call: Int = 0, turn: Int
     // A stray frame would arrive in place of this reply.
     check(radios[index].ask("RELEASE {last_call + index + 1} {rounds}"), "OK")
   }
+
+  highest_turn
 }
 
 // The highest TURN so far is 2, and everyone carries on from there.
@@ -208,22 +228,24 @@ fn close_every_mayday(edit radios: List<Radio>, count: Int) {
   check(radios[0].ask("MAYDAYS 0"), "OK end")
 }
 
-fn talk_with_every_mayday_open(edit radios: List<Radio>) {
+// Returns the highest TURN afterward.
+fn talk_with_every_mayday_open(edit radios: List<Radio>) -> Int {
   _ = tasks.sleep(2s)  // This gives each radio its full burst again.
   check(radios[0].ask("CLEAR"), "OK")
   close_every_mayday(edit radios, channel_count)  // The emergencies so far left these.
-  var last_call = 0
+  var last_call = 0, turn = 3
   timed("opening every mayday", () => { last_call = open_every_mayday(edit radios) })
-  timed(
-    "{rounds} frames with them open",
-    () => talk_on_every_channel(edit radios, last_call, turn: 3),
-  )
+  timed("{rounds} frames with them open", () => {
+    turn = talk_on_every_channel(edit radios, last_call, turn, has_maydays: true)
+  })
+
   timed("closing every mayday", () => close_every_mayday(edit radios, mayday_count))
+  turn
 }
 
-// Each listener holds the call that's last in their list, and then hears just that one. The highest
-// TURN so far is 5, and a new login has everyone carry on from there.
-fn talk_with_every_listener_holding(edit radios: List<Radio>) {
+// Each listener holds the call that's last in their list, and then hears just that one. A new login
+// has everyone carry on from `turn`, which is the highest so far.
+fn talk_with_every_listener_holding(edit radios: List<Radio>, turn: Int) {
   for edit radio in radios { check(radio.ask("BYE"), "OK") }
   for index, edit radio in radios { radio.log_in(index) }
   var calls = List<Text>()
@@ -237,9 +259,12 @@ fn talk_with_every_listener_holding(edit radios: List<Radio>) {
 
   for index in channel_count..radio_count {
     first = index % channel_count
-    check(radios[index].receive(), "AUDIO 6 ordinary R0 1 {calls[0]} 1 a")
+    check(radios[index].receive(), "AUDIO {turn + 1} ordinary R0 1 {calls[0]} 1 a")
     if first != 0 {
-      check(radios[index].receive(), "AUDIO 7 ordinary R{first} {first + 1} {calls[first]} 1 a")
+      check(
+        radios[index].receive(),
+        "AUDIO {turn + 2} ordinary R{first} {first + 1} {calls[first]} 1 a",
+      )
     }
 
     check(radios[index].ask("HOLD {calls[(index - 1) % channel_count]}"), "OK")
@@ -253,8 +278,8 @@ fn talk_with_every_listener_holding(edit radios: List<Radio>) {
 
     for index in channel_count..radio_count {
       held = (index - 1) % channel_count
-      turn = if index % channel_count == 0 { 7 } else { 8 }
-      expected = "AUDIO {turn} ordinary R{held} {held + 1} {calls[held]} {number} {audio}"
+      held_turn = turn + if index % channel_count == 0 { 2 } else { 3 }
+      expected = "AUDIO {held_turn} ordinary R{held} {held + 1} {calls[held]} {number} {audio}"
       check(radios[index].receive(), expected)
     }
   }
@@ -282,7 +307,7 @@ fn main() {
   if Exec.stream(hub, :output)?.next() is none { panic("the hub didn't start") }
 
   var radios = fill_hub(port)
-  timed("{rounds} frames on each channel", () => talk_on_every_channel(edit radios))
+  timed("{rounds} frames on each channel", () => { _ = talk_on_every_channel(edit radios) })
   timed("logging everyone in again", () => log_everyone_in_again(edit radios))
   timed("dropping every call", () => drop_every_call(edit radios))
   timed("stopping every call", () => stop_every_call(edit radios))
@@ -292,8 +317,8 @@ fn main() {
     () => read_debrief(edit radios, debrief_lines, "incomplete", "why=lost"),
   )
   send_noise(edit radios[0])
-  talk_with_every_mayday_open(edit radios)
+  turn = talk_with_every_mayday_open(edit radios)
   _ = tasks.sleep(2s)  // This gives each radio its full burst again.
-  timed("{rounds} frames with holds", () => talk_with_every_listener_holding(edit radios))
+  timed("{rounds} frames with holds", () => talk_with_every_listener_holding(edit radios, turn))
   if exec.stop(hub, :term, 10s) is not :exited(0) { panic("the hub didn't stop cleanly") }
 }
