@@ -287,6 +287,14 @@ fn Drill.open_mayday(edit self, name: CallSign, channel: Channel) {
   @release(name)
 }
 
+test "a call pressed before a mayday doesn't answer it, even if its first frame comes later" {
+  var drill = drill_with([("ANN", [2]), ("CAT", [])])
+  drill.press("CAT", 1)
+  drill.open_mayday("ANN", 2)
+  _ = drill.join(1, 2)
+  expect drill.say("CAT")["ANN"] == :heard(1) and drill.hub.maydays.open[0].answered is none
+}
+
 test "an emergency takes over from a held call, which comes back without a linger" {
   var drill = holding()
   drill.press("CAT", 3, :emergency)

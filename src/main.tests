@@ -850,6 +850,21 @@ test "one caller's answered maydays count toward the channel's 32" {
   })
 }
 
+test "a call that began before a mayday is heard after a join, but doesn't answer it" {
+  with_hub(() => {
+    var boss = instructor("BOSS"), ann = scanning("ANN", "2"), cat = log_in("CAT")
+    cat.start(1, call: 1)
+    ann.open_mayday(2, call_id: 2)
+    expect boss.ask("JOIN 1 2") == "OK" and cat.say(1, 2, "a") == ""
+    expect ann.heard() == ["AUDIO 1 ordinary CAT 1 1 2 a"]
+    expect boss.maydays() == ["OK end", "mayday=2 caller=ANN channel=2 answered=no"]
+
+    expect cat.ask("RELEASE 1 2") == "OK"
+    cat.start(1, call: 3)
+    expect wait_in(boss.maydays()[1], "mayday=2 caller=ANN channel=2 answered=CAT") > 0
+  })
+}
+
 test "a mayday's wait includes a hold-up, and not a change of the date" {
   with_hub(() => {
     var ann = scanning("ANN", "3"), dan = log_in("DAN")
