@@ -18,7 +18,7 @@
 11. While the hub runs, a late frame from an earlier login never makes my radio drop a newer one.
 12. My mayday stays open until an instructor's `ALLCLEAR` names it.
 13. While it's open, nobody who scans its channel misses a frame there for someone else's ordinary call, or a linger, on a channel that isn't raised.
-14. My mayday is shown as answered exactly when I've been sent an answer.
+14. My mayday is shown as answered exactly when I've been sent an answer. No call that began before a mayday answers it.
 15. My hold never outlasts its call or my login.
 16. My hold never changes what anyone else hears, or who gets the floor.
 17. Unless the channel has 32 open, each emergency that I'm granted leaves me an unanswered mayday there.

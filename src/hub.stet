@@ -169,6 +169,9 @@ pub fn Hub.press(
     @floors.has(Call { id: result.call_id, speaker, channel, kind, last_active: now })
   }
 
+  // Its number is higher than any before, so numbers tell which calls began before a mayday.
+  claim if succeeds { result.call_id > old @floors.last_id }
+
   // No other call starts, and just those that are in an emergency's way end.
   claim if succeeds {
     every _, call in @floors.calls { call.id == result.call_id or (old @floors).has(call) }
@@ -339,6 +342,11 @@ pub fn Hub.relay(
 
   claim if succeeds {
     records_answers(old @maydays, @maydays, result.call, result.outcomes, @floors.joins, real_time)
+  }
+
+  // No call that began before a mayday answers it.
+  claim every at, was in old @maydays.open {
+    if call_id <= was.id { @maydays.open.get(at) == was }
   }
 
   before = @floors.call_by(speaker) else fail :no_such_call

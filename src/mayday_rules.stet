@@ -61,9 +61,11 @@ pub spec fn is_same_mayday(was: Mayday, mayday: Mayday) -> Bool {
   mayday == Mayday { ..was, answered: mayday.answered }
 }
 
-// Whether this call's next frame is the mayday's answer, if its caller is sent it.
+// Whether this call's next frame is the mayday's answer, if its caller is sent it. Calls are
+// numbered in the order that they're pressed.
 pub spec fn awaits(mayday: Mayday, joins: Joins, call: Call) -> Bool {
   mayday.answered is none
     and call.kind is :ordinary
+    and call.id > mayday.id
     and joins.are_joined(mayday.channel, call.channel)
 }

@@ -39,8 +39,8 @@ fn Line.text(self, who: CallSign) -> Text {
     + " kind={@talk.kind.name} {extent} why={@why}"
 }
 
-// An open mayday, and the call that opened it.
-type Distress { talk: Talk, at: Moment, answer: Text? = none }
+// An open mayday, the call that opened it, and those that had already begun.
+type Distress { talk: Talk, at: Moment, begun: List<Int>, answer: Text? = none }
 
 fn Distress.text(self) -> Text {
   "at={time.format_ms(@at)} mayday={@talk.id} caller={@talk.who} channel={@talk.channel}"
@@ -124,7 +124,7 @@ fn Model.press(edit self, who: CallSign, channel: Channel, kind: Kind) -> List<I
   here = @maydays.filter(open => open.talk.channel == channel)
   waiting = here.filter(open => open.answer is none).map(open => open.talk.who)
   if kind is :emergency and not waiting.has(who) and here.size < 32 {
-    @maydays.push(Distress { talk: granted, at: Clock.now() })
+    @maydays.push(Distress { talk: granted, at: Clock.now(), begun: @talks.map(talk => talk.id) })
   }
 
   ended
@@ -244,6 +244,7 @@ fn why_of(reason: Reason) -> Text {
 
 fn Model.answer(edit self, who: CallSign, talk: Talk) {
   for at, open in copy @maydays {
+    if open.begun.has(talk.id) { continue }
     if open.talk.who == who and open.answer is none and @linked(open.talk.channel, talk.channel) {
       @maydays[at].answer = "{talk.who} wait_ms={(Clock.now() - open.at).ms()}"
     }
@@ -491,11 +492,15 @@ fn Pair.scan_widely(edit self) {
   @scan(who, scans)
 }
 
+// Sometimes a call that's already going on is then joined to the mayday's channel.
 fn Pair.maybe_open_mayday(edit self) {
   if Sim.below(20) != 0 { return }
-  who = sim.one_of(people)
-  @press(who, @any_channel(), :emergency)
+  (who, channel) = (sim.one_of(people), @any_channel())
+  @press(who, channel, :emergency)
   if @model.talk_by(who) is some(talk) { @release(talk) }
+  if @model.talks.first() is some(earlier) and Sim.below(4) == 0 {
+    @join(who, channel, earlier.channel)
+  }
 }
 
 fn call_of(line: Str) -> Text { line.words().get(3) else panic("not a line: {line}") }
