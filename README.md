@@ -144,8 +144,10 @@ lowest first. NEXT is the following one's number, or `end`. `at` is when it open
     at=2027-03-01T09:00:09.300Z mayday=5 caller=CAT channel=1 answered=no
 
 It's answered by the first frame of an ordinary call, on its channel or one then joined to it, that
-is sent to its caller's call sign. `answered` names that speaker, and `wait_ms` is the whole
-milliseconds from the opening to that frame. Neither changes afterward, and it stays open.
+is sent to its caller's call sign. The call has to have been pressed after the mayday opened, so one
+that a `JOIN` brings in from earlier is heard, but isn't the answer. `answered` names that speaker,
+and `wait_ms` is the whole milliseconds from the opening to that frame. Neither changes afterward,
+and it stays open.
 
 Only an instructor's `ALLCLEAR` closes one. It's refused with `still-calling` while the caller holds
 an emergency call that they pressed on the mayday's channel. Everyone who scans that channel, or one
@@ -225,8 +227,8 @@ its first frame until it ends.
 - A channel is a listener's own exactly while one of those maydays is their call sign's. They then
   miss no frame there for someone else's ordinary call, or a linger, on a channel that isn't their
   own, unless they hold that call.
-- A mayday becomes answered exactly when its caller's radio is first sent an ordinary frame on its
-  channel or a joined one. The answer names that speaker, and never changes.
+- A mayday becomes answered exactly when its caller's radio is first sent a frame of a later ordinary
+  call, on its channel or a joined one. The answer names that speaker, and never changes.
 - A page is the first five open maydays from the number asked for, with the following one's number.
 
 **Holds (15 and 16)**

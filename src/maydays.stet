@@ -114,7 +114,7 @@ pub spec fn records_answers(
   }
 }
 
-// The call's latest frame answers the maydays on its channels whose callers are sent it.
+// The call's latest frame answers the earlier maydays on its channels whose callers are sent it.
 pub fn Maydays.record_answers(
   edit self,
   call: Call,
@@ -128,6 +128,7 @@ pub fn Maydays.record_answers(
   for edit mayday in @open {
     if joins.are_joined(mayday.channel, call.channel)
         and mayday.answered is none
+        and call.id > mayday.id
         and outcomes.get(mayday.caller) is some(:heard(_)) {
       mayday.answered = Answered {
         by: call.speaker,
