@@ -1225,6 +1225,56 @@ test "holds that race their call's release don't outlast it" {
   })
 }
 
+test "a listener doesn't linger after a call that they had left for a held one" {
+  misses_a_frame = each(true, false)
+  with_hub(() => {
+    var bob = scanning("BOB", "1 2"), ann = log_in("ANN"), cat = log_in("CAT"), dan = log_in("DAN")
+    ann.start(2, call: 1)
+    cat.start(1, call: 2)
+    expect bob.heard() == ["AUDIO 1 ordinary ANN 2 1 1 a", "AUDIO 2 ordinary CAT 1 2 1 a"]
+    expect bob.ask("HOLD 1") == "OK"
+    if misses_a_frame {
+      cat.say_all(2, [2])
+      expect bob.debrief("BOB") == [one_miss("CAT", 1, call: 2, frame: 2, why: "hold by=ANN on=2")]
+    }
+
+    expect cat.ask("RELEASE 2 1") == "OK" and ann.ask("RELEASE 1 1") == "OK"
+    dan.start(2, call: 3)
+    expect bob.heard() == ["AUDIO 3 ordinary DAN 2 3 1 a"]
+  })
+}
+
+test "a listener who scans away from a call only lingers if they're back before it ends" {
+  is_back_in_time = each(false, true)
+  with_hub(() => {
+    var bob = scanning("BOB", "1 2"), ann = log_in("ANN"), dan = log_in("DAN")
+    ann.start(1, call: 1)
+    expect bob.heard() == ["AUDIO 1 ordinary ANN 1 1 1 a"] and bob.ask("SCAN 2") == "OK"
+    if is_back_in_time {
+      expect bob.ask("SCAN 1 2") == "OK" and ann.ask("RELEASE 1 1") == "OK"
+      dan.start(2, call: 2)
+      expect bob.debrief("BOB") == [one_miss("DAN", 2, call: 2, frame: 1, why: "lingering on=1")]
+    } else {
+      expect ann.ask("RELEASE 1 1") == "OK" and bob.ask("SCAN 1 2") == "OK"
+      dan.start(2, call: 2)
+      expect bob.heard() == ["AUDIO 2 ordinary DAN 2 2 1 a"]
+    }
+  })
+}
+
+test "a listener doesn't linger after a call that a split took from them" {
+  with_hub(() => {
+    var boss = instructor("BOSS"), bob = scanning("BOB", "1 2")
+    var ann = log_in("ANN"), dan = log_in("DAN")
+    expect boss.ask("JOIN 1 3") == "OK"
+    ann.start(3, call: 1)
+    expect bob.heard() == ["AUDIO 1 ordinary ANN 3 1 1 a"] and boss.ask("SPLIT 3") == "OK"
+    expect ann.ask("RELEASE 1 1") == "OK" and boss.ask("JOIN 1 3") == "OK"
+    dan.start(2, call: 2)
+    expect bob.heard() == ["AUDIO 2 ordinary DAN 2 2 1 a"]
+  })
+}
+
 test "a call that's released while the hub is held up is heard, and leaves no line" {
   with_hub(() => {
     var ann = log_in("ANN"), bob = scanning("BOB", "1")
