@@ -1275,6 +1275,21 @@ test "a listener doesn't linger after a call that a split took from them" {
   })
 }
 
+test "a listener lingers after an emergency that ends just after their own call" {
+  with_hub(() => {
+    var bob = scanning("BOB", "1 2 3"), ann = log_in("ANN"), cat = log_in("CAT")
+    expect bob.ask("PRESS 3") == "OK 1"
+    ann.start(1, call: 2, command: "EMERGENCY")
+    expect bob.heard() == ["AUDIO 1 emergency ANN 1 2 1 a"]
+    expect bob.ask("RELEASE 1 0") == "OK" and ann.ask("RELEASE 2 1") == "OK"
+    cat.start(2, call: 3)
+    expect bob.heard().is_empty()
+    expect bob.debrief("BOB") == [one_miss("CAT", 2, call: 3, frame: 1, why: "lingering on=1")]
+    wait(2.5s)
+    expect cat.say(3, 2, "a") == "" and bob.heard() == ["AUDIO 2 ordinary CAT 2 3 2 a"]
+  })
+}
+
 test "a call that's released while the hub is held up is heard, and leaves no line" {
   with_hub(() => {
     var ann = log_in("ANN"), bob = scanning("BOB", "1")
