@@ -23,6 +23,7 @@
 16. My hold never changes what anyone else hears, or who gets the floor.
 17. Unless the channel has 32 open, each emergency that I'm granted leaves me an unanswered mayday there.
 18. While my mayday is open, I never miss a frame on its channel for someone else's ordinary call, or a linger, on a channel that isn't my own, unless I hold that call.
+19. I linger after someone else's call exactly when I was hearing it as it ended.
 
 ## Other rules
 - A higher-priority channel interrupts a call that isn't held, and the linger after any call. A linger only holds off channels that rank lower. A listener's own channels rank first, then their other raised ones and then the rest, and their list orders each group.

@@ -272,24 +272,41 @@ pub proof fn held_calls_are_heard(
     })
 }
 
-// When calls end, their speakers and whoever was hearing them linger for two seconds from now, and
-// nobody else's focus changes.
+// Whether the listener's latest frame was this call's, and they'd be sent another if it came now.
+pub spec fn is_hearing(
+  scanner: Scanner,
+  name: CallSign,
+  floors: Floors,
+  raised: Raised,
+  call: Call,
+  now: MonotonicTime,
+) -> Bool {
+  scanner.last_call_id == call.id
+    and competes(scanner.channels, name, floors.joins, call)
+    and is_due(scanner, name, floors, raised, call, now)
+}
+
+// When calls end, a listener lingers for two seconds after their own, or else after the one that
+// they were hearing just before. Nobody else's linger changes.
 pub spec fn lingers_fairly(
   was: Scanner,
   scanner: Scanner,
   name: CallSign,
   before: Floors,
+  raised: Raised,
   after: Floors,
   now: MonotonicTime,
 ) -> Bool {
-  (scanner.focus is :lingering(on, until)
-      and until == now + 2s
-      and before.call_on(on) is some(ended)
-      and ended.channel == on
-      and not after.has(ended)
-      and was_in(was, name, ended))
-    or (scanner.focus == was.focus
-      and every _, call in before.calls { after.has(call) or not was_in(was, name, call) })
+  if before.call_by(name) is some(own) and not after.has(own) {
+    scanner.focus == :lingering(own.channel, now + 2s)
+  } else if was.last_call_id is some(id)
+      and before.call_with_id(id) is some(heard)
+      and not after.has(heard)
+      and is_hearing(was, name, before, raised, heard, now) {
+    scanner.focus == :lingering(heard.channel, now + 2s)
+  } else {
+    scanner.focus == was.focus
+  }
 }
 
 pub spec fn was_in(scanner: Scanner, name: CallSign, call: Call) -> Bool {

@@ -662,7 +662,7 @@ spec fn keeps_holds(before: Hub, after: Hub) -> Bool {
 spec fn starts_lingers(before: Hub, after: Hub, now: MonotonicTime) -> Bool {
   every name, scanner in after.scanners {
     before.scanners.get(name) is some(was)
-      and lingers_fairly(was, scanner, name, before.floors, after.floors, now)
+      and lingers_fairly(was, scanner, name, before.floors, before.raised, after.floors, now)
   }
 }
 

@@ -362,3 +362,44 @@ test "nobody lingers after a held call that they were sent none of" {
   drill.hub.scan("BOB", [2, 3])
   expect drill.start("DAN", 3)["BOB"] == :heard(2)
 }
+
+test "a call that a listener's own linger holds off doesn't replace that linger" {
+  (own, kept): (Channel, Channel) = each((1, 1), (3, 2))
+  var drill = drill_with([("ANN", []), ("BOB", [1, 2, 3, 4]), ("CAT", [])])
+  expect drill.start("ANN", 2)["BOB"] == :heard(1)
+  drill.press("BOB", own)
+  drill.release("BOB")
+  drill.release("ANN")
+  expect drill.start("CAT", 4)["BOB"] == :missed(:lingering(kept))
+}
+
+test "a listener's own call replaces their linger, even on a channel that they don't scan" {
+  var drill = after_a_call()
+  drill.press("CAT", 9)
+  drill.release("CAT")
+  expect drill.start("BOB", 3)["CAT"] == :heard(2)
+}
+
+test "of calls that end together, neither brings a listener back to the other" {
+  var drill = drill_with([("ANN", []), ("BOB", [1, 2, 3]), ("CAT", []), ("DAN", [])])
+  presses: List<(CallSign, Channel)> = [("ANN", 2), ("CAT", 1)]
+  for (name, channel) in each(presses, presses.reversed()) { drill.press(name, channel) }
+  expect drill.say("ANN")["BOB"] == :heard(1) and drill.say("CAT")["BOB"] == :heard(2)
+  drill.hold("BOB", "ANN")
+  drill.now += 3s
+  expect drill.hub.cut_silent_calls(drill.now).size == 2
+  expect drill.start("DAN", 3)["BOB"] == :heard(3)
+}
+
+test "if a listener's own call ends together with one that they hear, they linger on their own" {
+  var drill = drill_with([("ANN", []), ("BOB", [1, 2, 3, 4]), ("CAT", [])])
+  presses: List<(CallSign, Channel, Kind)> = [("ANN", 1, :emergency), ("BOB", 3, :ordinary)]
+  for (name, channel, kind) in each(presses, presses.reversed()) {
+    drill.press(name, channel, kind)
+  }
+
+  expect drill.say("ANN")["BOB"] == :heard(1)
+  drill.now += 3s
+  expect drill.hub.cut_silent_calls(drill.now).size == 2
+  expect drill.start("CAT", 4)["BOB"] == :missed(:lingering(3))
+}

@@ -18,7 +18,6 @@ type Talk { id: Int, who: CallSign, channel: Channel, kind: Kind, frame: u32 = 0
 
 type Person {
   scans: List<Channel> = [],
-  hearing: Int? = none,
   holds: Int? = none,
   linger: (Channel, Int)? = none,  // where, and until when
   last_heard: Int? = none,         // the call of the last frame that they were sent
@@ -87,13 +86,22 @@ fn Model.lose(edit self, talk: Talk, last: u32) {
   for who in @listeners(talk) { @miss(who, talk, "lost", talk.frame + 1, last) }
 }
 
-fn Model.release(edit self, talk: Talk) {
-  @talks.retain(other => other.id != talk.id)
-  for who, edit person in @people {
-    if person.holds == talk.id { person.holds = none }
-    if who == talk.who or person.hearing == talk.id {
-      person.hearing = none
-      person.linger = (talk.channel, @ms + 2000)
+// Those whose latest frame was this call's, and who are sent the next when it's tried on a copy.
+fn Model.hearers(self, talk: Talk) -> List<CallSign> {
+  var trial = copy self
+  outcomes = trial.frame(talk, talk.frame + 1, "")
+  people.filter(who => @people[who].last_heard == talk.id and outcomes.get(who) is some(:heard(_)))
+}
+
+// The speakers' lingers come last, and so replace any other.
+fn Model.end(edit self, talks: [Talk]) {
+  lingers = talks.flat_map(talk => @hearers(talk).map(who => (who, talk.channel)))
+    + talks.map(talk => (talk.who, talk.channel))
+  for (who, channel) in lingers { @people[who].linger = (channel, @ms + 2000) }
+  for talk in talks {
+    @talks.retain(other => other.id != talk.id)
+    for _, edit person in @people {
+      if person.holds == talk.id { person.holds = none }
     }
   }
 }
@@ -106,9 +114,9 @@ fn Model.cut(edit self, talks: [Talk], cause: Str) -> List<Int> {
     }
 
     if cause != "left" { @inboxes[talk.who].push("CUT {talk.id} {cause}\n") }
-    @release(talk)
   }
 
+  @end(talks)
   talks.map(talk => talk.id)
 }
 
@@ -225,7 +233,6 @@ fn Model.hear(edit self, who: CallSign, talk: Talk) -> Outcome {
   edit person = @people[who]
   if person.last_heard != talk.id { person.turn += 1 }
   person.last_heard = talk.id
-  person.hearing = talk.id
   person.linger = none
   :heard(person.turn)
 }
@@ -403,7 +410,7 @@ fn Pair.release(edit self, talk: Talk) {
   expect (@hub.release(talk.who, talk.id, last, @now()) is none) == (last <= talk.frame)
   expect @brigade.ask(talk.who, "RELEASE {talk.id} {last}") == "OK"
   @model.lose(talk, last)
-  @model.release(talk)
+  @model.end([talk])
 }
 
 fn Pair.clear(edit self, who: CallSign) {
@@ -503,6 +510,24 @@ fn Pair.maybe_open_mayday(edit self) {
   }
 }
 
+// Several calls send a frame and then all go silent, so that one sweep ends them. The calls and
+// frames that follow show who lingers where.
+fn Pair.maybe_end_calls_together(edit self) {
+  if Sim.below(12) != 0 { return }
+  @start_calls()
+  @hold(sim.one_of(people))
+  @wait(3000)
+  @start_calls()
+}
+
+fn Pair.start_calls(edit self) {
+  for _ in 0..3 {
+    who = sim.one_of(people)
+    @press(who, @any_channel(), if Sim.below(8) == 0 { :emergency } else { :ordinary })
+    if @model.talk_by(who) is some(talk) { @frame(talk) }
+  }
+}
+
 fn call_of(line: Str) -> Text { line.words().get(3) else panic("not a line: {line}") }
 
 // Calls that go silent together may be cut in any order, but each call's lines have just one.
@@ -551,5 +576,12 @@ test "the hub agrees with the model while listeners scan widely and call maydays
     pair.scan_widely()
     pair.maybe_open_mayday()
     pair.maybe_hold()
+  })
+}
+
+test "the hub agrees with the model on who lingers when calls end together" (steps: u8) {
+  run_steps([1, 2, 3, 4], Int(steps), pair => {
+    pair.scan_widely()
+    pair.maybe_end_calls_together()
   })
 }
