@@ -33,14 +33,16 @@
 - A held ordinary call gives way while an emergency that the listener scans is on the air. If its channel isn't raised, it also gives way while a call is on the air on a raised channel that they scan. Meanwhile they hear and miss just what they would with no hold, and the hold then applies again.
 - A linger alone never keeps a listener from a held call, even on a raised channel.
 - A frame that's missed for a held call has `why=hold`, even if that call is an emergency or on a raised channel.
-- `HOLD` itself doesn't end a linger or count as hearing the call. Someone who is sent none of its frames before it ends doesn't linger after it.
+- `HOLD` itself doesn't end a linger or count as hearing the call. Someone whose latest frame was another call's doesn't linger after the held one.
+- When one emergency or one sweep for silence ends several calls, who was hearing which goes by the moment before any of them ended. A listener whose own call is among them lingers on its channel, and not on the one that they were hearing.
+- A frame from an earlier login doesn't count as hearing a call, so it leads to no linger.
 - When an instructor joins two busy channels, an emergency keeps the floor, or else the earlier call does, and the other speaker is cut off. With an emergency on both, the join is refused.
 - The debrief and the open maydays are kept in memory, and don't outlast the hub. The debrief doesn't cover frames lost on the way to a listener, since listeners don't acknowledge frames.
 - Call signs ignore case, and are shown in capitals.
 - A radio that comes back from a new port waits for its old session to time out before it gets its call sign back.
 - A place at the hub is taken by an address's first command or frame, and comes free 30 seconds after its last, even if that was BYE.
 - A login's first TURN is one more than the highest of any login that has ended, at any address.
-- A speaker needn't scan the channel that they talk on, but only lingers on it if they do.
+- A speaker needn't scan the channel that they talk on, but their linger there only holds anything off while they do.
 - A `STOP`, `HOLD`, `MAYDAYS` or `ALLCLEAR` with a negative number is a `bad-command`. Any run of digits is a number, however long.
 - After a split, a call carries on at the channel that its speaker pressed. AUDIO and the debrief name that channel, even to someone who hears it through a join.
 - The debrief leaves out whatever was said while a listener was logged out or not scanning the channel.

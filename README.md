@@ -38,7 +38,10 @@ ask 4 "$bob 3 DEBRIEF BOB 0"            # 3 OK end complete, and a line for lost
 3. Otherwise they hear the busy channel that's highest in their list, even if that interrupts a
    lower one. A channel is busy from a call's first frame.
 4. When a call ends, its speaker and whoever was hearing it linger on its channel for 2 seconds. That
-   holds off lower channels, but not higher ones or emergencies.
+   holds off lower channels, but not higher ones or emergencies. They were *hearing* it if the latest
+   frame that they were sent was that call's, and they'd have been sent another if it had come just
+   before the end. A listener has one linger, the latest to begin. Their own call's end starts one,
+   which replaces any other, even if they don't scan its channel.
 5. A channel is *raised* while it, or one joined to it, has an open mayday. It's a listener's *own*
    while one of those maydays, answered or not, is their call sign's. For 3 and 4, their own channels
    come first, then their other raised ones, and then the rest, and their list orders each group. A

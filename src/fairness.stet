@@ -308,7 +308,3 @@ pub spec fn lingers_fairly(
     scanner.focus == was.focus
   }
 }
-
-pub spec fn was_in(scanner: Scanner, name: CallSign, call: Call) -> Bool {
-  name == call.speaker or scanner.focus == :hearing(call.id)
-}

@@ -88,6 +88,14 @@ pub fn Floors.call_with_id(self, id: Int) -> read Call? {
   none
 }
 
+// The speaker's own call comes first, and then anyone else's on the channel.
+pub fn Floors.calls_in_the_way(self, speaker: CallSign, channel: Channel) -> List<Call> {
+  var calls = List<Call>()
+  if @call_by(speaker) is some(own) { calls.push(own) }
+  if @call_on(channel) is some(other) and other.speaker != speaker { calls.push(other) }
+  calls
+}
+
 // Returns the new call's id.
 pub fn Floors.grant(
   edit self,

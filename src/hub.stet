@@ -6,7 +6,7 @@ import ./endings {
   ends_just_that, ends_just_theirs, ends_no_call, is_in_the_way, is_join_of, is_silent,
   keeps_emergencies, starts_no_call, yields_to_join,
 }
-import ./fairness { competes, is_fair, lingers_fairly, scans, was_in }
+import ./fairness { competes, is_fair, lingers_fairly, scans }
 import ./floors { Call, Cause, Floors, Kind }
 import ./mayday_rules {
   closes_just_that, has_mayday, has_own_mayday, is_full, is_waiting, opens_mayday,
@@ -94,7 +94,7 @@ pub fn Hub.leave(edit self, name: CallSign, now: MonotonicTime) -> List<Cut> {
   }
 
   var cuts = List<Cut>()
-  if @floors.call_by(name) is some(call) { cuts.push(@cut(call, :left, now)) }
+  if @floors.call_by(name) is some(call) { cuts = @cut([call], :left, now) }
   if @scanners.swap_remove(name) is some(scanner) { @login_turn = max(@login_turn, scanner.turn) }
   cuts
 }
@@ -203,8 +203,7 @@ pub fn Hub.press(
   if kind is :emergency {
     if @floors.call_by(speaker)?.kind == :emergency { fail :already_talking }
     if @floors.call_on(channel)?.kind == :emergency { fail :channel_busy }
-    if @floors.call_by(speaker) is some(own) { cuts.push(@cut(own, :emergency, now)) }
-    if @floors.call_on(channel) is some(other) { cuts.push(@cut(other, :emergency, now)) }
+    cuts = @cut(@floors.calls_in_the_way(speaker, channel), :emergency, now)
   }
 
   call_id = @floors.grant(speaker, channel, kind, now)
@@ -441,7 +440,7 @@ pub fn Hub.release(
   call = @floors.call_by(speaker) else fail :not_talking
   if call.id != call_id { fail :not_talking }
   loss = @loss(call, last_sent)
-  @end(call, now)
+  @end([call], now)
   loss
 }
 
@@ -455,7 +454,7 @@ pub fn Hub.stop(edit self, call_id: Int, now: MonotonicTime) -> Cut fails Refusa
   claim if fails { identical(self, old self) }
 
   call = @floors.call_with_id(call_id) else fail :no_such_call
-  @cut(call, :stopped, now)
+  @cut([call], :stopped, now)[0]
 }
 
 // A mayday that has been closed, and the listeners who scan its channel.
@@ -522,7 +521,7 @@ pub fn Hub.join(edit self, a: Channel, b: Channel, now: MonotonicTime) -> List<C
   var cuts = List<Cut>()
   if @floors.joins.are_joined(a, b) { return cuts }
   if @floors.call_on(a) is some(first) and @floors.call_on(b) is some(second) {
-    cuts.push(@cut(call_that_yields(first, second), :joined, now))
+    cuts = @cut([call_that_yields(first, second)], :joined, now)
   }
 
   @floors.join(a, b)
@@ -562,64 +561,20 @@ pub fn Hub.cut_silent_calls(edit self, now: MonotonicTime) -> List<Cut> {
   claim reports_cuts(old self, @floors, result, :silence)
   claim starts_lingers(old self, self, now)
 
-  var cuts = List<Cut>()
-  silent = @floors.silent_calls(now)
-  for at, call in silent {
-    invariant every name: CallSign {
-      @scanners.get(name)?.channels == (old @scanners).get(name)?.channels
-    }
+  @cut(@floors.silent_calls(now), :silence, now)
+}
 
-    invariant every i in at..silent.size { @floors.has(silent[i]) }
-
-    cuts.push(@cut(call, :silence, now))
-  }
-
+fn Hub.cut(edit self, calls: [Call], cause: Cause, now: MonotonicTime) -> List<Cut> {
+  cuts = calls.map(call => Cut { call, cause, listeners: @listeners_of(call) })
+  @end(calls, now)
   cuts
 }
 
-fn Hub.cut(edit self, call: Call, cause: Cause, now: MonotonicTime) -> Cut {
-  proved require @floors.has(call)
-  claim every channel: Channel {
-    if @floors.joins.are_joined(channel, call.channel) {
-      @floors.call_on(channel) is none
-    } else {
-      @floors.call_on(channel) == (old @floors).call_on(channel)
-    }
-  }
-
-  listeners = @listeners_of(call)
-  @end(call, now)
-  Cut { call, cause, listeners }
-}
-
-fn Hub.end(edit self, call: Call, now: MonotonicTime) {
-  proved require @floors.has(call)
-  claim every name, scanner in @scanners {
-    (old @scanners).get(name) is some(was)
-      and scanner.focus
-        == if was_in(was, name, call) { :lingering(call.channel, now + 2s) } else { was.focus }
-      and scanner.held_id == if was.held_id == call.id { none } else { was.held_id }
-  }
-
-  @floors.free(call.channel)
-  for name, edit scanner in @scanners {
-    invariant every other, visited in @scanners {
-      (old @scanners).get(other) is some(was)
-        and if _rest.has(other) {
-          visited == was
-        } else {
-          visited.focus
-              == (if was_in(was, other, call) {
-                :lingering(call.channel, now + 2s)
-              } else {
-                was.focus
-              })
-            and visited.held_id == if was.held_id == call.id { none } else { was.held_id }
-        }
-    }
-
-    scanner.call_ended(name, call, now)
-  }
+// Calls that end together have to be given together, since who lingers goes by what was on the air
+// before any of them ended.
+fn Hub.end(edit self, calls: [Call], now: MonotonicTime) {
+  for name, edit scanner in @scanners { scanner.calls_end(name, @floors, @raised, calls, now) }
+  for call in calls { @floors.free(call.channel) }
 }
 
 spec fn is_past(floors: Floors, frame: Given) -> Bool {

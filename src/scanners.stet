@@ -211,10 +211,34 @@ pub fn Scanner.hear(edit self, call: Call) {
   @given = proof_only(@given + [Given { turn: @turn, call_id: call.id, number: call.last_frame }])
 }
 
-// Whoever was hearing the call waits for the reply, and so does its speaker. A hold on it ends.
-pub fn Scanner.call_ended(edit self, name: CallSign, call: Call, now: MonotonicTime) {
-  if @held_id == call.id { @held_id = none }
-  if name == call.speaker or @focus == :hearing(call.id) {
-    @focus = :lingering(call.channel, now + linger_time)
+// Returns the call of the listener's latest frame, if they'd be sent another now.
+fn Scanner.heard_call(
+  self,
+  name: CallSign,
+  floors: Floors,
+  raised: Raised,
+  now: MonotonicTime,
+) -> read Call? {
+  call = try @audible_call(name, floors, try @last_call_id)
+  if @outcome(name, floors, raised, call, now) is :heard(_) { call } else { none }
+}
+
+// The listener waits for the reply to their own call, or else to the one that they're hearing. A
+// hold on any of the calls ends. `floors` still has them all.
+pub fn Scanner.calls_end(
+  edit self,
+  name: CallSign,
+  floors: Floors,
+  raised: Raised,
+  calls: [Call],
+  now: MonotonicTime,
+) {
+  if calls.first_where(call => call.speaker == name) is some(own) {
+    @focus = :lingering(own.channel, now + linger_time)
+  } else if calls.any(call => call.id == @last_call_id)
+      and @heard_call(name, floors, raised, now) is some(heard) {
+    @focus = :lingering(heard.channel, now + linger_time)
   }
+
+  if calls.any(call => call.id == @held_id) { @held_id = none }
 }
