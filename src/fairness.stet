@@ -3,7 +3,7 @@ import ./call_signs { CallSign }
 import ./channels { Channel, Joins }
 import ./floors { Call, Floors }
 import ./maydays { Raised }
-import ./scanners { Outcome, Scanner }
+import ./scanners { Linger, Outcome, Scanner }
 
 // Where a call first comes in a scan list, or the list's size if it isn't there.
 pub spec fn rank(channels: [Channel], joins: Joins, call: Call) -> Int {
@@ -61,7 +61,9 @@ pub spec fn competes(channels: [Channel], name: CallSign, joins: Joins, call: Ca
 
 // Whether the listener is still waiting for a reply on this channel, or on one that's joined to it.
 spec fn waits_on(scanner: Scanner, joins: Joins, channel: Channel, now: MonotonicTime) -> Bool {
-  scanner.focus is :lingering(held, until) and now < until and joins.are_joined(held, channel)
+  scanner.linger is some(linger)
+    and now < linger.until
+    and joins.are_joined(linger.channel, channel)
 }
 
 // Whether the listener scans this channel, and it ranks above an ordinary call's.
@@ -298,13 +300,13 @@ pub spec fn lingers_fairly(
   now: MonotonicTime,
 ) -> Bool {
   if before.call_by(name) is some(own) and not after.has(own) {
-    scanner.focus == :lingering(own.channel, now + 2s)
+    scanner.linger == Linger { channel: own.channel, until: now + 2s }
   } else if was.last_call_id is some(id)
       and before.call_with_id(id) is some(heard)
       and not after.has(heard)
       and is_hearing(was, name, before, raised, heard, now) {
-    scanner.focus == :lingering(heard.channel, now + 2s)
+    scanner.linger == Linger { channel: heard.channel, until: now + 2s }
   } else {
-    scanner.focus == was.focus
+    scanner.linger == was.linger
   }
 }

@@ -67,7 +67,7 @@ pub fn Hub.new() -> Hub { Hub {} }
 pub fn Hub.enter(edit self, name: CallSign) fails Refusal {
   claim succeeds == not (old @scanners).has(name)
   claim if succeeds {
-    @scanners[name].channels.is_empty() and @scanners[name].focus is :searching
+    @scanners[name].channels.is_empty() and @scanners[name].linger is none
   }
 
   claim if fails { identical(self, old self) }
@@ -102,7 +102,7 @@ pub fn Hub.leave(edit self, name: CallSign, now: MonotonicTime) -> List<Cut> {
 pub fn Hub.scan(edit self, name: CallSign, take channels: ScanList) fails Refusal {
   claim succeeds == (old @scanners).has(name)
   claim if succeeds { @scanners[name].channels == old channels }
-  claim @scanners.get(name)?.focus == (old @scanners).get(name)?.focus
+  claim @scanners.get(name)?.linger == (old @scanners).get(name)?.linger
   claim every other: CallSign {
     other == name or @scanners.get(other) == (old @scanners).get(other)
   }
@@ -128,7 +128,7 @@ pub fn Hub.hold(edit self, name: CallSign, call_id: Int?) fails Refusal {
 
   // It changes nothing but this listener's hold, so nobody else can tell.
   claim identical(self, Hub { ..old self, scanners: @scanners })
-  claim @scanners.get(name)?.focus == (old @scanners).get(name)?.focus
+  claim @scanners.get(name)?.linger == (old @scanners).get(name)?.linger
   claim every other: CallSign {
     other == name or @scanners.get(other) == (old @scanners).get(other)
   }

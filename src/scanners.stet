@@ -11,20 +11,22 @@ const linger_time = 2s
 // The highest priority comes first.
 pub type ScanList = List<Channel> where it.size <= max_scanned
 
-pub type Focus = searching | hearing(call_id: Int) | lingering(Channel, until: MonotonicTime)
+// A wait for the reply to a call that has ended.
+pub data Linger { channel: Channel, until: MonotonicTime }
 
 // A frame that a listener was given, as their radio sees it.
 pub data Given { turn: Int, call_id: Int, number: u32 }
 
 pub type Scanner {
   pub readonly channels: ScanList = [],
-  pub readonly focus: Focus = :searching,
+  // The latest to begin, unless the listener has been given a frame since. It may have run out.
+  pub readonly linger: Linger? = none,
   // The call that the listener has asked to hear to its end.
   pub readonly held_id: Int? = none,
   // This goes up whenever the listener is given a different call. Frames carry it, so that a radio
   // can drop the old call's frames if the network delivers them after the new one's.
   pub readonly turn: Size,
-  // The call that has this turn. The focus can leave it, as when the listener's own call ends.
+  // The call of the listener's latest frame, which has this turn.
   pub readonly last_call_id: Int? = none,
   // Every frame since the listener logged in. Only proofs have it.
   pub readonly given: ProofOnly<List<Given>> = proof_only([]),
@@ -137,7 +139,9 @@ fn has_raised_call(floors: Floors, raised: Raised, channel: Channel) -> Bool {
 }
 
 fn Scanner.lingers_on(self, floors: Floors, channel: Channel, now: MonotonicTime) -> Bool {
-  @focus is :lingering(held, until) and floors.joins.are_joined(held, channel) and now < until
+  @linger is some(linger)
+    and floors.joins.are_joined(linger.channel, channel)
+    and now < linger.until
 }
 
 // Whether the listener scans this channel, or one that's joined to it.
@@ -193,7 +197,7 @@ pub spec fn Scanner.has_yet_to_hear(self, call: Call) -> Bool {
 pub spec fn has_heard(was: Scanner, scanner: Scanner, call: Call) -> Bool {
   scanner.channels == was.channels
     and scanner.held_id == was.held_id
-    and scanner.focus == :hearing(call.id)
+    and scanner.linger is none
     and scanner.last_call_id == call.id
     and scanner.turn == if was.last_call_id == call.id { was.turn } else { was.turn + 1 }
     and scanner.given
@@ -207,7 +211,7 @@ pub fn Scanner.hear(edit self, call: Call) {
 
   if @last_call_id != call.id { @turn += 1 }
   @last_call_id = call.id
-  @focus = :hearing(call.id)
+  @linger = none
   @given = proof_only(@given + [Given { turn: @turn, call_id: call.id, number: call.last_frame }])
 }
 
@@ -234,10 +238,10 @@ pub fn Scanner.calls_end(
   now: MonotonicTime,
 ) {
   if calls.first_where(call => call.speaker == name) is some(own) {
-    @focus = :lingering(own.channel, now + linger_time)
+    @linger = Linger { channel: own.channel, until: now + linger_time }
   } else if calls.any(call => call.id == @last_call_id)
       and @heard_call(name, floors, raised, now) is some(heard) {
-    @focus = :lingering(heard.channel, now + linger_time)
+    @linger = Linger { channel: heard.channel, until: now + linger_time }
   }
 
   if calls.any(call => call.id == @held_id) { @held_id = none }
