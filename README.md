@@ -194,7 +194,7 @@ its first frame until it ends.
   speaker, it yields to a join, an instructor's `STOP` names it, or a sweep finds it 3 seconds
   silent. A `STOP` that's refused changes no call and no debrief.
 
-**Who hears (2 to 5, and 11)**
+**Who hears (2 to 5, 11 and 19)**
 - A call sign is one radio's alone, and the hub's listeners are just the radios that are logged in.
 - A frame is only relayed if it's new and from the floor's holder. Such a frame always is, if it has
   their ticket and is within their pace.
@@ -203,10 +203,10 @@ its first frame until it ends.
 - With or without a hold, no ordinary frame gets through while an emergency that they scan is on the
   air.
 - A speaker's radio is never sent their own frames.
-- A call's end starts a linger of 2 seconds for its speaker, and for anyone whose latest frame came
-  from it and who hasn't begun another linger since. Nothing else starts one or makes it longer.
-  **It isn't proved that they were still hearing the call.** Someone who has left it by `HOLD` or
-  `SCAN`, and has been sent nothing since, lingers too. REVIEWS.md lists that as a bug.
+- A call's end starts a linger of 2 seconds for its speaker, and for anyone else exactly when their
+  latest frame came from it and they'd have been sent another just before the end. It replaces any
+  that they had. If their own call ends at the same moment, that one's linger is the one they get.
+  Nothing else starts one or makes it longer.
 - Over a whole login, a listener's turn goes up exactly when they're given a different call, and
   never goes back. A call's frames come in order, and none comes twice.
 - While the hub runs, a radio's turn never goes back, whoever logs in or out there. The first

@@ -51,3 +51,11 @@ pub spec fn ends_just_that(before: Floors, after: Floors, call_id: Int) -> Bool 
 pub spec fn ends_just_theirs(before: Floors, after: Floors, name: CallSign) -> Bool {
   every _, call in before.calls { after.has(call) == (call.speaker != name) }
 }
+
+// These calls are gone, and every other floor is as it was.
+pub spec fn ends_just_these(before: Floors, after: Floors, calls: [Call]) -> Bool {
+  every channel: Channel {
+    after.call_on(channel)
+      == if before.call_on(channel) is some(call) and not calls.has(call) { call } else { none }
+  }
+}

@@ -290,23 +290,22 @@ pub spec fn is_hearing(
 
 // When calls end, a listener lingers for two seconds after their own, or else after the one that
 // they were hearing just before. Nobody else's linger changes.
-pub spec fn lingers_fairly(
+pub spec fn linger_after(
   was: Scanner,
-  scanner: Scanner,
   name: CallSign,
   before: Floors,
   raised: Raised,
-  after: Floors,
   now: MonotonicTime,
-) -> Bool {
-  if before.call_by(name) is some(own) and not after.has(own) {
-    scanner.linger == Linger { channel: own.channel, until: now + 2s }
+  has_ended: fn(Call) -> Bool,
+) -> Linger? {
+  if before.call_by(name) is some(own) and has_ended(own) {
+    Linger { channel: own.channel, until: now + 2s }
   } else if was.last_call_id is some(id)
       and before.call_with_id(id) is some(heard)
-      and not after.has(heard)
+      and has_ended(heard)
       and is_hearing(was, name, before, raised, heard, now) {
-    scanner.linger == Linger { channel: heard.channel, until: now + 2s }
+    Linger { channel: heard.channel, until: now + 2s }
   } else {
-    scanner.linger == was.linger
+    was.linger
   }
 }

@@ -1,7 +1,7 @@
 // Who has the floor on each channel. Joined channels share one floor.
 import ./call_signs { CallSign }
 import ./channels { Channel, Joins, Net }
-import ./endings { is_silent }
+import ./endings { ends_just_these, is_silent }
 import ./refusals { Refusal }
 
 // A speaker whose laptop dies, or whose RELEASE is lost, mustn't keep the channel.
@@ -124,7 +124,12 @@ pub fn Floors.record_frame(edit self, channel: Channel, number: u32, now: Monoto
   call
 }
 
-pub fn Floors.free(edit self, channel: Channel) { @calls.swap_remove(@joins.net_of(channel)) }
+pub fn Floors.free(edit self, calls: [Call]) {
+  proved require every call in calls { @has(call) }
+  claim ends_just_these(old self, self, calls)
+
+  for call in calls { @calls.swap_remove(@joins.net_of(call.channel)) }
+}
 
 pub fn Floors.join(edit self, a: Channel, b: Channel) {
   proved require @call_on(a) is none or @call_on(b) is none or @joins.are_joined(a, b)

@@ -3,17 +3,17 @@
 import ./call_signs { CallSign }
 import ./channels { Channel }
 import ./endings {
-  ends_just_that, ends_just_theirs, ends_no_call, is_in_the_way, is_join_of, is_silent,
-  keeps_emergencies, starts_no_call, yields_to_join,
+  ends_just_that, ends_just_theirs, ends_just_these, ends_no_call, is_in_the_way, is_join_of,
+  is_silent, keeps_emergencies, starts_no_call, yields_to_join,
 }
-import ./fairness { competes, is_fair, lingers_fairly, scans }
+import ./fairness { competes, is_fair, linger_after, scans }
 import ./floors { Call, Cause, Floors, Kind }
 import ./mayday_rules {
   closes_just_that, has_mayday, has_own_mayday, is_full, is_waiting, opens_mayday,
 }
 import ./maydays { Mayday, Maydays, Raised, RealTime, records_answers }
 import ./refusals { Refusal }
-import ./scanners { Given, Outcome, ScanList, Scanner, has_heard }
+import ./scanners { Given, Outcome, ScanList, Scanner, has_heard, has_seen_end }
 
 pub type Hub {
   pub readonly scanners: Map<CallSign, Scanner> = Map(),
@@ -565,6 +565,16 @@ pub fn Hub.cut_silent_calls(edit self, now: MonotonicTime) -> List<Cut> {
 }
 
 fn Hub.cut(edit self, calls: [Call], cause: Cause, now: MonotonicTime) -> List<Cut> {
+  proved require every call in calls { @floors.has(call) }
+  proved require every i in 0..calls.size {
+    every j in 0..i { calls[i] != calls[j] }
+  }
+
+  claim result.size == calls.size
+  claim reports_cuts(old self, @floors, result, cause)
+  claim ends_just_these(old @floors, @floors, calls)
+  claim starts_lingers(old self, self, now)
+
   cuts = calls.map(call => Cut { call, cause, listeners: @listeners_of(call) })
   @end(calls, now)
   cuts
@@ -573,8 +583,24 @@ fn Hub.cut(edit self, calls: [Call], cause: Cause, now: MonotonicTime) -> List<C
 // Calls that end together have to be given together, since who lingers goes by what was on the air
 // before any of them ended.
 fn Hub.end(edit self, calls: [Call], now: MonotonicTime) {
-  for name, edit scanner in @scanners { scanner.calls_end(name, @floors, @raised, calls, now) }
-  for call in calls { @floors.free(call.channel) }
+  proved require every call in calls { @floors.has(call) }
+  claim ends_just_these(old @floors, @floors, calls)
+  claim starts_lingers(old self, self, now)
+
+  for name, edit scanner in @scanners {
+    invariant every other, visited in @scanners {
+      (old @scanners).get(other) is some(was)
+        and if _rest.has(other) {
+          visited == was
+        } else {
+          has_seen_end(was, visited, other, @floors, @raised, calls, now)
+        }
+    }
+
+    scanner.calls_end(name, @floors, @raised, calls, now)
+  }
+
+  @floors.free(calls)
 }
 
 spec fn is_past(floors: Floors, frame: Given) -> Bool {
@@ -617,7 +643,14 @@ spec fn keeps_holds(before: Hub, after: Hub) -> Bool {
 spec fn starts_lingers(before: Hub, after: Hub, now: MonotonicTime) -> Bool {
   every name, scanner in after.scanners {
     before.scanners.get(name) is some(was)
-      and lingers_fairly(was, scanner, name, before.floors, before.raised, after.floors, now)
+      and scanner.linger == linger_after(
+        was,
+        name,
+        before.floors,
+        before.raised,
+        now,
+        call => not after.floors.has(call),
+      )
   }
 }
 

@@ -1,7 +1,7 @@
 // Picks the one transmission that a listener hears.
 import ./call_signs { CallSign }
 import ./channels { Channel, Net }
-import ./fairness { hold_in_force, is_fair, scans }
+import ./fairness { hold_in_force, is_fair, is_hearing, linger_after, scans }
 import ./floors { Call, Cause, Floors, Kind }
 import ./maydays { Raised }
 
@@ -223,8 +223,31 @@ fn Scanner.heard_call(
   raised: Raised,
   now: MonotonicTime,
 ) -> read Call? {
+  claim if result is some(call) { floors.has(call) }
+  claim every _, call in floors.calls {
+    (result == call) == is_hearing(self, name, floors, raised, call, now)
+  }
+
   call = try @audible_call(name, floors, try @last_call_id)
   if @outcome(name, floors, raised, call, now) is :heard(_) { call } else { none }
+}
+
+pub spec fn has_seen_end(
+  was: Scanner,
+  scanner: Scanner,
+  name: CallSign,
+  floors: Floors,
+  raised: Raised,
+  calls: [Call],
+  now: MonotonicTime,
+) -> Bool {
+  scanner.channels == was.channels
+    and scanner.turn == was.turn
+    and scanner.last_call_id == was.last_call_id
+    and scanner.given == was.given
+    and scanner.linger == linger_after(was, name, floors, raised, now, call => calls.has(call))
+    and scanner.held_id
+      == if calls.any(call => call.id == was.held_id) { none } else { was.held_id }
 }
 
 // The listener waits for the reply to their own call, or else to the one that they're hearing. A
@@ -237,6 +260,9 @@ pub fn Scanner.calls_end(
   calls: [Call],
   now: MonotonicTime,
 ) {
+  proved require every call in calls { floors.has(call) }
+  claim has_seen_end(old self, self, name, floors, raised, calls, now)
+
   if calls.first_where(call => call.speaker == name) is some(own) {
     @linger = Linger { channel: own.channel, until: now + linger_time }
   } else if calls.any(call => call.id == @last_call_id)
