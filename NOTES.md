@@ -1,9 +1,5 @@
 # Notes
 
-## Open questions
-- **Should a hold keep out an emergency, or the traffic on a mayday's channel?** The ticket has a held call heard "whatever is on their other channels", but rules 4 and 13 say otherwise, and it doesn't name them. So they stand, and a held ordinary call gives way to both. Letting the hold win would mean changing those rules.
-- **Should a held emergency keep out a second emergency?** It does, as the ticket says, since rule 4 is only about ordinary traffic. The listener then misses the second even if it's higher in their list.
-
 ## Rules that must always hold
 1. Only one person at a time can talk on my channel, or on any channel joined to it.
 2. I never hear two transmissions mixed together.
