@@ -186,7 +186,7 @@ These are proved for any state and input, with the gaps in "Where the proofs sto
 are those of the rules in NOTES.md. A *radio* is an address and port, and a call is *on the air* from
 its first frame until it ends.
 
-**Who talks (1 and 10)**
+**Who talks (1 and 8)**
 - Joined channels have at most one speaker between them, and nobody has two calls.
 - The hub grants a press exactly when the speaker has no call, and there's none on that channel or
   one joined to it. For an emergency, only other emergencies count.
@@ -194,7 +194,7 @@ its first frame until it ends.
   speaker, it yields to a join, an instructor's `STOP` names it, or a sweep finds it 3 seconds
   silent. A `STOP` that's refused changes no call and no debrief.
 
-**Who hears (2 to 5, 11 and 19)**
+**Who hears (2 to 5, 9 and 10)**
 - A call sign is one radio's alone, and the hub's listeners are just the radios that are logged in.
 - A frame is only relayed if it's new and from the floor's holder. Such a frame always is, if it has
   their ticket and is within their pace.
@@ -212,7 +212,7 @@ its first frame until it ends.
 - While the hub runs, a radio's turn never goes back, whoever logs in or out there. The first
   frame after a login has a higher turn than any that was sent there before.
 
-**The debrief (6, 8 and 9)**
+**The debrief (6 and 7)**
 - Each relayed frame is sent to each radio that scans it, or counted in their debrief with a true
   reason. The frames that a later one or a release skips are counted as `lost`.
 - A call that's cut off leaves each of its listeners a line, with its true cause and last frame.
@@ -220,7 +220,7 @@ its first frame until it ends.
 - A line is only left out if the debrief says `incomplete`, which it only says when it's full. Only
   an instructor's `CLEAR` removes one.
 
-**Maydays (12 to 14, 17 and 18)**
+**Maydays (11 to 14)**
 - An emergency that the hub grants opens a mayday, unless its caller has an unanswered one on that
   channel or the channel has 32. Nothing else opens one.
 - A mayday stays open until an instructor's `ALLCLEAR` names it. The hub then closes just that one,
@@ -247,7 +247,7 @@ its first frame until it ends.
 - Taking a hold or letting go changes no call, join or mayday, and nothing of any other listener's.
   No hold counts toward who gets the floor, or what anyone else is sent.
 
-**Instructors (7)**
+**Instructors (8)**
 - A radio only becomes an instructor by logging in with the key. Nobody else can stop a call, join,
   split, clear, close a mayday or read another's lines. But a program that takes over their address
   and port also gets their login, until it times out.
