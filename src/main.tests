@@ -1,76 +1,15 @@
 // These tests run the real main on a simulated network and clock.
 import sim
 import tasks
-import time
 import server/scenarios {
   checkpoint, main_host, move_clock, send_sigterm, udp_connect_to, wait, write_bytes,
 }
+import ./scenes/radios {
+  Radio, exchange, first_time_in, greet, instructor, key, log_in, one_miss, scanning, wait_in,
+  with_hub, with_settings,
+}
 
 with scenarios
-
-const key = "correct-horse-battery"
-
-fn with_hub(scene: fn()) {
-  scenarios.run(main, settings: ["--listen", "127.0.0.1:8090", "INSTRUCTOR_KEY={key}"], scene)
-}
-
-// Sends a datagram from the named socket, unless it's empty, and returns the next one that arrives
-// there, or "" if none comes within the limit.
-fn exchange(socket: Str, text: Str, limit: Duration = 1s) -> Text {
-  write_bytes(socket, text, limit).bytes().utf8_lossy()
-}
-
-type Radio { socket: Text, ticket: Text, number: Int = 0 }
-
-fn greet(socket: Str) -> Radio {
-  udp_connect_to(socket, 8090)
-  reply = exchange(socket, "HELLO priority-scan-radio/1")
-  Radio { socket, ticket: reply.trim_end().strip_prefix("TICKET ") else panic("no ticket") }
-}
-
-// Sends a command with the next number, and returns its reply without that number.
-fn Radio.ask(edit self, command: Str) -> Text {
-  @number += 1
-  reply = @send("{@number} {command}")
-  reply.trim_end().strip_prefix("{@number} ") else panic("not an answer to {command}: {reply}")
-}
-
-fn Radio.send(self, text: Str) -> Text { exchange(@socket, "{@ticket} {text}") }
-
-fn Radio.receive(self) -> Text { exchange(@socket, "") }
-
-// Returns all that has arrived. It's quick, so that calls don't run into their silence limit.
-fn Radio.heard(self) -> List<Text> {
-  var datagrams = List<Text>()
-  loop {
-    datagram = exchange(@socket, "", limit: 20ms)
-    if datagram.is_empty() { return datagrams }
-    datagrams.push(datagram)
-  }
-}
-
-// Sends a frame, and returns the hub's reply, which is usually nothing.
-fn Radio.say(self, call_id: Int, number: Int, audio: Str) -> Text {
-  exchange(@socket, "{@ticket} FRAME {call_id} {number} {audio}", limit: 20ms)
-}
-
-fn scanning(name: Str, channels: Str) -> Radio {
-  var radio = log_in(name)
-  expect radio.ask("SCAN {channels}") == "OK"
-  radio
-}
-
-fn log_in(name: Str) -> Radio {
-  var radio = greet(name)
-  expect radio.ask("LOGIN {name}") == "OK"
-  radio
-}
-
-fn instructor(name: Str = "CHIEF") -> Radio {
-  var radio = greet(name)
-  expect radio.ask("LOGIN {name} {key}") == "OK"
-  radio
-}
 
 test "a ticket only works from the address that it was given to" {
   with_hub(() => {
@@ -370,50 +309,18 @@ test "a key that's nearly right is refused just as any other is" {
 }
 
 test "the key can be a phrase with spaces" {
-  scenarios.run(
-    main,
-    settings: ["--listen", "127.0.0.1:8090", "INSTRUCTOR_KEY=red truck 7"],
-    () => {
-      var chief = greet("chief")
-      expect chief.ask("LOGIN CHIEF red truck 7\n") == "OK" and chief.ask("JOIN 1 2") == "OK"
-    },
-  )
+  with_settings(["INSTRUCTOR_KEY=red truck 7"], () => {
+    var chief = greet("chief")
+    expect chief.ask("LOGIN CHIEF red truck 7\n") == "OK" and chief.ask("JOIN 1 2") == "OK"
+  })
 }
 
 test "without a key, nobody is an instructor" {
-  scenarios.run(main, settings: ["--listen", "127.0.0.1:8090"], () => {
+  with_settings([], () => {
     var radio = greet("chief")
     expect radio.ask("LOGIN CHIEF {key}") == "ERROR wrong-key"
     expect radio.ask("LOGIN CHIEF") == "OK" and radio.ask("JOIN 1 2") == "ERROR not-instructor"
   })
-}
-
-// Reads every page, and returns the lines without their times.
-fn Radio.debrief(edit self, whose: Str) -> List<Text> {
-  var lines = List<Text>(), from: Text = "0"
-  while from != "end" {
-    page = @ask("DEBRIEF {whose} {from}")
-    ["OK", next, "complete"] = page.lines()[0].words().list() else panic("not a page: {page}")
-    for line in page.lines()[1..] {
-      (time, rest) = line.cut(' ')
-      expect time.starts_with("at=2027-03-01T09:")
-        and time.size == "at=2027-03-01T09:00:00.000Z".size
-      lines.push(rest else panic("a line has more than its time"))
-    }
-
-    from = next
-  }
-
-  lines
-}
-
-fn Radio.first_line_time(edit self, whose: Str) -> Moment {
-  first_time_in(@ask("DEBRIEF {whose} 0"))
-}
-
-fn first_time_in(page: Str) -> Moment {
-  (field, _) = page.lines()[1].cut(' ')
-  time.parse(field.trim_prefix("at=")) else panic("not a time: {field}")
 }
 
 test "the debrief gives every reason, even for a listener who has left" {
@@ -456,11 +363,6 @@ test "a volunteer can read their own debrief, and do no more" {
     expect bob.debrief("BOB")
       == ["listener=BOB speaker=ANN channel=1 call=1 kind=ordinary frames=1-4 missed=4 why=lost"]
   })
-}
-
-// Sends frames that the hub accepts.
-fn Radio.say_all(self, call_id: Int, numbers: [Int]) {
-  for number in numbers { expect @say(call_id, number, "a") == "" }
 }
 
 test "a call that drops out leaves one line, and what its speaker sends afterward adds none" {
@@ -673,18 +575,6 @@ test "of two STOPs and a RELEASE at once, one ends the call" {
   })
 }
 
-// Returns the reply's lines, without their times.
-fn Radio.maydays(edit self, from: Int = 0) -> List<Text> {
-  @ask("MAYDAYS {from}")
-    .lines()
-    .map(line => line.words().filter(word => not word.starts_with("at=")).join(" "))
-}
-
-// Calls an emergency, and releases it with no frame.
-fn Radio.open_mayday(edit self, channel: Int, call_id: Int) {
-  expect @ask("EMERGENCY {channel}") == "OK {call_id}" and @ask("RELEASE {call_id} 0") == "OK"
-}
-
 test "a granted emergency opens a mayday, which outlasts its call and its caller's login" {
   with_hub(() => {
     var ann = log_in("ANN"), bob = log_in("BOB")
@@ -780,11 +670,6 @@ test "of two ALLCLEARs at once, one closes the mayday, and a repeat sends no sec
     expect askers.map(radio => radio.send("2 ALLCLEAR 1")) == replies
     expect bob.heard() == ["ALLCLEAR 1 1\n"] and ann.heard().is_empty()
   })
-}
-
-// Returns the `wait_ms` of a line that's otherwise as expected.
-fn wait_in(line: Str, expected: Str) -> Int {
-  line.strip_prefix("{expected} wait_ms=")?.to_int() else panic("not {expected}: {line}")
 }
 
 test "a mayday is answered by the first ordinary frame that its caller is sent" {
@@ -1075,18 +960,6 @@ test "only someone else's call can be held, while it's on the air and scanned" {
   })
 }
 
-// BOB's line for one frame of an ordinary call.
-fn one_miss(speaker: Str, channel: Int, call: Int, frame: Int, why: Str) -> Text {
-  "listener=BOB speaker={speaker} channel={channel} call={call} kind=ordinary"
-    + " frames={frame}-{frame} missed=1 why={why}"
-}
-
-// Presses the key and sends a first frame.
-fn Radio.start(edit self, channel: Int, call: Int, command: Str = "PRESS") {
-  expect @ask("{command} {channel}") == "OK {call}"
-  @say_all(call, [1])
-}
-
 test "a held call is heard to its end over a higher channel, and the next call isn't held" {
   with_hub(() => {
     var ann = log_in("ANN"), bob = scanning("BOB", "1 2"), cat = log_in("CAT")
@@ -1337,14 +1210,6 @@ test "however long the hub is held up, only a radio that really goes quiet is dr
     call = "listener=BOB speaker=ANN channel=1 call=1 kind=ordinary"
     expect bob.debrief("BOB") == ["{call} after={numbers.size} why=cut cause=silence"]
   })
-}
-
-// Returns the TURN of the one datagram that has arrived, which has to be this frame.
-fn Radio.turn_of(self, frame: Str) -> Int {
-  [datagram] = @heard() else panic("not just {frame}")
-  (turn, rest) = datagram.trim_prefix("AUDIO ").cut(' ')
-  expect rest == frame
-  turn.to_int() else panic("no TURN in {datagram}")
 }
 
 test "an emergency after a new login has a higher TURN than the calls before it" {
