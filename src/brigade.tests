@@ -2,6 +2,7 @@
 import keys { FakeKeys }
 import net
 import tasks
+import ./replies { read_debrief, without_time }
 import ./server { Outgoing, Server }
 
 const key = "correct-horse-battery"
@@ -67,16 +68,5 @@ pub fn Brigade.wait(edit self, delay: Duration) {
 
 // Reads every page of someone's own debrief, and returns the lines without their times.
 pub fn Brigade.debrief(edit self, name: Str) -> List<Text> {
-  var lines = List<Text>(), from: Text = "0"
-  while from != "end" {
-    page = @ask(name, "DEBRIEF {name} {from}")
-    ["OK", next, "complete"] = page.lines()[0].words().list() else panic("not a page: {page}")
-    for line in page.lines()[1..] {
-      lines.push(line.cut(' ').1 else panic("a line has more than its time"))
-    }
-
-    from = next
-  }
-
-  lines
+  read_debrief(name, command => @ask(name, command)).map(without_time)
 }

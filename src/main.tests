@@ -4,9 +4,9 @@ import tasks
 import server/scenarios {
   checkpoint, main_host, move_clock, send_sigterm, udp_connect_to, wait, write_bytes,
 }
+import ./replies { first_time_in, wait_in }
 import ./scenes/radios {
-  Radio, exchange, first_time_in, greet, instructor, key, log_in, one_miss, scanning, wait_in,
-  with_hub, with_settings,
+  Radio, exchange, greet, instructor, key, log_in, one_miss, scanning, with_hub, with_settings,
 }
 
 with scenarios

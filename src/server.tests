@@ -1,5 +1,6 @@
 import keys { KeyChecks, NamedKeys }
 import ./brigade { Brigade, instructor_keys }
+import ./replies { without_times }
 
 with Keys, NamedKeys, KeyChecks = instructor_keys()
 
@@ -15,7 +16,7 @@ test "a call ends by silence, even if the same sweep times everyone out" {
 
 // Returns what BOB can read, from any position, after seven calls that lose a frame. CAT's scan
 // list decides how many lines she has among his.
-fn pages_for_bob(cat_scans: Str) -> List<Text> {
+fn pages_for_bob(cat_scans: Str) -> List<List<Text>> {
   var brigade = Brigade.new()
   for name in ["ANN", "CAT", "BOB"] { brigade.log_in(name) }
   expect brigade.ask("BOB", "SCAN 1") == "OK" and brigade.ask("CAT", "SCAN {cat_scans}") == "OK"
@@ -26,10 +27,6 @@ fn pages_for_bob(cat_scans: Str) -> List<Text> {
 
   expect brigade.debrief("BOB").size == 7
   List.filled_by(30, from => without_times(brigade.ask("BOB", "DEBRIEF BOB {from}")))
-}
-
-fn without_times(page: Str) -> Text {
-  page.words().filter(word => not word.starts_with("at=")).join(" ")
 }
 
 test "someone's own debrief shows nothing of how many lines anyone else has" {

@@ -1,8 +1,8 @@
 // Radios that talk to the real main, on a simulated network and clock. The scenes in this folder
 // and in main.tests share them.
-import time
 import server/scenarios { udp_connect_to, write_bytes }
 import ../main
+import ../replies { first_time_in, read_debrief, without_time, without_times }
 
 pub const key = "correct-horse-battery"
 
@@ -96,42 +96,22 @@ pub fn Radio.open_mayday(edit self, channel: Int, call_id: Int) {
 
 // Reads every page, and returns the lines without their times.
 pub fn Radio.debrief(edit self, whose: Str) -> List<Text> {
-  var lines = List<Text>(), from: Text = "0"
-  while from != "end" {
-    page = @ask("DEBRIEF {whose} {from}")
-    ["OK", next, "complete"] = page.lines()[0].words().list() else panic("not a page: {page}")
-    for line in page.lines()[1..] {
-      (time, rest) = line.cut(' ')
-      expect time.starts_with("at=2027-03-01T09:")
-        and time.size == "at=2027-03-01T09:00:00.000Z".size
-      lines.push(rest else panic("a line has more than its time"))
-    }
-
-    from = next
+  lines = read_debrief(whose, command => @ask(command))
+  for line in lines {
+    (time, _) = line.cut(' ')
+    expect time.starts_with("at=2027-03-01T09:") and time.size == "at=2027-03-01T09:00:00.000Z".size
   }
 
-  lines
+  lines.map(without_time)
 }
 
 // Returns the reply's lines, without their times.
 pub fn Radio.maydays(edit self, from: Int = 0) -> List<Text> {
-  @ask("MAYDAYS {from}")
-    .lines()
-    .map(line => line.words().filter(word => not word.starts_with("at=")).join(" "))
+  without_times(@ask("MAYDAYS {from}"))
 }
 
 pub fn Radio.first_line_time(edit self, whose: Str) -> Moment {
   first_time_in(@ask("DEBRIEF {whose} 0"))
-}
-
-pub fn first_time_in(page: Str) -> Moment {
-  (field, _) = page.lines()[1].cut(' ')
-  time.parse(field.trim_prefix("at=")) else panic("not a time: {field}")
-}
-
-// Returns the `wait_ms` of a line that's otherwise as expected.
-pub fn wait_in(line: Str, expected: Str) -> Int {
-  line.strip_prefix("{expected} wait_ms=")?.to_int() else panic("not {expected}: {line}")
 }
 
 // BOB's line for one frame of an ordinary call.
