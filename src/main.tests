@@ -4,9 +4,10 @@ import tasks
 import server/scenarios {
   checkpoint, main_host, move_clock, send_sigterm, udp_connect_to, wait, write_bytes,
 }
+import ./lines { cut_off, misses, one_miss }
 import ./replies { first_time_in, wait_in }
 import ./scenes/radios {
-  Radio, exchange, greet, instructor, key, log_in, one_miss, scanning, with_hub, with_settings,
+  Radio, exchange, greet, instructor, key, log_in, scanning, with_hub, with_settings,
 }
 
 with scenarios
@@ -337,14 +338,21 @@ test "the debrief gives every reason, even for a listener who has left" {
     expect cat.ask("PRESS 9") == "OK 4" and bob.say(2, 6, "b") == ""
     expect bob.ask("RELEASE 2 8") == "OK" and cat.ask("BYE") == "OK"
 
-    of_bob = "listener=CAT speaker=BOB channel=2 call=2 kind=ordinary"
     expected: List<Text> = [
-      "{of_bob} frames=1-2 missed=2 why=priority by=ANN on=1",
-      "{of_bob} frames=3-3 missed=1 why=lingering on=1",
-      "listener=CAT speaker=ANN channel=3 call=3 kind=emergency frames=1-1 missed=1 why=lost",
-      "{of_bob} frames=4-4 missed=1 why=emergency by=ANN on=3",
-      "{of_bob} frames=5-8 missed=3 why=lost",
-      "{of_bob} frames=6-6 missed=1 why=talking",
+      misses(
+        "CAT",
+        from: "BOB",
+        on: 2,
+        call: 2,
+        frames: "1-2",
+        count: 2,
+        why: "priority by=ANN on=1",
+      ),
+      one_miss("CAT", from: "BOB", on: 2, call: 2, frame: 3, why: "lingering on=1"),
+      one_miss("CAT", from: "ANN", on: 3, call: 3, frame: 1, why: "lost", kind: :emergency),
+      one_miss("CAT", from: "BOB", on: 2, call: 2, frame: 4, why: "emergency by=ANN on=3"),
+      misses("CAT", from: "BOB", on: 2, call: 2, frames: "5-8", count: 3, why: "lost"),
+      one_miss("CAT", from: "BOB", on: 2, call: 2, frame: 6, why: "talking"),
     ]
     expect chief.debrief("*") == expected and chief.debrief("cat") == expected
     expect chief.debrief("ANN").is_empty()
@@ -361,7 +369,7 @@ test "a volunteer can read their own debrief, and do no more" {
     }
 
     expect bob.debrief("BOB")
-      == ["listener=BOB speaker=ANN channel=1 call=1 kind=ordinary frames=1-4 missed=4 why=lost"]
+      == [misses("BOB", from: "ANN", on: 1, call: 1, frames: "1-4", count: 4, why: "lost")]
   })
 }
 
@@ -377,7 +385,7 @@ test "a call that drops out leaves one line, and what its speaker sends afterwar
     expect ann.say(1, 210, "a") == "CUT 1 ended\n"
     expect ann.ask("RELEASE 1 210") == "ERROR not-talking"
     expect chief.debrief("*")
-      == ["listener=BOB speaker=ANN channel=1 call=1 kind=ordinary after=10 why=cut cause=silence"]
+      == [cut_off("BOB", from: "ANN", on: 1, call: 1, after: 10, cause: "silence")]
   })
 }
 
@@ -389,7 +397,7 @@ test "an emergency with no frames is in the debrief, at the time that it was cut
     answered = Clock.now()
     wait(4s)
     expect bob.debrief("BOB")
-      == ["listener=BOB speaker=ANN channel=1 call=1 kind=emergency after=0 why=cut cause=silence"]
+      == [cut_off("BOB", from: "ANN", on: 1, call: 1, after: 0, cause: "silence", kind: :emergency)]
 
     expect asked + 3s <= bob.first_line_time("BOB") <= answered + 3s + sweep_interval
   })
@@ -416,8 +424,8 @@ test "a call that an emergency cuts off has that line after its others" {
     ann.say_all(1, [1, 2, 5])
     expect eve.ask("EMERGENCY 1") == "OK 2" and bob.heard().size == 3
     expect bob.debrief("BOB") == [
-      "listener=BOB speaker=ANN channel=1 call=1 kind=ordinary frames=3-4 missed=2 why=lost",
-      "listener=BOB speaker=ANN channel=1 call=1 kind=ordinary after=5 why=cut cause=emergency",
+      misses("BOB", from: "ANN", on: 1, call: 1, frames: "3-4", count: 2, why: "lost"),
+      cut_off("BOB", from: "ANN", on: 1, call: 1, after: 5, cause: "emergency"),
     ]
   })
 }
@@ -431,7 +439,7 @@ test "a call that a join cuts off is in the debrief of those who scanned it befo
     expect ann.say(1, 1, "a") + dan.say(2, 1, "d") == ""
     expect chief.ask("JOIN 1 2") == "OK"
     expect chief.debrief("*")
-      == ["listener=CAT speaker=DAN channel=2 call=2 kind=ordinary after=1 why=cut cause=joined"]
+      == [cut_off("CAT", from: "DAN", on: 2, call: 2, after: 1, cause: "joined")]
   })
 }
 
@@ -444,9 +452,10 @@ test "a speaker who logs out leaves a line for each listener on the joined chann
     expect ann.ask("BYE") == "OK" and ann.heard().is_empty()
     expect bob.heard().size == 3 and cat.heard().size == 3
 
-    rest = "speaker=ANN channel=2 call=1 kind=ordinary after=3 why=cut cause=left"
-    expect bob.debrief("BOB") == ["listener=BOB {rest}"]
-    expect cat.debrief("CAT") == ["listener=CAT {rest}"]
+    expect bob.debrief("BOB")
+      == [cut_off("BOB", from: "ANN", on: 2, call: 1, after: 3, cause: "left")]
+    expect cat.debrief("CAT")
+      == [cut_off("CAT", from: "ANN", on: 2, call: 1, after: 3, cause: "left")]
     expect chief.ask("CLEAR") == "OK" and chief.debrief("*").is_empty()
   })
 }
@@ -478,11 +487,18 @@ test "an instructor stops a stuck emergency, and the drill goes on" {
     expect cat.say(2, 11, "c") == "" and ann.say(1, 11, "a") == "CUT 1 ended\n"
     expect ann.ask("RELEASE 1 11") == "ERROR not-talking"
     expect bob.heard().is_empty()
-    of_cat = "listener=BOB speaker=CAT channel=1 call=2 kind=ordinary"
     expect bob.debrief("BOB") == [
-      "{of_cat} frames=1-10 missed=10 why=emergency by=ANN on=2",
-      "listener=BOB speaker=ANN channel=2 call=1 kind=emergency after=10 why=cut cause=stopped",
-      "{of_cat} frames=11-11 missed=1 why=lingering on=2",
+      misses(
+        "BOB",
+        from: "CAT",
+        on: 1,
+        call: 2,
+        frames: "1-10",
+        count: 10,
+        why: "emergency by=ANN on=2",
+      ),
+      cut_off("BOB", from: "ANN", on: 2, call: 1, after: 10, cause: "stopped", kind: :emergency),
+      one_miss("BOB", from: "CAT", on: 1, call: 2, frame: 11, why: "lingering on=2"),
     ]
     expect bob.ask("EMERGENCY 2") == "OK 3" and ann.ask("PRESS 3") == "OK 4"
   })
@@ -497,10 +513,9 @@ test "a listener lingers after a call is stopped" {
     wait(2.5s)
     expect cat.say(2, 2, "c") == ""
     expect bob.heard() == ["AUDIO 1 ordinary ANN 1 1 1 a", "AUDIO 2 ordinary CAT 2 2 2 c"]
-    of_cat = "listener=BOB speaker=CAT channel=2 call=2 kind=ordinary"
     expect bob.debrief("BOB") == [
-      "listener=BOB speaker=ANN channel=1 call=1 kind=ordinary after=1 why=cut cause=stopped",
-      "{of_cat} frames=1-1 missed=1 why=lingering on=1",
+      cut_off("BOB", from: "ANN", on: 1, call: 1, after: 1, cause: "stopped"),
+      one_miss("BOB", from: "CAT", on: 2, call: 2, frame: 1, why: "lingering on=1"),
     ]
   })
 }
@@ -533,7 +548,7 @@ test "a repeated STOP doesn't end the channel's next call" {
     expect dan.say(2, 1, "d") == "" and bob.heard() == ["AUDIO 1 emergency DAN 1 2 1 d"]
     expect ann.heard() == ["CUT 1 stopped\n"]
     expect bob.debrief("BOB")
-      == ["listener=BOB speaker=ANN channel=1 call=1 kind=emergency after=0 why=cut cause=stopped"]
+      == [cut_off("BOB", from: "ANN", on: 1, call: 1, after: 0, cause: "stopped", kind: :emergency)]
   })
 }
 
@@ -545,8 +560,10 @@ test "an instructor stops their own call, on joined channels and before its firs
     _ = scanning("CAT", "1")
     expect boss.ask("PRESS 2") == "OK 1" and boss.ask("STOP 1") == "OK"
     expect boss.heard() == ["CUT 1 stopped\n"]
-    rest = "speaker=BOSS channel=2 call=1 kind=ordinary after=0 why=cut cause=stopped"
-    expect boss.debrief("*") == ["listener=BOB {rest}", "listener=CAT {rest}"]
+    expect boss.debrief("*") == [
+      cut_off("BOB", from: "BOSS", on: 2, call: 1, after: 0, cause: "stopped"),
+      cut_off("CAT", from: "BOSS", on: 2, call: 1, after: 0, cause: "stopped"),
+    ]
   })
 }
 
@@ -570,7 +587,7 @@ test "of two STOPs and a RELEASE at once, one ends the call" {
       expect to_ann == ["CUT 1 stopped\n", "3 ERROR not-talking\n"]
       expect replies[..2].sorted() == [too_late, "3 OK\n"]
       expect bob.debrief("BOB")
-        == ["listener=BOB speaker=ANN channel=1 call=1 kind=ordinary after=0 why=cut cause=stopped"]
+        == [cut_off("BOB", from: "ANN", on: 1, call: 1, after: 0, cause: "stopped")]
     }
   })
 }
@@ -679,7 +696,7 @@ test "a mayday is answered by the first ordinary frame that its caller is sent" 
     expect ann.ask("PRESS 1") == "OK 2" and dan.ask("PRESS 3") == "OK 3"
     expect dan.say(3, 1, "d") == "" and ann.heard().is_empty()
     expect ann.debrief("ANN")
-      == ["listener=ANN speaker=DAN channel=3 call=3 kind=ordinary frames=1-1 missed=1 why=talking"]
+      == [one_miss("ANN", from: "DAN", on: 3, call: 3, frame: 1, why: "talking")]
     expect eve.maydays() == ["OK end", "mayday=1 caller=ANN channel=3 answered=no"]
 
     expect ann.ask("RELEASE 2 0") == "OK" and dan.say(3, 2, "d") == ""
@@ -794,12 +811,10 @@ test "a mayday's answer is heard over a higher channel, until the all-clear" {
 
     expect [boss, cat, dan].all(radio => radio.heard().is_empty())
     for name in ["ANN", "BOB"] {
-      of_cat = "listener={name} speaker=CAT channel=1 call=1 kind=ordinary"
-      of_dan = "listener={name} speaker=DAN channel=3 call=3 kind=ordinary"
       expect boss.debrief(name) == [
-        "{of_cat} frames=2-2 missed=1 why=lingering on=3",
-        "{of_cat} frames=4-4 missed=1 why=mayday by=DAN on=3",
-        "{of_dan} frames=2-2 missed=1 why=priority by=CAT on=1",
+        one_miss(name, from: "CAT", on: 1, call: 1, frame: 2, why: "lingering on=3"),
+        one_miss(name, from: "CAT", on: 1, call: 1, frame: 4, why: "mayday by=DAN on=3"),
+        one_miss(name, from: "DAN", on: 3, call: 3, frame: 2, why: "priority by=CAT on=1"),
       ]
     }
 
@@ -821,10 +836,9 @@ test "a listener's own order holds between raised channels, and an emergency com
       "AUDIO 2 ordinary EVE 2 4 1 e",
       "AUDIO 3 emergency BOSS 4 5 1 b",
     ]
-    missed = "kind=ordinary frames=2-2 missed=1"
     expect bob.debrief("BOB") == [
-      "listener=BOB speaker=DAN channel=3 call=3 {missed} why=priority by=EVE on=2",
-      "listener=BOB speaker=EVE channel=2 call=4 {missed} why=emergency by=BOSS on=4",
+      one_miss("BOB", from: "DAN", on: 3, call: 3, frame: 2, why: "priority by=EVE on=2"),
+      one_miss("BOB", from: "EVE", on: 2, call: 4, frame: 2, why: "emergency by=BOSS on=4"),
     ]
     expect bob.maydays() == [
       "OK end",
@@ -855,11 +869,9 @@ test "a join raises a channel, and a split lowers it, at once" {
     expect eve.heard()
       == ["AUDIO 1 ordinary DAN 2 3 1 d", "AUDIO 1 ordinary DAN 2 3 2 d", "ALLCLEAR 1 3\n"]
     expect [boss, ann, cat, dan].all(radio => radio.heard().is_empty())
-    of_cat = "listener=BOB speaker=CAT channel=1 call=2 kind=ordinary"
-    of_dan = "listener=BOB speaker=DAN channel=2 call=3 kind=ordinary"
     expect bob.debrief("BOB") == [
-      "{of_dan} frames=1-1 missed=1 why=priority by=CAT on=1",
-      "{of_cat} frames=2-2 missed=1 why=mayday by=DAN on=2",
+      one_miss("BOB", from: "DAN", on: 2, call: 3, frame: 1, why: "priority by=CAT on=1"),
+      one_miss("BOB", from: "CAT", on: 1, call: 2, frame: 2, why: "mayday by=DAN on=2"),
     ]
   })
 }
@@ -882,8 +894,8 @@ test "neither an emergency nor its own caller answers a mayday, and each keeps i
 
     expect boss.ask("ALLCLEAR 2") == "OK" and dan.ask("PRESS 1") == "OK 4"
     expect dan.say(4, 1, "d") == "" and bob.heard().last() == "ALLCLEAR 2 3\n"
-    of_dan = "listener=BOB speaker=DAN channel=1 call=4 kind=ordinary"
-    expect bob.debrief("BOB") == ["{of_dan} frames=1-1 missed=1 why=mayday by=ANN on=3"]
+    expect bob.debrief("BOB")
+      == [one_miss("BOB", from: "DAN", on: 1, call: 4, frame: 1, why: "mayday by=ANN on=3")]
   })
 }
 
@@ -903,11 +915,10 @@ test "a caller hears their own mayday's answer over a higher raised channel, unt
     expect boss.ask("ALLCLEAR 2") == "OK" and cat.say(3, 3, "a") == ""
     expect ann.heard() == ["ALLCLEAR 2 2\n", "AUDIO 2 ordinary CAT 1 3 3 a"]
     expect bob.heard() == ["ALLCLEAR 2 2\n", "AUDIO 1 ordinary CAT 1 3 3 a"]
-    of_cat = "listener=ANN speaker=CAT channel=1 call=3 kind=ordinary"
     expect boss.debrief("*") == [
-      "{of_cat} frames=1-1 missed=1 why=lingering on=2",
-      one_miss("DAN", 2, call: 4, frame: 1, why: "priority by=CAT on=1"),
-      "{of_cat} frames=2-2 missed=1 why=mayday by=DAN on=2",
+      one_miss("ANN", from: "CAT", on: 1, call: 3, frame: 1, why: "lingering on=2"),
+      one_miss("BOB", from: "DAN", on: 2, call: 4, frame: 1, why: "priority by=CAT on=1"),
+      one_miss("ANN", from: "CAT", on: 1, call: 3, frame: 2, why: "mayday by=DAN on=2"),
     ]
   })
 }
@@ -928,12 +939,11 @@ test "a join makes a channel a caller's own, but their hold and an emergency sti
     expect ann.ask("HOLD 3") == "OK" and dan.say(4, 3, "a") == "" and ann.ask("HOLD") == "OK"
     boss.start(1, call: 5, command: "EMERGENCY")
     expect dan.say(4, 4, "a") == "" and ann.heard() == ["AUDIO 3 emergency BOSS 1 5 1 a"]
-    of_dan = "listener=ANN speaker=DAN channel=2 call=4 kind=ordinary"
     expect ann.debrief("ANN") == [
-      "{of_dan} frames=1-1 missed=1 why=mayday by=CAT on=1",
-      "{of_dan} frames=3-3 missed=1 why=hold by=CAT on=1",
-      "listener=ANN speaker=CAT channel=1 call=3 kind=ordinary after=1 why=cut cause=emergency",
-      "{of_dan} frames=4-4 missed=1 why=emergency by=BOSS on=1",
+      one_miss("ANN", from: "DAN", on: 2, call: 4, frame: 1, why: "mayday by=CAT on=1"),
+      one_miss("ANN", from: "DAN", on: 2, call: 4, frame: 3, why: "hold by=CAT on=1"),
+      cut_off("ANN", from: "CAT", on: 1, call: 3, after: 1, cause: "emergency"),
+      one_miss("ANN", from: "DAN", on: 2, call: 4, frame: 4, why: "emergency by=BOSS on=1"),
     ]
   })
 }
@@ -955,7 +965,8 @@ test "only someone else's call can be held, while it's on the air and scanned" {
 
     var cat = log_in("CAT")
     expect cat.ask("PRESS 1") == "OK 2" and cat.say(2, 1, "c") == "" and bob.heard().is_empty()
-    expect bob.debrief("BOB") == [one_miss("CAT", 1, call: 2, frame: 1, why: "hold by=ANN on=2")]
+    expect bob.debrief("BOB")
+      == [one_miss("BOB", from: "CAT", on: 1, call: 2, frame: 1, why: "hold by=ANN on=2")]
     expect ann.ask("RELEASE 1 1") == "OK" and bob.ask("HOLD 1") == "ERROR no-such-call"
   })
 }
@@ -974,12 +985,14 @@ test "a held call is heard to its end over a higher channel, and the next call i
 
     expect ann.ask("RELEASE 1 2") == "OK" and cat.say(2, 2, "a") == ""
     for radio in [bob, eve] { expect radio.heard() == ["AUDIO 2 ordinary CAT 1 2 2 a"] }
-    for_hold = one_miss("CAT", 1, call: 2, frame: 1, why: "hold by=ANN on=2")
+    for_hold = one_miss("BOB", from: "CAT", on: 1, call: 2, frame: 1, why: "hold by=ANN on=2")
     expect bob.debrief("BOB") == [for_hold]
 
     ann.start(2, call: 3)
-    expect bob.debrief("BOB")
-      == [for_hold, one_miss("ANN", 2, call: 3, frame: 1, why: "priority by=CAT on=1")]
+    expect bob.debrief("BOB") == [
+      for_hold,
+      one_miss("BOB", from: "ANN", on: 2, call: 3, frame: 1, why: "priority by=CAT on=1"),
+    ]
   })
 }
 
@@ -990,7 +1003,8 @@ test "a hold brings a listener back from a linger" {
     cat.start(1, call: 2)
     expect cat.ask("RELEASE 2 1") == "OK" and ann.say(1, 2, "a") == ""
     expect bob.heard() == ["AUDIO 1 ordinary ANN 2 1 1 a", "AUDIO 2 ordinary CAT 1 2 1 a"]
-    expect bob.debrief("BOB") == [one_miss("ANN", 2, call: 1, frame: 2, why: "lingering on=1")]
+    expect bob.debrief("BOB")
+      == [one_miss("BOB", from: "ANN", on: 2, call: 1, frame: 2, why: "lingering on=1")]
     expect bob.ask("HOLD 1") == "OK" and ann.say(1, 3, "a") == ""
     expect bob.heard() == ["AUDIO 3 ordinary ANN 2 1 3 a"]
   })
@@ -1012,11 +1026,11 @@ test "a hold keeps out higher and lower channels, until it's replaced or let go"
     expect bob.ask("HOLD") == "OK" and cat.say(1, 3, "a") == ""
     expect bob.heard() == ["AUDIO 3 ordinary CAT 1 1 3 a"] and bob.ask("HOLD") == "OK"
     expect bob.debrief("BOB") == [
-      one_miss("ANN", 2, call: 2, frame: 1, why: "priority by=CAT on=1"),
-      one_miss("DAN", 3, call: 3, frame: 1, why: "priority by=CAT on=1"),
-      one_miss("CAT", 1, call: 1, frame: 2, why: "hold by=ANN on=2"),
-      one_miss("DAN", 3, call: 3, frame: 2, why: "hold by=ANN on=2"),
-      one_miss("ANN", 2, call: 2, frame: 2, why: "hold by=DAN on=3"),
+      one_miss("BOB", from: "ANN", on: 2, call: 2, frame: 1, why: "priority by=CAT on=1"),
+      one_miss("BOB", from: "DAN", on: 3, call: 3, frame: 1, why: "priority by=CAT on=1"),
+      one_miss("BOB", from: "CAT", on: 1, call: 1, frame: 2, why: "hold by=ANN on=2"),
+      one_miss("BOB", from: "DAN", on: 3, call: 3, frame: 2, why: "hold by=ANN on=2"),
+      one_miss("BOB", from: "ANN", on: 2, call: 2, frame: 2, why: "hold by=DAN on=3"),
     ]
   })
 }
@@ -1027,7 +1041,8 @@ test "a hold outlasts its listener's own call" {
     ann.start(2, call: 1)
     expect bob.heard() == ["AUDIO 1 ordinary ANN 2 1 1 a"]
     expect bob.ask("HOLD 1") == "OK" and bob.ask("PRESS 1") == "OK 2" and ann.say(1, 2, "a") == ""
-    expect bob.debrief("BOB") == [one_miss("ANN", 2, call: 1, frame: 2, why: "talking")]
+    expect bob.debrief("BOB")
+      == [one_miss("BOB", from: "ANN", on: 2, call: 1, frame: 2, why: "talking")]
     expect bob.ask("RELEASE 2 0") == "OK" and ann.say(1, 3, "a") == ""
     expect bob.heard() == ["AUDIO 1 ordinary ANN 2 1 3 a"]
   })
@@ -1043,7 +1058,8 @@ test "a hold does nothing while its call isn't scanned, and then applies again" 
     cat.start(1, call: 2)
     expect bob.heard() == ["AUDIO 1 ordinary ANN 3 1 1 a", "AUDIO 2 ordinary CAT 1 2 1 a"]
     expect bob.ask("HOLD 1") == "OK" and cat.say(2, 2, "a") == ""
-    expect bob.debrief("BOB") == [one_miss("CAT", 1, call: 2, frame: 2, why: "hold by=ANN on=3")]
+    expect bob.debrief("BOB")
+      == [one_miss("BOB", from: "CAT", on: 1, call: 2, frame: 2, why: "hold by=ANN on=3")]
 
     by_scan = away.starts_with("SCAN")
     expect (if by_scan { bob.ask(away) } else { boss.ask(away) }) == "OK"
@@ -1066,11 +1082,10 @@ test "a hold ends when its listener logs out, or its call is stopped" {
 
     expect boss.ask("STOP 1") == "OK" and cat.say(2, 2, "a") == ""
     for radio in [bob, eve] { expect radio.heard() == ["AUDIO 2 ordinary CAT 1 2 2 a"] }
-    cut = "speaker=ANN channel=2 call=1 kind=ordinary after=1 why=cut cause=stopped"
     expect boss.debrief("*") == [
-      one_miss("CAT", 1, call: 2, frame: 1, why: "hold by=ANN on=2"),
-      "listener=BOB {cut}",
-      "listener=EVE {cut}",
+      one_miss("BOB", from: "CAT", on: 1, call: 2, frame: 1, why: "hold by=ANN on=2"),
+      cut_off("BOB", from: "ANN", on: 2, call: 1, after: 1, cause: "stopped"),
+      cut_off("EVE", from: "ANN", on: 2, call: 1, after: 1, cause: "stopped"),
     ]
   })
 }
@@ -1108,7 +1123,8 @@ test "a listener doesn't linger after a call that they had left for a held one" 
     expect bob.ask("HOLD 1") == "OK"
     if misses_a_frame {
       cat.say_all(2, [2])
-      expect bob.debrief("BOB") == [one_miss("CAT", 1, call: 2, frame: 2, why: "hold by=ANN on=2")]
+      expect bob.debrief("BOB")
+        == [one_miss("BOB", from: "CAT", on: 1, call: 2, frame: 2, why: "hold by=ANN on=2")]
     }
 
     expect cat.ask("RELEASE 2 1") == "OK" and ann.ask("RELEASE 1 1") == "OK"
@@ -1126,7 +1142,8 @@ test "a listener who scans away from a call only lingers if they're back before 
     if is_back_in_time {
       expect bob.ask("SCAN 1 2") == "OK" and ann.ask("RELEASE 1 1") == "OK"
       dan.start(2, call: 2)
-      expect bob.debrief("BOB") == [one_miss("DAN", 2, call: 2, frame: 1, why: "lingering on=1")]
+      expect bob.debrief("BOB")
+        == [one_miss("BOB", from: "DAN", on: 2, call: 2, frame: 1, why: "lingering on=1")]
     } else {
       expect ann.ask("RELEASE 1 1") == "OK" and bob.ask("SCAN 1 2") == "OK"
       dan.start(2, call: 2)
@@ -1157,7 +1174,8 @@ test "a listener lingers after an emergency that ends just after their own call"
     expect bob.ask("RELEASE 1 0") == "OK" and ann.ask("RELEASE 2 1") == "OK"
     cat.start(2, call: 3)
     expect bob.heard().is_empty()
-    expect bob.debrief("BOB") == [one_miss("CAT", 2, call: 3, frame: 1, why: "lingering on=1")]
+    expect bob.debrief("BOB")
+      == [one_miss("BOB", from: "CAT", on: 2, call: 3, frame: 1, why: "lingering on=1")]
     wait(2.5s)
     expect cat.say(3, 2, "a") == "" and bob.heard() == ["AUDIO 2 ordinary CAT 2 3 2 a"]
   })
@@ -1207,8 +1225,8 @@ test "however long the hub is held up, only a radio that really goes quiet is dr
     expect received.filter(datagram => datagram.starts_with("AUDIO"))
       == numbers.map(number => "AUDIO 1 ordinary ANN 1 1 {number} a")
 
-    call = "listener=BOB speaker=ANN channel=1 call=1 kind=ordinary"
-    expect bob.debrief("BOB") == ["{call} after={numbers.size} why=cut cause=silence"]
+    expect bob.debrief("BOB")
+      == [cut_off("BOB", from: "ANN", on: 1, call: 1, after: numbers.size, cause: "silence")]
   })
 }
 

@@ -1,5 +1,6 @@
 import keys { KeyChecks, NamedKeys }
 import ./brigade { Brigade, instructor_keys }
+import ./lines { cut_off }
 import ./replies { without_times }
 
 with Keys, NamedKeys, KeyChecks = instructor_keys()
@@ -11,7 +12,7 @@ test "a call ends by silence, even if the same sweep times everyone out" {
   brigade.wait(1m)
   brigade.log_in("BOB")
   expect brigade.debrief("BOB")
-    == ["listener=BOB speaker=ANN channel=1 call=1 kind=ordinary after=0 why=cut cause=silence"]
+    == [cut_off("BOB", from: "ANN", on: 1, call: 1, after: 0, cause: "silence")]
 }
 
 // Returns what BOB can read, from any position, after seven calls that lose a frame. CAT's scan

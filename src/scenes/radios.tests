@@ -113,9 +113,3 @@ pub fn Radio.maydays(edit self, from: Int = 0) -> List<Text> {
 pub fn Radio.first_line_time(edit self, whose: Str) -> Moment {
   first_time_in(@ask("DEBRIEF {whose} 0"))
 }
-
-// BOB's line for one frame of an ordinary call.
-pub fn one_miss(speaker: Str, channel: Int, call: Int, frame: Int, why: Str) -> Text {
-  "listener=BOB speaker={speaker} channel={channel} call={call} kind=ordinary"
-    + " frames={frame}-{frame} missed=1 why={why}"
-}
