@@ -46,11 +46,38 @@ fn Drill.start(
   @say(name)
 }
 
+fn Drill.hold(edit self, name: CallSign, speaker: CallSign) {
+  @hub.hold(name, @call_by(speaker).id)
+}
+
+// Calls an emergency, and releases it with no frame.
+fn Drill.open_mayday(edit self, name: CallSign, channel: Channel) {
+  @press(name, channel, :emergency)
+  @release(name)
+}
+
+// Opens all the maydays that the channel holds, each by a new caller.
+fn Drill.fill_with_maydays(edit self, channel: Channel) {
+  crews: List<CallSign> = List.filled_by(32, i => "R{i}")
+  for name in crews {
+    @hub.enter(name)
+    @open_mayday(name, channel)
+  }
+}
+
 // CAT has just heard ANN's call on channel 2, which is in the middle of her list.
 fn after_a_call() -> Drill {
   var drill = drill_with([("ANN", [1, 2, 3]), ("BOB", []), ("CAT", [1, 2, 3]), ("DAN", [])])
   expect drill.start("ANN", 2)["CAT"] == :heard(1)
   drill.release("ANN")
+  drill
+}
+
+// BOB scans 1 to 4, and holds ANN's call on 2.
+fn holding(kind: Kind = :ordinary) -> Drill {
+  var drill = drill_with([("ANN", []), ("BOB", [1, 2, 3, 4]), ("CAT", []), ("DAN", [])])
+  expect drill.start("ANN", 2, kind)["BOB"] == :heard(1)
+  drill.hold("BOB", "ANN")
   drill
 }
 
@@ -127,14 +154,8 @@ test "a listener's own order decides between two emergencies" {
 }
 
 test "an emergency on a raised channel doesn't outrank one that opened no mayday" {
-  crews: List<CallSign> = List.filled_by(32, i => "R{i}")
   var drill = drill_with([("ANN", []), ("BOB", []), ("CAT", [1, 2])])
-  for name in crews {
-    drill.hub.enter(name)
-    drill.press(name, 1, :emergency)
-    drill.release(name)
-  }
-
+  drill.fill_with_maydays(1)
   expect drill.start("ANN", 1, :emergency)["CAT"] == :heard(1)
   for id in 1..=32 { _ = drill.hub.all_clear(id) }
   expect drill.hub.maydays.open.is_empty()
@@ -142,13 +163,8 @@ test "an emergency on a raised channel doesn't outrank one that opened no mayday
 }
 
 test "an emergency that opens no mayday doesn't make a full channel its caller's own" {
-  crews: List<CallSign> = List.filled_by(32, i => "R{i}")
   var drill = drill_with([("ANN", [1, 2]), ("BOB", []), ("CAT", [])])
-  for name in crews {
-    drill.hub.enter(name)
-    drill.open_mayday(name, 2)
-  }
-
+  drill.fill_with_maydays(2)
   drill.open_mayday("BOB", 1)
   drill.open_mayday("ANN", 2)
   expect drill.start("BOB", 1)["ANN"] == :heard(1)
@@ -248,10 +264,6 @@ test "a gap in a call's numbers is a loss for those who scan it, even at the end
   expect drill.hub.release("ANN", 1, 5, drill.now)?.frames == Frames { first: 5, last: 5 }
 }
 
-fn Drill.hold(edit self, name: CallSign, speaker: CallSign) {
-  @hub.hold(name, @call_by(speaker).id)
-}
-
 type Ending = release | stop | leave | silence | emergency | join
 
 test "a hold ends with its call, however that ends, and not with another" {
@@ -272,19 +284,6 @@ test "a hold ends with its call, however that ends, and not with another" {
   }
 
   expect drill.hub.scanners["BOB"].held_id is none
-}
-
-// BOB scans 1 to 4, and holds ANN's call on 2.
-fn holding(kind: Kind = :ordinary) -> Drill {
-  var drill = drill_with([("ANN", []), ("BOB", [1, 2, 3, 4]), ("CAT", []), ("DAN", [])])
-  expect drill.start("ANN", 2, kind)["BOB"] == :heard(1)
-  drill.hold("BOB", "ANN")
-  drill
-}
-
-fn Drill.open_mayday(edit self, name: CallSign, channel: Channel) {
-  @press(name, channel, :emergency)
-  @release(name)
 }
 
 test "a call pressed before a mayday doesn't answer it, even if its first frame comes later" {
