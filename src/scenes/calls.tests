@@ -1,6 +1,7 @@
 // Who gets the floor, and which frames are relayed to whom.
 import tasks
 import server/scenarios { wait, write_bytes }
+import ../lines { one_miss }
 import ./radios { greet, log_in, scanning, with_hub }
 
 with scenarios
@@ -125,5 +126,16 @@ test "an emergency cuts off an ordinary speaker, who then hears it" {
     expect ann.heard() == ["AUDIO 1 emergency BOB 1 2 1 help"]
     expect ann.ask("PRESS 1") == "ERROR channel-busy"
     expect ann.ask("EMERGENCY 1") == "ERROR channel-busy"
+  })
+}
+
+test "a frame that's too long counts as lost, and one with no audio is relayed" {
+  with_hub(() => {
+    var ann = log_in("ANN"), bob = scanning("BOB", "1")
+    expect ann.ask("PRESS 1") == "OK 1"
+    expect ann.say(1, 1, "a".repeat(1025)) == "" and ann.say(1, 2, "") == ""
+    expect bob.heard() == ["AUDIO 1 ordinary ANN 1 1 2 "]
+    expect bob.debrief("BOB")
+      == [one_miss("BOB", from: "ANN", on: 1, call: 1, frame: 1, why: "lost")]
   })
 }

@@ -138,3 +138,37 @@ test "a call that's released leaves no line, even if its speaker then logs out" 
     expect chief.debrief("*").is_empty()
   })
 }
+
+test "an emergency that cuts off two calls tells both speakers, and leaves lines for each" {
+  with_hub(() => {
+    var ann = scanning("ANN", "1 2"), bob = scanning("BOB", "1 2"), dan = log_in("DAN")
+    var boss = instructor("BOSS")
+    expect ann.ask("PRESS 1") == "OK 1" and dan.ask("PRESS 2") == "OK 2"
+    expect ann.ask("EMERGENCY 2") == "OK 3"
+    expect ann.heard() == ["CUT 1 emergency\n"] and dan.heard() == ["CUT 2 emergency\n"]
+    expect bob.heard().is_empty()
+    expect boss.debrief("*") == [
+      cut_off("BOB", from: "ANN", on: 1, call: 1, after: 0, cause: "emergency"),
+      cut_off("ANN", from: "DAN", on: 2, call: 2, after: 0, cause: "emergency"),
+      cut_off("BOB", from: "DAN", on: 2, call: 2, after: 0, cause: "emergency"),
+    ]
+  })
+}
+
+test "a CLEAR between two pages isn't shown to the reader" {
+  with_hub(() => {
+    var boss = instructor("BOSS"), ann = log_in("ANN"), bob = scanning("BOB", "1")
+    for call in 1..=6 {
+      expect ann.ask("PRESS 1") == "OK {call}" and ann.ask("RELEASE {call} 1") == "OK"
+    }
+
+    expect ann.ask("PRESS 1") == "OK 7" and ann.say(7, 2, "a") == ""
+    expect bob.heard() == ["AUDIO 1 ordinary ANN 1 7 2 a"]
+    expect bob.ask("DEBRIEF BOB 0").lines()[0] == "OK 5 complete"
+    expect boss.ask("CLEAR") == "OK" and ann.say(7, 4, "a") == ""
+    expect bob.heard() == ["AUDIO 1 ordinary ANN 1 7 4 a"]
+    expect bob.ask("DEBRIEF BOB 5") == "OK end complete"
+    expect bob.debrief("BOB")
+      == [one_miss("BOB", from: "ANN", on: 1, call: 7, frame: 3, why: "lost")]
+  })
+}

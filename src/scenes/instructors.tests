@@ -170,3 +170,16 @@ test "of two STOPs and a RELEASE at once, one ends the call" {
     }
   })
 }
+
+test "two emergencies can't be joined until one ends, and neither is cut off" {
+  with_hub(() => {
+    var boss = instructor("BOSS"), ann = log_in("ANN"), dan = log_in("DAN")
+    expect ann.ask("EMERGENCY 1") == "OK 1" and dan.ask("EMERGENCY 2") == "OK 2"
+    expect boss.ask("JOIN 1 2") == "ERROR two-emergencies"
+    expect boss.ask("JOIN 1 1") == "OK" and boss.ask("SPLIT 2") == "OK"
+    expect boss.ask("JOINED 1") == "OK 1"
+    expect ann.heard().is_empty() and dan.heard().is_empty()
+    expect dan.ask("RELEASE 2 0") == "OK" and boss.ask("JOIN 1 2") == "OK"
+    expect boss.ask("JOINED 2") == "OK 1 2" and ann.ask("RELEASE 1 0") == "OK"
+  })
+}

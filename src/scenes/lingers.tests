@@ -102,3 +102,15 @@ test "a listener lingers after an emergency that ends just after their own call"
     expect cat.say(3, 2, "a") == "" and bob.heard() == ["AUDIO 2 ordinary CAT 2 3 2 a"]
   })
 }
+
+test "a listener doesn't linger after a call that they last heard in an earlier login" {
+  with_hub(() => {
+    var ann = log_in("ANN"), bob = scanning("BOB", "1 2"), dan = log_in("DAN")
+    ann.start(1, call: 1)
+    expect bob.heard() == ["AUDIO 1 ordinary ANN 1 1 1 a"]
+    for command in ["BYE", "LOGIN BOB", "SCAN 1 2"] { expect bob.ask(command) == "OK" }
+    expect ann.ask("RELEASE 1 1") == "OK"
+    dan.start(2, call: 2)
+    expect bob.heard() == ["AUDIO 2 ordinary DAN 2 2 1 a"]
+  })
+}

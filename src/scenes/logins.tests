@@ -161,3 +161,34 @@ test "a radio that floods the hub is held to its pace, and others aren't" {
     expect flooder.ask("PING") == "OK"
   })
 }
+
+test "a listener who times out during a call gets no notice, and no line for the rest of it" {
+  with_hub(() => {
+    var ann = log_in("ANN"), bob = scanning("BOB", "1")
+    first_frame_at = Clock.monotonic() + 1s
+    expect ann.ask("PRESS 1") == "OK 1"
+    for number in 1..=18 {
+      wait(first_frame_at + 2s * (number - 1) - Clock.monotonic())
+      ann.say_all(1, [number])
+    }
+
+    expect bob.heard() == List.filled_by(15, i => "AUDIO 1 ordinary ANN 1 1 {i + 1} a")
+    expect bob.ask("PING") == "ERROR not-logged-in" and bob.ask("LOGIN BOB") == "OK"
+    expect bob.ask("DEBRIEF BOB 0") == "OK end complete"
+  })
+}
+
+test "a radio that says BYE keeps its place for 30 seconds" {
+  with_hub(() => {
+    // These act together, since taking turns would use up much of the 30 seconds.
+    others = tasks.map_index(63, i => log_in("R{i}"))
+    var leaver = log_in("LEAVER"), late = greet("late")
+    expect leaver.ask("BYE") == "OK"
+    expect late.ask("LOGIN LATE") == "ERROR hub-full" and late.say(1, 1, "a") == "CUT 1 ended\n"
+    wait(16s)
+    expect tasks.map(others, radio => radio.send("2 PING")).all(reply => reply == "2 OK\n")
+    expect late.ask("LOGIN LATE") == "ERROR hub-full"
+    wait(15s)
+    expect late.ask("LOGIN LATE") == "OK"
+  })
+}

@@ -195,3 +195,17 @@ test "a mayday's wait includes a hold-up, and not a change of the date" {
     expect 5000 <= waited <= (Clock.monotonic() - began).ms()
   })
 }
+
+test "a caller who doesn't scan their mayday's channel has no answer until they do" {
+  with_hub(() => {
+    var ann = scanning("ANN", "2"), dan = log_in("DAN")
+    ann.open_mayday(1, call_id: 1)
+    dan.start(1, call: 2)
+    expect ann.heard().is_empty() and ann.debrief("ANN").is_empty()
+    expect dan.maydays() == ["OK end", "mayday=1 caller=ANN channel=1 answered=no"]
+
+    expect ann.ask("SCAN 2 1") == "OK" and dan.say(2, 2, "a") == ""
+    expect ann.heard() == ["AUDIO 1 ordinary DAN 1 2 2 a"]
+    expect wait_in(dan.maydays()[1], "mayday=1 caller=ANN channel=1 answered=DAN") > 0
+  })
+}
