@@ -13,6 +13,7 @@ import ./mayday_rules {
 }
 import ./maydays { Mayday, Maydays, Raised, RealTime, records_answers }
 import ./refusals { Refusal }
+import ./reports { Cut, Frames, Loss, Relay }
 import ./scanners { Given, Outcome, ScanList, Scanner, has_heard, has_seen_end }
 
 pub type Hub {
@@ -58,9 +59,6 @@ pub type Hub {
   claim @raised.matches(@maydays, @floors.joins)
   // Only these can open, answer or close a mayday.
   claim every method except [press, relay, all_clear] { identical(@maydays, old @maydays) }
-
-// A call that ended without its speaker's release, and the listeners who were scanning it.
-pub data Cut { call: Call, cause: Cause, listeners: List<CallSign> }
 
 pub fn Hub.new() -> Hub { Hub {} }
 
@@ -215,13 +213,6 @@ pub fn Hub.press(
   Grant { call_id, cuts }
 }
 
-pub data Frames { first: u32, last: u32 } where first <= last
-
-pub fn Frames.count(self) -> Int { Int(@last) - Int(@first) + 1 }
-
-// Frames that a speaker sent but the hub didn't get in time, and the listeners who wanted them.
-pub data Loss { call: Call, frames: Frames, listeners: List<CallSign> }
-
 // Returns what's missing from a call, given that its speaker has sent up to `last_sent`.
 fn Hub.loss(self, call: Call, last_sent: u32) -> Loss? {
   if last_sent <= call.last_frame { return none }
@@ -239,10 +230,6 @@ fn Hub.listeners_of(self, call: Call) -> List<CallSign> {
     none
   })
 }
-
-// What became of a call's latest frame. Each listener has one outcome at most, so nobody
-// is sent it twice.
-pub data Relay { call: Call, outcomes: Map<CallSign, Outcome>, loss: Loss? }
 
 pub type FrameRefusal = no_such_call | not_new
 

@@ -6,9 +6,10 @@ import ./brigade { Brigade, instructor_keys }
 import ./call_signs { CallSign }
 import ./channels { Channel }
 import ./floors { Kind }
-import ./hub { Cut, Hub }
+import ./hub { Hub }
 import ./maydays { RealTime }
 import ./refusals { Refusal }
+import ./reports { Cut }
 import ./scanners { Outcome, Reason }
 
 // With so few people and channels, steps often collide.
