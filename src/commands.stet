@@ -3,7 +3,8 @@ import ./call_signs { CallSign }
 import ./debriefs { Debrief, counts_lost_frames, only_counts_misses }
 import ./endings { ends_just_that, ends_just_theirs, ends_no_call, is_in_the_way, yields_to_join }
 import ./floors { Cause, Floors }
-import ./hub { AllClear, Hub, keeps_turns, reports_cuts }
+import ./hub { AllClear, Hub }
+import ./hub_rules { keeps_turns, reports_cuts }
 import ./instructors
 import ./mayday_rules { closes_just_that, opens_mayday }
 import ./maydays { RealTime }

@@ -2,7 +2,8 @@
 import ./call_signs { CallSign }
 import ./channels { Channel }
 import ./floors { Call, Cause, Kind }
-import ./hub { Hub, has_no_repeats, is_listener }
+import ./hub { Hub }
+import ./hub_rules { has_no_repeats, is_listener }
 import ./reports { Cut, Frames, Loss, Relay }
 import ./scanners { Reason }
 

@@ -11,7 +11,8 @@ import ./debriefs {
 import ./endings { ends_no_call, is_silent, starts_no_call }
 import ./fairness { is_due, is_fair }
 import ./floors { Call, Cause, Floors }
-import ./hub { AllClear, Hub, is_listener, keeps_turns, reports_cuts }
+import ./hub { AllClear, Hub }
+import ./hub_rules { is_listener, keeps_turns, reports_cuts }
 import ./instructors { was_matched }
 import ./mayday_rules { awaits, is_same_mayday }
 import ./maydays { Maydays, RealTime }
