@@ -13,9 +13,10 @@ import ./hub_rules {
   reports_loss, starts_lingers,
 }
 import ./mayday_rules {
-  closes_just_that, has_mayday, has_own_mayday, is_full, is_waiting, opens_mayday,
+  closes_just_that, has_mayday, has_own_mayday, is_full, is_waiting, matches_maydays, opens_mayday,
+  records_answers,
 }
-import ./maydays { Mayday, Maydays, Raised, RealTime, records_answers }
+import ./maydays { Mayday, Maydays, Raised, RealTime }
 import ./refusals { Refusal }
 import ./reports { Cut, Frames, Loss, Relay }
 import ./scanners { Outcome, ScanList, Scanner, has_heard, has_seen_end }
@@ -60,7 +61,7 @@ pub type Hub {
   // Apart from that, only `hold` starts or ends one, and a login begins with none.
   claim every method except [hold] { keeps_holds(old self, self) }
   claim every mayday in @maydays.open { mayday.id <= @floors.last_id }
-  claim @raised.matches(@maydays, @floors.joins)
+  claim matches_maydays(@raised, @maydays, @floors.joins)
   // Only these can open, answer or close a mayday.
   claim every method except [press, relay, all_clear] { identical(@maydays, old @maydays) }
 

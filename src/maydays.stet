@@ -1,11 +1,8 @@
 // The maydays that are open. Each outlasts the call that opened it, and its caller's login.
 import ./call_signs { CallSign }
 import ./channels { Channel, Joins, Net }
-import ./fairness { is_own, is_raised }
 import ./floors { Call }
-import ./mayday_rules {
-  awaits, closes_just_that, has_mayday, has_own_mayday, is_same_mayday, opens_mayday,
-}
+import ./mayday_rules { closes_just_that, matches_maydays, opens_mayday, records_answers }
 import ./scanners { Outcome }
 
 const max_per_channel = 32
@@ -37,9 +34,9 @@ pub fn Maydays.new() -> Maydays { Maydays {} }
 // Does nothing if the caller already has an unanswered one on that channel, or the channel is full.
 pub fn Maydays.add(edit self, take mayday: Mayday, edit raised: Raised, joins: Joins) {
   proved require every other in @open { other.id < mayday.id }
-  proved require mayday.answered is none, raised.matches(self, joins)
+  proved require mayday.answered is none, matches_maydays(raised, self, joins)
   claim opens_mayday(old self, self, mayday.id, mayday.caller, mayday.channel)
-  claim raised.matches(self, joins)
+  claim matches_maydays(raised, self, joins)
 
   if not @has_room_for(mayday.caller, mayday.channel) { return }
   raised.add(mayday.caller, joins.net_of(mayday.channel))
@@ -75,43 +72,12 @@ pub fn Raised.standing(self, name: CallSign, net: Net) -> Int {
   if @own.get(name) is some(own) and own.has(net) { 2 } else { 1 }
 }
 
-// A channel is raised just while it, or one joined to it, has an open mayday. It's a listener's own
-// just while one of those is theirs.
-pub spec fn Raised.matches(self, maydays: Maydays, joins: Joins) -> Bool {
-  (every channel: Channel {
-    is_raised(self, joins, channel) == has_mayday(maydays, joins, channel)
-  })
-    and every name: CallSign, channel: Channel {
-      is_own(self, name, joins, channel) == has_own_mayday(maydays, name, joins, channel)
-    }
-}
-
 pub fn Maydays.raised(self, joins: Joins) -> Raised {
-  claim result.matches(self, joins)
+  claim matches_maydays(result, self, joins)
 
   var raised = Raised.new()
   for mayday in @open { raised.add(mayday.caller, joins.net_of(mayday.channel)) }
   raised
-}
-
-pub spec fn records_answers(
-  before: Maydays,
-  after: Maydays,
-  call: Call,
-  outcomes: Map<CallSign, Outcome>,
-  joins: Joins,
-  sent: RealTime,
-) -> Bool {
-  after.open.size == before.open.size and every at, was in before.open {
-    is_same_mayday(was, after.open[at])
-      and if awaits(was, joins, call) and outcomes.get(was.caller) is some(:heard(_)) {
-        after.open[at].answered is some(answer)
-          and answer.by == call.speaker
-          and answer.wait == sent.monotonic - was.opened.monotonic
-      } else {
-        after.open[at].answered == was.answered
-      }
-  }
 }
 
 // The call's latest frame answers the earlier maydays on its channels whose callers are sent it.

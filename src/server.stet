@@ -3,7 +3,8 @@ part promises
 
 import net
 import ./call_signs { CallSign }
-import ./commands { cause_of, leaves_cuts, obeys, respects_call_signs, respects_maydays }
+import ./command_rules { cause_of, leaves_cuts, obeys, respects_call_signs, respects_maydays }
+import ./commands
 import ./debriefs {
   Debrief, Subject, counts_lost_frames, counts_miss, is_about_cut, keeps_line, only_counts_misses,
   shows_cut,
