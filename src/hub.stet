@@ -13,11 +13,14 @@ import ./hub_rules {
   reports_loss, starts_lingers,
 }
 import ./mayday_rules {
-  closes_just_that, has_mayday, has_own_mayday, is_full, is_waiting, matches_maydays, opens_mayday,
-  records_answers,
+  closes_just_that, is_full, is_waiting, matches_maydays, opens_mayday, records_answers,
 }
 import ./maydays { Mayday, Maydays, Raised, RealTime }
 import ./refusals { Refusal }
+import ./relay_rules {
+  advances_call, gives_fair_outcomes, is_new_frame, puts_maydays_first, puts_own_maydays_first,
+  records_hearing,
+}
 import ./reports { Cut, Frames, Loss, Relay }
 import ./scanners { Outcome, ScanList, Scanner, has_heard, has_seen_end }
 
@@ -247,93 +250,25 @@ pub fn Hub.relay(
   now: MonotonicTime,
   real_time: RealTime,
 ) -> Relay fails FrameRefusal {
-  // A frame goes out if it's from the floor's holder and is later than their last, which it then
-  // becomes. So none goes out twice.
-  claim succeeds
-    == ((old self).floors.call_by(speaker) is some(held)
-      and held.id == call_id
-      and number > held.last_frame)
-  claim if succeeds {
-    @floors.call_by(speaker) == result.call
-      and result.call.id == call_id
-      and result.call.last_frame == number
-  }
-
-  // The frame keeps its call from going silent, and changes no other.
-  claim if succeeds {
-    (old @floors).call_by(speaker) is some(held)
-      and result.call == Call { ..held, last_frame: number, last_active: now }
-  }
-
-  claim every _, call in old @floors.calls { call.speaker == speaker or @floors.has(call) }
-  claim every _, call in @floors.calls { call.speaker == speaker or (old @floors).has(call) }
+  // Only a new frame goes out, and it then becomes its call's last. So none goes out twice.
+  claim succeeds == is_new_frame(old @floors, speaker, call_id, number)
   claim if fails { identical(self, old self) }
-
   claim if succeeds {
-    (old @floors).call_by(speaker) is some(held)
-      and reports_loss(old self, held, number - 1, result.loss)
+    advances_call(old self, @floors, speaker, number, result, now)
+  }
+
+  claim if succeeds { gives_fair_outcomes(old self, self, result, now) }
+  claim if succeeds { records_hearing(old self, self, result) }
+  claim if succeeds {
+    records_answers(old @maydays, @maydays, result.call, result.outcomes, @floors.joins, real_time)
   }
 
   // Speakers never hear themselves.
   claim if succeeds { not result.outcomes.has(speaker) }
 
-  // Everyone else who scans the call either hears the frame or has a reason, and nobody else does.
-  claim if succeeds {
-    every name: CallSign {
-      result.outcomes.has(name)
-        == (name != speaker
-          and (old @scanners).get(name) is some(scanner)
-          and scans(scanner.channels, @floors.joins, result.call))
-    }
-  }
-
-  claim if succeeds {
-    every name, outcome in result.outcomes {
-      is_fair(outcome, (old @scanners)[name], name, @floors, @raised, result.call, now)
-    }
-  }
-
-  // Hearing a frame ends a linger, and goes in the listener's record with the turn that they're
-  // told. Missing one changes nothing.
-  claim if succeeds {
-    every name, scanner in @scanners {
-      if result.outcomes.get(name) is some(:heard(turn)) {
-        has_heard((old @scanners)[name], scanner, result.call) and scanner.turn == turn
-      } else {
-        scanner == (old @scanners)[name]
-      }
-    }
-  }
-
-  // While a mayday is open, no call or linger on a channel without one gets in the way of a frame
-  // there, unless it's an emergency or the listener's own call.
-  claim if succeeds and has_mayday(old @maydays, @floors.joins, result.call.channel) {
-    every _, outcome in result.outcomes {
-      if outcome is :missed(:outranked(_, on, :ordinary) | :mayday(_, on) | :lingering(on)) {
-        has_mayday(old @maydays, @floors.joins, on)
-      } else if outcome is :missed(:hold(_, on)) {
-        @floors.call_on(on)?.kind == :emergency or has_mayday(old @maydays, @floors.joins, on)
-      }
-    }
-  }
-
-  // Its caller doesn't miss a frame there for an ordinary call or a linger on a channel that isn't
-  // their own, unless they hold that call.
-  claim if succeeds {
-    every name, outcome in result.outcomes {
-      if has_own_mayday(old @maydays, name, @floors.joins, result.call.channel) {
-        if outcome is :missed(:outranked(_, on, :ordinary) | :mayday(_, on) | :lingering(on)) {
-          has_own_mayday(old @maydays, name, @floors.joins, on)
-        } else if outcome is :missed(:hold(_, on)) {
-          @floors.call_on(on) is some(held) and (old @scanners)[name].held_id == held.id
-        }
-      }
-    }
-  }
-
-  claim if succeeds {
-    records_answers(old @maydays, @maydays, result.call, result.outcomes, @floors.joins, real_time)
-  }
+  // Nobody misses a frame on a mayday's channel for lesser traffic, least of all its caller.
+  claim if succeeds { puts_maydays_first(old @maydays, @floors, result) }
+  claim if succeeds { puts_own_maydays_first(old self, @floors, result) }
 
   // No call that began before a mayday answers it.
   claim every at, was in old @maydays.open {
