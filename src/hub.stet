@@ -223,24 +223,6 @@ pub fn Hub.press(
   Grant { call_id, cuts }
 }
 
-// Returns what's missing from a call, given that its speaker has sent up to `last_sent`.
-fn Hub.loss(self, call: Call, last_sent: u32) -> Loss? {
-  if last_sent <= call.last_frame { return none }
-  frames = Frames { first: call.last_frame + 1, last: last_sent }
-  Loss { call, frames, listeners: @listeners_of(call) }
-}
-
-fn Hub.listeners_of(self, call: Call) -> List<CallSign> {
-  claim every name: CallSign { result.has(name) == is_listener(self, name, call) }
-  claim has_no_repeats(result)
-
-  @scanners.filter_map((name, scanner) => if scanner.wants(name, @floors, call) {
-    name
-  } else {
-    none
-  })
-}
-
 // No later frame would show a gap at the end of a call, so the speaker says which was the last.
 pub fn Hub.release(
   edit self,
@@ -312,14 +294,6 @@ pub fn Hub.all_clear(edit self, id: Int) -> AllClear fails Refusal {
   @maydays.close(id)
   @raised = @maydays.raised(@floors.joins)
   AllClear { mayday, listeners: @listeners_on(mayday.channel) }
-}
-
-fn Hub.listeners_on(self, channel: Channel) -> List<CallSign> {
-  @scanners.filter_map((name, scanner) => if scanner.covers(@floors, channel) {
-    name
-  } else {
-    none
-  })
 }
 
 // If both sides have a speaker, one of them is cut off. That comes first, so that the cut's
@@ -425,4 +399,29 @@ fn Hub.end(edit self, calls: [Call], now: MonotonicTime) {
   }
 
   @floors.free(calls)
+}
+
+// Returns what's missing from a call, given that its speaker has sent up to `last_sent`.
+fn Hub.loss(self, call: Call, last_sent: u32) -> Loss? {
+  if last_sent <= call.last_frame { return none }
+  frames = Frames { first: call.last_frame + 1, last: last_sent }
+  Loss { call, frames, listeners: @listeners_of(call) }
+}
+
+fn Hub.listeners_of(self, call: Call) -> List<CallSign> {
+  claim every name: CallSign { result.has(name) == is_listener(self, name, call) }
+  claim has_no_repeats(result)
+
+  @listeners_on(call.channel, apart_from: call.speaker)
+}
+
+// Lists those who scan this channel, or one that's joined to it.
+fn Hub.listeners_on(self, channel: Channel, apart_from: Str? = none) -> List<CallSign> {
+  @scanners.filter_map(
+    (name, scanner) => if name != apart_from and scanner.covers(@floors, channel) {
+      name
+    } else {
+      none
+    }
+  )
 }
