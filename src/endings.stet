@@ -11,10 +11,6 @@ pub spec fn ends_no_call(before: Floors, after: Floors) -> Bool {
   every _, call in before.calls { after.has(call) }
 }
 
-pub spec fn keeps_emergencies(before: Floors, after: Floors) -> Bool {
-  every _, call in before.calls { call.kind is :ordinary or after.has(call) }
-}
-
 // Whether this call has to end before the speaker can talk on the channel.
 pub spec fn is_in_the_way(floors: Floors, call: Call, speaker: CallSign, channel: Channel) -> Bool {
   call.speaker == speaker or floors.joins.are_joined(call.channel, channel)

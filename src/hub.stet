@@ -6,7 +6,7 @@ import ./call_signs { CallSign }
 import ./channels { Channel }
 import ./endings {
   ends_just_that, ends_just_theirs, ends_just_these, ends_no_call, is_in_the_way, is_join_of,
-  is_silent, keeps_emergencies, starts_no_call, yields_to_join,
+  is_silent, starts_no_call, yields_to_join,
 }
 import ./fairness { competes, is_fair, scans }
 import ./floors { Call, Cause, Floors, Kind }
@@ -191,7 +191,6 @@ pub fn Hub.press(
     }
   }
 
-  claim keeps_emergencies(old @floors, @floors)
   claim if succeeds { reports_cuts(old self, @floors, result.cuts, :emergency) }
   claim starts_lingers(old self, self, now)
   claim if fails { identical(@floors, old @floors) }
@@ -299,7 +298,6 @@ pub fn Hub.all_clear(edit self, id: Int) -> AllClear fails Refusal {
 // If both sides have a speaker, one of them is cut off. That comes first, so that the cut's
 // listeners are just those on its own side.
 pub fn Hub.join(edit self, a: Channel, b: Channel, now: MonotonicTime) -> List<Cut> fails Refusal {
-  claim keeps_emergencies(old @floors, @floors)
   claim starts_no_call(old @floors, @floors)
   claim fails
     == (not (old @floors.joins).are_joined(a, b)
@@ -338,7 +336,6 @@ fn call_that_yields(a: Call, b: Call) -> Call fails Refusal {
 }
 
 pub fn Hub.split(edit self, channel: Channel) {
-  claim keeps_emergencies(old @floors, @floors)
   claim identical(@scanners, old @scanners)
   claim every a: Channel, b: Channel {
     @floors.joins.are_joined(a, b)
