@@ -53,7 +53,7 @@ pub fn Floors.new() -> Floors { Floors {} }
 // Finds the call on this channel, or on one that's joined to it.
 pub fn Floors.call_on(self, channel: Channel) -> read Call? { @calls.get(@joins.net_of(channel)) }
 
-// Whether this call holds its floor, just as it's given.
+// Whether this call has its floor, just as it's given.
 pub spec fn Floors.has(self, call: Call) -> Bool { @call_on(call.channel) == call }
 
 // A call only takes listeners from other channels once it has something for them to hear.

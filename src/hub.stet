@@ -236,7 +236,8 @@ pub fn Hub.release(
   claim if succeeds { ends_just_theirs(old @floors, @floors, speaker) }
 
   claim if succeeds {
-    (old @floors).call_by(speaker) is some(held) and reports_loss(old self, held, last_sent, result)
+    (old @floors).call_by(speaker) is some(ended)
+      and reports_loss(old self, ended, last_sent, result)
   }
 
   claim starts_lingers(old self, self, now)
@@ -266,10 +267,10 @@ pub fn Hub.stop(edit self, call_id: Int, now: MonotonicTime) -> Cut fails Refusa
 pub data AllClear { mayday: Mayday, listeners: List<CallSign> }
 
 pub fn Hub.all_clear(edit self, id: Int) -> AllClear fails Refusal {
-  // Any open mayday can be closed, unless its caller holds an emergency on its channel.
+  // Any open mayday can be closed, unless its caller is making an emergency call on its channel.
   claim succeeds == any open in old @maydays.open {
-    open.id == id and every _, held in @floors.calls {
-      held.speaker != open.caller or held.channel != open.channel or held.kind is :ordinary
+    open.id == id and every _, call in @floors.calls {
+      call.speaker != open.caller or call.channel != open.channel or call.kind is :ordinary
     }
   }
 

@@ -64,9 +64,9 @@ spec fn goes_to_each_once(sent: [Outgoing]) -> Bool {
 }
 
 spec fn accepts(hub: Hub, speaker: CallSign, frame: Frame) -> Bool {
-  hub.floors.call_by(speaker) is some(held)
-    and held.id == frame.call_id
-    and frame.number > held.last_frame
+  hub.floors.call_by(speaker) is some(current)
+    and current.id == frame.call_id
+    and frame.number > current.last_frame
 }
 
 // Given the hub and the debrief as they were, each radio that scans the call is sent this frame, or
@@ -80,11 +80,11 @@ spec fn relays(
   frame: Frame,
   now: MonotonicTime,
 ) -> Bool {
-  held = hub.floors.call_by(speaker) else return false
-  call = Call { ..held, last_frame: frame.number, last_active: now }
+  current = hub.floors.call_by(speaker) else return false
+  call = Call { ..current, last_frame: frame.number, last_active: now }
   accepts(hub, speaker, frame)
     and after.hub.floors.has(call)
-    and counts_lost_frames(hub, debrief, after.debrief, held, frame.number - 1)
+    and counts_lost_frames(hub, debrief, after.debrief, current, frame.number - 1)
     and (every _, other in hub.floors.calls {
       other.speaker == speaker or after.hub.floors.has(other)
     })

@@ -77,7 +77,7 @@ pub fn Server.receive(
         and relays(old @hub, old @debrief, self, result, speaker, frame, now))
   }
 
-  // The floor's holder always has a new frame relayed, given their ticket and a fair pace.
+  // Whoever has the floor always has a new frame relayed, given their ticket and a fair pace.
   claim if message_in(bytes) is some(:frame(frame))
       and name_at(old @sessions, sender) is some(speaker)
       and accepts(old @hub, speaker, frame) {
