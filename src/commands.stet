@@ -7,7 +7,7 @@ import ./hub { AllClear, Hub }
 import ./hub_rules { keeps_turns }
 import ./instructors
 import ./maydays { RealTime }
-import ./protocol { Answer, Command }
+import ./protocol { Command, Reply }
 import ./refusals { Refusal }
 import ./reports { Cut }
 import ./sessions { Login, Session }
@@ -21,7 +21,7 @@ pub fn run(
   edit all_clear: AllClear?,
   command: Command,
   now: MonotonicTime,
-) -> Answer fails Refusal {
+) -> Reply fails Refusal {
   proved require if session.login is some(login) { hub.scanners.has(login.call_sign) }
   proved require cuts.is_empty()
 

@@ -43,12 +43,12 @@ test "an emergency with no frames is in the debrief, at the time that it was cut
     var ann = log_in("ANN"), bob = scanning("BOB", "1")
     asked = Clock.now()
     expect ann.ask("EMERGENCY 1") == "OK 1"
-    answered = Clock.now()
+    granted = Clock.now()
     wait(4s)
     expect bob.debrief("BOB")
       == [cut_off("BOB", from: "ANN", on: 1, call: 1, after: 0, cause: "silence", kind: :emergency)]
 
-    expect asked + 3s <= bob.first_line_time("BOB") <= answered + 3s + sweep_interval
+    expect asked + 3s <= bob.first_line_time("BOB") <= granted + 3s + sweep_interval
   })
 }
 

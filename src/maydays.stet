@@ -13,7 +13,7 @@ pub data RealTime { utc: Moment, monotonic: MonotonicTime }
 
 pub fn RealTime.now() -> RealTime { RealTime { utc: Clock.now(), monotonic: Clock.monotonic() } }
 
-pub data Answered { by: CallSign, wait: Duration }
+pub data Answer { by: CallSign, wait: Duration }
 
 // It has the id of the call that opened it.
 pub data Mayday {
@@ -21,7 +21,7 @@ pub data Mayday {
   caller: CallSign,
   channel: Channel,
   opened: RealTime,
-  answered: Answered? = none,
+  answered: Answer? = none,
 }
 
 pub type Maydays { pub readonly open: List<Mayday> = [] }
@@ -96,10 +96,7 @@ pub fn Maydays.record_answers(
         and mayday.answered is none
         and call.id > mayday.id
         and outcomes.get(mayday.caller) is some(:heard(_)) {
-      mayday.answered = Answered {
-        by: call.speaker,
-        wait: sent.monotonic - mayday.opened.monotonic,
-      }
+      mayday.answered = Answer { by: call.speaker, wait: sent.monotonic - mayday.opened.monotonic }
     }
   }
 }

@@ -122,15 +122,15 @@ fn parse_scan_list(words: [Str]) -> ScanList? {
   ScanList.of(channels)
 }
 
-pub type Answer =
+pub type Reply =
   | done
   | granted(call_id: Int)
   | joined(List<Channel>)
   | page(Page)
   | maydays(MaydayPage)
 
-pub fn answer_text(number: Int, answer: Answer) -> Text {
-  match answer {
+pub fn reply_text(number: Int, reply: Reply) -> Text {
+  match reply {
     :done => "{number} OK\n"
     :granted(call_id) => "{number} OK {call_id}\n"
     :joined(joined) => "{number} OK {joined.map(channel => "{channel}").join(" ")}\n"

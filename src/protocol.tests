@@ -1,4 +1,4 @@
-import ./maydays { Answered, RealTime }
+import ./maydays { Answer, RealTime }
 
 test "the longest replies fit in a datagram" {
   name: CallSign = "W".repeat(20)
@@ -12,13 +12,13 @@ test "the longest replies fit in a datagram" {
   tally = Tally { at: Clock.now(), speaker: name, channel: 255, kind: :emergency, extent }
 
   page = Page { lines: List.filled(5, (subject, tally)), next: 250_000, is_complete: false }
-  expect answer_text(most, :page(page)).size <= max_datagram_size
-  expect answer_text(most, :joined(List.filled(255, 255))).size <= max_datagram_size
+  expect reply_text(most, :page(page)).size <= max_datagram_size
+  expect reply_text(most, :joined(List.filled(255, 255))).size <= max_datagram_size
 
-  answered = Answered { by: name, wait: Duration.from_ms(most) }
+  answered = Answer { by: name, wait: Duration.from_ms(most) }
   mayday = Mayday { id: most, caller: name, channel: 255, opened: RealTime.now(), answered }
   listed = MaydayPage { maydays: List.filled(5, mayday), next: most }
-  expect answer_text(most, :maydays(listed)).size <= max_datagram_size
+  expect reply_text(most, :maydays(listed)).size <= max_datagram_size
 
   call = Call {
     id: most,

@@ -1,4 +1,4 @@
-// Decides what to send in answer to each datagram.
+// Decides what to send in reply to each datagram.
 part promises
 
 import net
@@ -58,7 +58,7 @@ pub fn Server.new() -> Server {
   }
 }
 
-// Whatever isn't in the protocol gets no answer, so two hubs can't be set answering each other.
+// Whatever isn't in the protocol gets no reply, so two hubs can't be set replying to each other.
 pub fn Server.receive(
   edit self,
   sender: net.Peer,
@@ -133,8 +133,16 @@ pub fn Server.receive(
   match message {
     :command(number, text) => {
       var cuts = List<Cut>(), all_clear: AllClear? = none
-      reply =
-        answer(edit @hub, edit @debrief, edit session, edit cuts, edit all_clear, number, text, now)
+      reply = reply_to(
+        edit @hub,
+        edit @debrief,
+        edit session,
+        edit cuts,
+        edit all_clear,
+        number,
+        text,
+        now,
+      )
 
       // Each call sign is now the sender's, or else still has the radio that it had.
       prove every name, _ in @hub.scanners { @sessions.peer_of(name) is not none } by {
@@ -301,7 +309,7 @@ fn announce(sessions: Sessions, all_clear: AllClear) -> List<Outgoing> {
   notices
 }
 
-fn answer(
+fn reply_to(
   edit hub: Hub,
   edit debrief: Debrief,
   edit session: Session,
@@ -337,7 +345,7 @@ fn answer(
 
   reply = {
     command = protocol.parse_command(text) else fail Refusal.bad_command
-    protocol.answer_text(
+    protocol.reply_text(
       number,
       commands.run(edit hub, edit debrief, edit session, edit cuts, edit all_clear, command, now),
     )

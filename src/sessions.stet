@@ -16,7 +16,7 @@ const max_sessions_per_address = 64
 // use a quarter of this.
 const pace = BucketLimit { n: 200, per: 1s, burst: 400 }
 
-data Answered { number: Int, command: List<u8>, reply: Text }
+data LatestCommand { number: Int, command: List<u8>, reply: Text }
 
 pub data Login { call_sign: CallSign, role: Role }
 
@@ -25,7 +25,7 @@ pub type Session {
   pub readonly peer: net.Peer,
   pub login: Login? = none,
   pub readonly last_heard: MonotonicTime,
-  latest: Answered? = none,
+  latest: LatestCommand? = none,
   allowance: Bucket,
 }
 
@@ -44,7 +44,7 @@ pub fn Session.classify(self, number: Int, command: [u8]) -> Arrival {
 }
 
 pub fn Session.remember(edit self, number: Int, command: [u8], reply: Str) {
-  @latest = Answered { number, command, reply }
+  @latest = LatestCommand { number, command, reply }
 }
 
 pub type Sessions { pub readonly by_peer: Map<net.Peer, Session> = Map() }

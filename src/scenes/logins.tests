@@ -144,14 +144,14 @@ test "a radio that floods the hub is held to its pace, and others aren't" {
   with_hub(() => {
     var flooder = log_in("FLOOD"), ann = log_in("ANN")
     began = Clock.monotonic()
-    var answered = 0, dropped = 0
+    var replied = 0, dropped = 0
     for _ in 0..2000 {
       allowed = 400 + (Clock.monotonic() - began).ms() * 200 / 1000
       if exchange(flooder.socket, "{flooder.ticket} 2 PING", limit: 1ms) == "2 OK\n" {
-        answered += 1
+        replied += 1
       } else {
         dropped += 1
-        expect allowed - 2 <= answered <= allowed
+        expect allowed - 2 <= replied <= allowed
       }
     }
 

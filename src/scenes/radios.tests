@@ -50,7 +50,7 @@ pub fn Radio.send(self, text: Str) -> Text { exchange(@socket, "{@ticket} {text}
 pub fn Radio.ask(edit self, command: Str) -> Text {
   @number += 1
   reply = @send("{@number} {command}")
-  reply.trim_end().strip_prefix("{@number} ") else panic("not an answer to {command}: {reply}")
+  reply.trim_end().strip_prefix("{@number} ") else panic("not a reply to {command}: {reply}")
 }
 
 pub fn Radio.receive(self) -> Text { exchange(@socket, "") }
