@@ -38,16 +38,19 @@ pub fn Maydays.add(edit self, take mayday: Mayday, edit raised: Raised, joins: J
   claim opens_mayday(old self, self, mayday.id, mayday.caller, mayday.channel)
   claim matches_maydays(raised, self, joins)
 
-  if not @has_room_for(mayday.caller, mayday.channel) { return }
+  if @has_unanswered(mayday.caller, mayday.channel) or not @has_room_on(mayday.channel) { return }
   raised.add(mayday.caller, joins.net_of(mayday.channel))
   @open.push(mayday)
 }
 
-fn Maydays.has_room_for(self, caller: CallSign, channel: Channel) -> Bool {
-  is_repeat = @open.any(
+fn Maydays.has_unanswered(self, caller: CallSign, channel: Channel) -> Bool {
+  @open.any(
     mayday => mayday.channel == channel and mayday.caller == caller and mayday.answered is none
   )
-  not is_repeat and @open.count(mayday => mayday.channel == channel) < max_per_channel
+}
+
+fn Maydays.has_room_on(self, channel: Channel) -> Bool {
+  @open.count(mayday => mayday.channel == channel) < max_per_channel
 }
 
 // The nets that have an open mayday, and which of them are each caller's own.

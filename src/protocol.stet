@@ -145,11 +145,11 @@ fn next_text(next: Int?) -> Text {
 
 fn page_text(page: Page) -> Text {
   var text = "{next_text(page.next)} {if page.is_complete { "complete" } else { "incomplete" }}\n"
-  for (subject, tally) in page.lines { text.add(miss_line(subject, tally)) }
+  for (subject, tally) in page.lines { text.add(debrief_line(subject, tally)) }
   text
 }
 
-fn miss_line(subject: Subject, tally: Tally) -> Text {
+fn debrief_line(subject: Subject, tally: Tally) -> Text {
   "at={time.format_ms(tally.at)} listener={subject.listener} speaker={tally.speaker}"
     + " channel={tally.channel} call={subject.call_id} kind={tally.kind.name}"
     + " {extent_text(tally.extent)} why={reason_text(subject.reason)}\n"
