@@ -44,53 +44,55 @@ pub spec fn cause_of(command: Command) -> Cause? {
 }
 
 // Whether the command has a right to end calls or change the debrief, and ended just those calls
-// that it should. `hub` and `debrief` are as they were before it.
+// that it should.
 pub spec fn obeys(
-  hub: Hub,
-  floors: Floors,
-  debrief: Debrief,
-  after: Debrief,
+  hub_before: Hub,
+  floors_after: Floors,
+  debrief_before: Debrief,
+  debrief_after: Debrief,
   asker: Login,
   command: Command,
 ) -> Bool {
   name = asker.call_sign
   match command {
-    :release(call_id, last_sent) => hub.floors.call_by(name) is some(own)
-      and own.id == call_id
-      and ends_just_theirs(hub.floors, floors, name)
-      and counts_lost_frames(hub, debrief, after, own, last_sent)
-      and only_counts_misses(hub, debrief, after, own)
-    :bye => ends_just_theirs(hub.floors, floors, name)
-    :press(channel, :emergency) => floors.call_on(channel) is some(granted)
+    :release(call_id, last_sent) => hub_before.floors.call_by(name) is some(released)
+      and released.id == call_id
+      and ends_just_theirs(hub_before.floors, floors_after, name)
+      and counts_lost_frames(hub_before, debrief_before, debrief_after, released, last_sent)
+      and only_counts_misses(hub_before, debrief_before, debrief_after, released)
+    :bye => ends_just_theirs(hub_before.floors, floors_after, name)
+    :press(channel, :emergency) => floors_after.call_on(channel) is some(granted)
       and granted.speaker == name
       and granted.kind is :emergency
-      and every _, call in hub.floors.calls {
-        floors.has(call) == not is_in_the_way(hub.floors, call, name, channel)
+      and every _, call in hub_before.floors.calls {
+        floors_after.has(call) == not is_in_the_way(hub_before.floors, call, name, channel)
       }
-    :stop(call_id) => asker.role is :instructor and ends_just_that(hub.floors, floors, call_id)
+    :stop(call_id) =>
+      asker.role is :instructor and ends_just_that(hub_before.floors, floors_after, call_id)
     :join(a, b) => asker.role is :instructor
-      and floors.joins.are_joined(a, b)
-      and every _, call in hub.floors.calls {
-        floors.has(call) == not yields_to_join(hub.floors, call, a, b)
+      and floors_after.joins.are_joined(a, b)
+      and every _, call in hub_before.floors.calls {
+        floors_after.has(call) == not yields_to_join(hub_before.floors, call, a, b)
       }
-    :clear => asker.role is :instructor and ends_no_call(hub.floors, floors)
+    :clear => asker.role is :instructor and ends_no_call(hub_before.floors, floors_after)
     else => false
   }
 }
 
 // The command was obeyed, and the cuts that it made are still to be recorded.
 pub spec fn leaves_cuts(
-  hub: Hub,
-  floors: Floors,
-  debrief: Debrief,
-  after: Debrief,
+  hub_before: Hub,
+  floors_after: Floors,
+  debrief_before: Debrief,
+  debrief_after: Debrief,
   cuts: [Cut],
   asker: Login,
   command: Command,
 ) -> Bool {
-  obeys(hub, floors, debrief, after, asker, command)
+  obeys(hub_before, floors_after, debrief_before, debrief_after, asker, command)
     and if cause_of(command) is some(cause) {
-      reports_cuts(hub, floors, cuts, cause) and identical(after, debrief)
+      reports_cuts(hub_before, floors_after, cuts, cause)
+        and identical(debrief_after, debrief_before)
     } else {
       cuts.is_empty()
     }

@@ -138,25 +138,25 @@ spec fn reaches(sent: [Outgoing], sessions: Sessions, name: CallSign) -> Bool {
 // Each call that's gone has a line with this cause for each of its listeners, and no other line
 // changes.
 spec fn records_cuts(
-  hub: Hub,
-  floors: Floors,
-  before: Debrief,
-  after: Debrief,
+  hub_before: Hub,
+  floors_after: Floors,
+  debrief_before: Debrief,
+  debrief_after: Debrief,
   cause: Cause,
 ) -> Bool {
-  (every _, call in hub.floors.calls {
+  (every _, call in hub_before.floors.calls {
     every name: CallSign {
-      if not floors.has(call) and is_listener(hub, name, call) {
-        shows_cut(after, name, call, cause)
+      if not floors_after.has(call) and is_listener(hub_before, name, call) {
+        shows_cut(debrief_after, name, call, cause)
       }
     }
   })
     and every subject: Subject {
-      keeps_line(before, after, subject)
-        or (subject.reason == :cut(cause) and any _, call in hub.floors.calls {
+      keeps_line(debrief_before, debrief_after, subject)
+        or (subject.reason == :cut(cause) and any _, call in hub_before.floors.calls {
           call.id == subject.call_id
-            and not floors.has(call)
-            and is_listener(hub, subject.listener, call)
+            and not floors_after.has(call)
+            and is_listener(hub_before, subject.listener, call)
         })
     }
 }
@@ -171,16 +171,18 @@ spec fn records_all(cuts: [Cut], before: Debrief, after: Debrief) -> Bool {
 }
 
 proof fn reported_cuts_are_recorded(
-  hub: Hub,
-  floors: Floors,
+  hub_before: Hub,
+  floors_after: Floors,
   cuts: [Cut],
-  before: Debrief,
-  after: Debrief,
+  debrief_before: Debrief,
+  debrief_after: Debrief,
   cause: Cause,
 ) {
-  about reports_cuts(hub, floors, cuts, cause), records_all(cuts, before, after)
+  about reports_cuts(hub_before, floors_after, cuts, cause),
+    records_all(cuts, debrief_before, debrief_after)
 
-  require reports_cuts(hub, floors, cuts, cause), records_all(cuts, before, after)
+  require reports_cuts(hub_before, floors_after, cuts, cause),
+    records_all(cuts, debrief_before, debrief_after)
 
-  claim records_cuts(hub, floors, before, after, cause)
+  claim records_cuts(hub_before, floors_after, debrief_before, debrief_after, cause)
 }
