@@ -12,26 +12,33 @@ import ./refusals { Refusal }
 import ./reports { Cut }
 import ./sessions { Login, Session }
 
-// Adds any calls that the command cuts off to `cuts`, and sets `all_clear` if it closes a mayday.
+// The reply to a command, any calls that it cut off, and the mayday if it closed one.
+pub data Results { reply: Reply = :done, cuts: List<Cut> = [], all_clear: AllClear? = none }
+
 pub fn run(
   edit hub: Hub,
   edit debrief: Debrief,
   edit session: Session,
-  edit cuts: List<Cut>,
-  edit all_clear: AllClear?,
   command: Command,
   now: MonotonicTime,
-) -> Reply fails Refusal {
+) -> Results fails Refusal {
   proved require if session.login is some(login) { hub.scanners.has(login.call_sign) }
-  proved require cuts.is_empty()
 
-  claim (ends_no_call(old hub.floors, hub.floors)
-      and identical(debrief, old debrief)
-      and cuts.is_empty())
-    or ((old session).login is some(asker)
-      and leaves_cuts(old hub, hub.floors, old debrief, debrief, cuts, asker, command))
+  claim if fails {
+    ends_no_call(old hub.floors, hub.floors) and identical(debrief, old debrief)
+  }
 
-  claim every cut in cuts { cut.cause is :left or hub.scanners.has(cut.call.speaker) }
+  claim if succeeds {
+    (ends_no_call(old hub.floors, hub.floors)
+        and identical(debrief, old debrief)
+        and result.cuts.is_empty())
+      or ((old session).login is some(asker)
+        and leaves_cuts(old hub, hub.floors, old debrief, debrief, result.cuts, asker, command))
+  }
+
+  claim if succeeds {
+    every cut in result.cuts { cut.cause is :left or hub.scanners.has(cut.call.speaker) }
+  }
 
   // A call only starts for the radio that asked.
   claim every _, call in hub.floors.calls {
@@ -46,6 +53,7 @@ pub fn run(
   claim respects_maydays(old hub, hub, (old session).login, command)
   claim respects_call_signs(old hub, hub, old session, session)
   claim keeps_turns(old hub, hub)
+  claim session.last_heard == old session.last_heard
   claim if (old session).login?.role != :instructor {
     Hub.stop never called
       and Hub.join never called
@@ -62,10 +70,10 @@ pub fn run(
   }
 
   claim if command is :stop(_) and fails {
-    identical(hub, old hub) and identical(debrief, old debrief) and cuts.is_empty()
+    identical(hub, old hub) and identical(debrief, old debrief)
   }
 
-  claim if succeeds and result is :page(page) {
+  claim if succeeds and result.reply is :page(page) {
     (old session).login is some(asker) and every (subject, _) in page.lines {
       asker.role is :instructor or subject.listener == asker.call_sign
     }
@@ -76,7 +84,7 @@ pub fn run(
     role = instructors.role_for(session.peer, key)
     hub.enter(call_sign)
     session.login = Login { call_sign, role }
-    return :done
+    return Results {}
   }
 
   if login.role is :volunteer and needs_instructor(command, login.call_sign) {
@@ -88,32 +96,32 @@ pub fn run(
     :log_in(_, _) => fail :already_logged_in
     :ping => {}
     :bye => {
-      cuts.extend(hub.leave(name, now))
+      cuts = hub.leave(name, now)
       session.login = none
+      return Results { cuts }
     }
     :scan(channels) => hub.scan(name, channels)
     :hold(call_id) => hub.hold(name, call_id)
     :press(channel, kind) => {
       grant = hub.press(name, channel, kind, now, RealTime.now())
-      cuts.extend(grant.cuts)
-      return :granted(grant.call_id)
+      return Results { reply: :granted(grant.call_id), cuts: grant.cuts }
     }
     :release(call_id, last_frame) => {
       if hub.release(name, call_id, last_frame, now) is some(loss) {
         debrief.record_loss(loss, Clock.now())
       }
     }
-    :stop(call_id) => cuts.push(hub.stop(call_id, now))
-    :join(a, b) => cuts.extend(hub.join(a, b, now))
+    :stop(call_id) => return Results { cuts: [hub.stop(call_id, now)] }
+    :join(a, b) => return Results { cuts: hub.join(a, b, now) }
     :split(channel) => hub.split(channel)
-    :list_joined(channel) => return :joined(hub.joined_with(channel))
-    :debrief(whose, from) => return :page(debrief.page(whose, from))
+    :list_joined(channel) => return Results { reply: :joined(hub.joined_with(channel)) }
+    :debrief(whose, from) => return Results { reply: :page(debrief.page(whose, from)) }
     :clear => debrief.clear()
-    :list_maydays(from) => return :maydays(hub.maydays.page(from))
-    :all_clear(id) => all_clear = hub.all_clear(id)
+    :list_maydays(from) => return Results { reply: :maydays(hub.maydays.page(from)) }
+    :all_clear(id) => return Results { all_clear: hub.all_clear(id) }
   }
 
-  :done
+  Results {}
 }
 
 fn needs_instructor(command: Command, asker: CallSign) -> Bool {

@@ -128,6 +128,7 @@ pub type Reply =
   | joined(List<Channel>)
   | page(Page)
   | maydays(MaydayPage)
+  | refused(Refusal)
 
 pub fn reply_text(number: Int, reply: Reply) -> Text {
   match reply {
@@ -136,6 +137,7 @@ pub fn reply_text(number: Int, reply: Reply) -> Text {
     :joined(joined) => "{number} OK {joined.map(channel => "{channel}").join(" ")}\n"
     :page(page) => "{number} OK {page_text(page)}"
     :maydays(page) => "{number} OK {next_text(page.next)}\n{page.maydays.map(mayday_line).join("")}"
+    :refused(refusal) => "{number} ERROR {refusal.word}\n"
   }
 }
 
@@ -195,8 +197,6 @@ pub fn cut_line(call_id: Int, cause: Cause) -> Text { "CUT {call_id} {cause.name
 pub fn ended_line(call_id: Int) -> Text { "CUT {call_id} ended\n" }
 
 pub fn all_clear_line(mayday: Mayday) -> Text { "ALLCLEAR {mayday.id} {mayday.channel}\n" }
-
-pub fn error_line(number: Int, refusal: Refusal) -> Text { "{number} ERROR {refusal.word}\n" }
 
 pub fn stale_line(number: Int, latest: Int) -> Text { "{number} ERROR stale {latest}\n" }
 

@@ -3,8 +3,8 @@ part promises
 
 import net
 import ./call_signs { CallSign }
-import ./command_rules { cause_of, leaves_cuts, obeys, respects_call_signs, respects_maydays }
-import ./commands
+import ./command_rules { cause_of, obeys, respects_maydays }
+import ./commands { Results }
 import ./debriefs {
   Debrief, Subject, counts_lost_frames, counts_miss, is_about_cut, keeps_line, only_counts_misses,
   shows_cut,
@@ -18,7 +18,6 @@ import ./instructors { was_matched }
 import ./mayday_rules { awaits, is_same_mayday }
 import ./maydays { Maydays, RealTime }
 import ./protocol { Command, Frame, Message }
-import ./refusals { Refusal }
 import ./reports { Cut, Relay }
 import ./scanners { Reason, Scanner, has_heard }
 import ./sessions { Login, Session, Sessions }
@@ -124,7 +123,9 @@ pub fn Server.receive(
   message = protocol.parse_message(body) else return []
   edit session = @sessions.admit(sender, now) catch overload {
     return match (overload, message) {
-      (:hub_full, :command(number, _)) => [line_to(sender, protocol.error_line(number, :hub_full))]
+      (:hub_full, :command(number, _)) => [
+        line_to(sender, protocol.reply_text(number, :refused(:hub_full))),
+      ]
       (:hub_full, :frame(frame)) => [call_is_over(sender, frame)]
       (:too_fast, _) => []
     }
@@ -132,17 +133,15 @@ pub fn Server.receive(
 
   match message {
     :command(number, text) => {
-      var cuts = List<Cut>(), all_clear: AllClear? = none
-      reply = reply_to(
-        edit @hub,
-        edit @debrief,
-        edit session,
-        edit cuts,
-        edit all_clear,
-        number,
-        text,
-        now,
-      )
+      match session.classify(number, text) {
+        :repeated(reply) => return [line_to(sender, reply)]
+        :stale(latest) => return [line_to(sender, protocol.stale_line(number, latest))]
+        :new => {}
+      }
+
+      results = carry_out(edit @hub, edit @debrief, edit session, text, now)
+      reply = protocol.reply_text(number, results.reply)
+      session.remember(number, text, reply)
 
       // Each call sign is now the sender's, or else still has the radio that it had.
       prove every name, _ in @hub.scanners { @sessions.peer_of(name) is not none } by {
@@ -150,14 +149,29 @@ pub fn Server.receive(
           or ((old @sessions).peer_of(name) is some(peer) and name_at(@sessions, peer) == name)
       }
 
-      var notices = report(edit @debrief, @sessions, cuts)
-      if all_clear is some(given) { notices.extend(announce(@sessions, given)) }
+      var notices = report(edit @debrief, @sessions, results.cuts)
+      if results.all_clear is some(given) { notices.extend(announce(@sessions, given)) }
       [line_to(sender, reply)] + notices
     }
     :frame(frame) => {
       speaker = session.login?.call_sign else return [call_is_over(sender, frame)]
       @relay(sender, speaker, frame, now)
     }
+  }
+}
+
+fn carry_out(
+  edit hub: Hub,
+  edit debrief: Debrief,
+  edit session: Session,
+  text: [u8],
+  now: MonotonicTime,
+) -> Results {
+  proved require if session.login is some(login) { hub.scanners.has(login.call_sign) }
+
+  command = protocol.parse_command(text) else return Results { reply: :refused(:bad_command) }
+  commands.run(edit hub, edit debrief, edit session, command, now) catch refusal {
+    Results { reply: :refused(refusal) }
   }
 }
 
@@ -251,19 +265,19 @@ pub fn Server.sweep(edit self, now: MonotonicTime) -> List<Outgoing> {
     @sessions.by_peer.has(peer) == (now - session.last_heard < 30s)
   }
 
-  var notices = report(edit @debrief, @sessions, @hub.cut_silent_calls(now))
-  spec (floors, debrief) = (@hub.floors, @debrief)
+  notices = report(edit @debrief, @sessions, @hub.cut_silent_calls(now))
+  spec floors = @hub.floors
   gone = @sessions.expire(now)
   prove every _, call in floors.calls { not gone.has(call.speaker) }
   for at, name in gone {
     invariant keeps_turns(old @hub, @hub)
     invariant identical(@hub.maydays, old @hub.maydays)
-    invariant identical(@hub.floors, floors) and identical(@debrief, debrief)
+    invariant identical(@hub.floors, floors)
     invariant every listener, _ in @hub.scanners {
       @sessions.peer_of(listener) is not none or gone[at..].has(listener)
     }
 
-    notices.extend(report(edit @debrief, @sessions, @hub.leave(name, now)))
+    _ = @hub.leave(name, now)  // This cuts no call, since any of theirs was cut for silence.
   }
 
   notices
@@ -307,54 +321,6 @@ fn announce(sessions: Sessions, all_clear: AllClear) -> List<Outgoing> {
   }
 
   notices
-}
-
-fn reply_to(
-  edit hub: Hub,
-  edit debrief: Debrief,
-  edit session: Session,
-  edit cuts: List<Cut>,
-  edit all_clear: AllClear?,
-  number: Int,
-  text: [u8],
-  now: MonotonicTime,
-) -> Text {
-  proved require if session.login is some(login) { hub.scanners.has(login.call_sign) }
-  proved require cuts.is_empty()
-  claim respects_maydays(old hub, hub, (old session).login, protocol.parse_command(text))
-  claim respects_call_signs(old hub, hub, old session, session)
-  claim keeps_turns(old hub, hub)
-  claim session.last_heard == old session.last_heard
-  claim every _, call in hub.floors.calls {
-    (old hub).floors.has(call) or (session.is_of(call.speaker) and call.last_active == now)
-  }
-
-  claim every cut in cuts { cut.cause is :left or hub.scanners.has(cut.call.speaker) }
-  claim (ends_no_call(old hub.floors, hub.floors)
-      and identical(debrief, old debrief)
-      and cuts.is_empty())
-    or ((old session).login is some(asker)
-      and protocol.parse_command(text) is some(command)
-      and leaves_cuts(old hub, hub.floors, old debrief, debrief, cuts, asker, command))
-
-  match session.classify(number, text) {
-    :repeated(reply) => return reply
-    :stale(latest) => return protocol.stale_line(number, latest)
-    :new => {}
-  }
-
-  reply = {
-    command = protocol.parse_command(text) else fail Refusal.bad_command
-    protocol.reply_text(
-      number,
-      commands.run(edit hub, edit debrief, edit session, edit cuts, edit all_clear, command, now),
-    )
-  } catch refusal {
-    protocol.error_line(number, refusal)
-  }
-
-  session.remember(number, text, reply)
-  reply
 }
 
 fn line_to(peer: net.Peer, line: Str) -> Outgoing { Outgoing { to: peer, bytes: copy line.bytes } }
