@@ -69,10 +69,20 @@ fn Raised.add(edit self, caller: CallSign, net: Net) {
   @own.get_or_insert(caller, Set()).add(net)
 }
 
-// A listener's own channels stand highest, and then the other raised ones.
-pub fn Raised.standing(self, name: CallSign, net: Net) -> Int {
-  if not @nets.has(net) { return 0 }
-  if @own.get(name) is some(own) and own.has(net) { 2 } else { 1 }
+// The groups of channels that maydays lift above the rest of a listener's list, highest first.
+pub type Tier = own | raised
+
+// A tier includes the nets of any above it.
+pub fn Raised.nets_in(self, tier: Tier, listener: CallSign) -> read Set<Net>? {
+  match tier {
+    :own => @own.get(listener)
+    :raised => @nets
+  }
+}
+
+// Whether net `a` is in a higher tier than `b`, or is in one while `b` is in none.
+pub fn Raised.lifts_over(self, listener: CallSign, a: Net, b: Net) -> Bool {
+  Tier.all.any(tier => @nets_in(tier, listener) is some(nets) and nets.has(a) and not nets.has(b))
 }
 
 pub fn Maydays.raised(self, joins: Joins) -> Raised {

@@ -3,7 +3,7 @@ import ./call_signs { CallSign }
 import ./channels { Channel, Net }
 import ./fairness { hold_in_force, is_fair, is_hearing, linger_after, scans }
 import ./floors { Call, Cause, Floors, Kind }
-import ./maydays { Raised }
+import ./maydays { Raised, Tier }
 
 const max_scanned = 32
 const linger_time = 2s
@@ -98,8 +98,8 @@ fn Scanner.held_call(self, name: CallSign, floors: Floors, raised: Raised) -> re
   held
 }
 
-// Returns the one channel that the listener is tuned to, if any, when no hold applies. Neither
-// depends on whose frame has just arrived, which is what keeps two calls from being mixed.
+// Returns the one channel that the listener is tuned to, if any, when no hold applies. It doesn't
+// depend on whose frame has just arrived, which is what keeps two calls from being mixed.
 fn Scanner.tuned_channel(
   self,
   name: CallSign,
@@ -112,12 +112,18 @@ fn Scanner.tuned_channel(
   }
 
   if floors.call_by(name) is not none { return none }
-  if raised.own.get(name) is some(own) and @first_stop_in(own, floors, now) is some(channel) {
-    return channel
+  for at, tier in Tier.all {
+    invariant every higher in Tier.all[..at] {
+      if raised.nets_in(higher, name) is some(passed) {
+        @first_stop_in(passed, floors, now) is none
+      }
+    }
+
+    nets = raised.nets_in(tier, name) else continue
+    if @first_stop_in(nets, floors, now) is some(channel) { return channel }
   }
 
-  @first_stop_in(raised.nets, floors, now)
-    else @channels.first_where(channel => @stops_at(floors, channel, now))
+  @channels.first_where(channel => @stops_at(floors, channel, now))
 }
 
 fn Scanner.first_stop_in(self, nets: Set<Net>, floors: Floors, now: MonotonicTime) -> Channel? {
@@ -174,12 +180,13 @@ pub fn Scanner.outcome(
     return :missed(:hold(held.speaker, held.channel))
   }
 
+  // This call is on the air and scanned, so the scan has a channel to stop at. Only the listener's
+  // own talk key can leave them tuned to none.
   tuned = @tuned_channel(name, floors, raised, now) else return :missed(:talking)
   if floors.joins.are_joined(tuned, call.channel) { return :heard(@turn_for(call.id)) }
   other = floors.on_air(tuned) else return :missed(:lingering(tuned))
   if other.kind is :ordinary
-      and raised.standing(name, floors.joins.net_of(tuned))
-        > raised.standing(name, floors.joins.net_of(call.channel)) {
+      and raised.lifts_over(name, floors.joins.net_of(tuned), floors.joins.net_of(call.channel)) {
     return :missed(:mayday(other.speaker, other.channel))
   }
 
