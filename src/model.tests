@@ -160,11 +160,14 @@ fn Model.is_own(self, who: CallSign, channel: Channel) -> Bool {
   @maydays.any(open => open.talk.who == who and @linked(open.talk.channel, channel))
 }
 
-// Where a channel comes for ordinary traffic, once the listener's own channels have moved to the
-// top, and the other raised ones below those.
+// The listener's own channels sort first, then the other raised ones, and then the rest.
+fn Model.group(self, who: CallSign, channel: Channel) -> (Bool, Bool) {
+  (not @is_own(who, channel), not @is_raised(channel))
+}
+
+// Where a channel comes for ordinary traffic, once the listener's list is sorted into those groups.
 fn Model.ordinary_rank(self, who: CallSign, channel: Channel) -> Int? {
-  reordered =
-    @people[who].scans.sorted_by(scanned => (not @is_own(who, scanned), not @is_raised(scanned)))
+  reordered = @people[who].scans.sorted_by(scanned => @group(who, scanned))
   reordered.find_where(scanned => @linked(scanned, channel))
 }
 
@@ -213,14 +216,10 @@ fn Model.outcome(edit self, who: CallSign, talk: Talk) -> Outcome {
         and linger_rank < @talk_rank(who, best) {
       return :missed(:lingering(@people[who].scans[rank]))
     }
-  }
 
-  if best.kind is :ordinary and @is_raised(best.channel) and not @is_raised(talk.channel) {
-    return :missed(:mayday(best.who, best.channel))
-  }
-
-  if best.kind is :ordinary and @is_own(who, best.channel) and not @is_own(who, talk.channel) {
-    return :missed(:mayday(best.who, best.channel))
+    if @group(who, best.channel) < @group(who, talk.channel) {
+      return :missed(:mayday(best.who, best.channel))
+    }
   }
 
   if best.id != talk.id {
