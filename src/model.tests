@@ -305,22 +305,23 @@ fn Model.all_clear(edit self, id: Int) fails Refusal {
   }
 }
 
-// Each step is also sent to a whole server, to check what its radios are sent and can read.
-type Pair { hub: Hub, brigade: Brigade, model: Model, start: MonotonicTime }
+// Takes each step three times: in the model, in a bare Hub to check what its methods return, and in
+// a whole server to check what its radios are sent and can read.
+type Lockstep { hub: Hub, brigade: Brigade, model: Model, start: MonotonicTime }
 
-fn Pair.now(self) -> MonotonicTime { @start + Duration.from_ms(@model.ms) }
+fn Lockstep.now(self) -> MonotonicTime { @start + Duration.from_ms(@model.ms) }
 
-fn Pair.any_channel(self) -> Channel { sim.one_of(@model.channels) }
+fn Lockstep.any_channel(self) -> Channel { sim.one_of(@model.channels) }
 
 fn ids(cuts: [Cut]) -> List<Int> { cuts.map(cut => cut.call.id) }
 
-fn Pair.scan(edit self, who: CallSign, scans: [Channel]) {
+fn Lockstep.scan(edit self, who: CallSign, scans: [Channel]) {
   @hub.scan(who, scans)
   expect @brigade.ask(who, "SCAN {scans.map(channel => "{channel}").join(" ")}") == "OK"
   @model.people[who].scans = scans
 }
 
-fn Pair.press(edit self, who: CallSign, channel: Channel, kind: Kind) {
+fn Lockstep.press(edit self, who: CallSign, channel: Channel, kind: Kind) {
   _ = @brigade.ask(who, "{if kind is :emergency { "EMERGENCY" } else { "PRESS" }} {channel}")
   expected = @model.press(who, channel, kind) catch refusal {
     expect @hub.press(who, channel, kind, @now(), RealTime.now()) fails e and e == refusal
@@ -331,7 +332,7 @@ fn Pair.press(edit self, who: CallSign, channel: Channel, kind: Kind) {
   expect grant.call_id == @model.last_id and ids(grant.cuts) == expected
 }
 
-fn Pair.join(edit self, who: CallSign, a: Channel, b: Channel) {
+fn Lockstep.join(edit self, who: CallSign, a: Channel, b: Channel) {
   _ = @brigade.ask(who, "JOIN {a} {b}")
   expected = @model.join(a, b) catch refusal {
     expect @hub.join(a, b, @now()) fails e and e == refusal
@@ -342,7 +343,7 @@ fn Pair.join(edit self, who: CallSign, a: Channel, b: Channel) {
 }
 
 // The call is usually on the air, but may be over or still to come.
-fn Pair.stop(edit self, who: CallSign) {
+fn Lockstep.stop(edit self, who: CallSign) {
   id = sim.one_of(@model.talks.map(talk => talk.id) + [Sim.below(@model.last_id + 2)])
   ended = @model.cut(@model.talks.filter(talk => talk.id == id), "stopped")
   reply = @brigade.ask(who, "STOP {id}")
@@ -355,7 +356,7 @@ fn Pair.stop(edit self, who: CallSign) {
 }
 
 // The call is usually on the air, but may be over or still to come, or the listener may let go.
-fn Pair.hold(edit self, who: CallSign) {
+fn Lockstep.hold(edit self, who: CallSign) {
   number = sim.one_of(@model.talks.map(talk => talk.id) + [Sim.below(@model.last_id + 2)])
   (id, command): (Int?, Text) = if Sim.below(8) == 0 {
     (none, "HOLD")
@@ -375,7 +376,7 @@ fn Pair.hold(edit self, who: CallSign) {
 }
 
 // The mayday is usually open, but may be closed or never have been.
-fn Pair.all_clear(edit self, who: CallSign) {
+fn Lockstep.all_clear(edit self, who: CallSign) {
   id = sim.one_of(@model.maydays.map(open => open.talk.id) + [Sim.below(@model.last_id + 2)])
   reply = @brigade.ask(who, "ALLCLEAR {id}")
   @model.all_clear(id) catch refusal {
@@ -393,7 +394,7 @@ fn any_gap() -> u32 {
 }
 
 // The network delivers each frame twice.
-fn Pair.frame(edit self, talk: Talk) {
+fn Lockstep.frame(edit self, talk: Talk) {
   number = talk.frame + any_gap() + 1
   audio: Text = "words {Sim.below(1000)}"
   datagram: Text = "FRAME {talk.id} {number} {audio}"
@@ -405,7 +406,7 @@ fn Pair.frame(edit self, talk: Talk) {
 }
 
 // A speaker may give a last frame that never arrived, or one before the last that did.
-fn Pair.release(edit self, talk: Talk) {
+fn Lockstep.release(edit self, talk: Talk) {
   last: u32 = sim.one_of([talk.frame, talk.frame + 1, talk.frame + any_gap(), talk.frame / 2])
   expect (@hub.release(talk.who, talk.id, last, @now()) is none) == (last <= talk.frame)
   expect @brigade.ask(talk.who, "RELEASE {talk.id} {last}") == "OK"
@@ -413,14 +414,14 @@ fn Pair.release(edit self, talk: Talk) {
   @model.end([talk])
 }
 
-fn Pair.clear(edit self, who: CallSign) {
+fn Lockstep.clear(edit self, who: CallSign) {
   @check_debriefs()
   expect @brigade.ask(who, "CLEAR") == "OK"
   for _, edit lines in @model.lines { lines.clear() }
 }
 
 // For people who have been logged out.
-fn Pair.come_back(edit self, gone: [CallSign]) {
+fn Lockstep.come_back(edit self, gone: [CallSign]) {
   for who in gone {
     own = @model.talks.filter(talk => talk.who == who)
     expect ids(@hub.leave(who, @now())) == @model.cut(own, "left")
@@ -434,7 +435,7 @@ fn Pair.come_back(edit self, gone: [CallSign]) {
   }
 }
 
-fn Pair.wait(edit self, ms: Int) {
+fn Lockstep.wait(edit self, ms: Int) {
   for who in people { expect @brigade.ask(who, "PING") == "OK" }
   @brigade.wait(Duration.from_ms(ms))
   @model.ms += ms
@@ -444,7 +445,7 @@ fn Pair.wait(edit self, ms: Int) {
 }
 
 // A frame and a release, for any call but the one that this person has now.
-fn Pair.send_late(edit self, who: CallSign) {
+fn Lockstep.send_late(edit self, who: CallSign) {
   id = Sim.below(@model.last_id + 1)
   if @model.talk_by(who)?.id == id { return }
   @brigade.send(who, "FRAME {id} 999 audio")
@@ -452,7 +453,7 @@ fn Pair.send_late(edit self, who: CallSign) {
   expect @brigade.ask(who, "RELEASE {id} 999") == "ERROR not-talking"
 }
 
-fn Pair.step(edit self) {
+fn Lockstep.step(edit self) {
   who = people[Sim.below(4)]
   talk = @model.talk_by(who)
   match Sim.below(36) {
@@ -486,12 +487,12 @@ fn Pair.step(edit self) {
   }
 }
 
-fn Pair.maybe_hold(edit self) {
+fn Lockstep.maybe_hold(edit self) {
   if Sim.below(2) == 0 { @hold(sim.one_of(people)) }
 }
 
 // Someone with a short list now scans every channel, in any order.
-fn Pair.scan_widely(edit self) {
+fn Lockstep.scan_widely(edit self) {
   who = sim.one_of(people)
   if @model.people[who].scans.size >= @model.channels.size { return }
   var scans = List<Channel>()
@@ -500,7 +501,7 @@ fn Pair.scan_widely(edit self) {
 }
 
 // Sometimes a call that's already going on is then joined to the mayday's channel.
-fn Pair.maybe_open_mayday(edit self) {
+fn Lockstep.maybe_open_mayday(edit self) {
   if Sim.below(20) != 0 { return }
   (who, channel) = (sim.one_of(people), @any_channel())
   @press(who, channel, :emergency)
@@ -512,7 +513,7 @@ fn Pair.maybe_open_mayday(edit self) {
 
 // Several calls send a frame and then all go silent, so that one sweep ends them. The calls and
 // frames that follow show who lingers where.
-fn Pair.maybe_end_calls_together(edit self) {
+fn Lockstep.maybe_end_calls_together(edit self) {
   if Sim.below(12) != 0 { return }
   @start_calls()
   @hold(sim.one_of(people))
@@ -520,7 +521,7 @@ fn Pair.maybe_end_calls_together(edit self) {
   @start_calls()
 }
 
-fn Pair.start_calls(edit self) {
+fn Lockstep.start_calls(edit self) {
   for _ in 0..3 {
     who = sim.one_of(people)
     @press(who, @any_channel(), if Sim.below(8) == 0 { :emergency } else { :ordinary })
@@ -531,16 +532,16 @@ fn Pair.start_calls(edit self) {
 fn call_of(line: Str) -> Text { line.words().get(3) else panic("not a line: {line}") }
 
 // Calls that go silent together may be cut in any order, but each call's lines have just one.
-fn Pair.check_debriefs(edit self) {
+fn Lockstep.check_debriefs(edit self) {
   for who in people {
     expected = @model.lines[who].map(line => line.text(who))
     expect @brigade.debrief(who).sorted_by(call_of) == expected.sorted_by(call_of)
   }
 }
 
-// `prelude` is given the pair before each step, to make some kind of case more common.
-fn run_steps(channels: [Channel], steps: Int, prelude: fn(edit Pair)) {
-  var pair = Pair {
+// `prelude` runs before each step, to make some kind of case more common.
+fn run_steps(channels: [Channel], steps: Int, prelude: fn(edit Lockstep)) {
+  var lockstep = Lockstep {
     hub: Hub.new(),
     brigade: Brigade.new(),
     model: Model { channels },
@@ -548,16 +549,16 @@ fn run_steps(channels: [Channel], steps: Int, prelude: fn(edit Pair)) {
   }
 
   for who in people {
-    pair.hub.enter(who)
-    pair.brigade.log_in(who)
+    lockstep.hub.enter(who)
+    lockstep.brigade.log_in(who)
   }
 
   for _ in 0..steps {
-    prelude(edit pair)
-    pair.step()
+    prelude(edit lockstep)
+    lockstep.step()
   }
 
-  pair.check_debriefs()
+  lockstep.check_debriefs()
 }
 
 with Keys, NamedKeys, KeyChecks = instructor_keys()
@@ -568,20 +569,20 @@ test "the hub agrees with the model on all audio, notices, debrief lines and may
 }
 
 test "the hub agrees with the model while listeners hold calls" (steps: u8) {
-  run_steps([1, 2, 3, 4], 100 + Int(steps), pair => pair.maybe_hold())
+  run_steps([1, 2, 3, 4], 100 + Int(steps), lockstep => lockstep.maybe_hold())
 }
 
 test "the hub agrees with the model while listeners scan widely and call maydays" (steps: u8) {
-  run_steps([1, 2, 3, 4], 100 + Int(steps), pair => {
-    pair.scan_widely()
-    pair.maybe_open_mayday()
-    pair.maybe_hold()
+  run_steps([1, 2, 3, 4], 100 + Int(steps), lockstep => {
+    lockstep.scan_widely()
+    lockstep.maybe_open_mayday()
+    lockstep.maybe_hold()
   })
 }
 
 test "the hub agrees with the model on who lingers when calls end together" (steps: u8) {
-  run_steps([1, 2, 3, 4], Int(steps), pair => {
-    pair.scan_widely()
-    pair.maybe_end_calls_together()
+  run_steps([1, 2, 3, 4], Int(steps), lockstep => {
+    lockstep.scan_widely()
+    lockstep.maybe_end_calls_together()
   })
 }
