@@ -1,5 +1,6 @@
 // Runs the built hub on real sockets at its largest sizes: every place taken, the longest scan
 // lists, the largest frames, a full debrief, every mayday open and every listener holding a call.
+// Each stage gets a hub of its own, so none depends on what another left.
 import exec
 import net
 import random
@@ -10,6 +11,7 @@ const key = "correct-horse-battery"
 const radio_count = 256
 const channel_count = 32
 const rounds = 250
+const longest_audio: Text = "x".repeat(1024)
 const debrief_lines = 250_000
 const maydays_per_channel = 32
 const mayday_count = 255 * maydays_per_channel
@@ -17,7 +19,18 @@ const mayday_count = 255 * maydays_per_channel
 // One address only gets 64 places.
 const hosts: List<Host> = ["127.0.0.2", "127.0.0.3", "127.0.0.4", "127.0.0.5", "127.0.0.6"]
 
-type Radio { socket: net.Socket, hub: net.Port, ticket: Text = "", number: Int = 0 }
+// The radio at `speaker` in the list makes it, on channel `speaker + 1`.
+type Call { id: Int, speaker: Int, kind: Kind }
+type Kind = ordinary | emergency
+
+type Radio {
+  socket: net.Socket,
+  hub: net.Port,
+  ticket: Text = "",
+  number: Int = 0,
+  turn: Int = 0,          // the latest TURN, which a new login carries on from
+  heard_id: Int? = none,  // the call of this login's latest frame
+}
 
 fn check(actual: Str, expected: Str) {
   if actual != expected { panic("expected {expected}, but got {actual}") }
@@ -44,6 +57,18 @@ fn Radio.ask(edit self, command: Str) -> Text {
   reply.trim_end().strip_prefix("{@number} ") else panic("{command} got {reply}")
 }
 
+fn Radio.say(self, call: Call, number: Int, audio: Str) {
+  @send("{@ticket} FRAME {call.id} {number} {audio}")
+}
+
+// Checks that this frame is the next thing to arrive.
+fn Radio.hear(edit self, call: Call, number: Int, audio: Str) {
+  if @heard_id != call.id { @turn += 1 }
+  @heard_id = call.id
+  source = "{call.kind.name} R{call.speaker} {call.speaker + 1} {call.id}"
+  check(@receive(), "AUDIO {@turn} {source} {number} {audio}")
+}
+
 fn greet(index: Int, hub: net.Port) -> Radio {
   var radio = Radio { socket: net.listen_udp(hosts[index / 64], 0), hub }
   radio.send("HELLO priority-scan-radio/1")
@@ -58,7 +83,10 @@ fn Radio.log_in(edit self, index: Int) {
   check(@ask("SCAN {channels.join(" ")}"), "OK")
 }
 
-fn fill_hub(hub: net.Port) -> List<Radio> {
+// The radios that fill a hub, and the number of its latest call.
+type Drill { radios: List<Radio>, last_call_id: Int = 0 }
+
+fn fill_hub(hub: net.Port) -> Drill {
   var radios = List<Radio>()
   for index in 0..radio_count {
     var radio = greet(index, hub)
@@ -68,7 +96,40 @@ fn fill_hub(hub: net.Port) -> List<Radio> {
 
   var late = greet(radio_count, hub)
   check(late.ask("LOGIN LATE"), "ERROR hub-full")
-  radios
+  Drill { radios }
+}
+
+// Everyone then carries on from the highest TURN that anyone had.
+fn Drill.log_everyone_in_again(edit self) {
+  highest_turn = @radios.map(radio => radio.turn).max() else panic("there are no radios")
+  for edit radio in @radios { check(radio.ask("BYE"), "OK") }
+  for index, edit radio in @radios {
+    radio.log_in(index)
+    radio.turn = highest_turn
+    radio.heard_id = none
+  }
+}
+
+// Returns the call's number.
+fn Drill.press(edit self, speaker: Int, channel: Int, kind: Kind) -> Int {
+  command = if kind is :emergency { "EMERGENCY" } else { "PRESS" }
+  @last_call_id += 1
+  check(@radios[speaker].ask("{command} {channel}"), "OK {@last_call_id}")
+  @last_call_id
+}
+
+// A stray frame would arrive in place of the reply.
+fn Drill.release(edit self, speaker: Int, call_id: Int, last_frame: Int) {
+  check(@radios[speaker].ask("RELEASE {call_id} {last_frame}"), "OK")
+}
+
+// The first radios press one of the scanned channels each. The rest are the listeners.
+fn Drill.press_every_channel(edit self, kind: Kind = :ordinary) -> List<Call> {
+  List.filled_by(channel_count, speaker => Call {
+    id: @press(speaker, speaker + 1, kind),
+    speaker,
+    kind,
+  })
 }
 
 // Whether `open_every_mayday` has this radio call on this channel.
@@ -84,101 +145,48 @@ fn speakers_heard(index: Int, has_maydays: Bool) -> List<Int> {
   listed.sorted().filter(speaker => ranked.first_where(other => other <= speaker) == speaker)
 }
 
-// The first radios talk on all the channels at once, and each of the rest hears their first choice.
-// `last_call` is the hub's latest call so far, and `turn` is the listeners' latest TURN. Returns
-// the highest TURN afterward.
-fn talk_on_every_channel(
-  edit radios: List<Radio>,
-  last_call: Int = 0,
-  turn: Int = 0,
-  has_maydays: Bool = false,
-) -> Int {
-  audio = "x".repeat(1024)
-  heard = List.filled_by(radio_count, index => speakers_heard(index, has_maydays))
-  var highest_turn = turn
-  for index in 0..channel_count {
-    check(radios[index].ask("PRESS {index + 1}"), "OK {last_call + index + 1}")
+// Starts a call on every channel, and sends its first frame.
+fn Drill.start_calls(edit self, has_maydays: Bool = false) -> List<Call> {
+  calls = @press_every_channel()
+  for call in calls { @radios[call.speaker].say(call, 1, longest_audio) }
+  for index in channel_count..radio_count {
+    for speaker in speakers_heard(index, has_maydays) {
+      @radios[index].hear(calls[speaker], 1, longest_audio)
+    }
   }
 
-  for number in 1..=rounds {
-    for index, radio in radios[..channel_count] {
-      radio.send("{radio.ticket} FRAME {last_call + index + 1} {number} {audio}")
-    }
+  calls
+}
 
+// Sends the rest of each call's frames, and releases it. `choice` gives the one speaker that a
+// listener should hear.
+fn Drill.finish_calls(edit self, calls: [Call], choice: fn(Int) -> Int, last_frame: Int = rounds) {
+  chosen = List.filled_by(radio_count, index => choice(index))
+  for number in 2..=last_frame {
+    for call in calls { @radios[call.speaker].say(call, number, longest_audio) }
     for index in channel_count..radio_count {
-      for at, speaker in heard[index] {
-        if number > 1 and speaker != heard[index].last() { continue }
-        expected = "ordinary R{speaker} {speaker + 1} {last_call + speaker + 1} {number} {audio}"
-        check(radios[index].receive(), "AUDIO {turn + at + 1} {expected}")
-        highest_turn = max(highest_turn, turn + at + 1)
-      }
+      @radios[index].hear(calls[chosen[index]], number, longest_audio)
     }
   }
 
-  for index in 0..channel_count {
-    // A stray frame would arrive in place of this reply.
-    check(radios[index].ask("RELEASE {last_call + index + 1} {rounds}"), "OK")
-  }
-
-  highest_turn
+  for call in calls { @release(call.speaker, call.id, last_frame) }
 }
 
-// The highest TURN so far is 2, and everyone carries on from there.
-fn log_everyone_in_again(edit radios: List<Radio>) {
-  for edit radio in radios { check(radio.ask("BYE"), "OK") }
-  for index, edit radio in radios { radio.log_in(index) }
-  call = radios[0].ask("EMERGENCY 1").trim_prefix("OK ")
-  radios[0].send("{radios[0].ticket} FRAME {call} 1 help")
-  for radio in radios[1..] {
-    check(radio.receive(), "AUDIO 3 emergency R0 1 {call} 1 help")
-  }
-
-  check(radios[0].ask("RELEASE {call} 1"), "OK")
-}
-
-// Every channel's call goes silent at once, and each leaves a line for every other radio.
-fn drop_every_call(edit radios: List<Radio>) {
-  check(radios[0].ask("CLEAR"), "OK")
-  var calls = List<Text>()
-  for index in 0..channel_count {
-    calls.push(radios[index].ask("PRESS {index + 1}").trim_prefix("OK "))
-  }
-
-  for index, call in calls { check(radios[index].receive(), "CUT {call} silence\n") }
-  read_debrief(edit radios, channel_count * (radio_count - 1), "complete", "why=cut cause=silence")
-}
-
-// An instructor stops an emergency on every channel, starting with their own.
-fn stop_every_call(edit radios: List<Radio>) {
-  check(radios[0].ask("CLEAR"), "OK")
-  var calls = List<Text>()
-  for index in 0..channel_count {
-    calls.push(radios[index].ask("EMERGENCY {index + 1}").trim_prefix("OK "))
-  }
-
-  for index, call in calls {
-    check(radios[0].ask("STOP {call}"), "OK")
-    check(radios[index].receive(), "CUT {call} stopped\n")
-  }
-
-  read_debrief(edit radios, channel_count * (radio_count - 1), "complete", "why=cut cause=stopped")
-}
-
-// Each call loses its only frame, which adds a line for every other radio.
-fn overfill_debrief(edit radios: List<Radio>) {
-  check(radios[0].ask("CLEAR"), "OK")
-  for index in 0..debrief_lines.ceil_div(radio_count - 1) {
-    edit radio = radios[index % radio_count]
-    granted = radio.ask("PRESS 1")
-    check(radio.ask("RELEASE {granted.trim_prefix("OK ")} 1"), "OK")
-  }
+// Each listener ends up hearing their first choice.
+fn Drill.talk(edit self, last_frame: Int = rounds, has_maydays: Bool = false) {
+  calls = @start_calls(has_maydays)
+  @finish_calls(
+    calls,
+    index => speakers_heard(index, has_maydays).last() else panic("nobody is heard"),
+    last_frame,
+  )
 }
 
 // The radios take turns, so that none of them goes over its pace.
-fn read_debrief(edit radios: List<Radio>, line_count: Int, completeness: Str, ending: Str) {
+fn Drill.read_debrief(edit self, line_count: Int, completeness: Str, ending: Str) {
   var from: Text = "0", pages = 0, lines = 0
   while from != "end" {
-    page = radios[pages % radio_count].ask("DEBRIEF * {from}")
+    page = @radios[pages % radio_count].ask("DEBRIEF * {from}")
     ["OK", next, state] = page.lines()[0].words().list() else panic("not a page: {page}")
     check(state, completeness)
     for line in page.lines()[1..] { check(line.last_bytes(ending.size), ending) }
@@ -190,6 +198,78 @@ fn read_debrief(edit radios: List<Radio>, line_count: Int, completeness: Str, en
   check("{lines}", "{line_count}")
 }
 
+// Each radio ends on a channel that it doesn't scan, so no linger matters.
+fn Drill.open_every_mayday(edit self) {
+  for index in 0..mayday_count {
+    caller = index % radio_count
+    call_id = @press(caller, index / maydays_per_channel + 1, :emergency)
+    @release(caller, call_id, 0)
+  }
+}
+
+// Closes the first in the list until there's none. Every radio scans the lowest channels.
+fn Drill.close_every_mayday(edit self, count: Int) {
+  for index in 0..count {
+    page = @radios[index % radio_count].ask("MAYDAYS 0")
+    ["OK", _, _, id_field, _, channel_field, ..] = page.words().list() else panic("no line: {page}")
+    id = id_field.trim_prefix("mayday=")
+    channel = channel_field.trim_prefix("channel=").to_int() else panic("no channel: {page}")
+    check(@radios[index % radio_count].ask("ALLCLEAR {id}"), "OK")
+    if channel <= channel_count {
+      for radio in @radios { check(radio.receive(), "ALLCLEAR {id} {channel}\n") }
+    }
+  }
+
+  check(@radios[0].ask("MAYDAYS 0"), "OK end")
+}
+
+// Listeners leave with different TURNs, and speakers with none of their own.
+fn talk_through_new_logins(edit drill: Drill) {
+  for _ in 0..2 {
+    drill.talk(last_frame: 2)
+    drill.log_everyone_in_again()
+  }
+
+  call = Call { id: drill.press(0, 1, :emergency), speaker: 0, kind: :emergency }
+  drill.radios[0].say(call, 1, "help")
+  for edit radio in drill.radios[1..] { radio.hear(call, 1, "help") }
+  drill.release(0, call.id, 1)
+}
+
+// Every channel's call goes silent at once, and each leaves a line for every other radio.
+fn drop_every_call(edit drill: Drill) {
+  for call in drill.press_every_channel() {
+    check(drill.radios[call.speaker].receive(), "CUT {call.id} silence\n")
+  }
+
+  drill.read_debrief(channel_count * (radio_count - 1), "complete", "why=cut cause=silence")
+}
+
+// An instructor stops an emergency on every channel, starting with their own, and then closes the
+// maydays that those leave.
+fn stop_every_call(edit drill: Drill) {
+  for call in drill.press_every_channel(:emergency) {
+    check(drill.radios[0].ask("STOP {call.id}"), "OK")
+    check(drill.radios[call.speaker].receive(), "CUT {call.id} stopped\n")
+  }
+
+  drill.read_debrief(channel_count * (radio_count - 1), "complete", "why=cut cause=stopped")
+  drill.close_every_mayday(channel_count)
+}
+
+// Each call loses its only frame, which adds a line for every other radio.
+fn overfill_debrief(edit drill: Drill) {
+  for index in 0..debrief_lines.ceil_div(radio_count - 1) {
+    speaker = index % radio_count
+    call_id = drill.press(speaker, 1, :ordinary)
+    drill.release(speaker, call_id, 1)
+  }
+
+  drill.read_debrief(debrief_lines, "incomplete", "why=lost")
+  check(drill.radios[0].ask("CLEAR"), "OK")
+  check(drill.radios[0].ask("DEBRIEF * 0"), "OK end complete")
+}
+
 fn send_noise(edit radio: Radio) {
   var rng = random.new(1)
   for _ in 0..100 {
@@ -199,93 +279,23 @@ fn send_noise(edit radio: Radio) {
   }
 }
 
-// Returns the last call. Each radio ends on a channel that it doesn't scan, so no linger matters.
-fn open_every_mayday(edit radios: List<Radio>) -> Int {
-  var call = 0
-  for index in 0..mayday_count {
-    edit radio = radios[index % radio_count]
-    granted = radio.ask("EMERGENCY {index / maydays_per_channel + 1}")
-    call = granted.trim_prefix("OK ").to_int() else panic("not a call: {granted}")
-    check(radio.ask("RELEASE {call} 0"), "OK")
-  }
-
-  call
+fn talk_with_every_mayday_open(edit drill: Drill) {
+  timed("opening every mayday", () => drill.open_every_mayday())
+  timed("{rounds} frames with them open", () => drill.talk(has_maydays: true))
+  timed("closing every mayday", () => drill.close_every_mayday(mayday_count))
 }
 
-// Closes the first in the list until there's none. Every radio scans the lowest channels.
-fn close_every_mayday(edit radios: List<Radio>, count: Int) {
-  for index in 0..count {
-    page = radios[index % radio_count].ask("MAYDAYS 0")
-    ["OK", _, _, id_field, _, channel_field, ..] = page.words().list() else panic("no line: {page}")
-    id = id_field.trim_prefix("mayday=")
-    channel = channel_field.trim_prefix("channel=").to_int() else panic("no channel: {page}")
-    check(radios[index % radio_count].ask("ALLCLEAR {id}"), "OK")
-    if channel <= channel_count {
-      for radio in radios { check(radio.receive(), "ALLCLEAR {id} {channel}\n") }
-    }
-  }
-
-  check(radios[0].ask("MAYDAYS 0"), "OK end")
-}
-
-// Returns the highest TURN afterward.
-fn talk_with_every_mayday_open(edit radios: List<Radio>) -> Int {
-  _ = tasks.sleep(2s)  // This gives each radio its full burst again.
-  check(radios[0].ask("CLEAR"), "OK")
-  close_every_mayday(edit radios, channel_count)  // The emergencies so far left these.
-  var last_call = 0, turn = 3
-  timed("opening every mayday", () => { last_call = open_every_mayday(edit radios) })
-  timed("{rounds} frames with them open", () => {
-    turn = talk_on_every_channel(edit radios, last_call, turn, has_maydays: true)
-  })
-
-  timed("closing every mayday", () => close_every_mayday(edit radios, mayday_count))
-  turn
-}
-
-// Each listener holds the call that's last in their list, and then hears just that one. A new login
-// has everyone carry on from `turn`, which is the highest so far.
-fn talk_with_every_listener_holding(edit radios: List<Radio>, turn: Int) {
-  for edit radio in radios { check(radio.ask("BYE"), "OK") }
-  for index, edit radio in radios { radio.log_in(index) }
-  var calls = List<Text>()
-  for index in 0..channel_count {
-    calls.push(radios[index].ask("PRESS {index + 1}").trim_prefix("OK "))
-  }
-
-  for index, call in calls {
-    radios[index].send("{radios[index].ticket} FRAME {call} 1 a")
-  }
-
+// Each listener holds the call that's last in their list, and then hears just that one.
+fn talk_with_every_listener_holding(edit drill: Drill) {
+  calls = drill.start_calls()
   for index in channel_count..radio_count {
-    first = index % channel_count
-    check(radios[index].receive(), "AUDIO {turn + 1} ordinary R0 1 {calls[0]} 1 a")
-    if first != 0 {
-      check(
-        radios[index].receive(),
-        "AUDIO {turn + 2} ordinary R{first} {first + 1} {calls[first]} 1 a",
-      )
-    }
-
-    check(radios[index].ask("HOLD {calls[(index - 1) % channel_count]}"), "OK")
+    check(drill.radios[index].ask("HOLD {calls[last_choice(index)].id}"), "OK")
   }
 
-  audio = "x".repeat(1024)
-  for number in 2..=rounds {
-    for index, call in calls {
-      radios[index].send("{radios[index].ticket} FRAME {call} {number} {audio}")
-    }
-
-    for index in channel_count..radio_count {
-      held = (index - 1) % channel_count
-      held_turn = turn + if index % channel_count == 0 { 2 } else { 3 }
-      expected = "AUDIO {held_turn} ordinary R{held} {held + 1} {calls[held]} {number} {audio}"
-      check(radios[index].receive(), expected)
-    }
-  }
-
-  for index, call in calls { check(radios[index].ask("RELEASE {call} {rounds}"), "OK") }
+  drill.finish_calls(calls, last_choice)
 }
+
+fn last_choice(index: Int) -> Int { (index + channel_count - 1) % channel_count }
 
 fn timed(what: Str, work: fn()) {
   began = Clock.monotonic()
@@ -293,7 +303,8 @@ fn timed(what: Str, work: fn()) {
   Console.print("{what}: {(Clock.monotonic() - began).ms()} ms")
 }
 
-fn main() {
+// Starts a hub, takes all its places, runs the stage and stops the hub.
+fn run_stage(what: Str, stage: fn(edit Drill)) {
   program = Env.get("PROGRAM") else panic("PROGRAM isn't set")
   port = settings.port("PORT") else panic("PORT isn't set")
   options = exec.Start {
@@ -306,19 +317,18 @@ fn main() {
     else panic("the hub didn't start")
   if Exec.stream(hub, :output)?.next() is none { panic("the hub didn't start") }
 
-  var radios = fill_hub(port)
-  timed("{rounds} frames on each channel", () => { _ = talk_on_every_channel(edit radios) })
-  timed("logging everyone in again", () => log_everyone_in_again(edit radios))
-  timed("dropping every call", () => drop_every_call(edit radios))
-  timed("stopping every call", () => stop_every_call(edit radios))
-  timed("filling the debrief", () => overfill_debrief(edit radios))
-  timed(
-    "reading the debrief",
-    () => read_debrief(edit radios, debrief_lines, "incomplete", "why=lost"),
-  )
-  send_noise(edit radios[0])
-  turn = talk_with_every_mayday_open(edit radios)
-  _ = tasks.sleep(2s)  // This gives each radio its full burst again.
-  timed("{rounds} frames with holds", () => talk_with_every_listener_holding(edit radios, turn))
+  var drill = fill_hub(port)
+  timed(what, () => stage(edit drill))
   if exec.stop(hub, :term, 10s) is not :exited(0) { panic("the hub didn't stop cleanly") }
+}
+
+fn main() {
+  run_stage("{rounds} frames on each channel", drill => drill.talk())
+  run_stage("logging everyone in again", talk_through_new_logins)
+  run_stage("dropping every call", drop_every_call)
+  run_stage("stopping every call", stop_every_call)
+  run_stage("filling and reading the debrief", overfill_debrief)
+  run_stage("sending noise", drill => send_noise(edit drill.radios[0]))
+  run_stage("the whole mayday drill", talk_with_every_mayday_open)
+  run_stage("{rounds} frames with holds", talk_with_every_listener_holding)
 }
