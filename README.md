@@ -1,35 +1,61 @@
 # Priority scanning radio hub
 
-A UDP hub for rehearsing radio discipline. Each channel has one speaker at a time, and each listener
-scans several channels in their own order and hears one call at a time. Instructors can join
-channels and stop calls, and a debrief lists what each listener missed and why. A mayday gives its
-channel priority until an instructor's all-clear, and a listener can hold a call to hear it to its
-end. Everything is kept in memory.
+This hub lets a bushfire brigade rehearse radio discipline on laptops. Each laptop runs a *radio*,
+which is any program that speaks the UDP protocol below. A volunteer presses the talk key to start a
+*call* on a channel, and their radio sends the audio in numbered *frames*.
+
+The hub allows one speaker on each channel. Each listener scans several channels in their own order,
+and the hub sends them just one call at a time. Afterward, a *debrief* lists what they missed and why.
+
+Instructors can join channels and stop calls. An emergency call opens a *mayday*, which gives its
+channel priority until an instructor's all-clear. A listener can also *hold* a call, to hear it to
+its end. The hub keeps everything in memory, so a restart begins a new drill.
+
+The rules on who talks, who hears and what the debrief counts are proved. Reading and writing the
+protocol's text, the quotas and the main loop are only tested. The last section has the details.
 
 ## Running it
+Build the hub, and start it with a key that only the instructors know:
 
     stet build
     INSTRUCTOR_KEY=choose-a-long-random-key tmp/main --listen 127.0.0.1:7355
 
 The key may have spaces, but can't begin or end with a blank, and has to fit in a `LOGIN` datagram.
 Listen on `0.0.0.0:7355` to let other laptops in. Nothing is encrypted, including the key, so use a
-network that you trust. With the hub running, paste this into bash:
+network that you trust.
+
+In this example, ANN and DAN talk at once, on channels 1 and 2. BOB scans both, with 1 first, so he
+hears just ANN. Paste it all into bash in another terminal, on a hub that has just started. The
+comments show what it prints.
 
 ```bash
-exec 3<>/dev/udp/127.0.0.1/7355 4<>/dev/udp/127.0.0.1/7355
+exec 3<>/dev/udp/127.0.0.1/7355 4<>/dev/udp/127.0.0.1/7355 5<>/dev/udp/127.0.0.1/7355
 get() { timeout 1 dd bs=1200 count=1 status=none <&$1; }
 ask() { echo "$2" >&$1; get $1; }
 ann=$(ask 3 'HELLO priority-scan-radio/1' | cut -c8-)
-bob=$(ask 4 'HELLO priority-scan-radio/1' | cut -c8-)
-ask 4 "$bob 1 LOGIN BOB"                # 1 OK
-ask 4 "$bob 2 SCAN 1 2"                 # 2 OK
+dan=$(ask 4 'HELLO priority-scan-radio/1' | cut -c8-)
+bob=$(ask 5 'HELLO priority-scan-radio/1' | cut -c8-)
 ask 3 "$ann 1 LOGIN ANN"                # 1 OK
-ask 3 "$ann 2 PRESS 2"                  # 2 OK 1
-echo "$ann FRAME 1 1 Radio check" >&3
-get 4                                   # AUDIO 1 ordinary ANN 2 1 1 Radio check
-ask 3 "$ann 3 RELEASE 1 3"              # 3 OK
-ask 4 "$bob 3 DEBRIEF BOB 0"            # 3 OK end complete, and a line for lost frames 2-3
+ask 4 "$dan 1 LOGIN DAN"                # 1 OK
+ask 5 "$bob 1 LOGIN BOB"                # 1 OK
+ask 5 "$bob 2 SCAN 1 2"                 # 2 OK
+
+ask 3 "$ann 2 PRESS 1"                  # 2 OK 1
+ask 4 "$dan 2 PRESS 2"                  # 2 OK 2
+echo "$ann FRAME 1 1 Fire at the ridge" >&3
+echo "$dan FRAME 2 1 Lunch is ready" >&4
+echo "$ann FRAME 1 2 Send a tanker" >&3
+get 5                                   # AUDIO 1 ordinary ANN 1 1 1 Fire at the ridge
+get 5                                   # AUDIO 1 ordinary ANN 1 1 2 Send a tanker
+ask 3 "$ann 3 RELEASE 1 2"              # 3 OK
+ask 4 "$dan 3 RELEASE 2 1"              # 3 OK
+
+ask 5 "$bob 3 DEBRIEF BOB 0"            # 3 OK end complete
+# at=… listener=BOB speaker=DAN channel=2 call=2 kind=ordinary frames=1-1 missed=1 why=priority by=ANN on=1
 ```
+
+The last line says that BOB missed DAN's frame because he was hearing ANN, whose channel is higher in
+his list.
 
 ## What a listener hears
 1. An emergency on a channel that they scan comes first. Of two, the one higher in their list wins,
@@ -61,7 +87,7 @@ starts every later datagram with those digits, from the same address and port. I
 `BAD-TICKET`, as it will after the hub restarts, it says hello and logs in again.
 
 **Commands** are `TICKET N COMMAND`, and the reply is `N OK …` or `N ERROR reason`. N has to go up
-with each command. Send one at a time, and repeat it until it's answered, since a repeat only gets
+with each command. Send one at a time, and repeat it until a reply comes, since a repeat only gets
 the same reply again. An old N gets `ERROR stale` and the latest one.
 
 | Command | What it does | Its own errors |
@@ -97,7 +123,7 @@ the last one's. **A radio forgets its last TURN only when its ticket changes,** 
 hub restarts.
 
 A speaker who loses the floor gets `CUT CALL REASON`. The reason is `emergency`, `joined`, `stopped`
-(by an instructor), `silence` (after 3 seconds with no frame), or `ended` in answer to a frame of a
+(by an instructor), `silence` (after 3 seconds with no frame), or `ended` in reply to a frame of a
 call that's over. There's no time-out timer, so a stuck key needs an instructor's `STOP`. The call's
 number is in each `AUDIO`, and in the debrief of anyone who is missing it.
 
@@ -120,7 +146,7 @@ listener, call and reason, with the time of its first miss in UTC:
 | `emergency` | they were hearing an emergency |
 | `hold` | they were hearing the call that they hold, of whatever kind or rank |
 | `lingering` | they were waiting for a reply on a channel that ranks higher, by their list or by a mayday |
-| `talking` | they were holding their own talk key |
+| `talking` | they were pressing their own talk key |
 | `lost` | the frames never reached the hub, or came too late |
 
 When a call ends in any way but its speaker's accepted `RELEASE`, everyone who scans it at that
@@ -152,9 +178,10 @@ that a `JOIN` brings in from earlier is heard, but isn't the answer. `answered` 
 and `wait_ms` is the whole milliseconds from the opening to that frame. Neither changes afterward,
 and it stays open.
 
-Only an instructor's `ALLCLEAR` closes one. It's refused with `still-calling` while the caller holds
-an emergency call that they pressed on the mayday's channel. Everyone who scans that channel, or one
-joined to it, is sent `ALLCLEAR NUMBER CHANNEL` once. It ends no call, and starts or ends no linger.
+Only an instructor's `ALLCLEAR` closes one. It's refused with `still-calling` while the caller is
+making an emergency call that they pressed on the mayday's channel. Everyone who scans that channel,
+or one joined to it, is sent `ALLCLEAR NUMBER CHANNEL` once. It ends no call, and starts or ends no
+linger.
 
 **Quotas.** The hub takes 256 radios, and 64 from one address. Each may send 200 datagrams a second,
 with a burst of 400, and the rest are dropped. The debrief holds 250,000 lines. After that it adds no
@@ -183,8 +210,9 @@ new ones, and says `incomplete` until it's cleared.
 
 ## What's proved, and what's tested
 These are proved for any state and input, with the gaps in "Where the proofs stop" below. The numbers
-are those of the rules in NOTES.md. A *radio* is an address and port, and a call is *on the air* from
-its first frame until it ends.
+are those of the rules in NOTES.md. The hub knows a radio by its address and port, and a call is *on
+the air* from its first frame until it ends. `stet prove` checks the proofs, and
+`stet test --scripts` runs the tests.
 
 **Who talks (1 and 8)**
 - Joined channels have at most one speaker between them, and nobody has two calls.
@@ -196,7 +224,7 @@ its first frame until it ends.
 
 **Who hears (2 to 5, 9 and 10)**
 - A call sign is one radio's alone, and the hub's listeners are just the radios that are logged in.
-- A frame is only relayed if it's new and from the floor's holder. Such a frame always is, if it has
+- A frame is only relayed if it's new and its sender has the floor. Such a frame always is, if it has
   their ticket and is within their pace.
 - If no hold applies, a listener is sent just the call that ranks highest of those on the air that
   they scan. They miss it only if it's ordinary, and they're talking or lingering on a higher channel.
@@ -255,27 +283,28 @@ its first frame until it ends.
   anyone else's, except that the debrief is full. Call signs have no password, though.
 
 **Strangers**
-- A datagram without its sender's ticket changes nothing, and only its sender gets an answer.
+- A datagram without its sender's ticket changes nothing, and only its sender gets a reply.
 
 **Where the proofs stop.** They begin with what the parser makes of a datagram, and end with the
 datagrams to send and the debrief's lines as values. They take the host's word that a key matches.
-These are only tested:
-- parsing, and the text of replies, `AUDIO`, notices, debrief lines and the list of maydays
-- that a valid command is carried out as it was sent and gets the right reply, and that a speaker
-  who is cut off is told
-- that a command does nothing extra, such as changing someone else's scan list
-- that a repeated or late command isn't carried out, and that a repeat gets the same reply
-- a line's time, the order of lines, and that its `frames` still span the earlier misses that it counts
-- who is sent an `ALLCLEAR` notice, and a mayday's `at` and `wait_ms`
-- that the right key is accepted, and the limit on wrong ones
-- that each address has its own ticket, and the quotas
-- that the main loop passes on each datagram and what the server answers, and sweeps on time
-- the clock that the seconds above are counted by, which leaves out any time that the hub is held up
+The tests alone check that:
+- datagrams are parsed rightly, and replies, `AUDIO`, notices, debrief lines and the list of maydays
+  have the right text
+- a valid command is carried out as it was sent and gets the right reply, and a speaker who is cut
+  off is told
+- a command does nothing extra, such as changing someone else's scan list
+- a repeated or late command isn't carried out, and a repeat gets the same reply
+- lines have the right times and order, and their `frames` still span the earlier misses that they count
+- the right listeners are sent an `ALLCLEAR` notice, and a mayday has the right `at` and `wait_ms`
+- the right key is accepted, and wrong ones are limited
+- each address has its own ticket, and the quotas are kept
+- the main loop passes on each datagram and what the server replies, and sweeps on time
+- the clock that counts the seconds above leaves out any time that the hub is held up
 
 The tests compare every frame, notice, debrief line and mayday with a slow model's, run the server on
-a simulated network, and run the built hub with 256 radios, 32 speakers at once, all 8,160 maydays
-open, and then every listener holding a call. Whether a radio plays frames in the order of their
-turns is up to the radio.
+a simulated network, and run the built hub with 256 radios and 32 speakers at once. They do that again
+with all 8,160 maydays open, and with every listener holding a call. Whether a radio plays frames in
+the order of their turns is up to the radio.
 
 No index or arithmetic in this code can fail, apart from a counter overflowing. Two assumptions are
 checked at run time, and would stop the hub: a sender has an IP address, and a debrief line's count
