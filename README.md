@@ -190,9 +190,19 @@ new ones, and says `incomplete` until it's cleared.
 ## Limits
 - **A channel holds 32 open maydays,** answered or not. Beyond that, an emergency is granted and heard
   as usual, but opens none. One laptop with no key can fill a channel, by changing its call sign, and
-  each mayday then needs its own `ALLCLEAR`.
+  so can one caller who is answered each time. Each mayday then needs its own `ALLCLEAR`.
+- **An emergency that gets `channel-busy` leaves no trace,** in `MAYDAYS` or in the debrief.
+- **An `ALLCLEAR` also covers the repeats of an unanswered mayday,** since they open no new one. So it
+  can close an emergency that the instructor hasn't seen.
+- **A mayday's caller can miss its answer.** A `JOIN` can cut the answer off, and a caller who doesn't
+  scan the mayday's channel hears none.
 - **The debrief can be filled.** One laptop with no key can do that in under a second. Nobody's
   misses then get new lines, even of an emergency, and `CLEAR` loses the old ones.
+- **A `CLEAR` between two pages isn't shown to the reader,** who can then skip lines without knowing.
+- **A radio that times out gets no notice,** and no debrief line for what it then misses.
+- **A speaker whose frames are all too long is only told `silence`,** when the call is cut off.
+- **A freeze of the hub stretches a linger** over the frames that were waiting, so a listener can miss
+  far more than 2 seconds of them.
 - **The hub can't know when a lost frame was spoken.** It counts against those who scan the call when
   the gap is noticed. So someone who changes channel during a gap gets no line, and someone who has
   just tuned in gets one.
@@ -203,8 +213,11 @@ new ones, and says `incomplete` until it's cleared.
 - **No places are kept for instructors.** Four addresses can take all 256 without logging in. An
   address also gets 30 wrong keys, and then one try every 2 seconds, which can hold off the right
   key from there. An instructor should log in before the drill begins.
-- **The key isn't checked at the start.** The hub gives no warning of one that begins or ends with a
-  blank, or is too long for a datagram, and nobody can then log in with it.
+- **Greetings have no quota,** so a flood of `HELLO`s can crowd out frames.
+- **`hex:` and `base64:` mean something in a key.** With `hex:4142`, the key `AB` works too. The hub
+  won't start, and says why, if anything comes before either prefix or what follows isn't valid.
+- **Other mistakes in the key get no warning.** Nobody can log in with one that begins or ends with a
+  blank, or is too long for a datagram.
 - **A send can wait, and hold everyone up.** That takes up to 10 seconds if the socket's buffer is
   full, as it might be when laptops leave the Wi-Fi. This hasn't been tried on a real network.
 
