@@ -219,6 +219,13 @@ fn Server.relay(
     }
   }
 
+  // The reason that's counted for each of the others is the true one that `relays` asks for.
+  prove every name, outcome in relay.outcomes {
+    if outcome is :missed(reason) {
+      counts_miss(old @debrief, @debrief, name, relay.call, reason, frame.number, frame.number)
+    }
+  }
+
   audio
 }
 
