@@ -219,10 +219,28 @@ fn Server.relay(
     }
   }
 
-  // The reason that's counted for each of the others is the true one that `relays` asks for.
-  prove every name, outcome in relay.outcomes {
-    if outcome is :missed(reason) {
-      counts_miss(old @debrief, @debrief, name, relay.call, reason, frame.number, frame.number)
+  // Each of the others has the frame counted, for the reason that the hub gave.
+  prove every name: CallSign {
+    if is_listener(old @hub, name, relay.call) and not reaches(audio, @sessions, name) {
+      relay.outcomes.get(name) is some(:missed(reason))
+        and is_fair(
+          :missed(reason),
+          (old @hub).scanners[name],
+          name,
+          @hub.floors,
+          old @hub.raised,
+          relay.call,
+          now,
+        )
+        and counts_miss(
+          old @debrief,
+          @debrief,
+          name,
+          relay.call,
+          reason,
+          frame.number,
+          frame.number,
+        )
     }
   }
 
