@@ -5,7 +5,8 @@ which is any program that speaks the UDP protocol below. A volunteer presses the
 *call* on a channel, and their radio sends the audio in numbered *frames*.
 
 The hub allows one speaker on each channel. Each listener scans several channels in their own order,
-and the hub sends them just one call at a time. Afterward, a *debrief* lists what they missed and why.
+and the hub sends them just one call at a time. Afterward, a *debrief* lists what they missed and
+why.
 
 Instructors can join channels and stop calls. An emergency call opens a *mayday*, which gives its
 channel priority until an instructor's all-clear. A listener can also *hold* a call, to hear it to
@@ -188,21 +189,21 @@ with a burst of 400, and the rest are dropped. The debrief holds 250,000 lines. 
 new ones, and says `incomplete` until it's cleared.
 
 ## Limits
-- **A channel holds 32 open maydays,** answered or not. Beyond that, an emergency is granted and heard
-  as usual, but opens none. One laptop with no key can fill a channel, by changing its call sign, and
-  so can one caller who is answered each time. Each mayday then needs its own `ALLCLEAR`.
+- **A channel holds 32 open maydays,** answered or not. Beyond that, an emergency is granted and
+  heard as usual, but opens none. One laptop with no key can fill a channel, by changing its call
+  sign, and so can one caller who is answered each time. Each mayday then needs its own `ALLCLEAR`.
 - **An emergency that gets `channel-busy` leaves no trace,** in `MAYDAYS` or in the debrief.
-- **An `ALLCLEAR` also covers the repeats of an unanswered mayday,** since they open no new one. So it
-  can close an emergency that the instructor hasn't seen.
-- **A mayday's caller can miss its answer.** A `JOIN` can cut the answer off, and a caller who doesn't
-  scan the mayday's channel hears none.
+- **An `ALLCLEAR` also covers the repeats of an unanswered mayday,** since they open no new one. So
+  it can close an emergency that the instructor hasn't seen.
+- **A mayday's caller can miss its answer.** A `JOIN` can cut the answer off, and a caller who
+  doesn't scan the mayday's channel hears none.
 - **The debrief can be filled.** One laptop with no key can do that in under a second. Nobody's
   misses then get new lines, even of an emergency, and `CLEAR` loses the old ones.
 - **A `CLEAR` between two pages isn't shown to the reader,** who can then skip lines without knowing.
 - **A radio that times out gets no notice,** and no debrief line for what it then misses.
 - **A speaker whose frames are all too long is only told `silence`,** when the call is cut off.
-- **A freeze of the hub stretches a linger** over the frames that were waiting, so a listener can miss
-  far more than 2 seconds of them.
+- **A freeze of the hub stretches a linger** over the frames that were waiting, so a listener can
+  miss far more than 2 seconds of them.
 - **The hub can't know when a lost frame was spoken.** It counts against those who scan the call when
   the gap is noticed. So someone who changes channel during a gap gets no line, and someone who has
   just tuned in gets one.
@@ -300,24 +301,25 @@ the air* from its first frame until it ends. `stet prove` checks the proofs, and
 
 **Where the proofs stop.** They begin with what the parser makes of a datagram, and end with the
 datagrams to send and the debrief's lines as values. They take the host's word that a key matches.
-The tests alone check that:
+Only tests check that:
 - datagrams are parsed rightly, and replies, `AUDIO`, notices, debrief lines and the list of maydays
   have the right text
 - a valid command is carried out as it was sent and gets the right reply, and a speaker who is cut
   off is told
 - a command does nothing extra, such as changing someone else's scan list
 - a repeated or late command isn't carried out, and a repeat gets the same reply
-- lines have the right times and order, and their `frames` still span the earlier misses that they count
+- lines have the right times and order, and their `frames` still span the earlier misses that they
+  count
 - the right listeners are sent an `ALLCLEAR` notice, and a mayday has the right `at` and `wait_ms`
 - the right key is accepted, and wrong ones are limited
 - each address has its own ticket, and the quotas are kept
 - the main loop passes on each datagram and what the server replies, and sweeps on time
 - the clock that counts the seconds above leaves out any time that the hub is held up
 
-The tests compare every frame, notice, debrief line and mayday with a slow model's, run the server on
-a simulated network, and run the built hub with 256 radios and 32 speakers at once. They do that again
-with all 8,160 maydays open, and with every listener holding a call. Whether a radio plays frames in
-the order of their turns is up to the radio.
+The tests compare every frame, notice, debrief line and mayday with a slow model's, run the server
+on a simulated network, and run the built hub with 256 radios and 32 speakers at once. They do that
+again with all 8,160 maydays open, and with every listener holding a call. Whether a radio plays
+frames in the order of their turns is up to the radio.
 
 No index or arithmetic in this code can fail, apart from a counter overflowing. Two assumptions are
 checked at run time, and would stop the hub: a sender has an IP address, and a debrief line's count
